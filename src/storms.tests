@@ -1,0 +1,39 @@
+import ./helpers { minute }
+
+fn rain(at: Int) -> Click { Click { time: minute(at), source: :top } }
+fn drip(at: Int) -> Click { Click { time: minute(at), source: :ground(0) } }
+
+// Returns each storm's first minute, last minute and number of clicks.
+fn outline(clicks: [Click]) -> List<(Int, Int, Int)> {
+  divide(clicks, 1h).storms.map(
+    storm => (storm.span.start.seconds() / 60, storm.span.end.seconds() / 60, storm.clicks.size)
+  )
+}
+
+expect divide([], 1h) == Division { storms: [], strays: [] }
+
+test "a pause longer than the gap ends a storm, and one of just the gap doesn't" {
+  expect outline([rain(0), rain(60), rain(121)]) == [(0, 60, 2), (121, 121, 1)]
+}
+
+test "dripping stays with its shower for as long as it goes on" {
+  clicks = [rain(0), drip(50), drip(110), drip(170), drip(231)]
+  expect outline(clicks) == [(0, 170, 4)]
+  expect divide(clicks, 1h).strays == [drip(231)]
+}
+
+test "showers whose dripping overlaps are one storm" {
+  expect outline([rain(0), rain(150), drip(160)]) == [(0, 0, 1), (150, 160, 2)]
+  expect outline([rain(0), drip(50), drip(100), rain(150), drip(160)]) == [(0, 160, 5)]
+}
+
+test "clicks below the canopy don't start a storm" {
+  clicks = [drip(0), drip(9), rain(10)]
+  expect outline(clicks) == [(10, 10, 1)]
+  expect divide(clicks, 1h).strays == [drip(0), drip(9)]
+}
+
+test "a drip that ties with the first rain belongs to the storm, in either order" {
+  expect outline([drip(5), rain(5)]) == [(5, 5, 2)]
+  expect outline([rain(5), drip(5)]) == [(5, 5, 2)]
+}
