@@ -16,11 +16,62 @@ pub data Division { storms: List<Storm>, strays: List<Click> }
 // The longest time without a click that doesn't end a storm.
 pub type Gap = Duration where it > 0s, "must be more than 0s"
 
+spec fn holds(span: Span, time: Moment) -> Bool { span.start <= time <= span.end }
+
+spec fn are_in_order(clicks: [Click]) -> Bool {
+  every j in 0..clicks.size {
+    every i in 0..j { clicks[i].time <= clicks[j].time }
+  }
+}
+
+spec fn are_apart(spans: [Span], gap: Duration) -> Bool {
+  every j in 0..spans.size {
+    every i in 0..j { spans[j].start - spans[i].end > gap }
+  }
+}
+
+// From any time before the span's end, the wait for its next click is at most the gap.
+spec fn is_unbroken(span: Span, clicks: [Click], gap: Duration) -> Bool {
+  every time: Moment {
+    if span.start <= time < span.end {
+      any click in clicks { time < click.time <= span.end and click.time - time <= gap }
+    }
+  }
+}
+
 // Only rain starts a storm, but a click from above or below keeps it going. So a shower that begins
 // while the last one is still dripping joins that storm.
 fn find_spans(clicks: [Click], gap: Gap) -> List<Span> {
+  proved require are_in_order(clicks)
+  claim are_apart(result, gap)
+  claim every span in result { span.start <= span.end and is_unbroken(span, clicks, gap) }
+  claim every span in result { clicks.has(Click { time: span.start, source: :top }) }
+  claim every click in clicks {
+    if click.source is :top {
+      any span in result { holds(span, click.time) }
+    }
+  }
+
+  claim every click in clicks {
+    every span in result { click.time <= span.end or click.time - span.end > gap }
+  }
+
   var spans = List<Span>()
-  for click in clicks {
+  for at, click in clicks {
+    invariant are_apart(spans, gap)
+    invariant every span in spans { is_unbroken(span, clicks, gap) }
+    invariant every span in spans { at > 0 and span.start <= span.end <= clicks[at - 1].time }
+    invariant every span in spans { clicks.has(Click { time: span.start, source: :top }) }
+    invariant every done in clicks[..at] {
+      if done.source is :top {
+        any span in spans { holds(span, done.time) }
+      }
+    }
+
+    invariant every done in clicks[..at] {
+      every span in spans { done.time <= span.end or done.time - span.end > gap }
+    }
+
     if spans.size > 0 and click.time - spans[spans.size - 1].end <= gap {
       spans[spans.size - 1].end = click.time
     } else if click.source is :top {
@@ -32,14 +83,47 @@ fn find_spans(clicks: [Click], gap: Gap) -> List<Span> {
 }
 
 // Gives each click to the storm whose span holds it, whatever the order of clicks that tie.
-pub fn divide(clicks: [Click], gap: Gap) -> Division {
-  require every i in 1..clicks.size { clicks[i - 1].time <= clicks[i].time }
+fn share_out(clicks: [Click], spans: [Span]) -> Division {
+  proved require are_in_order(clicks), are_apart(spans, 0s)
+  claim result.storms.size == spans.size
+  claim every i, storm in result.storms { storm.span == spans[i] }
+  claim every storm in result.storms {
+    every click in storm.clicks { holds(storm.span, click.time) }
+  }
 
-  var storms = find_spans(clicks, gap).map(span => Storm { span, clicks: [] })
+  claim every stray in result.strays {
+    every span in spans { not holds(span, stray.time) }
+  }
+
+  claim every click: Click {
+    times_listed(click, result.storms, result.strays) == copies(click, clicks)
+  }
+
+  var storms = spans.map(span => Storm { span, clicks: [] })
   var strays = List<Click>(), current = 0
-  for click in clicks {
-    while current < storms.size and storms[current].span.end < click.time { current += 1 }
-    if current < storms.size and storms[current].span.start <= click.time {
+  for at, click in clicks {
+    invariant storms.size == spans.size and 0 <= current <= spans.size
+    invariant every i, storm in storms { storm.span == spans[i] }
+    invariant every i in 0..current { at > 0 and spans[i].end < clicks[at - 1].time }
+    invariant every storm in storms {
+      every done in storm.clicks { holds(storm.span, done.time) }
+    }
+
+    invariant every stray in strays {
+      every span in spans { not holds(span, stray.time) }
+    }
+
+    invariant every each: Click {
+      times_listed(each, storms, strays) == copies(each, clicks[..at])
+    }
+
+    while current < spans.size and spans[current].end < click.time {
+      invariant 0 <= current <= spans.size and every i in 0..current { spans[i].end < click.time }
+
+      current += 1
+    }
+
+    if current < spans.size and spans[current].start <= click.time {
       storms[current].clicks.push(click)
     } else {
       strays.push(click)
@@ -47,4 +131,43 @@ pub fn divide(clicks: [Click], gap: Gap) -> Division {
   }
 
   Division { storms, strays }
+}
+
+spec fn copies(click: Click, clicks: [Click]) -> Int { clicks.count(each => each == click) }
+
+spec fn times_listed(click: Click, storms: [Storm], strays: [Click]) -> Int {
+  storms.sum(storm => copies(click, storm.clicks)) + copies(click, strays)
+}
+
+// The clicks may come in any order. The storms, their clicks and the strays are in order of time.
+pub fn divide(clicks: [Click], gap: Gap) -> Division {
+  // No click is lost, made up or counted twice.
+  claim every click: Click {
+    times_listed(click, result.storms, result.strays) == copies(click, clicks)
+  }
+
+  // A storm starts with rain, and holds only clicks from its own span.
+  claim every storm in result.storms { clicks.has(Click { time: storm.span.start, source: :top }) }
+  claim every storm in result.storms {
+    every click in storm.clicks { holds(storm.span, click.time) }
+  }
+
+  // Rain is never stray, and nor is a drip during a storm or within the gap after it.
+  claim every stray in result.strays { stray.source is not :top }
+  claim every stray in result.strays {
+    every storm in result.storms {
+      stray.time < storm.span.start or stray.time - storm.span.end > gap
+    }
+  }
+
+  // No storm begins while another is still dripping, or within the gap after that.
+  claim every j, later in result.storms {
+    every i in 0..j { later.span.start - result.storms[i].span.end > gap }
+  }
+
+  // Showers with a longer quiet between them stay apart.
+  claim every storm in result.storms { is_unbroken(storm.span, clicks, gap) }
+
+  in_order = clicks.sorted_by(click => click.time)
+  share_out(in_order, find_spans(in_order, gap))
 }

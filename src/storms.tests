@@ -37,3 +37,7 @@ test "a drip that ties with the first rain belongs to the storm, in either order
   expect outline([drip(5), rain(5)]) == [(5, 5, 2)]
   expect outline([rain(5), drip(5)]) == [(5, 5, 2)]
 }
+
+test "the order of the clicks doesn't matter" {
+  expect outline([drip(160), rain(150), drip(50), rain(0)]) == [(0, 50, 2), (150, 160, 2)]
+}
