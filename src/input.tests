@@ -1,0 +1,68 @@
+import ./helpers { minute }
+
+fn plot_of(rows: Str) -> Plot { read_plot("gauge,position,mm_per_tip\n{rows}") }
+
+fn logbook_of(rows: Str) -> Logbook {
+  var logbook = Logbook {}
+  logbook.add_file("gauge,time\n{rows}", plot_of("T,above,0.2\nA,below,0.2\nB,below,0.2"))
+  logbook
+}
+
+test "columns are found by name, in a file as a spreadsheet saves it" {
+  text = "\u{feff}MM_per_tip, Gauge,note,Position\r\n0.254,\"Oak, north\",,Below\r\n\r\n.2, T ,x,above\r\n"
+  expect read_plot(text) == Plot {
+    top: Gauge { name: "T", mm_per_tip: 0.2 },
+    ground: [Gauge { name: "Oak, north", mm_per_tip: 0.254 }],
+  }
+}
+
+table BadGauges | rows: Str                  | message: Str {
+  no_top        | "A,below,0.2"              | "no gauge is above the canopy"
+  two_tops      | "T,above,0.2\nU,above,0.2" | "line 3: only one gauge can be above the canopy"
+  repeated      | "T,above,0.2\nT,below,0.2" | "line 3: gauge \"T\" is listed twice"
+  unnamed       | " ,above,0.2"              | "line 2: the gauge has no name"
+  position      | "T,beside,0.2"             | "line 2: the position must be above or below"
+}
+
+test "a bad list of gauges is refused" {
+  bad = each(BadGauges.all)
+  expect plot_of(bad.rows) fails InputError { message: bad.message }
+}
+
+test "a bucket's size is checked" {
+  size = each("0", "-0.2", "0.0009", "100.1", "0.2000001", "", "wide", "99999999999999999999")
+  expect plot_of("T,above,{size}") fails InputError {
+    message: "line 2: mm_per_tip must be from 0.001 to 100, with at most 6 decimals",
+  }
+}
+
+expect read_plot("") fails InputError { message: "the header has no column named gauge" }
+
+test "every row is a click, even if it repeats another" {
+  expect logbook_of("B,1970-01-01 00:07\nT,1970-01-01T00:02:00\nB,1970-01-01 00:07:00") == Logbook {
+    clicks: [
+      Click { time: minute(7), source: :ground(1) },
+      Click { time: minute(2), source: :top },
+      Click { time: minute(7), source: :ground(1) },
+    ],
+    style: :plain,
+  }
+}
+
+test "offsets and fractions of a second are understood" {
+  expect logbook_of("T,1970-01-01T02:01:00.5+02:00")
+    == Logbook { clicks: [Click { time: minute(1) + 500ms, source: :top }], style: :zoned }
+}
+
+table BadClicks | rows: Str                                    | message: Str {
+  unknown       | "t,2026-06-01 10:00"                         | "line 2: gauge \"t\" isn't in the list of gauges"
+  no_such_day   | "T,2026-02-30 10:00"                         | "line 2: \"2026-02-30 10:00\" isn't a time such as 2026-06-01 14:05:30"
+  date_only     | "\nT,2026-06-01"                             | "line 3: \"2026-06-01\" isn't a time such as 2026-06-01 14:05:30"
+  mixed         | "T,2026-06-01 10:00\nA,2026-06-01T10:00:00Z" | "line 3: times with and without an offset from UTC can't be mixed"
+  open_quote    | "T,\"2026"                                   | "line 2: a quote isn't closed"
+}
+
+test "a bad click is refused" {
+  bad = each(BadClicks.all)
+  expect logbook_of(bad.rows) fails InputError { message: bad.message }
+}
