@@ -1,0 +1,40 @@
+import ./helpers { clicks_at, plot_with }
+
+// Measures a single storm. The last of the three ground gauges has a bucket of 0.1 mm.
+fn measured(rain: [Int], first: [Int], second: [Int] = [], third: [Int] = []) -> Measurement {
+  clicks = clicks_at(:top, rain)
+    + clicks_at(:ground(0), first)
+    + clicks_at(:ground(1), second)
+    + clicks_at(:ground(2), third)
+  [storm] = storms.divide(clicks, 1h).storms else panic("the clicks make one storm")
+  measure(storm, plot_with([0.2, 0.2, 0.1]), 1h)
+}
+
+test "each gauge is measured by its own bucket, and each has the same weight" {
+  storm = measured([0, 2, 4, 6, 8], [3, 9, 30], [5, 7, 12, 48], [20, 21])
+  expect storm.rain_mm == 1
+  expect storm.readings.map(reading => reading.mm) == [0.6, 0.8, 0.2]
+  expect storm.throughfall
+    == Throughfall { gauges: 3, mm: 0.533333, share: 53.3, delay: 5m, dripping: 40m }
+}
+
+test "a silent gauge is left out, and isn't a zero" {
+  storm = measured([0, 2, 4, 6, 8], [3, 9, 30], [6, 7, 12, 48])
+  expect storm.readings.map(reading => reading.status) == [:working, :working, :silent]
+  expect storm.throughfall
+    == Throughfall { gauges: 2, mm: 0.7, share: 70, delay: 4.5m, dripping: 40m }
+}
+
+test "with every gauge silent, the share is unknown" {
+  expect measured([0, 1], []).throughfall is none
+}
+
+test "a gauge that catches more than the top one counts in full" {
+  expect measured([0, 10], [1, 2, 3, 4, 5, 6, 7]).throughfall
+    == Throughfall { gauges: 1, mm: 1.4, share: 350, delay: 1m, dripping: 0s }
+}
+
+test "showers that are joined by their dripping are measured together" {
+  storm = measured([0, 60, 121, 300], [90, 180, 240, 310])
+  expect (storm.showers, storm.rain_mm, storm.throughfall?.share) == (3, 0.8, 100)
+}
