@@ -1,0 +1,118 @@
+// The report for people to read.
+import unicode { Align }
+import ./cells
+import ./input { TimeStyle }
+import ./measure { Measurement }
+import ./storms { Click, Source, Span }
+import ./survey { Survey }
+
+// A section with no rows is left out.
+fn section(title: Str, columns: [(Str, Align)], rows: [List<Text>]) -> Text {
+  if rows.is_empty() { return "" }
+  var lines: List<List<Text>> = [columns.map(column => Text(column.0))]
+  lines.extend(rows)
+  "\n{title}\n{unicode.format_table(lines, columns.map(column => column.1))}"
+}
+
+fn storm_row(number: Int, storm: Measurement, style: TimeStyle) -> List<Text> {
+  ground = storm.throughfall
+  [
+    "{number}",
+    cells.moment(storm.span.start, style),
+    cells.minutes(storm.span.end - storm.span.start),
+    "{storm.showers}",
+    cells.millimeters(storm.rain_mm),
+    ground.map(found => cells.millimeters(found.mm)) else "-",
+    ground.map(found => "{found.share}%") else "-",
+    ground.map(found => cells.minutes(found.delay)) else "-",
+    ground.map(found => cells.minutes(found.dripping)) else "-",
+    "{ground?.gauges else 0}/{storm.readings.size}",
+  ]
+}
+
+fn storm_section(survey: Survey, style: TimeStyle) -> Text {
+  var rows = List<List<Text>>()
+  for index, storm in survey.measurements { rows.push(storm_row(index + 1, storm, style)) }
+  section(
+    "Storms (depths in mm, times in minutes)",
+    [
+      ("Storm", :right),
+      ("Start", :left),
+      ("Length", :right),
+      ("Showers", :right),
+      ("Rain", :right),
+      ("Ground", :right),
+      ("Share", :right),
+      ("Delay", :right),
+      ("Dripping", :right),
+      ("Gauges", :right),
+    ],
+    rows,
+  )
+}
+
+fn left_out_section(survey: Survey) -> Text {
+  var rows = List<List<Text>>()
+  for index, storm in survey.measurements {
+    var left_out = List<Text>()
+    for number, reading in storm.readings {
+      if reading.status is :working { continue }
+      left_out.push("{survey.plot.ground[number].name} ({reading.status.name})")
+    }
+
+    if not left_out.is_empty() { rows.push(["{index + 1}", left_out.join(", ")]) }
+  }
+
+  section("Left out of the averages", [("Storm", :right), ("Gauges", :left)], rows)
+}
+
+// Stray clicks of one gauge, with no pause between them that would end a storm.
+data StrayRun { source: Source, span: Span, clicks: Size }
+
+fn stray_runs(survey: Survey) -> List<StrayRun> {
+  var runs = List<StrayRun>(), latest_run = Map<Source, Size>()
+  for Click { time, source } in survey.division.strays {
+    if latest_run.get(source) is some(at) and time - runs[at].span.end <= survey.gap {
+      runs[at].span.end = time
+      runs[at].clicks += 1
+    } else {
+      latest_run[source] = runs.size
+      runs.push(StrayRun { source, span: Span { start: time, end: time }, clicks: 1 })
+    }
+  }
+
+  runs
+}
+
+fn stray_section(survey: Survey, style: TimeStyle) -> Text {
+  var rows = List<List<Text>>()
+  for run in stray_runs(survey) {
+    rows.push([
+      survey.plot.gauge(run.source).name,
+      cells.moment(run.span.start, style),
+      cells.moment(run.span.end, style),
+      "{run.clicks}",
+    ])
+  }
+
+  section(
+    "Stray clicks",
+    [("Gauge", :left), ("From", :left), ("To", :left), ("Clicks", :right)],
+    rows,
+  )
+}
+
+fn summary(survey: Survey) -> Text {
+  in_storms = survey.division.storms.sum(storm => storm.clicks.size)
+  strays = survey.division.strays.size
+  clicks = (in_storms + strays).with_noun("click", "clicks")
+  storm_count = survey.division.storms.size.with_noun("storm", "storms")
+  "{clicks}: {in_storms} in {storm_count}, {strays} stray\n"
+}
+
+pub fn render(survey: Survey, style: TimeStyle) -> Text {
+  summary(survey)
+    + storm_section(survey, style)
+    + left_out_section(survey)
+    + stray_section(survey, style)
+}
