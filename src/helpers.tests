@@ -15,3 +15,8 @@ pub fn plot_with(ground: [TipSize]) -> Plot {
 pub fn clicks_at(source: Source, minutes: [Int]) -> List<Click> {
   minutes.map(at => Click { time: minute(at), source })
 }
+
+// Lists the minutes from `first` to `last`, `step` apart.
+pub fn ticking(first: Int, last: Int, step: Int) -> List<Int> {
+  List.filled_by((last - first) / step + 1, i => first + i * step)
+}
