@@ -1,7 +1,8 @@
-// How times and amounts are written in the output.
+// How times, amounts and causes are written in the output.
 import time
 import ./input { TimeStyle }
 import ./plot { Millimeters }
+import ./storms { Source }
 
 type Thousandths = Decimal(3)
 type Tenths = Decimal(1)
@@ -24,6 +25,14 @@ pub fn minutes(duration: Duration) -> Text {
   rounded = Tenths.from_ratio(duration.micros(), 1m.micros(), :half_up)
     else panic("a minute is many microseconds")
   "{rounded}"
+}
+
+pub fn stray_cause(source: Source) -> Str {
+  match source {
+    :top => panic("rain is never stray")
+    :ground(_) => "no rain"
+    :clogged(_) => "clog"
+  }
 }
 
 expect moment(Moment.epoch() + 1.5s, :zoned) == "1970-01-01T00:00:01.5Z"

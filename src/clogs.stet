@@ -72,9 +72,17 @@ fn has_any_within(times: [Moment], span: Span) -> Bool {
   times.get(times.partition_point(time => time < span.start)) is some(time) and time <= span.end
 }
 
-// Returns the spans in which the funnel was blocked, in order and not touching. `rain` has the
-// times, in order, at which other gauges show that rain was falling.
-pub fn find(series: Series, rain: [Moment], signature: Signature) -> List<Span> {
+// The spans in which one funnel was blocked. They're in order, and don't touch.
+pub data Clogs { spans: List<Span> }
+
+// Whether the funnel was blocked during the span, or within the margin on either side of it.
+pub fn Clogs.are_near(self, span: Span, margin: Duration) -> Bool {
+  first_not_over = @spans.partition_point(clog => span.start - clog.end > margin)
+  @spans.get(first_not_over) is some(clog) and clog.start - span.end <= margin
+}
+
+// `rain` has the times, in order, at which other gauges show that rain was falling.
+pub fn find(series: Series, rain: [Moment], signature: Signature) -> Clogs {
   times = series.times
   var spans = List<Span>(), at = 0, last_tick = 0
   while at < times.size {
@@ -94,5 +102,5 @@ pub fn find(series: Series, rain: [Moment], signature: Signature) -> List<Span> 
     }
   }
 
-  spans
+  Clogs { spans }
 }

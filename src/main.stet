@@ -4,6 +4,7 @@
 import cli
 import io
 import system
+import ./clogs { PositiveDuration, Signature, Spread }
 import ./input { InputError, Logbook }
 import ./report
 import ./storms { Gap }
@@ -14,6 +15,11 @@ data Options {
   gauges: cli.File,  // a CSV file with the columns gauge, position (above or below) and mm_per_tip
   clicks: ClickFiles,  // CSV files with the columns gauge and time, and a row for each click
   gap: Gap = 2h,  // a storm ends after this long with no click
+  // a clog's ticks are at least this far apart
+  clog_pause: PositiveDuration = Signature {}.min_pause,
+  clog_length: PositiveDuration = Signature {}.min_length,  // and go on this long without rain
+  // and their pauses differ by at most this many percent
+  clog_spread: Spread = Signature {}.spread,
 }
 
 Options is cli.Cli { gauges as "GAUGES", clicks as "CLICKS" }
@@ -35,7 +41,13 @@ fn run(options: Options) {
   var logbook = Logbook {}
   for file in options.clicks { load(file, text => logbook.add_file(text, plot)) }
 
-  findings = survey.analyze(plot, logbook.clicks, options.gap)
+  signature = Signature {
+    min_pause: options.clog_pause,
+    min_length: options.clog_length,
+    spread: options.clog_spread,
+  }
+
+  findings = survey.analyze(plot, logbook.clicks, options.gap, signature)
   style = logbook.style else :plain  // With no clicks, there are no times to write.
   output = report.render(findings, style)
   io.with_stdout(printer => printer(output)) catch e {

@@ -34,10 +34,10 @@ test "the report has the storms, the gauges that were left out, and the strays" 
         3  oak (silent), fir (silent)
 
     Stray clicks
-    Gauge  From                 To                   Clicks
-    oak    2026-06-01 01:00:00  2026-06-01 02:30:00       2
-    fir    2026-06-01 01:10:00  2026-06-01 01:10:00       1
-    oak    2026-06-01 20:00:00  2026-06-01 20:00:00       1
+    Gauge  From                 To                   Clicks  Cause
+    oak    2026-06-01 01:00:00  2026-06-01 02:30:00       2  no rain
+    fir    2026-06-01 01:10:00  2026-06-01 01:10:00       1  no rain
+    oak    2026-06-01 20:00:00  2026-06-01 20:00:00       1  no rain
 
     """
   with_tool(() => {
@@ -50,6 +50,51 @@ test "a shorter gap splits a storm" with scenarios {
   with_tool(() => {
     expect run_command("gauges above below --gap 1h").stdout
       .starts_with("21 clicks: 17 in 4 storms, 4 stray\n")
+  })
+}
+
+// The fir's funnel ticks every 20 minutes, from one shower until after the next.
+fn write_clogged_day() {
+  ticks = "06:10 06:30 06:50 07:10 07:30 07:50 08:10 08:30 08:50 09:10 09:30 09:50 10:11 10:30"
+  write_file("tower", "gauge,time\n" + rows("tower", "06:00 06:10 10:00 10:05"))
+  write_file("ground", "gauge,time\n" + rows("oak", "06:15 10:10 10:20") + rows("fir", ticks))
+}
+
+test "a clog is reported and left out, and doesn't join two storms" with scenarios {
+  expected = """
+    21 clicks: 9 in 2 storms, 12 stray
+
+    Storms (depths in mm, times in minutes)
+    Storm  Start                Length  Showers   Rain  Ground   Share  Delay  Dripping  Gauges
+        1  2026-06-01 06:00:00    15.0        1  0.400   0.200   50.0%   15.0       5.0     1/2
+        2  2026-06-01 10:00:00    20.0        1  0.400   0.400  100.0%   10.0      15.0     1/2
+
+    Left out of the averages
+    Storm  Gauges
+        1  fir (clogged)
+        2  fir (clogged)
+
+    Clogged funnels
+    Gauge  From                 To
+    fir    2026-06-01 06:10:00  2026-06-01 10:30:00
+
+    Stray clicks
+    Gauge  From                 To                   Clicks  Cause
+    fir    2026-06-01 06:30:00  2026-06-01 10:30:00      12  clog
+
+    """
+  with_tool(() => {
+    write_clogged_day()
+    expect run_command("gauges tower ground") == CommandResult { stdout: expected }
+  })
+}
+
+test "options make a clog harder to find" with scenarios {
+  with_tool(() => {
+    write_clogged_day()
+    option = each("--clog-pause 41m", "--clog-length 4h")
+    expect run_command("gauges tower ground {option}").stdout
+      .starts_with("21 clicks: 21 in 1 storm, 0 stray\n")
   })
 }
 

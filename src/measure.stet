@@ -1,12 +1,13 @@
 // Works out a storm's rainfall, its delay at ground level, and the share that reached the ground.
+import ./clogs { Clogs }
 import ./plot { Millimeters, Plot }
 import ./storms { Click, Gap, Span, Storm }
 
 pub type Percent = Decimal(1)
 
-pub type Status = working | silent
+pub type Status = working | silent | clogged
 
-// What one ground gauge recorded in one storm. A silent gauge has no span.
+// What one ground gauge recorded in one storm. With no clicks, it has no span.
 pub data Reading { status: Status, clicks: Size, mm: Millimeters, span: Span? }
 
 // The figures that come from the storm's working ground gauges.
@@ -32,7 +33,7 @@ data Tally { clicks: Size = 0, span: Span? = none }
 fn tally_ground(clicks: [Click], gauges: Size) -> List<Tally> {
   var tallies = List.filled(gauges, Tally {})
   for click in clicks {
-    :ground(number) = click.source else continue
+    (:ground(number) | :clogged(number)) = click.source else continue
     edit tally = tallies[number]
     tally.clicks += 1
     tally.span = Span { start: tally.span?.start else click.time, end: click.time }
@@ -42,14 +43,16 @@ fn tally_ground(clicks: [Click], gauges: Size) -> List<Tally> {
 }
 
 // How much a gauge caught plays no part, since leaves can funnel several times the rain into one.
-fn status_of(tally: Tally) -> Status {
-  if tally.clicks == 0 { :silent } else { :working }
+fn status_of(tally: Tally, is_clogged: Bool) -> Status {
+  if is_clogged { :clogged } else if tally.clicks == 0 { :silent } else { :working }
 }
 
-fn read_gauges(storm: Storm, plot: Plot) -> List<Reading> {
+// A blocked funnel may not start to tick until the other gauges have finished, so a clog spoils the
+// storms within the gap of it as well.
+fn read_gauges(storm: Storm, plot: Plot, clogs: [Clogs], gap: Gap) -> List<Reading> {
   tallies = tally_ground(storm.clicks, plot.ground.size)
   List.filled_by(plot.ground.size, number => Reading {
-    status: status_of(tallies[number]),
+    status: status_of(tallies[number], clogs[number].are_near(storm.span, gap)),
     clicks: tallies[number].clicks,
     mm: plot.ground[number].mm_per_tip * tallies[number].clicks,
     span: tallies[number].span,
@@ -93,11 +96,12 @@ fn count_showers(rain: [Click], gap: Gap) -> Size {
   showers
 }
 
-pub fn measure(storm: Storm, plot: Plot, gap: Gap) -> Measurement {
+// `clogs` has an entry for each ground gauge.
+pub fn measure(storm: Storm, plot: Plot, clogs: [Clogs], gap: Gap) -> Measurement {
   rain = storm.clicks.filter(click => click.source is :top)
   last_rain = rain.last() else panic("a storm starts with rain")
   rain_mm = plot.top.mm_per_tip * rain.size
-  readings = read_gauges(storm, plot)
+  readings = read_gauges(storm, plot, clogs, gap)
   Measurement {
     span: storm.span,
     showers: count_showers(rain, gap),

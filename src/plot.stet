@@ -14,6 +14,6 @@ pub data Plot { top: Gauge, ground: List<Gauge> }
 pub fn Plot.gauge(self, source: Source) -> read Gauge {
   match source {
     :top => @top
-    :ground(number) => @ground[number]
+    :ground(number) | :clogged(number) => @ground[number]
   }
 }

@@ -66,7 +66,19 @@ fn left_out_section(survey: Survey) -> Text {
   section("Left out of the averages", [("Storm", :right), ("Gauges", :left)], rows)
 }
 
-// Stray clicks of one gauge, with no pause between them that would end a storm.
+fn clog_section(survey: Survey, style: TimeStyle) -> Text {
+  var rows = List<List<Text>>()
+  for number, clogs in survey.clogs {
+    for span in clogs.spans {
+      name = survey.plot.ground[number].name
+      rows.push([name, cells.moment(span.start, style), cells.moment(span.end, style)])
+    }
+  }
+
+  section("Clogged funnels", [("Gauge", :left), ("From", :left), ("To", :left)], rows)
+}
+
+// Stray clicks of one gauge and cause, with no pause between them that would end a storm.
 data StrayRun { source: Source, span: Span, clicks: Size }
 
 fn stray_runs(survey: Survey) -> List<StrayRun> {
@@ -92,12 +104,13 @@ fn stray_section(survey: Survey, style: TimeStyle) -> Text {
       cells.moment(run.span.start, style),
       cells.moment(run.span.end, style),
       "{run.clicks}",
+      cells.stray_cause(run.source),
     ])
   }
 
   section(
     "Stray clicks",
-    [("Gauge", :left), ("From", :left), ("To", :left), ("Clicks", :right)],
+    [("Gauge", :left), ("From", :left), ("To", :left), ("Clicks", :right), ("Cause", :left)],
     rows,
   )
 }
@@ -114,5 +127,6 @@ pub fn render(survey: Survey, style: TimeStyle) -> Text {
   summary(survey)
     + storm_section(survey, style)
     + left_out_section(survey)
+    + clog_section(survey, style)
     + stray_section(survey, style)
 }

@@ -1,7 +1,10 @@
 // Divides clicks into storms and strays.
 
 // The gauge that a click came from. Those below the canopy are numbered from 0.
-pub type Source = top | ground(Size)
+pub type Source =
+  | top
+  | ground(Size)
+  | clogged(Size)  // a ground gauge, while its funnel was blocked
 
 pub data Click { time: Moment, source: Source }
 
@@ -30,17 +33,27 @@ spec fn are_apart(spans: [Span], gap: Duration) -> Bool {
   }
 }
 
-// From any time before the span's end, the wait for its next click is at most the gap.
+// From any time before the span's end, the wait for its next rain or drip is at most the gap.
 spec fn is_unbroken(span: Span, clicks: [Click], gap: Duration) -> Bool {
   every time: Moment {
     if span.start <= time < span.end {
-      any click in clicks { time < click.time <= span.end and click.time - time <= gap }
+      any click in clicks {
+        click.source is not :clogged(_)
+          and time < click.time <= span.end
+          and click.time - time <= gap
+      }
     }
   }
 }
 
+// Whether rain or a drip comes after the span, and soon enough that it should be part of it.
+spec fn is_cut_off(click: Click, span: Span, gap: Duration) -> Bool {
+  click.source is not :clogged(_) and span.end < click.time and click.time - span.end <= gap
+}
+
 // Only rain starts a storm, but a click from above or below keeps it going. So a shower that begins
-// while the last one is still dripping joins that storm.
+// while the last one is still dripping joins that storm. A blocked funnel can tick for days, so it
+// has no say.
 fn find_spans(clicks: [Click], gap: Gap) -> List<Span> {
   proved require are_in_order(clicks)
   claim are_apart(result, gap)
@@ -53,7 +66,7 @@ fn find_spans(clicks: [Click], gap: Gap) -> List<Span> {
   }
 
   claim every click in clicks {
-    every span in result { click.time <= span.end or click.time - span.end > gap }
+    every span in result { not is_cut_off(click, span, gap) }
   }
 
   var spans = List<Span>()
@@ -69,9 +82,10 @@ fn find_spans(clicks: [Click], gap: Gap) -> List<Span> {
     }
 
     invariant every done in clicks[..at] {
-      every span in spans { done.time <= span.end or done.time - span.end > gap }
+      every span in spans { not is_cut_off(done, span, gap) }
     }
 
+    if click.source is :clogged(_) { continue }
     if spans.size > 0 and click.time - spans[spans.size - 1].end <= gap {
       spans[spans.size - 1].end = click.time
     } else if click.source is :top {
@@ -152,11 +166,11 @@ pub fn divide(clicks: [Click], gap: Gap) -> Division {
     every click in storm.clicks { holds(storm.span, click.time) }
   }
 
-  // Rain is never stray, and nor is a drip during a storm or within the gap after it.
+  // Rain is never stray, and nor is any click during a storm, or a drip within the gap after it.
   claim every stray in result.strays { stray.source is not :top }
   claim every stray in result.strays {
     every storm in result.storms {
-      stray.time < storm.span.start or stray.time - storm.span.end > gap
+      not holds(storm.span, stray.time) and not is_cut_off(stray, storm.span, gap)
     }
   }
 
@@ -165,7 +179,7 @@ pub fn divide(clicks: [Click], gap: Gap) -> Division {
     every i in 0..j { later.span.start - result.storms[i].span.end > gap }
   }
 
-  // Showers with a longer quiet between them stay apart.
+  // Showers with a longer quiet between them stay apart, even if a blocked funnel ticks through it.
   claim every storm in result.storms { is_unbroken(storm.span, clicks, gap) }
 
   in_order = clicks.sorted_by(click => click.time)

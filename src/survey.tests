@@ -1,0 +1,34 @@
+import ./helpers { clicks_at, plot_with, ticking }
+import ./measure { Status }
+
+// Surveys two ground gauges whose buckets match the top one's, with a gap of an hour.
+fn surveyed(rain: [Int], first: [Int], second: [Int]) -> Survey {
+  clicks = clicks_at(:top, rain) + clicks_at(:ground(0), first) + clicks_at(:ground(1), second)
+  analyze(plot_with([0.2, 0.2]), clicks, 1h, Signature {})
+}
+
+fn Survey.statuses(self, gauge: Size) -> List<Status> {
+  @measurements.map(storm => storm.readings[gauge].status)
+}
+
+test "a funnel that has been cleared counts again" {
+  survey = surveyed([0, 5, 900, 905], [8, 908], ticking(6, 200, 10) + [903, 909])
+  expect survey.statuses(1) == [:clogged, :working]
+  expect survey.measurements.map(storm => storm.throughfall?.share) == [50, 75]
+}
+
+test "a clog spoils the storms within the gap of it, and no others" {
+  expect surveyed([0, 240], [], ticking(60, 180, 10)).statuses(1) == [:clogged, :clogged]
+  expect surveyed([-1, 241], [], ticking(60, 180, 10)).statuses(1) == [:silent, :silent]
+}
+
+test "with every funnel blocked, the share is unknown" {
+  survey = surveyed([0, 1, 2], ticking(1, 200, 10), ticking(2, 300, 15))
+  expect survey.measurements.map(storm => storm.throughfall) == [none]
+}
+
+test "drizzle in a small bucket isn't a clog, though it's even between the top gauge's clicks" {
+  clicks = clicks_at(:top, ticking(0, 1000, 100)) + clicks_at(:ground(0), ticking(5, 1100, 10))
+  survey = analyze(plot_with([0.02]), clicks, 2h, Signature {})
+  expect survey.statuses(0) == [:working]
+}
