@@ -2,7 +2,7 @@
 //
 // Steady drizzle ticks evenly too, so the ticking has to go on while nothing feeds it. Leaves drip
 // without rain too, but their pauses soon lengthen, and a funnel's hardly do.
-import ./storms { Span }
+import ./spans { Span, Timeline }
 
 pub type PositiveDuration = Duration where it > 0s, "must be more than 0s"
 pub type Spread = Int where 0 <= it <= 100
@@ -68,39 +68,21 @@ fn Series.follow_on(self, last: Size, signature: Signature) -> Size {
   at
 }
 
-fn has_any_within(times: [Moment], span: Span) -> Bool {
-  times.get(times.partition_point(time => time < span.start)) is some(time) and time <= span.end
-}
-
-// The spans in which one funnel was blocked. They're in order, and don't touch.
-pub data Clogs { spans: List<Span> }
-
-// Whether the funnel was blocked during the span, or within the margin on either side of it.
-pub fn Clogs.are_near(self, span: Span, margin: Duration) -> Bool {
-  first_not_over = @spans.partition_point(clog => span.start - clog.end > margin)
-  @spans.get(first_not_over) is some(clog) and clog.start - span.end <= margin
-}
-
-// `rain` has the times, in order, at which other gauges show that rain was falling.
-pub fn find(series: Series, rain: [Moment], signature: Signature) -> Clogs {
+// Returns the spans in which the funnel was blocked. `rain` is when other gauges show rain.
+pub fn find(series: Series, rain: Timeline, signature: Signature) -> Timeline {
   times = series.times
-  var spans = List<Span>(), at = 0, last_tick = 0
+  var blocked = Timeline.new(), at = 0, last_tick = 0
   while at < times.size {
     if series.even_stretch(at, signature) is some(even_until)
-        and not has_any_within(rain, Span { start: times[at], end: times[even_until] }) {
-      start = times[series.follow_back(at, last_tick, signature)]
+        and not rain.is_near(Span { start: times[at], end: times[even_until] }, 0s) {
+      first_tick = series.follow_back(at, last_tick, signature)
       last_tick = series.follow_on(even_until, signature)
-      if spans.size > 0 and start <= spans[spans.size - 1].end {
-        spans[spans.size - 1].end = times[last_tick]
-      } else {
-        spans.push(Span { start, end: times[last_tick] })
-      }
-
+      blocked.add(Span { start: times[first_tick], end: times[last_tick] }, 0s)
       at = last_tick
     } else {
       at += 1
     }
   }
 
-  Clogs { spans }
+  blocked
 }

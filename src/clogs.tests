@@ -3,7 +3,7 @@ import ./helpers { minute, ticking }
 // Returns the first and last minute of each clog.
 fn found(clicks: [Int], rain: [Int] = [], stride: Stride = 1) -> List<(Int, Int)> {
   times = clicks.map(minute)
-  find(Series { times, stride }, rain.map(minute), Signature {}).spans
+  find(Series { times, stride }, spans.runs_of(rain.map(minute), 1h), Signature {}).spans
     .map(span => (span.start.seconds() / 60, span.end.seconds() / 60))
 }
 

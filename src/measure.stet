@@ -1,7 +1,7 @@
 // Works out a storm's rainfall, its delay at ground level, and the share that reached the ground.
-import ./clogs { Clogs }
 import ./plot { Millimeters, Plot }
-import ./storms { Click, Gap, Span, Storm }
+import ./spans { Span, Timeline }
+import ./storms { Click, Gap, Storm }
 
 pub type Percent = Decimal(1)
 
@@ -49,10 +49,10 @@ fn status_of(tally: Tally, is_clogged: Bool) -> Status {
 
 // A blocked funnel may not start to tick until the other gauges have finished, so a clog spoils the
 // storms within the gap of it as well.
-fn read_gauges(storm: Storm, plot: Plot, clogs: [Clogs], gap: Gap) -> List<Reading> {
+fn read_gauges(storm: Storm, plot: Plot, clogs: [Timeline], gap: Gap) -> List<Reading> {
   tallies = tally_ground(storm.clicks, plot.ground.size)
   List.filled_by(plot.ground.size, number => Reading {
-    status: status_of(tallies[number], clogs[number].are_near(storm.span, gap)),
+    status: status_of(tallies[number], clogs[number].is_near(storm.span, gap)),
     clicks: tallies[number].clicks,
     mm: plot.ground[number].mm_per_tip * tallies[number].clicks,
     span: tallies[number].span,
@@ -75,38 +75,28 @@ fn throughfall_of(readings: [Reading], rain: Span, rain_mm: Millimeters) -> Thro
   total = working.sum(reading => reading.mm.units)
   tenths_of_percent = total.mul_div(1000, working.size * rain_mm.units, :half_up)
     else panic("the range of a tip's size keeps a share from overflowing")
-  spans = working.map(reading => reading.span else panic("a working gauge has clicked"))
-  last_drip = spans.map(span => span.end).max() else panic("there's a working gauge")
+  catches = working.map(reading => reading.span else panic("a working gauge has clicked"))
+  last_drip = catches.map(span => span.end).max() else panic("there's a working gauge")
   Throughfall {
     gauges: working.size,
     mm: Millimeters.units(total / working.size),
     share: Percent.units(tenths_of_percent),
-    delay: median(spans.map(span => span.start - rain.start)),
+    delay: median(catches.map(span => span.start - rain.start)),
     dripping: max(last_drip - rain.end, 0s),
   }
 }
 
-// A new shower begins wherever the rain alone would have started a new storm.
-fn count_showers(rain: [Click], gap: Gap) -> Size {
-  var showers = 1
-  for i in 1..rain.size {
-    if rain[i].time - rain[i - 1].time > gap { showers += 1 }
-  }
-
-  showers
-}
-
 // `clogs` has an entry for each ground gauge.
-pub fn measure(storm: Storm, plot: Plot, clogs: [Clogs], gap: Gap) -> Measurement {
-  rain = storm.clicks.filter(click => click.source is :top)
+pub fn measure(storm: Storm, plot: Plot, clogs: [Timeline], gap: Gap) -> Measurement {
+  rain = storm.clicks.filter(click => click.source is :top).map(click => click.time)
   last_rain = rain.last() else panic("a storm starts with rain")
   rain_mm = plot.top.mm_per_tip * rain.size
   readings = read_gauges(storm, plot, clogs, gap)
   Measurement {
     span: storm.span,
-    showers: count_showers(rain, gap),
+    showers: spans.runs_of(rain, gap).spans.size,
     rain_mm,
-    throughfall: throughfall_of(readings, Span { ..storm.span, end: last_rain.time }, rain_mm),
+    throughfall: throughfall_of(readings, Span { ..storm.span, end: last_rain }, rain_mm),
     readings,
   }
 }

@@ -3,7 +3,8 @@ import unicode { Align }
 import ./cells
 import ./input { TimeStyle }
 import ./measure { Measurement }
-import ./storms { Click, Source, Span }
+import ./spans { Span }
+import ./storms { Click, Source }
 import ./survey { Survey }
 
 // A section with no rows is left out.
@@ -89,7 +90,7 @@ fn stray_runs(survey: Survey) -> List<StrayRun> {
       runs[at].clicks += 1
     } else {
       latest_run[source] = runs.size
-      runs.push(StrayRun { source, span: Span { start: time, end: time }, clicks: 1 })
+      runs.push(StrayRun { source, span: spans.instant(time), clicks: 1 })
     }
   }
 

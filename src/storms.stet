@@ -1,4 +1,5 @@
 // Divides clicks into storms and strays.
+import ./spans { Span }
 
 // The gauge that a click came from. Those below the canopy are numbered from 0.
 pub type Source =
@@ -7,9 +8,6 @@ pub type Source =
   | clogged(Size)  // a ground gauge, while its funnel was blocked
 
 pub data Click { time: Moment, source: Source }
-
-// A stretch of time that includes both of its ends.
-pub data Span { start: Moment, end: Moment }
 
 // The span runs from the first click of the rain to the last click of the rain or its dripping.
 pub data Storm { span: Span, clicks: List<Click> }

@@ -1,13 +1,14 @@
 // Runs the whole analysis of a plot's clicks.
-import ./clogs { Clogs, Series, Signature }
+import ./clogs { Series, Signature }
 import ./measure { Measurement }
 import ./plot { Plot }
-import ./storms { Click, Division, Gap, Span }
+import ./spans { Timeline }
+import ./storms { Click, Division, Gap }
 
 pub data Survey {
   plot: Plot,
   gap: Gap,
-  clogs: List<Clogs>,  // one for each ground gauge
+  clogs: List<Timeline>,  // one for each ground gauge
   division: Division,
   measurements: List<Measurement>,  // one for each storm of the division
 }
@@ -31,18 +32,19 @@ fn records_of(plot: Plot, clicks: [Click]) -> Records {
 
 // The top gauge misses up to a bucket of drizzle, which a smaller bucket shows as many even clicks.
 // So those are taken as many at a time as come nearest to filling the top gauge's.
-fn find_clogs(plot: Plot, records: Records, signature: Signature) -> List<Clogs> {
+fn find_clogs(plot: Plot, records: Records, gap: Gap, signature: Signature) -> List<Timeline> {
+  showers = spans.runs_of(records.top, gap)
   List.filled_by(plot.ground.size, number => {
     top_tip = plot.top.mm_per_tip.units
     own_tip = plot.ground[number].mm_per_tip.units
     stride = max((top_tip + own_tip / 2) / own_tip, 1)
-    clogs.find(Series { times: records.ground[number], stride }, records.top, signature)
+    clogs.find(Series { times: records.ground[number], stride }, showers, signature)
   })
 }
 
-fn mark_if_clogged(click: Click, ground_clogs: [Clogs]) -> Click {
+fn mark_if_clogged(click: Click, ground_clogs: [Timeline]) -> Click {
   if click.source is :ground(number)
-      and ground_clogs[number].are_near(Span { start: click.time, end: click.time }, 0s) {
+      and ground_clogs[number].is_near(spans.instant(click.time), 0s) {
     Click { ..click, source: :clogged(number) }
   } else {
     click
@@ -51,7 +53,7 @@ fn mark_if_clogged(click: Click, ground_clogs: [Clogs]) -> Click {
 
 // Clogs are found first, since a storm's end can't be seen while a funnel ticks.
 pub fn analyze(plot: Plot, clicks: [Click], gap: Gap, signature: Signature) -> Survey {
-  ground_clogs = find_clogs(plot, records_of(plot, clicks), signature)
+  ground_clogs = find_clogs(plot, records_of(plot, clicks), gap, signature)
   division = storms.divide(clicks.map(click => mark_if_clogged(click, ground_clogs)), gap)
   measurements = division.storms.map(storm => measure.measure(storm, plot, ground_clogs, gap))
   Survey { plot, gap, clogs: ground_clogs, division, measurements }

@@ -32,3 +32,9 @@ test "drizzle in a small bucket isn't a clog, though it's even between the top g
   survey = analyze(plot_with([0.02]), clicks, 2h, Signature {})
   expect survey.statuses(0) == [:working]
 }
+
+test "a drip point that catches ten times the drizzle isn't a clog" {
+  clicks = clicks_at(:top, ticking(0, 1000, 100)) + clicks_at(:ground(0), ticking(5, 1030, 10))
+  survey = analyze(plot_with([0.2]), clicks, 2h, Signature {})
+  expect survey.statuses(0) == [:working]
+}

@@ -1,0 +1,44 @@
+// Stretches of time.
+
+// It includes both of its ends.
+pub data Span { start: Moment, end: Moment }
+
+pub fn instant(time: Moment) -> Span { Span { start: time, end: time } }
+
+// Spans that are in order and don't touch, so that they can be searched quickly.
+pub type Timeline { pub readonly spans: List<Span> }
+  claim every span in @spans { span.start <= span.end }
+  claim every j in 0..@spans.size {
+    every i in 0..j { @spans[i].end < @spans[j].start }
+  }
+
+pub fn Timeline.new() -> Timeline { Timeline { spans: [] } }
+
+// Adds a span at the end. It joins the last one if it starts within the gap of that one's end.
+pub fn Timeline.add(edit self, span: Span, gap: Duration) {
+  require span.start <= span.end, gap >= 0s
+  require @spans.is_empty() or @spans[@spans.size - 1].end <= span.start
+
+  if @spans.size > 0 and span.start - @spans[@spans.size - 1].end <= gap {
+    @spans[@spans.size - 1].end = span.end
+  } else {
+    @spans.push(span)
+  }
+}
+
+// Groups times, which are in order, into runs that have no pause longer than the gap.
+pub fn runs_of(times: [Moment], gap: Duration) -> Timeline {
+  var runs = Timeline.new()
+  for time in times { runs.add(instant(time), gap) }
+  runs
+}
+
+// Whether any of the spans overlaps this one, or comes within the margin on either side of it.
+pub fn Timeline.is_near(self, span: Span, margin: Duration) -> Bool {
+  claim result == any each in @spans {
+    span.start - each.end <= margin and each.start - span.end <= margin
+  }
+
+  first_not_over = @spans.partition_point(each => span.start - each.end > margin)
+  @spans.get(first_not_over) is some(next) and next.start - span.end <= margin
+}
