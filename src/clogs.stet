@@ -14,6 +14,9 @@ pub data Signature {
   spread: Spread = 30,  // the longest pause may be this many percent more than the shortest
 }
 
+// When each of a plot's funnels was blocked.
+pub data Clogs { top: Timeline, ground: List<Timeline> }
+
 // Fewer pauses than this are too often even by chance.
 const min_pauses = 5
 

@@ -89,6 +89,30 @@ test "a clog is reported and left out, and doesn't join two storms" with scenari
   })
 }
 
+test "a storm has no share if the top funnel was blocked" with scenarios {
+  expected = """
+    9 clicks: 9 in 1 storm, 0 stray
+
+    Storms (depths in mm, times in minutes)
+    Storm  Start                Length  Showers   Rain  Ground  Share  Delay  Dripping  Gauges
+        1  2026-06-01 06:00:00   120.0        1  1.400       -      -      -         -     0/2
+
+    Left out of the averages
+    Storm  Gauges
+        1  all, since tower was clogged
+
+    Clogged funnels
+    Gauge  From                 To
+    tower  2026-06-01 06:20:00  2026-06-01 08:00:00
+
+    """
+  with_tool(() => {
+    ticks = rows("tower", "06:00 06:20 06:40 07:00 07:20 07:40 08:00")
+    write_file("day", "gauge,time\n" + ticks + rows("oak", "06:02 06:05"))
+    expect run_command("gauges day") == CommandResult { stdout: expected }
+  })
+}
+
 test "options make a clog harder to find" with scenarios {
   with_tool(() => {
     write_clogged_day()

@@ -1,4 +1,5 @@
 // Works out a storm's rainfall, its delay at ground level, and the share that reached the ground.
+import ./clogs { Clogs }
 import ./plot { Millimeters, Plot }
 import ./spans { Span, Timeline }
 import ./storms { Click, Gap, Storm }
@@ -23,8 +24,9 @@ pub data Measurement {
   span: Span,
   showers: Size,
   rain_mm: Millimeters,
+  is_top_clogged: Bool,
   readings: List<Reading>,    // one for each of the plot's ground gauges
-  throughfall: Throughfall?,  // none if no ground gauge was working
+  throughfall: Throughfall?,  // none if the top gauge was clogged, or no ground gauge was working
 }
 
 // A gauge's clicks in a storm, before they're judged.
@@ -86,17 +88,19 @@ fn throughfall_of(readings: [Reading], rain: Span, rain_mm: Millimeters) -> Thro
   }
 }
 
-// `clogs` has an entry for each ground gauge.
-pub fn measure(storm: Storm, plot: Plot, clogs: [Timeline], gap: Gap) -> Measurement {
+pub fn measure(storm: Storm, plot: Plot, clogs: Clogs, gap: Gap) -> Measurement {
   rain = storm.clicks.filter(click => click.source is :top).map(click => click.time)
   last_rain = rain.last() else panic("a storm starts with rain")
   rain_mm = plot.top.mm_per_tip * rain.size
-  readings = read_gauges(storm, plot, clogs, gap)
+  readings = read_gauges(storm, plot, clogs.ground, gap)
+  is_top_clogged = clogs.top.is_near(storm.span, 0s)
+  rain_span = Span { start: storm.span.start, end: last_rain }
   Measurement {
     span: storm.span,
     showers: spans.runs_of(rain, gap).spans.size,
     rain_mm,
-    throughfall: throughfall_of(readings, Span { ..storm.span, end: last_rain }, rain_mm),
+    is_top_clogged,
+    throughfall: if is_top_clogged { none } else { throughfall_of(readings, rain_span, rain_mm) },
     readings,
   }
 }

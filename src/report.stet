@@ -3,7 +3,8 @@ import unicode { Align }
 import ./cells
 import ./input { TimeStyle }
 import ./measure { Measurement }
-import ./spans { Span }
+import ./plot { Plot }
+import ./spans { Span, Timeline }
 import ./storms { Click, Source }
 import ./survey { Survey }
 
@@ -52,28 +53,36 @@ fn storm_section(survey: Survey, style: TimeStyle) -> Text {
   )
 }
 
+// Returns none if every gauge was counted.
+fn left_out(storm: Measurement, plot: Plot) -> Text? {
+  if storm.is_top_clogged { return "all, since {plot.top.name} was clogged" }
+  var gauges = List<Text>()
+  for number, reading in storm.readings {
+    if reading.status is not :working {
+      gauges.push("{plot.ground[number].name} ({reading.status.name})")
+    }
+  }
+
+  if gauges.is_empty() { none } else { gauges.join(", ") }
+}
+
 fn left_out_section(survey: Survey) -> Text {
   var rows = List<List<Text>>()
   for index, storm in survey.measurements {
-    var left_out = List<Text>()
-    for number, reading in storm.readings {
-      if reading.status is :working { continue }
-      left_out.push("{survey.plot.ground[number].name} ({reading.status.name})")
-    }
-
-    if not left_out.is_empty() { rows.push(["{index + 1}", left_out.join(", ")]) }
+    if left_out(storm, survey.plot) is some(gauges) { rows.push(["{index + 1}", gauges]) }
   }
 
   section("Left out of the averages", [("Storm", :right), ("Gauges", :left)], rows)
 }
 
+fn clog_rows(name: Str, blocked: Timeline, style: TimeStyle) -> List<List<Text>> {
+  blocked.spans.map(span => [name, cells.moment(span.start, style), cells.moment(span.end, style)])
+}
+
 fn clog_section(survey: Survey, style: TimeStyle) -> Text {
-  var rows = List<List<Text>>()
-  for number, clogs in survey.clogs {
-    for span in clogs.spans {
-      name = survey.plot.ground[number].name
-      rows.push([name, cells.moment(span.start, style), cells.moment(span.end, style)])
-    }
+  var rows = clog_rows(survey.plot.top.name, survey.clogs.top, style)
+  for number, blocked in survey.clogs.ground {
+    rows.append(clog_rows(survey.plot.ground[number].name, blocked, style))
   }
 
   section("Clogged funnels", [("Gauge", :left), ("From", :left), ("To", :left)], rows)

@@ -1,14 +1,14 @@
 // Runs the whole analysis of a plot's clicks.
-import ./clogs { Series, Signature }
+import ./clogs { Clogs, Series, Signature, Stride }
 import ./measure { Measurement }
-import ./plot { Plot }
+import ./plot { Plot, TipSize }
 import ./spans { Timeline }
 import ./storms { Click, Division, Gap }
 
 pub data Survey {
   plot: Plot,
   gap: Gap,
-  clogs: List<Timeline>,  // one for each ground gauge
+  clogs: Clogs,
   division: Division,
   measurements: List<Measurement>,  // one for each storm of the division
 }
@@ -30,16 +30,42 @@ fn records_of(plot: Plot, clicks: [Click]) -> Records {
   Records { top, ground }
 }
 
-// The top gauge misses up to a bucket of drizzle, which a smaller bucket shows as many even clicks.
-// So those are taken as many at a time as come nearest to filling the top gauge's.
-fn find_clogs(plot: Plot, records: Records, gap: Gap, signature: Signature) -> List<Timeline> {
+// The gauge that shows the rain misses up to a bucket of drizzle, which a smaller bucket shows as
+// many even clicks. So those are taken as many at a time as come nearest to filling the larger one.
+fn stride_for(own_tip: TipSize, witness_tip: TipSize) -> Stride {
+  max((witness_tip.units + own_tip.units / 2) / own_tip.units, 1)
+}
+
+fn find_ground_clogs(
+  plot: Plot,
+  records: Records,
+  gap: Gap,
+  signature: Signature,
+) -> List<Timeline> {
   showers = spans.runs_of(records.top, gap)
   List.filled_by(plot.ground.size, number => {
-    top_tip = plot.top.mm_per_tip.units
-    own_tip = plot.ground[number].mm_per_tip.units
-    stride = max((top_tip + own_tip / 2) / own_tip, 1)
+    stride = stride_for(plot.ground[number].mm_per_tip, plot.top.mm_per_tip)
     clogs.find(Series { times: records.ground[number], stride }, showers, signature)
   })
+}
+
+// The top funnel is blocked if it ticks on while the ground is quiet. That only counts after a
+// storm's first drip, since dry leaves can hold all of a drizzle.
+fn find_top_clogs(plot: Plot, division: Division, gap: Gap, signature: Signature) -> Timeline {
+  var blocked = Timeline.new()
+  largest_tip = plot.ground.map(gauge => gauge.mm_per_tip).max() else return blocked
+  stride = stride_for(plot.top.mm_per_tip, largest_tip)
+  for storm in division.storms {
+    drips = storm.clicks.filter(click => click.source is not :top).map(click => click.time)
+    first_drip = drips.first() else continue
+    times = storm.clicks
+      .filter(click => click.source is :top and click.time >= first_drip)
+      .map(click => click.time)
+    found = clogs.find(Series { times, stride }, spans.runs_of(drips, gap), signature)
+    for span in found.spans { blocked.add(span, 0s) }
+  }
+
+  blocked
 }
 
 fn mark_if_clogged(click: Click, ground_clogs: [Timeline]) -> Click {
@@ -51,10 +77,11 @@ fn mark_if_clogged(click: Click, ground_clogs: [Timeline]) -> Click {
   }
 }
 
-// Clogs are found first, since a storm's end can't be seen while a funnel ticks.
+// Clogs on the ground are found first, since a storm's end can't be seen while a funnel ticks.
 pub fn analyze(plot: Plot, clicks: [Click], gap: Gap, signature: Signature) -> Survey {
-  ground_clogs = find_clogs(plot, records_of(plot, clicks), gap, signature)
+  ground_clogs = find_ground_clogs(plot, records_of(plot, clicks), gap, signature)
   division = storms.divide(clicks.map(click => mark_if_clogged(click, ground_clogs)), gap)
-  measurements = division.storms.map(storm => measure.measure(storm, plot, ground_clogs, gap))
-  Survey { plot, gap, clogs: ground_clogs, division, measurements }
+  all_clogs = Clogs { top: find_top_clogs(plot, division, gap, signature), ground: ground_clogs }
+  measurements = division.storms.map(storm => measure.measure(storm, plot, all_clogs, gap))
+  Survey { plot, gap, clogs: all_clogs, division, measurements }
 }

@@ -38,3 +38,17 @@ test "a drip point that catches ten times the drizzle isn't a clog" {
   survey = analyze(plot_with([0.2]), clicks, 2h, Signature {})
   expect survey.statuses(0) == [:working]
 }
+
+fn Survey.top_was_clogged(self) -> List<Bool> { @measurements.map(storm => storm.is_top_clogged) }
+
+test "the top funnel is blocked if it ticks on after the ground has gone quiet" {
+  survey = surveyed(ticking(0, 200, 10) + [900], [2, 4, 7, 15], [3, 9, 905])
+  expect survey.top_was_clogged() == [true, false]
+  expect survey.measurements.map(storm => storm.throughfall?.share) == [none, 100]
+}
+
+test "drizzle that the leaves hold, or let through slowly, isn't a clog at the top" {
+  expect surveyed(ticking(0, 200, 10), [], []).top_was_clogged() == [false]
+  expect surveyed(ticking(0, 200, 10), [150, 190], []).top_was_clogged() == [false]
+  expect surveyed(ticking(0, 200, 10), [30, 85, 140, 195], []).top_was_clogged() == [false]
+}
