@@ -5,11 +5,12 @@ import ./spans { Span, Timeline }
 import ./storms { Click, Gap, Storm }
 
 pub type Percent = Decimal(1)
+pub type Catch = Millimeters where it >= 0
 
 pub type Status = working | silent | clogged
 
 // What one ground gauge recorded in one storm. With no clicks, it has no span.
-pub data Reading { status: Status, clicks: Size, mm: Millimeters, span: Span? }
+pub data Reading { status: Status, clicks: Size, mm: Catch, span: Span? }
 
 // The figures that come from the storm's working ground gauges.
 pub data Throughfall {
@@ -29,12 +30,51 @@ pub data Measurement {
   throughfall: Throughfall?,  // none if the top gauge was clogged, or no ground gauge was working
 }
 
+spec fn clicks_of(gauge: Int, clicks: [Click]) -> Int {
+  clicks.count(click => click.source is :ground(number) | :clogged(number) and number == gauge)
+}
+
+// A gauge counts if it clicked and no clog was near, whatever it caught.
+spec fn is_reading_of(
+  reading: Reading,
+  gauge: Int,
+  storm: Storm,
+  plot: Plot,
+  clogs: [Timeline],
+  gap: Duration,
+) -> Bool {
+  clicks = clicks_of(gauge, storm.clicks)
+  was_blocked = any clog in clogs[gauge].spans {
+    storm.span.start - clog.end <= gap and clog.start - storm.span.end <= gap
+  }
+
+  reading.mm.units == clicks * plot.ground[gauge].mm_per_tip.units
+    and (reading.status is :working) == (clicks > 0 and not was_blocked)
+}
+
+// The mean and the share come from the working gauges alone, and the share is off by at most half
+// of its last digit.
+spec fn is_average_of(found: Throughfall, readings: [Reading], rain_mm: Millimeters) -> Bool {
+  working = readings.filter(reading => reading.status is :working)
+  total = working.sum(reading => reading.mm.units)
+  rain_on_all = working.size * rain_mm.units
+  found.gauges == working.size
+    and found.mm.units * working.size <= total < (found.mm.units + 1) * working.size
+    and -rain_on_all <= 2 * (found.share.units * rain_on_all - 1000 * total) <= rain_on_all
+}
+
 // A gauge's clicks in a storm, before they're judged.
 data Tally { clicks: Size = 0, span: Span? = none }
 
 fn tally_ground(clicks: [Click], gauges: Size) -> List<Tally> {
+  claim result.size == gauges
+  claim every gauge, tally in result { tally.clicks == clicks_of(gauge, clicks) }
+
   var tallies = List.filled(gauges, Tally {})
-  for click in clicks {
+  for at, click in clicks {
+    invariant tallies.size == gauges
+    invariant every gauge, tally in tallies { tally.clicks == clicks_of(gauge, clicks[..at]) }
+
     (:ground(number) | :clogged(number)) = click.source else continue
     edit tally = tallies[number]
     tally.clicks += 1
@@ -52,6 +92,10 @@ fn status_of(tally: Tally, is_clogged: Bool) -> Status {
 // A blocked funnel may not start to tick until the other gauges have finished, so a clog spoils the
 // storms within the gap of it as well.
 fn read_gauges(storm: Storm, plot: Plot, clogs: [Timeline], gap: Gap) -> List<Reading> {
+  require clogs.size == plot.ground.size
+  claim result.size == plot.ground.size
+  claim every gauge, reading in result { is_reading_of(reading, gauge, storm, plot, clogs, gap) }
+
   tallies = tally_ground(storm.clicks, plot.ground.size)
   List.filled_by(plot.ground.size, number => Reading {
     status: status_of(tallies[number], clogs[number].is_near(storm.span, gap)),
@@ -70,6 +114,12 @@ fn median(durations: [Duration]) -> Duration {
 
 fn throughfall_of(readings: [Reading], rain: Span, rain_mm: Millimeters) -> Throughfall? {
   require rain_mm > 0
+  claim (result is not none) == readings.any(reading => reading.status is :working)
+  claim if result is some(found) { is_average_of(found, readings, rain_mm) }
+  claim if result is some(found)
+      and readings.all(reading => reading.status is not :working or reading.mm >= 0.001) {
+    found.mm >= 0.001
+  }
 
   working = readings.filter(reading => reading.status is :working)
   if working.is_empty() { return none }
@@ -89,10 +139,34 @@ fn throughfall_of(readings: [Reading], rain: Span, rain_mm: Millimeters) -> Thro
 }
 
 pub fn measure(storm: Storm, plot: Plot, clogs: Clogs, gap: Gap) -> Measurement {
+  require clogs.ground.size == plot.ground.size
+  claim result.rain_mm.units
+    == storm.clicks.count(click => click.source is :top) * plot.top.mm_per_tip.units
+  claim result.readings.size == plot.ground.size
+  claim every gauge, reading in result.readings {
+    is_reading_of(reading, gauge, storm, plot, clogs.ground, gap)
+  }
+
+  claim if result.throughfall is some(found) {
+    is_average_of(found, result.readings, result.rain_mm)
+  }
+
+  // There's an average just when there's something to make it from.
+  claim result.is_top_clogged == any clog in clogs.top.spans {
+    clog.start <= storm.span.end and storm.span.start <= clog.end
+  }
+
+  claim (result.throughfall is not none)
+    == (not result.is_top_clogged and result.readings.any(reading => reading.status is :working))
+
+  // However many gauges fail, the forest floor is never reported as dry.
+  claim if result.throughfall is some(found) { found.mm >= 0.001 }
+
   rain = storm.clicks.filter(click => click.source is :top).map(click => click.time)
   last_rain = rain.last() else panic("a storm starts with rain")
   rain_mm = plot.top.mm_per_tip * rain.size
   readings = read_gauges(storm, plot, clogs.ground, gap)
+  prove every reading in readings { reading.status is not :working or reading.mm >= 0.001 }
   is_top_clogged = clogs.top.is_near(storm.span, 0s)
   rain_span = Span { start: storm.span.start, end: last_rain }
   Measurement {

@@ -145,9 +145,9 @@ fn share_out(clicks: [Click], spans: [Span]) -> Division {
   Division { storms, strays }
 }
 
-spec fn copies(click: Click, clicks: [Click]) -> Int { clicks.count(each => each == click) }
+pub spec fn copies(click: Click, clicks: [Click]) -> Int { clicks.count(each => each == click) }
 
-spec fn times_listed(click: Click, storms: [Storm], strays: [Click]) -> Int {
+pub spec fn times_listed(click: Click, storms: [Storm], strays: [Click]) -> Int {
   storms.sum(storm => copies(click, storm.clicks)) + copies(click, strays)
 }
 

@@ -69,6 +69,10 @@ fn find_top_clogs(plot: Plot, division: Division, gap: Gap, signature: Signature
 }
 
 fn mark_if_clogged(click: Click, ground_clogs: [Timeline]) -> Click {
+  // A mark moves no click to another time or gauge.
+  claim result.time == click.time
+  claim result == click or (click.source is :ground(number) and result.source == :clogged(number))
+
   if click.source is :ground(number)
       and ground_clogs[number].is_near(spans.instant(click.time), 0s) {
     Click { ..click, source: :clogged(number) }
@@ -79,6 +83,12 @@ fn mark_if_clogged(click: Click, ground_clogs: [Timeline]) -> Click {
 
 // Clogs on the ground are found first, since a storm's end can't be seen while a funnel ticks.
 pub fn analyze(plot: Plot, clicks: [Click], gap: Gap, signature: Signature) -> Survey {
+  // Each click is listed once, with its mark if it has one.
+  claim every click: Click {
+    storms.times_listed(click, result.division.storms, result.division.strays)
+      == storms.copies(click, clicks.map(each => mark_if_clogged(each, result.clogs.ground)))
+  }
+
   ground_clogs = find_ground_clogs(plot, records_of(plot, clicks), gap, signature)
   division = storms.divide(clicks.map(click => mark_if_clogged(click, ground_clogs)), gap)
   all_clogs = Clogs { top: find_top_clogs(plot, division, gap, signature), ground: ground_clogs }
