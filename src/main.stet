@@ -9,11 +9,13 @@ import ./input { InputError, Logbook }
 import ./report
 import ./storms { Gap }
 import ./survey
+import ./tables { Table }
 
 // Builds storms from rain gauge clicks above and below a forest canopy.
 data Options {
   gauges: cli.File,  // a CSV file with the columns gauge, position (above or below) and mm_per_tip
   clicks: ClickFiles,  // CSV files with the columns gauge and time, and a row for each click
+  csv: Table?,  // print one table as CSV, in place of the report
   gap: Gap = 2h,  // a storm ends after this long with no click
   // a clog's ticks are at least this far apart
   clog_pause: PositiveDuration = Signature {}.min_pause,
@@ -22,7 +24,7 @@ data Options {
   clog_spread: Spread = Signature {}.spread,
 }
 
-Options is cli.Cli { gauges as "GAUGES", clicks as "CLICKS" }
+Options is cli.Cli { gauges as "GAUGES", clicks as "CLICKS", csv as "--csv" }
 
 type ClickFiles = List<cli.File> where it.size > 0
 
@@ -49,7 +51,11 @@ fn run(options: Options) {
 
   findings = survey.analyze(plot, logbook.clicks, options.gap, signature)
   style = logbook.style else :plain  // With no clicks, there are no times to write.
-  output = report.render(findings, style)
+  output = match options.csv {
+    some(which) => tables.render(findings, which, style)
+    none => report.render(findings, style)
+  }
+
   io.with_stdout(printer => printer(output)) catch e {
     fail Failure.write_failed("the output is incomplete: {e.text()}")
   }

@@ -113,6 +113,53 @@ test "a storm has no share if the top funnel was blocked" with scenarios {
   })
 }
 
+test "the storms table leaves unknown figures empty" with scenarios {
+  expected = """
+    storm,start,end,showers,rain_mm,top_gauge,ground_mm,share_percent,delay_min,dripping_min,gauges_used
+    1,2026-06-01 06:00:00,2026-06-01 09:40:00,2,1.000,working,0.600,60.0,10.0,40.0,2
+    2,2026-06-01 15:00:00,2026-06-01 15:10:00,1,0.400,working,0.200,50.0,10.0,7.0,1
+    3,2026-06-01 23:00:00,2026-06-01 23:00:00,1,0.200,working,,,,,0
+
+    """
+  with_tool(() => {
+    expect run_command("gauges above below --csv storms") == CommandResult { stdout: expected }
+  })
+}
+
+test "the gauges table gives no depth for a clogged or silent gauge" with scenarios {
+  expected = """
+    storm,gauge,status,clicks,mm,delay_min
+    1,oak,working,1,0.200,15.0
+    1,fir,clogged,1,,
+    2,oak,working,2,0.400,10.0
+    2,fir,clogged,1,,
+
+    """
+  with_tool(() => {
+    write_clogged_day()
+    expect run_command("gauges tower ground --csv gauges") == CommandResult { stdout: expected }
+    expect run_command("gauges tower --csv gauges").stdout.ends_with("\n2,fir,silent,0,,\n")
+  })
+}
+
+test "the clicks table has every click, with zoned times in UTC" with scenarios {
+  expected = """
+    gauge,time,storm,stray
+    tower,2026-10-25T00:59:00Z,1,
+    oak,2026-10-25T01:01:00Z,1,
+    fir,2026-10-24T12:00:00Z,,no rain
+
+    """
+  with_tool(() => {
+    // The clocks go back between the rain and its drip.
+    write_file(
+      "zoned",
+      "gauge,time\noak,2026-10-25T02:01:00+01:00\ntower,2026-10-25T02:59:00+02:00\nfir,2026-10-24T12:00:00Z\n",
+    )
+    expect run_command("gauges zoned --csv clicks") == CommandResult { stdout: expected }
+  })
+}
+
 test "options make a clog harder to find" with scenarios {
   with_tool(() => {
     write_clogged_day()

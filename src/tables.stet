@@ -1,0 +1,84 @@
+// The results as CSV, for further analysis. A figure that's unknown is an empty cell.
+import csv
+import ./cells
+import ./input { TimeStyle }
+import ./storms { Click }
+import ./survey { Survey }
+
+pub type Table = storms | gauges | clicks
+
+fn write_storms(edit out: csv.Writer, survey: Survey, style: TimeStyle) {
+  out.write_row([
+    "storm", "start", "end", "showers", "rain_mm", "top_gauge", "ground_mm", "share_percent",
+    "delay_min", "dripping_min", "gauges_used",
+  ])
+
+  for index, storm in survey.measurements {
+    ground = storm.throughfall
+    out.write_row([
+      "{index + 1}",
+      cells.moment(storm.span.start, style),
+      cells.moment(storm.span.end, style),
+      "{storm.showers}",
+      cells.millimeters(storm.rain_mm),
+      if storm.is_top_clogged { "clogged" } else { "working" },
+      ground.map(found => cells.millimeters(found.mm)) else "",
+      ground.map(found => "{found.share}") else "",
+      ground.map(found => cells.minutes(found.delay)) else "",
+      ground.map(found => cells.minutes(found.dripping)) else "",
+      "{ground?.gauges else 0}",
+    ])
+  }
+}
+
+// A gauge that isn't working has no depth, so that nobody averages it by mistake later on.
+fn write_gauges(edit out: csv.Writer, survey: Survey) {
+  out.write_row(["storm", "gauge", "status", "clicks", "mm", "delay_min"])
+  for index, storm in survey.measurements {
+    for number, reading in storm.readings {
+      out.write_cell("{index + 1}")
+      out.write_cell(survey.plot.ground[number].name)
+      out.write_cell(reading.status.name)
+      out.write_cell("{reading.clicks}")
+      if reading.status is :working and reading.span is some(caught) {
+        out.write_cell(cells.millimeters(reading.mm))
+        out.write_cell(cells.minutes(caught.start - storm.span.start))
+      } else {
+        out.write_cell("")
+        out.write_cell("")
+      }
+
+      out.end_row()
+    }
+  }
+}
+
+// Lists the clicks storm by storm, and then the strays.
+fn write_clicks(edit out: csv.Writer, survey: Survey, style: TimeStyle) {
+  out.write_row(["gauge", "time", "storm", "stray"])
+  for index, storm in survey.division.storms {
+    for Click { time, source } in storm.clicks {
+      out.write_row([survey.plot.gauge(source).name, cells.moment(time, style), "{index + 1}", ""])
+    }
+  }
+
+  for Click { time, source } in survey.division.strays {
+    out.write_row([
+      survey.plot.gauge(source).name,
+      cells.moment(time, style),
+      "",
+      cells.stray_cause(source),
+    ])
+  }
+}
+
+pub fn render(survey: Survey, which: Table, style: TimeStyle) -> Text {
+  var out = csv.Writer.for_programs(',', line_ending: :lf)
+  match which {
+    :storms => write_storms(edit out, survey, style)
+    :gauges => write_gauges(edit out, survey)
+    :clicks => write_clicks(edit out, survey, style)
+  }
+
+  out.take_text()
+}
