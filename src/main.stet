@@ -38,6 +38,13 @@ fn load<T: Owned>(file: cli.File, parse: fn(Str) -> T fails InputError) -> T {
   parse(text) catch e { fail Failure.bad_input("{file.text()}: {e.message}") }
 }
 
+// A logger that records whole minutes repeats a time in heavy rain, so repeats can't be dropped.
+// But they also come from downloads that overlap, which would double the rain.
+fn warn_of_repeats(repeats: Size) {
+  counted = repeats.with_noun("click", "clicks")
+  io.print_error("canopy: warning: counted {counted} with the same gauge and time as another")
+}
+
 fn run(options: Options) {
   plot = load(options.gauges, text => input.read_plot(text))
   var logbook = Logbook {}
@@ -50,6 +57,8 @@ fn run(options: Options) {
   }
 
   findings = survey.analyze(plot, logbook.clicks, options.gap, signature)
+  if findings.repeats > 0 { warn_of_repeats(findings.repeats) }
+
   style = logbook.style else :plain  // With no clicks, there are no times to write.
   output = match options.csv {
     some(which) => tables.render(findings, which, style)

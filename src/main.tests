@@ -169,6 +169,16 @@ test "options make a clog harder to find" with scenarios {
   })
 }
 
+test "clicks that repeat are counted, with a warning" with scenarios {
+  with_tool(() => {
+    write_file("again", "gauge,time\n" + rows("tower", "06:00") + rows("oak", "06:08 06:11"))
+    outcome = run_command("gauges above below again")
+    expect outcome.exit_code == 0 and outcome.stdout.starts_with("24 clicks: 20 in 3 storms")
+    expect outcome.stderr
+      == "canopy: warning: counted 2 clicks with the same gauge and time as another\n"
+  })
+}
+
 test "a file with no clicks has no storms" with scenarios {
   with_tool(() => {
     write_file("dry", "gauge,time\n")

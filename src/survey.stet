@@ -11,6 +11,7 @@ pub data Survey {
   clogs: Clogs,
   division: Division,
   measurements: List<Measurement>,  // one for each storm of the division
+  repeats: Size,                    // clicks with the same gauge and time as an earlier one
 }
 
 // The times of each gauge's clicks, in order.
@@ -29,6 +30,8 @@ fn records_of(plot: Plot, clicks: [Click]) -> Records {
   for edit times in ground { times.sort() }
   Records { top, ground }
 }
+
+fn count_repeats(times: [Moment]) -> Size { times.size - times.chunks_by(time => time).size }
 
 // The gauge that shows the rain misses up to a bucket of drizzle, which a smaller bucket shows as
 // many even clicks. So those are taken as many at a time as come nearest to filling the larger one.
@@ -89,9 +92,11 @@ pub fn analyze(plot: Plot, clicks: [Click], gap: Gap, signature: Signature) -> S
       == storms.copies(click, clicks.map(each => mark_if_clogged(each, result.clogs.ground)))
   }
 
-  ground_clogs = find_ground_clogs(plot, records_of(plot, clicks), gap, signature)
+  records = records_of(plot, clicks)
+  repeats = count_repeats(records.top) + records.ground.sum(times => count_repeats(times))
+  ground_clogs = find_ground_clogs(plot, records, gap, signature)
   division = storms.divide(clicks.map(click => mark_if_clogged(click, ground_clogs)), gap)
   all_clogs = Clogs { top: find_top_clogs(plot, division, gap, signature), ground: ground_clogs }
   measurements = division.storms.map(storm => measure.measure(storm, plot, all_clogs, gap))
-  Survey { plot, gap, clogs: all_clogs, division, measurements }
+  Survey { plot, gap, clogs: all_clogs, division, measurements, repeats }
 }
