@@ -7,7 +7,7 @@ import system
 import ./clogs { PositiveDuration, Signature, Spread }
 import ./input { InputError, Logbook }
 import ./report
-import ./storms { Gap }
+import ./storms { Gap, Lead }
 import ./survey
 import ./tables { Table }
 
@@ -17,6 +17,7 @@ data Options {
   clicks: ClickFiles,  // CSV files with the columns gauge and time, and a row for each click
   csv: Table?,  // print one table as CSV, in place of the report
   gap: Gap = 2h,  // a storm ends after this long with no click
+  lead: Lead = 10m,  // how far ahead of the top gauge a ground gauge may click, up to the gap
   // a clog's ticks are at least this far apart
   clog_pause: PositiveDuration = Signature {}.min_pause,
   clog_length: PositiveDuration = Signature {}.min_length,  // and go on this long without rain
@@ -56,7 +57,8 @@ fn run(options: Options) {
     spread: options.clog_spread,
   }
 
-  findings = survey.analyze(plot, logbook.clicks, options.gap, signature)
+  lead = min(options.lead, options.gap)
+  findings = survey.analyze(plot, logbook.clicks, options.gap, lead, signature)
   if findings.repeats > 0 { warn_of_repeats(findings.repeats) }
 
   style = logbook.style else :plain  // With no clicks, there are no times to write.

@@ -62,7 +62,7 @@ fn write_clogged_day() {
 
 test "a clog is reported and left out, and doesn't join two storms" with scenarios {
   expected = """
-    21 clicks: 9 in 2 storms, 12 stray
+    21 clicks: 10 in 2 storms, 11 stray
 
     Storms (depths in mm, times in minutes)
     Storm  Start                Length  Showers   Rain  Ground   Share  Delay  Dripping  Gauges
@@ -80,7 +80,7 @@ test "a clog is reported and left out, and doesn't join two storms" with scenari
 
     Stray clicks
     Gauge  From                 To                   Clicks  Cause
-    fir    2026-06-01 06:30:00  2026-06-01 10:30:00      12  clog
+    fir    2026-06-01 06:30:00  2026-06-01 10:30:00      11  clog
 
     """
   with_tool(() => {
@@ -113,6 +113,15 @@ test "a storm has no share if the top funnel was blocked" with scenarios {
   })
 }
 
+test "a narrower spread misses a clog whose ticks wobble" with scenarios {
+  with_tool(() => {
+    ticks = rows("oak", "06:10 06:30 06:52 07:12 07:34 07:54")
+    write_file("day", "gauge,time\n" + rows("tower", "06:00") + ticks)
+    expect run_command("gauges day --clog-spread 10").stdout.contains("oak (clogged)")
+    expect not run_command("gauges day --clog-spread 9").stdout.contains("clog")
+  })
+}
+
 test "the storms table leaves unknown figures empty" with scenarios {
   expected = """
     storm,start,end,showers,rain_mm,top_gauge,ground_mm,share_percent,delay_min,dripping_min,gauges_used
@@ -132,7 +141,7 @@ test "the gauges table gives no depth for a clogged or silent gauge" with scenar
     1,oak,working,1,0.200,15.0
     1,fir,clogged,1,,
     2,oak,working,2,0.400,10.0
-    2,fir,clogged,1,,
+    2,fir,clogged,2,,
 
     """
   with_tool(() => {
@@ -166,6 +175,15 @@ test "options make a clog harder to find" with scenarios {
     option = each("--clog-pause 41m", "--clog-length 4h")
     expect run_command("gauges tower ground {option}").stdout
       .starts_with("21 clicks: 21 in 1 storm, 0 stray\n")
+  })
+}
+
+test "the lead takes in early clicks, and is never more than the gap" with scenarios {
+  with_tool(() => {
+    write_file("early", "gauge,time\n" + rows("tower", "06:00") + rows("oak", "05:30 05:50"))
+    expect run_command("gauges early").stdout.starts_with("3 clicks: 2 in 1 storm")
+    expect run_command("gauges early --lead 30m").stdout.starts_with("3 clicks: 3 in 1 storm")
+    expect run_command("gauges early --gap 9m").stdout.starts_with("3 clicks: 1 in 1 storm")
   })
 }
 

@@ -17,7 +17,7 @@ pub data Throughfall {
   gauges: Size,
   mm: Millimeters,     // their mean catch, rounded down to a millionth
   share: Percent,      // that mean as a share of the rain, which may be over 100
-  delay: Duration,     // their median wait from the start of the rain to their first click
+  delay: Duration,     // their median wait from the top gauge's first click to their own
   dripping: Duration,  // how long the last of them went on after the rain
 }
 

@@ -6,7 +6,7 @@ fn measured(rain: [Int], first: [Int], second: [Int] = [], third: [Int] = []) ->
     + clicks_at(:ground(0), first)
     + clicks_at(:ground(1), second)
     + clicks_at(:ground(2), third)
-  [storm] = storms.divide(clicks, 1h).storms else panic("the clicks make one storm")
+  [storm] = storms.divide(clicks, 1h, 10m).storms else panic("the clicks make one storm")
   no_clogs = Clogs { top: Timeline.new(), ground: List.filled(3, Timeline.new()) }
   measure(storm, plot_with([0.2, 0.2, 0.1]), no_clogs, 1h)
 }
@@ -33,6 +33,11 @@ test "with every gauge silent, the share is unknown" {
 test "a gauge that catches more than the top one counts in full" {
   expect measured([0, 10], [1, 2, 3, 4, 5, 6, 7]).throughfall
     == Throughfall { gauges: 1, mm: 1.4, share: 350, delay: 1m, dripping: 0s }
+}
+
+test "the delay is negative if the ground buckets filled first" {
+  expect measured([10], [8]).throughfall
+    == Throughfall { gauges: 1, mm: 0.2, share: 100, delay: -2m, dripping: 0s }
 }
 
 test "showers that are joined by their dripping are measured together" {

@@ -14,6 +14,7 @@ type Count = Int where 1 <= it <= 10
 data Burst { gauge: Which, start: Start, pause: Pause, count: Count }
 
 const gap = 60
+const lead = 10
 const last_minute = 1100
 const micrometers_per_tip = [200, 100, 500]
 
@@ -50,7 +51,7 @@ test "the survey matches a simple model" (bursts: List<Burst>) {
 
   var clicks = clicks_at(:top, minutes[3])
   for gauge in 0..3 { clicks.append(clicks_at(:ground(gauge), minutes[gauge])) }
-  found = survey.analyze(plot_with([0.2, 0.1, 0.5]), clicks, gap * 1m, Signature {})
+  found = survey.analyze(plot_with([0.2, 0.1, 0.5]), clicks, gap * 1m, lead * 1m, Signature {})
 
   var drips = List<Int>()
   for gauge in 0..3 {
@@ -59,8 +60,9 @@ test "the survey matches a simple model" (bursts: List<Burst>) {
 
   expected = model_storms(minutes[3], drips)
   expect found.measurements.size == expected.size
-  expect found.division.strays.size
-    == minutes.sum(own => own.count(at => not expected.any(((from, to)) => from <= at <= to)))
+  expect found.division.strays.size == minutes.sum(
+    own => own.count(at => not expected.any(((from, to)) => from - lead <= at <= to))
+  )
 
   for index, (from, to) in expected {
     storm = found.measurements[index]
@@ -71,7 +73,7 @@ test "the survey matches a simple model" (bursts: List<Burst>) {
 
     var micrometers = 0, delays = List<Int>(), dripping = 0
     for gauge in 0..3 {
-      own = between(minutes[gauge], from, to)
+      own = between(minutes[gauge], from - lead, to)
       if own.is_empty() or is_blocked(found.clogs.ground[gauge], from - gap, to + gap) { continue }
       micrometers += own.size * micrometers_per_tip[gauge]
       delays.push(own[0] - from)

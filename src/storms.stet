@@ -10,6 +10,7 @@ pub type Source =
 pub data Click { time: Moment, source: Source }
 
 // The span runs from the first click of the rain to the last click of the rain or its dripping.
+// Clicks on the ground may come before it, by up to the lead.
 pub data Storm { span: Span, clicks: List<Click> }
 
 pub data Division { storms: List<Storm>, strays: List<Click> }
@@ -17,7 +18,13 @@ pub data Division { storms: List<Storm>, strays: List<Click> }
 // The longest time without a click that doesn't end a storm.
 pub type Gap = Duration where it > 0s, "must be more than 0s"
 
-spec fn holds(span: Span, time: Moment) -> Bool { span.start <= time <= span.end }
+// Rain has been falling for a while when the top bucket first fills, and a bucket on the ground may
+// fill sooner. This is how much sooner.
+pub type Lead = Duration where it >= 0s, "can't be negative"
+
+spec fn holds(span: Span, lead: Duration, time: Moment) -> Bool {
+  span.start - time <= lead and time <= span.end
+}
 
 spec fn are_in_order(clicks: [Click]) -> Bool {
   every j in 0..clicks.size {
@@ -59,7 +66,7 @@ fn find_spans(clicks: [Click], gap: Gap) -> List<Span> {
   claim every span in result { clicks.has(Click { time: span.start, source: :top }) }
   claim every click in clicks {
     if click.source is :top {
-      any span in result { holds(span, click.time) }
+      any span in result { holds(span, 0s, click.time) }
     }
   }
 
@@ -75,7 +82,7 @@ fn find_spans(clicks: [Click], gap: Gap) -> List<Span> {
     invariant every span in spans { clicks.has(Click { time: span.start, source: :top }) }
     invariant every done in clicks[..at] {
       if done.source is :top {
-        any span in spans { holds(span, done.time) }
+        any span in spans { holds(span, 0s, done.time) }
       }
     }
 
@@ -94,17 +101,17 @@ fn find_spans(clicks: [Click], gap: Gap) -> List<Span> {
   spans
 }
 
-// Gives each click to the storm whose span holds it, whatever the order of clicks that tie.
-fn share_out(clicks: [Click], spans: [Span]) -> Division {
-  proved require are_in_order(clicks), are_apart(spans, 0s)
+// Gives each click to the storm whose span or lead holds it, whatever the order of clicks that tie.
+fn share_out(clicks: [Click], spans: [Span], lead: Lead) -> Division {
+  proved require are_in_order(clicks), are_apart(spans, lead)
   claim result.storms.size == spans.size
   claim every i, storm in result.storms { storm.span == spans[i] }
   claim every storm in result.storms {
-    every click in storm.clicks { holds(storm.span, click.time) }
+    every click in storm.clicks { holds(storm.span, lead, click.time) }
   }
 
   claim every stray in result.strays {
-    every span in spans { not holds(span, stray.time) }
+    every span in spans { not holds(span, lead, stray.time) }
   }
 
   claim every click: Click {
@@ -118,11 +125,11 @@ fn share_out(clicks: [Click], spans: [Span]) -> Division {
     invariant every i, storm in storms { storm.span == spans[i] }
     invariant every i in 0..current { at > 0 and spans[i].end < clicks[at - 1].time }
     invariant every storm in storms {
-      every done in storm.clicks { holds(storm.span, done.time) }
+      every done in storm.clicks { holds(storm.span, lead, done.time) }
     }
 
     invariant every stray in strays {
-      every span in spans { not holds(span, stray.time) }
+      every span in spans { not holds(span, lead, stray.time) }
     }
 
     invariant every each: Click {
@@ -135,7 +142,7 @@ fn share_out(clicks: [Click], spans: [Span]) -> Division {
       current += 1
     }
 
-    if current < spans.size and spans[current].start <= click.time {
+    if current < spans.size and spans[current].start - click.time <= lead {
       storms[current].clicks.push(click)
     } else {
       strays.push(click)
@@ -152,23 +159,25 @@ pub spec fn times_listed(click: Click, storms: [Storm], strays: [Click]) -> Int 
 }
 
 // The clicks may come in any order. The storms, their clicks and the strays are in order of time.
-pub fn divide(clicks: [Click], gap: Gap) -> Division {
+pub fn divide(clicks: [Click], gap: Gap, lead: Lead) -> Division {
+  require lead <= gap  // Otherwise two storms could both want a click.
+
   // No click is lost, made up or counted twice.
   claim every click: Click {
     times_listed(click, result.storms, result.strays) == copies(click, clicks)
   }
 
-  // A storm starts with rain, and holds only clicks from its own span.
+  // A storm starts with rain, and holds only clicks from its own span and lead.
   claim every storm in result.storms { clicks.has(Click { time: storm.span.start, source: :top }) }
   claim every storm in result.storms {
-    every click in storm.clicks { holds(storm.span, click.time) }
+    every click in storm.clicks { holds(storm.span, lead, click.time) }
   }
 
   // Rain is never stray, and nor is any click during a storm, or a drip within the gap after it.
   claim every stray in result.strays { stray.source is not :top }
   claim every stray in result.strays {
     every storm in result.storms {
-      not holds(storm.span, stray.time) and not is_cut_off(stray, storm.span, gap)
+      not holds(storm.span, lead, stray.time) and not is_cut_off(stray, storm.span, gap)
     }
   }
 
@@ -181,5 +190,5 @@ pub fn divide(clicks: [Click], gap: Gap) -> Division {
   claim every storm in result.storms { is_unbroken(storm.span, clicks, gap) }
 
   in_order = clicks.sorted_by(click => click.time)
-  share_out(in_order, find_spans(in_order, gap))
+  share_out(in_order, find_spans(in_order, gap), lead)
 }

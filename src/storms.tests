@@ -5,12 +5,12 @@ fn drip(at: Int) -> Click { Click { time: minute(at), source: :ground(0) } }
 
 // Returns each storm's first minute, last minute and number of clicks.
 fn outline(clicks: [Click]) -> List<(Int, Int, Int)> {
-  divide(clicks, 1h).storms.map(
+  divide(clicks, 1h, 5m).storms.map(
     storm => (storm.span.start.seconds() / 60, storm.span.end.seconds() / 60, storm.clicks.size)
   )
 }
 
-expect divide([], 1h) == Division { storms: [], strays: [] }
+expect divide([], 1h, 5m) == Division { storms: [], strays: [] }
 
 test "a pause longer than the gap ends a storm, and one of just the gap doesn't" {
   expect outline([rain(0), rain(60), rain(121)]) == [(0, 60, 2), (121, 121, 1)]
@@ -19,7 +19,7 @@ test "a pause longer than the gap ends a storm, and one of just the gap doesn't"
 test "dripping stays with its shower for as long as it goes on" {
   clicks = [rain(0), drip(50), drip(110), drip(170), drip(231)]
   expect outline(clicks) == [(0, 170, 4)]
-  expect divide(clicks, 1h).strays == [drip(231)]
+  expect divide(clicks, 1h, 5m).strays == [drip(231)]
 }
 
 test "showers whose dripping overlaps are one storm" {
@@ -28,9 +28,14 @@ test "showers whose dripping overlaps are one storm" {
 }
 
 test "clicks below the canopy don't start a storm" {
-  clicks = [drip(0), drip(9), rain(10)]
+  clicks = [drip(0), drip(4), rain(10)]
   expect outline(clicks) == [(10, 10, 1)]
-  expect divide(clicks, 1h).strays == [drip(0), drip(9)]
+  expect divide(clicks, 1h, 5m).strays == [drip(0), drip(4)]
+}
+
+test "a ground bucket that fills just before the top one belongs to the storm" {
+  expect outline([drip(4), drip(5), drip(9), rain(10)]) == [(10, 10, 3)]
+  expect divide([drip(9), rain(10)], 1h, 0s).strays == [drip(9)]
 }
 
 test "a drip that ties with the first rain belongs to the storm, in either order" {

@@ -3,7 +3,7 @@ import ./clogs { Clogs, Series, Signature, Stride }
 import ./measure { Measurement }
 import ./plot { Plot, TipSize }
 import ./spans { Timeline }
-import ./storms { Click, Division, Gap }
+import ./storms { Click, Division, Gap, Lead }
 
 pub data Survey {
   plot: Plot,
@@ -85,7 +85,9 @@ fn mark_if_clogged(click: Click, ground_clogs: [Timeline]) -> Click {
 }
 
 // Clogs on the ground are found first, since a storm's end can't be seen while a funnel ticks.
-pub fn analyze(plot: Plot, clicks: [Click], gap: Gap, signature: Signature) -> Survey {
+pub fn analyze(plot: Plot, clicks: [Click], gap: Gap, lead: Lead, signature: Signature) -> Survey {
+  require lead <= gap
+
   // Each click is listed once, with its mark if it has one.
   claim every click: Click {
     storms.times_listed(click, result.division.storms, result.division.strays)
@@ -95,7 +97,7 @@ pub fn analyze(plot: Plot, clicks: [Click], gap: Gap, signature: Signature) -> S
   records = records_of(plot, clicks)
   repeats = count_repeats(records.top) + records.ground.sum(times => count_repeats(times))
   ground_clogs = find_ground_clogs(plot, records, gap, signature)
-  division = storms.divide(clicks.map(click => mark_if_clogged(click, ground_clogs)), gap)
+  division = storms.divide(clicks.map(click => mark_if_clogged(click, ground_clogs)), gap, lead)
   all_clogs = Clogs { top: find_top_clogs(plot, division, gap, signature), ground: ground_clogs }
   measurements = division.storms.map(storm => measure.measure(storm, plot, all_clogs, gap))
   Survey { plot, gap, clogs: all_clogs, division, measurements, repeats }

@@ -4,7 +4,7 @@ import ./measure { Status }
 // Surveys two ground gauges whose buckets match the top one's, with a gap of an hour.
 fn surveyed(rain: [Int], first: [Int], second: [Int]) -> Survey {
   clicks = clicks_at(:top, rain) + clicks_at(:ground(0), first) + clicks_at(:ground(1), second)
-  analyze(plot_with([0.2, 0.2]), clicks, 1h, Signature {})
+  analyze(plot_with([0.2, 0.2]), clicks, 1h, 10m, Signature {})
 }
 
 fn Survey.statuses(self, gauge: Size) -> List<Status> {
@@ -29,13 +29,13 @@ test "with every funnel blocked, the share is unknown" {
 
 test "drizzle in a small bucket isn't a clog, though it's even between the top gauge's clicks" {
   clicks = clicks_at(:top, ticking(0, 1000, 100)) + clicks_at(:ground(0), ticking(5, 1100, 10))
-  survey = analyze(plot_with([0.02]), clicks, 2h, Signature {})
+  survey = analyze(plot_with([0.02]), clicks, 2h, 10m, Signature {})
   expect survey.statuses(0) == [:working]
 }
 
 test "a drip point that catches ten times the drizzle isn't a clog" {
   clicks = clicks_at(:top, ticking(0, 1000, 100)) + clicks_at(:ground(0), ticking(5, 1030, 10))
-  survey = analyze(plot_with([0.2]), clicks, 2h, Signature {})
+  survey = analyze(plot_with([0.2]), clicks, 2h, 10m, Signature {})
   expect survey.statuses(0) == [:working]
 }
 
