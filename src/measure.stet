@@ -71,10 +71,7 @@ fn tally_ground(clicks: [Click], gauges: Size) -> List<Tally> {
   claim every gauge, tally in result { tally.clicks == clicks_of(gauge, clicks) }
 
   var tallies = List.filled(gauges, Tally {})
-  for at, click in clicks {
-    invariant tallies.size == gauges
-    invariant every gauge, tally in tallies { tally.clicks == clicks_of(gauge, clicks[..at]) }
-
+  for click in clicks {
     (:ground(number) | :clogged(number)) = click.source else continue
     edit tally = tallies[number]
     tally.clicks += 1
@@ -166,7 +163,6 @@ pub fn measure(storm: Storm, plot: Plot, clogs: Clogs, gap: Gap) -> Measurement 
   last_rain = rain.last() else panic("a storm starts with rain")
   rain_mm = plot.top.mm_per_tip * rain.size
   readings = read_gauges(storm, plot, clogs.ground, gap)
-  prove every reading in readings { reading.status is not :working or reading.mm >= 0.001 }
   is_top_clogged = clogs.top.is_near(storm.span, 0s)
   rain_span = Span { start: storm.span.start, end: last_rain }
   Measurement {

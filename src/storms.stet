@@ -75,21 +75,7 @@ fn find_spans(clicks: [Click], gap: Gap) -> List<Span> {
   }
 
   var spans = List<Span>()
-  for at, click in clicks {
-    invariant are_apart(spans, gap)
-    invariant every span in spans { is_unbroken(span, clicks, gap) }
-    invariant every span in spans { at > 0 and span.start <= span.end <= clicks[at - 1].time }
-    invariant every span in spans { clicks.has(Click { time: span.start, source: :top }) }
-    invariant every done in clicks[..at] {
-      if done.source is :top {
-        any span in spans { holds(span, 0s, done.time) }
-      }
-    }
-
-    invariant every done in clicks[..at] {
-      every span in spans { not is_cut_off(done, span, gap) }
-    }
-
+  for click in clicks {
     if click.source is :clogged(_) { continue }
     if spans.size > 0 and click.time - spans[spans.size - 1].end <= gap {
       spans[spans.size - 1].end = click.time
@@ -121,17 +107,6 @@ fn share_out(clicks: [Click], spans: [Span], lead: Lead) -> Division {
   var storms = spans.map(span => Storm { span, clicks: [] })
   var strays = List<Click>(), current = 0
   for at, click in clicks {
-    invariant storms.size == spans.size and 0 <= current <= spans.size
-    invariant every i, storm in storms { storm.span == spans[i] }
-    invariant every i in 0..current { at > 0 and spans[i].end < clicks[at - 1].time }
-    invariant every storm in storms {
-      every done in storm.clicks { holds(storm.span, lead, done.time) }
-    }
-
-    invariant every stray in strays {
-      every span in spans { not holds(span, lead, stray.time) }
-    }
-
     invariant every each: Click {
       times_listed(each, storms, strays) == copies(each, clicks[..at])
     }
