@@ -4,10 +4,13 @@
 - **Is a ground gauge with no click in a light shower broken, or dry?** The clicks can't tell. The
   spec says that a silent gauge never counts as zero, so it's always left out. That makes the share
   of a very light storm too high, since only the wettest spots count.
+- **Is a gauge that stops partway through a storm silent?** Only one with no click at all is, so a
+  logger that dies in mid-storm counts with what it had caught.
 - **When has dripping ended?** The spec gives no time. A storm ends after two hours with no click,
-  and an option changes that.
+  and an option changes that. A gauge that leaks unevenly looks like dripping, and can join storms.
 - **How slow and how even is a clog?** The spec gives no numbers, and there were no field records to
-  fit them to. The defaults are a judgment, and options change them.
+  fit them to. The defaults are a judgment, and options change them. If the top funnel and a ground
+  one tick together, that looks like drizzle, and neither is found.
 
 ## Rules that must always hold
 1. Every click belongs to one storm or is listed as stray. None is lost or counted twice.
@@ -17,3 +20,23 @@
 5. A blocked funnel's ticking is recognized, and never joins two storms. Steady rain and dripping
    that dies away aren't taken for a clog.
 6. A row that can't be read stops the run, and is never skipped.
+
+## Other rules
+- A shower is a run of top clicks with no pause longer than the gap. Even one click makes a storm.
+- A lead that's longer than the gap is cut to the gap. A delay can be negative, by up to the lead.
+- A clog is followed both ways from its even stretch, while each pause is slow and within a factor
+  of two of the one beside it.
+- To look for a clog, a small bucket's clicks are taken as many at a time as come nearest to one top
+  bucket. The top gauge's are grouped in the same way, by the largest bucket on the ground.
+- The top gauge is only judged from a storm's first ground click on. If it was clogged, its rain is
+  still shown, and may be too low.
+- A clog's ticks during a storm or its lead belong to that storm, and the rest are stray.
+- The report joins a gauge's strays in one row while they have the same cause and no pause longer
+  than the gap.
+- `--csv gauges` gives no depth or delay for a clogged or silent gauge.
+- Rows with the same gauge and time all count, with a warning on standard error.
+- Plain and zoned times can't be mixed in a run. A plain time may leave out its seconds.
+- Files are UTF-8. Extra columns, blank lines and spaces around a cell are ignored. Case matters in a
+  gauge's name, but not in a heading or a position.
+- A bucket holds from 0.001 to 100 mm, with at most six decimals.
+- Depths are printed to three decimals, and shares and minutes to one.
