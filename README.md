@@ -68,7 +68,9 @@ if output was lost.
 
 ## What's only tested
 Recognizing clogs, the delay, the dripping, the count of showers, reading the files and writing the
-output. Besides examples, the tests compare with a slow model on generated clicks, and run the built
-program on 300 simulated storms with known faults. It hasn't been tried on field records.
+output. Dividing and measuring are proved separately, so passing each the right options, storms and
+clogs is only tested too. Besides examples, the tests compare with a slow model on generated clicks,
+and run the built program on 300 simulated storms with known faults. It hasn't been tried on field
+records.
 
 Ten million clicks take about two seconds and 700 MB.

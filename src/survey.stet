@@ -76,6 +76,12 @@ fn mark_if_clogged(click: Click, ground_clogs: [Timeline]) -> Click {
   claim result.time == click.time
   claim result == click or (click.source is :ground(number) and result.source == :clogged(number))
 
+  // Every tick of a clog is marked, and no other click is.
+  claim if click.source is :ground(number) {
+    (result.source is :clogged(_))
+      == any clog in ground_clogs[number].spans { clog.start <= click.time <= clog.end }
+  }
+
   if click.source is :ground(number)
       and ground_clogs[number].is_near(spans.instant(click.time), 0s) {
     Click { ..click, source: :clogged(number) }
