@@ -10,7 +10,9 @@
   and an option changes that. A gauge that leaks unevenly looks like dripping, and can join storms.
 - **How slow and how even is a clog?** The spec gives no numbers, and there were no field records to
   fit them to. The defaults are a judgment, and options change them. If the top funnel and a ground
-  one tick together, that looks like drizzle, and neither is found.
+  one tick together, that looks like drizzle, and only one that outlasts the other is found.
+- **Whose rain is a blocked top funnel letting through?** Its ticks can't show where one storm's
+  water ends, so each goes to the latest storm. The total is kept, but its split is a guess.
 
 ## Rules that must always hold
 1. Every click belongs to one storm or is listed as stray. None is lost or counted twice.
@@ -23,14 +25,16 @@
 
 ## Other rules
 - A shower is a run of top clicks with no pause longer than the gap. Even one click makes a storm.
+- A top clog's first tick can start a storm, and its later ones can't.
 - A lead that's longer than the gap is cut to the gap. A delay can be negative, by up to the lead.
 - A clog is followed both ways from its even stretch, while each pause is slow and within a factor
   of two of the one beside it.
 - To look for a clog, a small bucket's clicks are taken as many at a time as come nearest to one top
   bucket. The top gauge's are grouped in the same way, by the largest bucket on the ground.
 - The top gauge is only judged from a storm's first ground click on. If it was clogged, its rain is
-  still shown, and may be too low.
-- A clog's ticks during a storm or its lead belong to that storm, and the rest are stray.
+  still shown, and may be far off, or even zero.
+- A clog's ticks during a storm or its lead belong to that storm. A ground clog's other ticks are
+  stray. A top clog's count as rain of the storm before them, but don't add to its length.
 - The report joins a gauge's strays in one row while they have the same cause and no pause longer
   than the gap.
 - `--csv gauges` gives no depth or delay for a clogged or silent gauge.

@@ -95,7 +95,7 @@ test "a storm has no share if the top funnel was blocked" with scenarios {
 
     Storms (depths in mm, times in minutes)
     Storm  Start                Length  Showers   Rain  Ground  Share  Delay  Dripping  Gauges
-        1  2026-06-01 06:00:00   120.0        1  1.400       -      -      -         -     0/2
+        1  2026-06-01 06:00:00     5.0        1  1.400       -      -      -         -     0/2
 
     Left out of the averages
     Storm  Gauges

@@ -150,7 +150,7 @@ pub fn measure(storm: Storm, plot: Plot, clogs: Clogs, gap: Gap) -> Measurement 
 
   // There's an average just when there's something to make it from.
   claim result.is_top_clogged == any clog in clogs.top.spans {
-    clog.start <= storm.span.end and storm.span.start <= clog.end
+    storm.span.start - clog.end <= gap and clog.start - storm.span.end <= gap
   }
 
   claim (result.throughfall is not none)
@@ -160,17 +160,22 @@ pub fn measure(storm: Storm, plot: Plot, clogs: Clogs, gap: Gap) -> Measurement 
   claim if result.throughfall is some(found) { found.mm >= 0.001 }
 
   rain = storm.clicks.filter(click => click.source is :top).map(click => click.time)
-  last_rain = rain.last() else panic("a storm starts with rain")
   rain_mm = plot.top.mm_per_tip * rain.size
   readings = read_gauges(storm, plot, clogs.ground, gap)
-  is_top_clogged = clogs.top.is_near(storm.span, 0s)
-  rain_span = Span { start: storm.span.start, end: last_rain }
+  is_top_clogged = clogs.top.is_near(storm.span, gap)
+  throughfall = if is_top_clogged {
+    none
+  } else {
+    last_rain = rain.last() else panic("a storm starts at the top unless that funnel is blocked")
+    throughfall_of(readings, Span { start: storm.span.start, end: last_rain }, rain_mm)
+  }
+
   Measurement {
     span: storm.span,
     showers: spans.runs_of(rain, gap).spans.size,
     rain_mm,
     is_top_clogged,
-    throughfall: if is_top_clogged { none } else { throughfall_of(readings, rain_span, rain_mm) },
     readings,
+    throughfall,
   }
 }

@@ -23,11 +23,18 @@ fn is_blocked(timeline: Timeline, from: Int, to: Int) -> Bool {
 }
 
 // Returns the first and last minute of each storm.
-fn model_storms(rain: [Int], drips: [Int]) -> List<(Int, Int)> {
+fn model_storms(rain: [Int], drips: [Int], top_clogs: Timeline) -> List<(Int, Int)> {
   var found = List<(Int, Int)>(), start: Int? = none, quiet = 0
   for now in 0..=last_minute {
-    if start is none and rain.has(now) { start = now }
-    quiet = if rain.has(now) or drips.has(now) { 0 } else { quiet + 1 }
+    is_top_blocked = is_blocked(top_clogs, now, now)
+    is_raining = if is_top_blocked {
+      drips.has(now) or top_clogs.spans.any(clog => clog.start == minute(now))
+    } else {
+      rain.has(now)
+    }
+
+    quiet = if drips.has(now) or (rain.has(now) and not is_top_blocked) { 0 } else { quiet + 1 }
+    if start is none and is_raining { (start, quiet) = (now, 0) }
     if start is some(first) and quiet == gap {
       found.push((first, now - gap))
       start = none
@@ -58,18 +65,19 @@ test "the survey matches a simple model" (bursts: List<Burst>) {
     drips.append(minutes[gauge].filter(at => not is_blocked(found.clogs.ground[gauge], at, at)))
   }
 
-  expected = model_storms(minutes[3], drips)
+  expected = model_storms(minutes[3], drips, found.clogs.top)
   expect found.measurements.size == expected.size
-  expect found.division.strays.size == minutes.sum(
+  expect found.division.strays.size == minutes[..3].sum(
     own => own.count(at => not expected.any(((from, to)) => from - lead <= at <= to))
   )
 
   for index, (from, to) in expected {
     storm = found.measurements[index]
-    rain = between(minutes[3], from, to)
+    until_next = (expected.get(index + 1)?.0 else last_minute) - lead - 1
+    rain = between(minutes[3], from - lead, until_next)
     expect (storm.span.start, storm.span.end) == (minute(from), minute(to))
     expect storm.rain_mm.units == rain.size * 200_000
-    expect storm.showers == model_storms(rain, []).size
+    expect storm.showers == model_storms(rain, [], Timeline.new()).size
 
     var micrometers = 0, delays = List<Int>(), dripping = 0
     for gauge in 0..3 {
@@ -80,7 +88,7 @@ test "the survey matches a simple model" (bursts: List<Burst>) {
       dripping = max(dripping, own[own.size - 1] - rain[rain.size - 1])
     }
 
-    if delays.is_empty() or is_blocked(found.clogs.top, from, to) {
+    if delays.is_empty() or is_blocked(found.clogs.top, from - gap, to + gap) {
       expect storm.throughfall is none
       continue
     }

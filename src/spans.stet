@@ -42,3 +42,15 @@ pub fn Timeline.is_near(self, span: Span, margin: Duration) -> Bool {
   first_not_over = @spans.partition_point(each => span.start - each.end > margin)
   @spans.get(first_not_over) is some(next) and next.start - span.end <= margin
 }
+
+pub spec fn covers(spans: [Span], time: Moment) -> Bool {
+  any span in spans { span.start <= time <= span.end }
+}
+
+pub fn Timeline.span_at(self, time: Moment) -> Span? {
+  claim (result is not none) == covers(@spans, time)
+  claim every span in @spans { (result == span) == (span.start <= time <= span.end) }
+
+  span = try @spans.get(@spans.partition_point(each => each.end < time))
+  if span.start <= time { span } else { none }
+}

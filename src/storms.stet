@@ -1,5 +1,5 @@
 // Divides clicks into storms and strays.
-import ./spans { Span }
+import ./spans { Span, Timeline, covers }
 
 // The gauge that a click came from. Those below the canopy are numbered from 0.
 pub type Source =
@@ -10,7 +10,8 @@ pub type Source =
 pub data Click { time: Moment, source: Source }
 
 // The span runs from the first click of the rain to the last click of the rain or its dripping.
-// Clicks on the ground may come before it, by up to the lead.
+// Clicks on the ground may come before it, by up to the lead. A blocked top funnel lets the storm's
+// rain through long afterwards, so its ticks may come after it.
 pub data Storm { span: Span, clicks: List<Click> }
 
 pub data Division { storms: List<Storm>, strays: List<Click> }
@@ -38,12 +39,37 @@ spec fn are_apart(spans: [Span], gap: Duration) -> Bool {
   }
 }
 
+// Whether a click shows water falling, and isn't the tick of a blocked funnel, above or below.
+spec fn is_rain_or_drip(click: Click, top_clogs: [Span]) -> Bool {
+  match click.source {
+    :top => not covers(top_clogs, click.time)
+    :ground(_) => true
+    :clogged(_) => false
+  }
+}
+
+// A clog's first tick shows that it has rained, but its later ones don't. While the top funnel is
+// blocked, only the ground can show a new shower.
+spec fn is_sign_of_rain(click: Click, top_clogs: [Span]) -> Bool {
+  match click.source {
+    :top => not any clog in top_clogs { clog.start < click.time <= clog.end }
+    :ground(_) => covers(top_clogs, click.time)
+    :clogged(_) => false
+  }
+}
+
+spec fn starts_with_rain(span: Span, clicks: [Click], top_clogs: [Span]) -> Bool {
+  any click in clicks {
+    click.time == span.start and is_sign_of_rain(click, top_clogs)
+  }
+}
+
 // From any time before the span's end, the wait for its next rain or drip is at most the gap.
-spec fn is_unbroken(span: Span, clicks: [Click], gap: Duration) -> Bool {
+spec fn is_unbroken(span: Span, clicks: [Click], top_clogs: [Span], gap: Duration) -> Bool {
   every time: Moment {
     if span.start <= time < span.end {
       any click in clicks {
-        click.source is not :clogged(_)
+        is_rain_or_drip(click, top_clogs)
           and time < click.time <= span.end
           and click.time - time <= gap
       }
@@ -52,34 +78,57 @@ spec fn is_unbroken(span: Span, clicks: [Click], gap: Duration) -> Bool {
 }
 
 // Whether rain or a drip comes after the span, and soon enough that it should be part of it.
-spec fn is_cut_off(click: Click, span: Span, gap: Duration) -> Bool {
-  click.source is not :clogged(_) and span.end < click.time and click.time - span.end <= gap
+spec fn is_cut_off(click: Click, span: Span, top_clogs: [Span], gap: Duration) -> Bool {
+  is_rain_or_drip(click, top_clogs) and span.end < click.time and click.time - span.end <= gap
+}
+
+fn keeps_storm_going(click: Click, top_clogs: Timeline) -> Bool {
+  claim result == is_rain_or_drip(click, top_clogs.spans)
+
+  match click.source {
+    :top => top_clogs.span_at(click.time) is none
+    :ground(_) => true
+    :clogged(_) => false
+  }
+}
+
+fn starts_storm(click: Click, top_clogs: Timeline) -> Bool {
+  claim result == is_sign_of_rain(click, top_clogs.spans)
+
+  clog = top_clogs.span_at(click.time)
+  match click.source {
+    :top => clog is none or clog?.start == click.time
+    :ground(_) => clog is not none
+    :clogged(_) => false
+  }
 }
 
 // Only rain starts a storm, but a click from above or below keeps it going. So a shower that begins
 // while the last one is still dripping joins that storm. A blocked funnel can tick for days, so it
 // has no say.
-fn find_spans(clicks: [Click], gap: Gap) -> List<Span> {
+fn find_spans(clicks: [Click], top_clogs: Timeline, gap: Gap) -> List<Span> {
   proved require are_in_order(clicks)
   claim are_apart(result, gap)
-  claim every span in result { span.start <= span.end and is_unbroken(span, clicks, gap) }
-  claim every span in result { clicks.has(Click { time: span.start, source: :top }) }
+  claim every span in result {
+    span.start <= span.end and is_unbroken(span, clicks, top_clogs.spans, gap)
+  }
+
+  claim every span in result { starts_with_rain(span, clicks, top_clogs.spans) }
   claim every click in clicks {
-    if click.source is :top {
+    if is_sign_of_rain(click, top_clogs.spans) and is_rain_or_drip(click, top_clogs.spans) {
       any span in result { holds(span, 0s, click.time) }
     }
   }
 
   claim every click in clicks {
-    every span in result { not is_cut_off(click, span, gap) }
+    every span in result { not is_cut_off(click, span, top_clogs.spans, gap) }
   }
 
   var spans = List<Span>()
   for click in clicks {
-    if click.source is :clogged(_) { continue }
     if spans.size > 0 and click.time - spans[spans.size - 1].end <= gap {
-      spans[spans.size - 1].end = click.time
-    } else if click.source is :top {
+      if keeps_storm_going(click, top_clogs) { spans[spans.size - 1].end = click.time }
+    } else if starts_storm(click, top_clogs) {
       spans.push(Span { start: click.time, end: click.time })
     }
   }
@@ -87,17 +136,29 @@ fn find_spans(clicks: [Click], gap: Gap) -> List<Span> {
   spans
 }
 
+// Whether a click at the top comes after this span, and before any later one or its lead.
+spec fn trails(click: Click, span: Span, spans: [Span], lead: Duration) -> Bool {
+  click.source is :top and span.end < click.time and every later in spans {
+    if later.start > span.end { later.start - click.time > lead }
+  }
+}
+
 // Gives each click to the storm whose span or lead holds it, whatever the order of clicks that tie.
+// A top click between storms is rain that a blocked funnel held back from the earlier one.
 fn share_out(clicks: [Click], spans: [Span], lead: Lead) -> Division {
   proved require are_in_order(clicks), are_apart(spans, lead)
+  proved require every span in spans { span.start <= span.end }
   claim result.storms.size == spans.size
   claim every i, storm in result.storms { storm.span == spans[i] }
   claim every storm in result.storms {
-    every click in storm.clicks { holds(storm.span, lead, click.time) }
+    every click in storm.clicks {
+      clicks.has(click)
+        and (holds(storm.span, lead, click.time) or trails(click, storm.span, spans, lead))
+    }
   }
 
   claim every stray in result.strays {
-    every span in spans { not holds(span, lead, stray.time) }
+    stray.source is not :top and every span in spans { not holds(span, lead, stray.time) }
   }
 
   claim every click: Click {
@@ -119,6 +180,8 @@ fn share_out(clicks: [Click], spans: [Span], lead: Lead) -> Division {
 
     if current < spans.size and spans[current].start - click.time <= lead {
       storms[current].clicks.push(click)
+    } else if click.source is :top {
+      storms[current - 1].clicks.push(click)
     } else {
       strays.push(click)
     }
@@ -134,7 +197,13 @@ pub spec fn times_listed(click: Click, storms: [Storm], strays: [Click]) -> Int 
 }
 
 // The clicks may come in any order. The storms, their clicks and the strays are in order of time.
-pub fn divide(clicks: [Click], gap: Gap, lead: Lead) -> Division {
+// `top_clogs` is when the top funnel was blocked.
+pub fn divide(
+  clicks: [Click],
+  gap: Gap,
+  lead: Lead,
+  top_clogs: Timeline = Timeline.new(),
+) -> Division {
   require lead <= gap  // Otherwise two storms could both want a click.
 
   // No click is lost, made up or counted twice.
@@ -142,17 +211,26 @@ pub fn divide(clicks: [Click], gap: Gap, lead: Lead) -> Division {
     times_listed(click, result.storms, result.strays) == copies(click, clicks)
   }
 
-  // A storm starts with rain, and holds only clicks from its own span and lead.
-  claim every storm in result.storms { clicks.has(Click { time: storm.span.start, source: :top }) }
+  // A storm starts with rain. It holds only clicks from its own span and lead, and the ticks of a
+  // blocked top funnel that come before the next storm.
+  claim every storm in result.storms { starts_with_rain(storm.span, clicks, top_clogs.spans) }
   claim every storm in result.storms {
-    every click in storm.clicks { holds(storm.span, lead, click.time) }
+    every click in storm.clicks {
+      holds(storm.span, lead, click.time)
+        or (covers(top_clogs.spans, click.time)
+          and trails(click, storm.span, result.storms.map(each => each.span), lead))
+    }
   }
 
   // Rain is never stray, and nor is any click during a storm, or a drip within the gap after it.
-  claim every stray in result.strays { stray.source is not :top }
+  claim every stray in result.strays {
+    stray.source is not :top and not is_sign_of_rain(stray, top_clogs.spans)
+  }
+
   claim every stray in result.strays {
     every storm in result.storms {
-      not holds(storm.span, lead, stray.time) and not is_cut_off(stray, storm.span, gap)
+      not holds(storm.span, lead, stray.time)
+        and not is_cut_off(stray, storm.span, top_clogs.spans, gap)
     }
   }
 
@@ -162,8 +240,8 @@ pub fn divide(clicks: [Click], gap: Gap, lead: Lead) -> Division {
   }
 
   // Showers with a longer quiet between them stay apart, even if a blocked funnel ticks through it.
-  claim every storm in result.storms { is_unbroken(storm.span, clicks, gap) }
+  claim every storm in result.storms { is_unbroken(storm.span, clicks, top_clogs.spans, gap) }
 
   in_order = clicks.sorted_by(click => click.time)
-  share_out(in_order, find_spans(in_order, gap), lead)
+  share_out(in_order, find_spans(in_order, top_clogs, gap), lead)
 }

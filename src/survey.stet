@@ -90,7 +90,8 @@ fn mark_if_clogged(click: Click, ground_clogs: [Timeline]) -> Click {
   }
 }
 
-// Clogs on the ground are found first, since a storm's end can't be seen while a funnel ticks.
+// Clogs on the ground are found first, since a storm's end can't be seen while a funnel ticks. The
+// top gauge is judged in the storms that this gives, which are divided again if it was blocked.
 pub fn analyze(plot: Plot, clicks: [Click], gap: Gap, lead: Lead, signature: Signature) -> Survey {
   require lead <= gap
 
@@ -103,8 +104,12 @@ pub fn analyze(plot: Plot, clicks: [Click], gap: Gap, lead: Lead, signature: Sig
   records = records_of(plot, clicks)
   repeats = count_repeats(records.top) + records.ground.sum(times => count_repeats(times))
   ground_clogs = find_ground_clogs(plot, records, gap, signature)
-  division = storms.divide(clicks.map(click => mark_if_clogged(click, ground_clogs)), gap, lead)
-  all_clogs = Clogs { top: find_top_clogs(plot, division, gap, signature), ground: ground_clogs }
+  marked = clicks.map(click => mark_if_clogged(click, ground_clogs))
+  var division = storms.divide(marked, gap, lead)
+  top_clogs = find_top_clogs(plot, division, gap, signature)
+  if not top_clogs.spans.is_empty() { division = storms.divide(marked, gap, lead, top_clogs) }
+
+  all_clogs = Clogs { top: top_clogs, ground: ground_clogs }
   measurements = division.storms.map(storm => measure.measure(storm, plot, all_clogs, gap))
   Survey { plot, gap, clogs: all_clogs, division, measurements, repeats }
 }

@@ -52,3 +52,41 @@ test "drizzle that the leaves hold, or let through slowly, isn't a clog at the t
   expect surveyed(ticking(0, 200, 10), [150, 190], []).top_was_clogged() == [false]
   expect surveyed(ticking(0, 200, 10), [30, 85, 140, 195], []).top_was_clogged() == [false]
 }
+
+// Returns each storm's first minute, last minute and number of top clicks.
+fn Survey.outline(self) -> List<(Int, Int, Int)> {
+  @division.storms.map(
+    storm => (
+      storm.span.start.seconds() / 60,
+      storm.span.end.seconds() / 60,
+      storm.clicks.count(click => click.source is :top),
+    )
+  )
+}
+
+test "a blocked top funnel doesn't join two storms, and none of its rain is lost" {
+  drips = [1, 2, 3, 5, 9, 15, 30, 800, 801, 803, 807, 820]
+  clicks = clicks_at(:top, ticking(0, 900, 10)) + clicks_at(:ground(0), drips)
+  survey = analyze(plot_with([0.2]), clicks, 2h, 10m, Signature {})
+  expect survey.outline() == [(0, 30, 79), (800, 820, 12)]
+  expect survey.top_was_clogged() == [true, true]
+  expect survey.division.strays == []
+}
+
+test "a storm just after the top funnel was cleared is its own, and a later one has a share" {
+  survey = surveyed(ticking(0, 200, 10) + [230, 231, 600], [2, 4, 233, 602], [])
+  expect survey.outline() == [(0, 4, 21), (230, 233, 2), (600, 602, 1)]
+  expect survey.top_was_clogged() == [true, true, false]
+}
+
+test "a top funnel that ticks evenly from its very first click still starts a storm" {
+  survey = surveyed(ticking(0, 200, 10), [-1], [])
+  expect survey.outline() == [(0, 0, 21)]
+  expect survey.top_was_clogged() == [true]
+}
+
+test "a storm may fall between two ticks of the top funnel" {
+  survey = surveyed(ticking(0, 240, 40) + [320, 425, 480], [0, 280], [370, 432])
+  expect survey.outline() == [(0, 0, 7), (280, 280, 1), (370, 370, 0), (432, 432, 2)]
+  expect survey.top_was_clogged() == [true, true, true, true]
+}
