@@ -74,17 +74,17 @@ fn Series.follow_on(self, last: Size, signature: Signature) -> Size {
 // Returns the spans in which the funnel was blocked. `rain` is when other gauges show rain.
 pub fn find(series: Series, rain: Timeline, signature: Signature) -> Timeline {
   times = series.times
-  var blocked = Timeline.new(), at = 0, last_tick = 0
-  while at < times.size {
-    if series.even_stretch(at, signature) is some(even_until)
-        and not rain.is_near(Span { start: times[at], end: times[even_until] }, 0s) {
-      first_tick = series.follow_back(at, last_tick, signature)
-      last_tick = series.follow_on(even_until, signature)
-      blocked.add(Span { start: times[first_tick], end: times[last_tick] }, 0s)
-      at = last_tick
-    } else {
-      at += 1
-    }
+  var blocked = Timeline.new(), last_tick = 0
+
+  // Clicks inside a clog are tried too. With a stride, a stretch from one may reach past its end.
+  for at in 0..times.size {
+    even_until = series.even_stretch(at, signature) else continue
+    if even_until <= last_tick { continue }
+    if rain.is_near(Span { start: times[at], end: times[even_until] }, 0s) { continue }
+
+    first_tick = series.follow_back(max(at, last_tick), last_tick, signature)
+    last_tick = series.follow_on(even_until, signature)
+    blocked.add(Span { start: times[first_tick], end: times[last_tick] }, 0s)
   }
 
   blocked

@@ -59,4 +59,8 @@ test "a small bucket is judged by the water that a large one holds" {
   expect found(ticking(5, 105, 10), rain: [0, 110], stride: 10) == []
 }
 
+test "a stumble between two large buckets' worth of clicks doesn't cut a clog short" {
+  expect found(ticking(0, 160, 10) + [179, 180, 181, 200, 210, 220], stride: 2) == [(0, 220)]
+}
+
 test "the same click many times over isn't a clog" { expect found(List.filled(20, 7)) == [] }
