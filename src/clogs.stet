@@ -2,7 +2,9 @@
 //
 // Steady drizzle ticks evenly too, so the ticking has to go on while nothing feeds it. Leaves drip
 // without rain too, but their pauses soon lengthen, and a funnel's hardly do.
-import ./spans { Span, Timeline }
+import ./spans { Span, Timeline, covers, overlaps }
+
+part proofs/clogs
 
 pub type PositiveDuration = Duration where it > 0s, "must be more than 0s"
 pub type Spread = Int where 0 <= it <= 100
@@ -25,6 +27,42 @@ const min_pauses = 5
 pub data Series { times: [Moment], stride: Stride }
 pub type Stride = Size where it >= 1
 
+// The time from one click to another in microseconds, or 0 if there's no such click.
+spec fn wait(series: Series, from: Int, to: Int) -> Int {
+  if 0 <= from <= to < series.times.size {
+    series.times[to].micros() - series.times[from].micros()
+  } else {
+    0
+  }
+}
+
+spec fn pause(series: Series, from: Int) -> Int { wait(series, from, from + series.stride) }
+
+// Some pauses in a row, from the click at `first` to the one at `last`.
+pub spec data Stretch { first: Int, last: Int, pauses: Int }
+
+spec fn stretch_of(series: Series, first: Int, last: Int) -> Stretch {
+  Stretch { first, last, pauses: (last - first) / series.stride }
+}
+
+spec fn nth_pause(series: Series, first: Int, n: Int) -> Int {
+  pause(series, first + n * series.stride)
+}
+
+pub spec fn is_slow_and_even(series: Series, stretch: Stretch, signature: Signature) -> Bool {
+  0 <= stretch.first < stretch.last < series.times.size
+    and stretch.last == stretch.first + stretch.pauses * series.stride
+    and stretch.pauses >= 5
+    and wait(series, stretch.first, stretch.last) >= signature.min_length.micros()
+    and every i in 0..stretch.pauses {
+      nth_pause(series, stretch.first, i) >= signature.min_pause.micros()
+        and every j in 0..stretch.pauses {
+          nth_pause(series, stretch.first, i) * 100
+            <= nth_pause(series, stretch.first, j) * (100 + signature.spread)
+        }
+    }
+}
+
 fn Series.pause_after(self, at: Int) -> Duration? {
   (try @times.get(at + @stride)) - (try @times.get(at))
 }
@@ -32,12 +70,42 @@ fn Series.pause_after(self, at: Int) -> Duration? {
 // Returns the last click of the shortest stretch from `first` that's long enough to judge, if that
 // stretch is slow and even.
 fn Series.even_stretch(self, first: Size, signature: Signature) -> Size? {
+  proved require @times.is_sorted()
+  claim if result is some(end) {
+    is_slow_and_even(self, stretch_of(self, first, end), signature)
+  }
+
+  claim every stretch: Stretch {
+    if stretch.first == first and is_slow_and_even(self, stretch, signature) {
+      result is some(end) and end <= stretch.last
+    }
+  }
+
   var last = first, pauses = 0
   var shortest = try @pause_after(first), longest = shortest
   while pauses < min_pauses or @times[last] - @times[first] < signature.min_length {
-    pause = try @pause_after(last)
-    shortest = min(shortest, pause)
-    longest = max(longest, pause)
+    invariant pauses >= 0 and last == first + pauses * @stride and last < @times.size
+    invariant every i in 0..pauses {
+      shortest.micros() <= nth_pause(self, first, i) <= longest.micros()
+    }
+
+    invariant any i in 0..max(pauses, 1) { nth_pause(self, first, i) == shortest.micros() }
+    invariant any i in 0..max(pauses, 1) { nth_pause(self, first, i) == longest.micros() }
+    invariant pauses == 0
+      or (shortest >= signature.min_pause
+        and longest.micros() * 100 <= shortest.micros() * (100 + signature.spread))
+
+    prove every stretch: Stretch {
+      if stretch.first == first and is_slow_and_even(self, stretch, signature) {
+        pauses < stretch.pauses
+          and last + @stride <= stretch.last
+          and nth_pause(self, first, pauses) == pause(self, last)
+      }
+    }
+
+    next = try @pause_after(last)
+    shortest = min(shortest, next)
+    longest = max(longest, next)
     if shortest < signature.min_pause { return none }
     if i128(longest.micros()) * 100 > i128(shortest.micros()) * (100 + signature.spread) {
       return none
@@ -47,44 +115,197 @@ fn Series.even_stretch(self, first: Size, signature: Signature) -> Size? {
     pauses += 1
   }
 
+  prove is_slow_and_even(self, Stretch { first, last, pauses }, signature)
   last
+}
+
+spec fn is_in_step(pause_micros: Int, known_micros: Int, signature: Signature) -> Bool {
+  pause_micros >= signature.min_pause.micros()
+    and max(pause_micros, known_micros) <= 2 * min(pause_micros, known_micros)
+}
+
+// Whether a clog that starts at this click takes in the click before it too.
+spec fn ticks_before(series: Series, at: Int, signature: Signature) -> Bool {
+  is_in_step(pause(series, at - 1), pause(series, at - 1 + series.stride), signature)
+}
+
+// Whether a clog that ends at this click takes in the click after it too.
+spec fn ticks_after(series: Series, at: Int, signature: Signature) -> Bool {
+  next = at + 1 - series.stride
+  is_in_step(pause(series, next), pause(series, next - series.stride), signature)
 }
 
 // A funnel's pace drifts as it fills and empties. So once it's known to be blocked, a slow pause
 // only has to be within a factor of two of the known one beside it.
 fn Series.keeps_pace(self, at: Int, known_at: Int, signature: Signature) -> Bool {
-  pause = @pause_after(at) else return false
+  proved require @times.is_sorted()
+  claim result == is_in_step(pause(self, at), pause(self, known_at), signature)
+
+  next = @pause_after(at) else return false
   known = @pause_after(known_at) else panic("the known pause is inside the clog")
-  pause >= signature.min_pause and pause <= known * 2 and known <= pause * 2
+  next >= signature.min_pause and next <= known * 2 and known <= next * 2
 }
 
 // Follows the ticking back from `first`, but not past `limit`.
 fn Series.follow_back(self, first: Size, limit: Size, signature: Signature) -> Size {
+  proved require @times.is_sorted(), limit <= first
+  claim limit <= result <= first and (result == limit or not ticks_before(self, result, signature))
+  claim every i in result + 1..first + 1 { ticks_before(self, i, signature) }
+
   var at = first
   while at > limit and @keeps_pace(at - 1, at - 1 + @stride, signature) { at -= 1 }
   at
 }
 
 fn Series.follow_on(self, last: Size, signature: Signature) -> Size {
+  proved require @times.is_sorted(), last < @times.size
+  claim last <= result < @times.size and not ticks_after(self, result, signature)
+  claim every i in last..result { ticks_after(self, i, signature) }
+
   var at = last
   while @keeps_pace(at + 1 - @stride, at + 1 - 2 * @stride, signature) { at += 1 }
   at
 }
 
+spec fn is_dry_ticking(
+  series: Series,
+  stretch: Stretch,
+  rain: [Span],
+  signature: Signature,
+) -> Bool {
+  is_slow_and_even(series, stretch, signature)
+    and not overlaps(rain, series.times[stretch.first], series.times[stretch.last])
+}
+
+// A stretch of ticking, followed back to the click at `from` and on to the one at `to`.
+spec data Followed { from: Int, stretch: Stretch, to: Int }
+
+spec fn is_followed(series: Series, followed: Followed, signature: Signature) -> Bool {
+  0 <= followed.from <= followed.stretch.first
+    and followed.stretch.last <= followed.to < series.times.size
+    and every i in followed.from + 1..followed.stretch.first + 1 {
+      ticks_before(series, i, signature)
+    }
+    and every i in followed.stretch.last..followed.to { ticks_after(series, i, signature) }
+}
+
+spec fn is_explained(time: Moment, series: Series, rain: [Span], signature: Signature) -> Bool {
+  any followed: Followed {
+    is_dry_ticking(series, followed.stretch, rain, signature)
+      and is_followed(series, followed, signature)
+      and series.times[followed.from] <= time <= series.times[followed.to]
+  }
+}
+
+// Whether the clog holds as much of the stretch as it takes to judge it. With no stride, it holds
+// all of it.
+spec fn takes_in(clog: Span, stretch: Stretch, series: Series, signature: Signature) -> Bool {
+  clog.start <= series.times[stretch.first]
+    and clog.end - series.times[stretch.first] >= signature.min_length
+    and series.times[stretch.first + 5 * series.stride] <= clog.end
+    and (series.stride > 1 or series.times[stretch.last] <= clog.end)
+}
+
+spec fn is_whole(clog: Span, series: Series, signature: Signature) -> Bool {
+  (any i, time in series.times {
+    time == clog.start and not ticks_before(series, i, signature)
+  })
+    and (any i, time in series.times { time == clog.end and not ticks_after(series, i, signature) })
+}
+
+spec fn is_always_raining(series: Series, rain: [Span], signature: Signature) -> Bool {
+  every time in series.times {
+    any shower in rain {
+      time <= shower.end and shower.start - time <= signature.min_length
+    }
+  }
+}
+
+// Whether the pauses keep lengthening, by more than the spread in any five.
+spec fn is_dying_away(series: Series, signature: Signature) -> Bool {
+  every at in 0..series.times.size - 5 * series.stride {
+    pause(series, at + 4 * series.stride) * 100 > pause(series, at) * (100 + signature.spread)
+  }
+}
+
 // Returns the spans in which the funnel was blocked. `rain` is when other gauges show rain.
 pub fn find(series: Series, rain: Timeline, signature: Signature) -> Timeline {
+  proved require series.times.is_sorted()
+
+  // Slow, even ticking with no rain is never missed.
+  claim every stretch: Stretch {
+    if is_dry_ticking(series, stretch, rain.spans, signature) {
+      any clog in result.spans { takes_in(clog, stretch, series, signature) }
+    }
+  }
+
+  // A clog runs from one click to another, and is followed for as long as it keeps pace.
+  claim every clog in result.spans { is_whole(clog, series, signature) }
+
+  // Nothing else is taken for a clog.
+  claim every time: Moment {
+    if covers(result.spans, time) { is_explained(time, series, rain.spans, signature) }
+  }
+
+  // However evenly a gauge ticks, it isn't blamed if the rain never stays away for a clog's length.
+  claim if is_always_raining(series, rain.spans, signature) { result.spans.is_empty() }
+
+  // Nor is dripping that dies away.
+  claim if is_dying_away(series, signature) { result.spans.is_empty() }
+
   times = series.times
   var blocked = Timeline.new(), last_tick = 0
 
   // Clicks inside a clog are tried too. With a stride, a stretch from one may reach past its end.
   for at in 0..times.size {
+    invariant if blocked.spans.last() is some(latest) {
+      last_tick < times.size
+        and latest.end == times[last_tick]
+        and at > 0
+        and latest.start <= times[at - 1]
+        and not ticks_after(series, last_tick, signature)
+    } else {
+      last_tick == 0
+    }
+
+    invariant every stretch: Stretch {
+      if stretch.first < at and is_dry_ticking(series, stretch, rain.spans, signature) {
+        any clog in blocked.spans { takes_in(clog, stretch, series, signature) }
+      }
+    }
+
+    invariant every clog in blocked.spans { is_whole(clog, series, signature) }
+    invariant every time: Moment {
+      if covers(blocked.spans, time) { is_explained(time, series, rain.spans, signature) }
+    }
+
     even_until = series.even_stretch(at, signature) else continue
-    if even_until <= last_tick { continue }
+    spec found = stretch_of(series, at, even_until)
+    if even_until <= last_tick {
+      proof takes_in_all(blocked.spans[blocked.spans.size - 1], found, last_tick, series, signature)
+      continue
+    }
+
     if rain.is_near(Span { start: times[at], end: times[even_until] }, 0s) { continue }
 
+    prove nth_pause(series, at, 0) == pause(series, at)
+    prove nth_pause(series, at, 4) == pause(series, at + 4 * series.stride)
+    prove not is_dying_away(series, signature)
+    spec before = blocked.spans
     first_tick = series.follow_back(max(at, last_tick), last_tick, signature)
     last_tick = series.follow_on(even_until, signature)
     blocked.add(Span { start: times[first_tick], end: times[last_tick] }, 0s)
+
+    spec latest = blocked.spans[blocked.spans.size - 1]
+    spec followed = Followed { from: min(first_tick, at), stretch: found, to: last_tick }
+    proof explains(followed, series, rain.spans, signature)
+    prove every time: Moment {
+      if covers(blocked.spans, time) {
+        covers(before, time) or times[first_tick] <= time <= times[last_tick]
+      }
+    }
+
+    proof takes_in_all(latest, found, last_tick, series, signature)
   }
 
   blocked

@@ -54,3 +54,7 @@ pub fn Timeline.span_at(self, time: Moment) -> Span? {
   span = try @spans.get(@spans.partition_point(each => each.end < time))
   if span.start <= time { span } else { none }
 }
+
+pub spec fn overlaps(spans: [Span], start: Moment, end: Moment) -> Bool {
+  any span in spans { span.start <= end and start <= span.end }
+}

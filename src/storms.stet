@@ -27,7 +27,7 @@ spec fn holds(span: Span, lead: Duration, time: Moment) -> Bool {
   span.start - time <= lead and time <= span.end
 }
 
-spec fn are_in_order(clicks: [Click]) -> Bool {
+pub spec fn are_in_order(clicks: [Click]) -> Bool {
   every j in 0..clicks.size {
     every i in 0..j { clicks[i].time <= clicks[j].time }
   }
@@ -149,7 +149,7 @@ fn share_out(clicks: [Click], spans: [Span], lead: Lead) -> Division {
   proved require are_in_order(clicks), are_apart(spans, lead)
   proved require every span in spans { span.start <= span.end }
   claim result.storms.size == spans.size
-  claim every i, storm in result.storms { storm.span == spans[i] }
+  claim every i, storm in result.storms { storm.span == spans[i] and are_in_order(storm.clicks) }
   claim every storm in result.storms {
     every click in storm.clicks {
       clicks.has(click)
@@ -170,6 +170,10 @@ fn share_out(clicks: [Click], spans: [Span], lead: Lead) -> Division {
   for at, click in clicks {
     invariant every each: Click {
       times_listed(each, storms, strays) == copies(each, clicks[..at])
+    }
+
+    invariant every storm in storms {
+      are_in_order(storm.clicks) and every each in storm.clicks { clicks[..at].has(each) }
     }
 
     while current < spans.size and spans[current].end < click.time {
@@ -210,6 +214,8 @@ pub fn divide(
   claim every click: Click {
     times_listed(click, result.storms, result.strays) == copies(click, clicks)
   }
+
+  claim every storm in result.storms { are_in_order(storm.clicks) }
 
   // A storm starts with rain. It holds only clicks from its own span and lead, and the ticks of a
   // blocked top funnel that come before the next storm.

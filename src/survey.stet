@@ -18,6 +18,8 @@ pub data Survey {
 data Records { top: List<Moment>, ground: List<List<Moment>> }
 
 fn records_of(plot: Plot, clicks: [Click]) -> Records {
+  claim result.top.is_sorted() and every times in result.ground { times.is_sorted() }
+
   var top = List<Moment>(), ground = List.filled(plot.ground.size, List<Moment>())
   for click in clicks {
     match click.source {
@@ -45,6 +47,8 @@ fn find_ground_clogs(
   gap: Gap,
   signature: Signature,
 ) -> List<Timeline> {
+  proved require every times in records.ground { times.is_sorted() }
+
   showers = spans.runs_of(records.top, gap)
   List.filled_by(plot.ground.size, number => {
     stride = stride_for(plot.ground[number].mm_per_tip, plot.top.mm_per_tip)
@@ -55,6 +59,8 @@ fn find_ground_clogs(
 // The top funnel is blocked if it ticks on while the ground is quiet. That only counts after a
 // storm's first drip, since dry leaves can hold all of a drizzle.
 fn find_top_clogs(plot: Plot, division: Division, gap: Gap, signature: Signature) -> Timeline {
+  proved require every storm in division.storms { storms.are_in_order(storm.clicks) }
+
   var blocked = Timeline.new()
   largest_tip = plot.ground.map(gauge => gauge.mm_per_tip).max() else return blocked
   stride = stride_for(plot.top.mm_per_tip, largest_tip)
