@@ -48,7 +48,9 @@ spec fn is_reading_of(
     storm.span.start - clog.end <= gap and clog.start - storm.span.end <= gap
   }
 
-  reading.mm.units == clicks * plot.ground[gauge].mm_per_tip.units
+  reading.clicks == clicks
+    and reading.mm.units == clicks * plot.ground[gauge].mm_per_tip.units
+    and (reading.status is :clogged) == was_blocked
     and (reading.status is :working) == (clicks > 0 and not was_blocked)
 }
 
@@ -135,29 +137,43 @@ fn throughfall_of(readings: [Reading], rain: Span, rain_mm: Millimeters) -> Thro
   }
 }
 
-pub fn measure(storm: Storm, plot: Plot, clogs: Clogs, gap: Gap) -> Measurement {
-  require clogs.ground.size == plot.ground.size
-  claim result.rain_mm.units
-    == storm.clicks.count(click => click.source is :top) * plot.top.mm_per_tip.units
-  claim result.readings.size == plot.ground.size
-  claim every gauge, reading in result.readings {
-    is_reading_of(reading, gauge, storm, plot, clogs.ground, gap)
-  }
-
-  claim if result.throughfall is some(found) {
-    is_average_of(found, result.readings, result.rain_mm)
-  }
-
-  // There's an average just when there's something to make it from.
-  claim result.is_top_clogged == any clog in clogs.top.spans {
+// All the rules of a measurement. Any function that passes one on should claim this.
+pub spec fn is_measurement_of(
+  found: Measurement,
+  storm: Storm,
+  plot: Plot,
+  clogs: Clogs,
+  gap: Duration,
+) -> Bool {
+  top_clicks = storm.clicks.count(click => click.source is :top)
+  was_top_blocked = any clog in clogs.top.spans {
     storm.span.start - clog.end <= gap and clog.start - storm.span.end <= gap
   }
 
-  claim (result.throughfall is not none)
-    == (not result.is_top_clogged and result.readings.any(reading => reading.status is :working))
+  is_top_right = found.rain_mm.units == top_clicks * plot.top.mm_per_tip.units
+    and found.is_top_clogged == was_top_blocked
 
-  // However many gauges fail, the forest floor is never reported as dry.
-  claim if result.throughfall is some(found) { found.mm >= 0.001 }
+  are_readings_right = found.readings.size == plot.ground.size
+    and clogs.ground.size == plot.ground.size
+    and every gauge, reading in found.readings {
+      is_reading_of(reading, gauge, storm, plot, clogs.ground, gap)
+    }
+
+  // There's an average just when there's something to make it from. However many gauges fail, the
+  // forest floor is never reported as dry.
+  can_average = not was_top_blocked and found.readings.any(reading => reading.status is :working)
+  is_average_right = if found.throughfall is some(ground) {
+    can_average and is_average_of(ground, found.readings, found.rain_mm) and ground.mm >= 0.001
+  } else {
+    not can_average
+  }
+
+  found.span == storm.span and is_top_right and are_readings_right and is_average_right
+}
+
+pub fn measure(storm: Storm, plot: Plot, clogs: Clogs, gap: Gap) -> Measurement {
+  require clogs.ground.size == plot.ground.size
+  claim is_measurement_of(result, storm, plot, clogs, gap)
 
   rain = storm.clicks.filter(click => click.source is :top).map(click => click.time)
   rain_mm = plot.top.mm_per_tip * rain.size

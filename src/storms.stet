@@ -200,6 +200,51 @@ pub spec fn times_listed(click: Click, storms: [Storm], strays: [Click]) -> Int 
   storms.sum(storm => copies(click, storm.clicks)) + copies(click, strays)
 }
 
+// All the rules of a division. Any function that passes one on should claim this.
+pub spec fn is_division_of(
+  division: Division,
+  clicks: [Click],
+  top_clogs: [Span],
+  gap: Duration,
+  lead: Duration,
+) -> Bool {
+  Division { storms, strays } = division
+  all_spans = storms.map(storm => storm.span)
+
+  // No click is lost, made up or counted twice.
+  is_complete = every click: Click { times_listed(click, storms, strays) == copies(click, clicks) }
+
+  // A storm starts with rain. It holds only clicks from its own span and lead, and the ticks of a
+  // blocked top funnel that come before the next storm.
+  are_own_clicks = every storm in storms {
+    storm.span.start <= storm.span.end
+      and starts_with_rain(storm.span, clicks, top_clogs)
+      and are_in_order(storm.clicks)
+      and every click in storm.clicks {
+        clicks.has(click)
+          and (holds(storm.span, lead, click.time)
+            or (covers(top_clogs, click.time) and trails(click, storm.span, all_spans, lead)))
+      }
+  }
+
+  // Rain is never stray, and nor is any click during a storm, or a drip within the gap after it.
+  are_true_strays = every stray in strays {
+    stray.source is not :top and not is_sign_of_rain(stray, top_clogs) and every storm in storms {
+      not holds(storm.span, lead, stray.time) and not is_cut_off(stray, storm.span, top_clogs, gap)
+    }
+  }
+
+  // No storm begins while another is still dripping, or within the gap after that.
+  are_separate = every j, later in storms {
+    every i in 0..j { later.span.start - storms[i].span.end > gap }
+  }
+
+  // Showers with a longer quiet between them stay apart, even if a blocked funnel ticks through it.
+  are_unbroken = every storm in storms { is_unbroken(storm.span, clicks, top_clogs, gap) }
+
+  is_complete and are_own_clicks and are_true_strays and are_separate and are_unbroken
+}
+
 // The clicks may come in any order. The storms, their clicks and the strays are in order of time.
 // `top_clogs` is when the top funnel was blocked.
 pub fn divide(
@@ -209,44 +254,7 @@ pub fn divide(
   top_clogs: Timeline = Timeline.new(),
 ) -> Division {
   require lead <= gap  // Otherwise two storms could both want a click.
-
-  // No click is lost, made up or counted twice.
-  claim every click: Click {
-    times_listed(click, result.storms, result.strays) == copies(click, clicks)
-  }
-
-  claim every storm in result.storms { are_in_order(storm.clicks) }
-
-  // A storm starts with rain. It holds only clicks from its own span and lead, and the ticks of a
-  // blocked top funnel that come before the next storm.
-  claim every storm in result.storms { starts_with_rain(storm.span, clicks, top_clogs.spans) }
-  claim every storm in result.storms {
-    every click in storm.clicks {
-      holds(storm.span, lead, click.time)
-        or (covers(top_clogs.spans, click.time)
-          and trails(click, storm.span, result.storms.map(each => each.span), lead))
-    }
-  }
-
-  // Rain is never stray, and nor is any click during a storm, or a drip within the gap after it.
-  claim every stray in result.strays {
-    stray.source is not :top and not is_sign_of_rain(stray, top_clogs.spans)
-  }
-
-  claim every stray in result.strays {
-    every storm in result.storms {
-      not holds(storm.span, lead, stray.time)
-        and not is_cut_off(stray, storm.span, top_clogs.spans, gap)
-    }
-  }
-
-  // No storm begins while another is still dripping, or within the gap after that.
-  claim every j, later in result.storms {
-    every i in 0..j { later.span.start - result.storms[i].span.end > gap }
-  }
-
-  // Showers with a longer quiet between them stay apart, even if a blocked funnel ticks through it.
-  claim every storm in result.storms { is_unbroken(storm.span, clicks, top_clogs.spans, gap) }
+  claim is_division_of(result, clicks, top_clogs.spans, gap, lead)
 
   in_order = clicks.sorted_by(click => click.time)
   share_out(in_order, find_spans(in_order, top_clogs, gap), lead)

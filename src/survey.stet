@@ -2,7 +2,7 @@
 import ./clogs { Clogs, Series, Signature, Stride }
 import ./measure { Measurement }
 import ./plot { Plot, TipSize }
-import ./spans { Timeline }
+import ./spans { Timeline, covers }
 import ./storms { Click, Division, Gap, Lead }
 
 pub data Survey {
@@ -77,7 +77,19 @@ fn find_top_clogs(plot: Plot, division: Division, gap: Gap, signature: Signature
   blocked
 }
 
+spec fn with_mark(click: Click, ground_clogs: [Timeline]) -> Click {
+  if click.source is :ground(number)
+      and ground_clogs.get(number) is some(blocked)
+      and covers(blocked.spans, click.time) {
+    Click { time: click.time, source: :clogged(number) }
+  } else {
+    click
+  }
+}
+
 fn mark_if_clogged(click: Click, ground_clogs: [Timeline]) -> Click {
+  claim result == with_mark(click, ground_clogs)
+
   // A mark moves no click to another time or gauge.
   claim result.time == click.time
   claim result == click or (click.source is :ground(number) and result.source == :clogged(number))
@@ -101,10 +113,21 @@ fn mark_if_clogged(click: Click, ground_clogs: [Timeline]) -> Click {
 pub fn analyze(plot: Plot, clicks: [Click], gap: Gap, lead: Lead, signature: Signature) -> Survey {
   require lead <= gap
 
-  // Each click is listed once, with its mark if it has one.
-  claim every click: Click {
-    storms.times_listed(click, result.division.storms, result.division.strays)
-      == storms.copies(click, clicks.map(each => mark_if_clogged(each, result.clogs.ground)))
+  claim result.plot == plot and result.gap == gap
+
+  // The storms keep their rules, with the very clogs that are reported.
+  claim storms.is_division_of(
+    result.division,
+    clicks.map(click => with_mark(click, result.clogs.ground)),
+    result.clogs.top.spans,
+    gap,
+    lead,
+  )
+
+  // Each measurement is that of its own storm, with those clogs too.
+  claim result.measurements.size == result.division.storms.size
+  claim every i, storm in result.division.storms {
+    measure.is_measurement_of(result.measurements[i], storm, plot, result.clogs, gap)
   }
 
   records = records_of(plot, clicks)
