@@ -228,24 +228,34 @@ spec fn is_dying_away(series: Series, signature: Signature) -> Bool {
   }
 }
 
-// Returns the spans in which the funnel was blocked. `rain` is when other gauges show rain.
-pub fn find(series: Series, rain: Timeline, signature: Signature) -> Timeline {
-  proved require series.times.is_sorted()
-
+pub spec fn are_clogs_of(
+  found: [Span],
+  series: Series,
+  rain: [Span],
+  signature: Signature,
+) -> Bool {
   // Slow, even ticking with no rain is never missed.
-  claim every stretch: Stretch {
-    if is_dry_ticking(series, stretch, rain.spans, signature) {
-      any clog in result.spans { takes_in(clog, stretch, series, signature) }
+  are_all_found = every stretch: Stretch {
+    if is_dry_ticking(series, stretch, rain, signature) {
+      any clog in found { takes_in(clog, stretch, series, signature) }
     }
   }
 
   // A clog runs from one click to another, and is followed for as long as it keeps pace.
-  claim every clog in result.spans { is_whole(clog, series, signature) }
+  are_whole = every clog in found { is_whole(clog, series, signature) }
 
   // Nothing else is taken for a clog.
-  claim every time: Moment {
-    if covers(result.spans, time) { is_explained(time, series, rain.spans, signature) }
+  are_explained = every time: Moment {
+    if covers(found, time) { is_explained(time, series, rain, signature) }
   }
+
+  are_all_found and are_whole and are_explained
+}
+
+// Returns the spans in which the funnel was blocked. `rain` is when other gauges show rain.
+pub fn find(series: Series, rain: Timeline, signature: Signature) -> Timeline {
+  proved require series.times.is_sorted()
+  claim are_clogs_of(result.spans, series, rain.spans, signature)
 
   // However evenly a gauge ticks, it isn't blamed if the rain never stays away for a clog's length.
   claim if is_always_raining(series, rain.spans, signature) { result.spans.is_empty() }

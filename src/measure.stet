@@ -173,6 +173,7 @@ pub spec fn is_measurement_of(
 
 pub fn measure(storm: Storm, plot: Plot, clogs: Clogs, gap: Gap) -> Measurement {
   require clogs.ground.size == plot.ground.size
+  proved require storms.are_in_order(storm.clicks)
   claim is_measurement_of(result, storm, plot, clogs, gap)
 
   rain = storm.clicks.filter(click => click.source is :top).map(click => click.time)

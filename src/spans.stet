@@ -28,8 +28,35 @@ pub fn Timeline.add(edit self, span: Span, gap: Duration) {
 
 // Groups times, which are in order, into runs that have no pause longer than the gap.
 pub fn runs_of(times: [Moment], gap: Duration) -> Timeline {
+  require gap >= 0s
+  proved require times.is_sorted()
+  claim are_runs_of(result.spans, times, gap)
+
   var runs = Timeline.new()
-  for time in times { runs.add(instant(time), gap) }
+  for at, time in times {
+    invariant if runs.spans.last() is some(last) {
+      at > 0 and last.end == times[at - 1]
+    } else {
+      at == 0
+    }
+
+    invariant every span: Span {
+      if span.start <= span.end and overlaps(runs.spans, span.start, span.end) {
+        is_in_a_run(span.start, span.end, times, gap)
+      }
+    }
+
+    invariant every i in 0..at {
+      every j in i..at {
+        if times[j] - times[i] <= gap {
+          any run in runs.spans { run.start <= times[i] and times[j] <= run.end }
+        }
+      }
+    }
+
+    runs.add(instant(time), gap)
+  }
+
   runs
 }
 
@@ -57,4 +84,19 @@ pub fn Timeline.span_at(self, time: Moment) -> Span? {
 
 pub spec fn overlaps(spans: [Span], start: Moment, end: Moment) -> Bool {
   any span in spans { span.start <= end and start <= span.end }
+}
+
+// Whether one of the times is in the span, or the span lies in a pause that's at most the gap.
+pub spec fn is_in_a_run(start: Moment, end: Moment, times: [Moment], gap: Duration) -> Bool {
+  any earlier in times {
+    any later in times { earlier <= end and start <= later and later - earlier <= gap }
+  }
+}
+
+pub spec fn are_runs_of(runs: [Span], times: [Moment], gap: Duration) -> Bool {
+  every span: Span {
+    if span.start <= span.end {
+      overlaps(runs, span.start, span.end) == is_in_a_run(span.start, span.end, times, gap)
+    }
+  }
 }

@@ -3,7 +3,7 @@ import ./clogs { Clogs, Series, Signature, Stride }
 import ./measure { Measurement }
 import ./plot { Plot, TipSize }
 import ./spans { Timeline, covers }
-import ./storms { Click, Division, Gap, Lead }
+import ./storms { Click, Division, Gap, Lead, Source }
 
 pub data Survey {
   plot: Plot,
@@ -17,11 +17,32 @@ pub data Survey {
 // The times of each gauge's clicks, in order.
 data Records { top: List<Moment>, ground: List<List<Moment>> }
 
+spec fn gauge_of(click: Click) -> Source {
+  if click.source is :clogged(number) { :ground(number) } else { click.source }
+}
+
+spec fn times_of(gauge: Source, clicks: [Click]) -> [Moment] {
+  clicks.filter(click => gauge_of(click) == gauge).map(click => click.time)
+}
+
+spec fn are_times_of(times: [Moment], gauge: Source, clicks: [Click]) -> Bool {
+  times.is_sorted() and is_permutation(times, times_of(gauge, clicks))
+}
+
+spec fn are_records_of(records: Records, plot: Plot, clicks: [Click]) -> Bool {
+  are_times_of(records.top, :top, clicks)
+    and records.ground.size == plot.ground.size
+    and every number, times in records.ground { are_times_of(times, :ground(number), clicks) }
+}
+
 fn records_of(plot: Plot, clicks: [Click]) -> Records {
-  claim result.top.is_sorted() and every times in result.ground { times.is_sorted() }
+  claim are_records_of(result, plot, clicks)
 
   var top = List<Moment>(), ground = List.filled(plot.ground.size, List<Moment>())
-  for click in clicks {
+  for at, click in clicks {
+    invariant top == times_of(:top, clicks[..at])
+    invariant every number, times in ground { times == times_of(:ground(number), clicks[..at]) }
+
     match click.source {
       :top => top.push(click.time)
       :ground(number) | :clogged(number) => ground[number].push(click.time)
@@ -29,16 +50,55 @@ fn records_of(plot: Plot, clicks: [Click]) -> Records {
   }
 
   top.sort()
-  for edit times in ground { times.sort() }
+  for at, edit times in ground {
+    invariant every number, each in ground {
+      is_permutation(each, times_of(:ground(number), clicks)) and (number >= at or each.is_sorted())
+    }
+
+    times.sort()
+  }
+
   Records { top, ground }
 }
 
 fn count_repeats(times: [Moment]) -> Size { times.size - times.chunks_by(time => time).size }
 
+spec fn is_nearest_stride(stride: Int, own_tip: TipSize, witness_tip: TipSize) -> Bool {
+  excess = stride * own_tip.units - witness_tip.units
+  -own_tip.units < 2 * excess and (stride == 1 or 2 * excess <= own_tip.units)
+}
+
 // The gauge that shows the rain misses up to a bucket of drizzle, which a smaller bucket shows as
 // many even clicks. So those are taken as many at a time as come nearest to filling the larger one.
 fn stride_for(own_tip: TipSize, witness_tip: TipSize) -> Stride {
+  claim is_nearest_stride(result, own_tip, witness_tip)
+
   max((witness_tip.units + own_tip.units / 2) / own_tip.units, 1)
+}
+
+// Each ground gauge is judged by all of its own clicks, against the top gauge's showers.
+spec fn are_ground_clogs_of(
+  found: [Timeline],
+  plot: Plot,
+  records: Records,
+  gap: Duration,
+  signature: Signature,
+) -> Bool {
+  found.size == plot.ground.size
+    and records.ground.size == plot.ground.size
+    and any showers: Timeline {
+      spans.are_runs_of(showers.spans, records.top, gap) and every number, blocked in found {
+        any stride: Stride {
+          is_nearest_stride(stride, plot.ground[number].mm_per_tip, plot.top.mm_per_tip)
+            and clogs.are_clogs_of(
+              blocked.spans,
+              Series { times: records.ground[number], stride },
+              showers.spans,
+              signature,
+            )
+        }
+      }
+    }
 }
 
 fn find_ground_clogs(
@@ -47,7 +107,9 @@ fn find_ground_clogs(
   gap: Gap,
   signature: Signature,
 ) -> List<Timeline> {
-  proved require every times in records.ground { times.is_sorted() }
+  proved require records.ground.size == plot.ground.size
+  proved require records.top.is_sorted() and every times in records.ground { times.is_sorted() }
+  claim are_ground_clogs_of(result, plot, records, gap, signature)
 
   showers = spans.runs_of(records.top, gap)
   List.filled_by(plot.ground.size, number => {
@@ -114,6 +176,12 @@ pub fn analyze(plot: Plot, clicks: [Click], gap: Gap, lead: Lead, signature: Sig
   require lead <= gap
 
   claim result.plot == plot and result.gap == gap
+
+  // The ground's clogs are those that its clicks show.
+  claim any records: Records {
+    are_records_of(records, plot, clicks)
+      and are_ground_clogs_of(result.clogs.ground, plot, records, gap, signature)
+  }
 
   // The storms keep their rules, with the very clogs that are reported.
   claim storms.is_division_of(
