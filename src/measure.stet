@@ -174,6 +174,8 @@ pub spec fn is_measurement_of(
 pub fn measure(storm: Storm, plot: Plot, clogs: Clogs, gap: Gap) -> Measurement {
   require clogs.ground.size == plot.ground.size
   proved require storms.are_in_order(storm.clicks)
+  proved require storm.clicks.any(click => click.source is :top)
+    or spans.covers(clogs.top.spans, storm.span.start)
   claim is_measurement_of(result, storm, plot, clogs, gap)
 
   rain = storm.clicks.filter(click => click.source is :top).map(click => click.time)

@@ -103,6 +103,10 @@ fn starts_storm(click: Click, top_clogs: Timeline) -> Bool {
   }
 }
 
+pub spec fn start_with_clicks(top_clogs: [Span], clicks: [Click]) -> Bool {
+  every clog in top_clogs { clicks.has(Click { time: clog.start, source: :top }) }
+}
+
 // Only rain starts a storm, but a click from above or below keeps it going. So a shower that begins
 // while the last one is still dripping joins that storm. A blocked funnel can tick for days, so it
 // has no say.
@@ -117,6 +121,12 @@ fn find_spans(clicks: [Click], top_clogs: Timeline, gap: Gap) -> List<Span> {
   claim every click in clicks {
     if is_sign_of_rain(click, top_clogs.spans) and is_rain_or_drip(click, top_clogs.spans) {
       any span in result { holds(span, 0s, click.time) }
+    }
+  }
+
+  claim every click in clicks {
+    if is_sign_of_rain(click, top_clogs.spans) {
+      any span in result { span.start <= click.time and click.time - span.end <= gap }
     }
   }
 
@@ -148,6 +158,12 @@ spec fn trails(click: Click, span: Span, spans: [Span], lead: Duration) -> Bool 
 fn share_out(clicks: [Click], spans: [Span], lead: Lead) -> Division {
   proved require are_in_order(clicks), are_apart(spans, lead)
   proved require every span in spans { span.start <= span.end }
+  proved require every click in clicks {
+    if click.source is :top {
+      any span in spans { span.start <= click.time }
+    }
+  }
+
   claim result.storms.size == spans.size
   claim every i, storm in result.storms { storm.span == spans[i] and are_in_order(storm.clicks) }
   claim every storm in result.storms {
@@ -157,19 +173,36 @@ fn share_out(clicks: [Click], spans: [Span], lead: Lead) -> Division {
     }
   }
 
+  claim every storm in result.storms {
+    every click in clicks {
+      if holds(storm.span, lead, click.time) { storm.clicks.has(click) }
+    }
+  }
+
   claim every stray in result.strays {
-    stray.source is not :top and every span in spans { not holds(span, lead, stray.time) }
+    clicks.has(stray)
+      and stray.source is not :top
+      and every span in spans { not holds(span, lead, stray.time) }
   }
 
   claim every click: Click {
     times_listed(click, result.storms, result.strays) == copies(click, clicks)
   }
 
+  claim result.storms.sum(storm => rain_clicks(storm.clicks)) == rain_clicks(clicks)
+
   var storms = spans.map(span => Storm { span, clicks: [] })
   var strays = List<Click>(), current = 0
   for at, click in clicks {
     invariant every each: Click {
       times_listed(each, storms, strays) == copies(each, clicks[..at])
+    }
+
+    invariant storms.sum(storm => rain_clicks(storm.clicks)) == rain_clicks(clicks[..at])
+    invariant every storm in storms {
+      every each in clicks[..at] {
+        if holds(storm.span, lead, each.time) { storm.clicks.has(each) }
+      }
     }
 
     invariant every storm in storms {
@@ -185,6 +218,7 @@ fn share_out(clicks: [Click], spans: [Span], lead: Lead) -> Division {
     if current < spans.size and spans[current].start - click.time <= lead {
       storms[current].clicks.push(click)
     } else if click.source is :top {
+      prove current > 0  // So there always is an earlier storm.
       storms[current - 1].clicks.push(click)
     } else {
       strays.push(click)
@@ -193,6 +227,8 @@ fn share_out(clicks: [Click], spans: [Span], lead: Lead) -> Division {
 
   Division { storms, strays }
 }
+
+pub spec fn rain_clicks(clicks: [Click]) -> Int { clicks.count(click => click.source is :top) }
 
 pub spec fn copies(click: Click, clicks: [Click]) -> Int { clicks.count(each => each == click) }
 
@@ -218,7 +254,7 @@ pub spec fn is_division_of(
   // blocked top funnel that come before the next storm.
   are_own_clicks = every storm in storms {
     storm.span.start <= storm.span.end
-      and starts_with_rain(storm.span, clicks, top_clogs)
+      and starts_with_rain(storm.span, storm.clicks, top_clogs)
       and are_in_order(storm.clicks)
       and every click in storm.clicks {
         clicks.has(click)
@@ -254,8 +290,38 @@ pub fn divide(
   top_clogs: Timeline = Timeline.new(),
 ) -> Division {
   require lead <= gap  // Otherwise two storms could both want a click.
+  proved require start_with_clicks(top_clogs.spans, clicks)
   claim is_division_of(result, clicks, top_clogs.spans, gap, lead)
+  claim result.storms.sum(storm => rain_clicks(storm.clicks)) == rain_clicks(clicks)
+
+  // A top clog's ticks go only to storms within the gap of it.
+  claim every clog in top_clogs.spans {
+    every storm in result.storms {
+      every click in storm.clicks {
+        if click.source is :top and clog.start <= click.time <= clog.end {
+          storm.span.start - clog.end <= gap and clog.start - storm.span.end <= gap
+        }
+      }
+    }
+  }
 
   in_order = clicks.sorted_by(click => click.time)
-  share_out(in_order, find_spans(in_order, top_clogs, gap), lead)
+  spans = find_spans(in_order, top_clogs, gap)
+  prove every clog in top_clogs.spans {
+    any span in spans { span.start <= clog.start and clog.start - span.end <= gap }
+  } by {
+    prove in_order.has(Click { time: clog.start, source: :top })
+    prove is_sign_of_rain(Click { time: clog.start, source: :top }, top_clogs.spans)
+  }
+
+  division = share_out(in_order, spans, lead)
+
+  // A stray is one of the clicks, so what find_spans claims of those holds for it.
+  prove every stray in division.strays { in_order.has(stray) }
+  prove every stray in division.strays { not is_sign_of_rain(stray, top_clogs.spans) }
+  prove every stray in division.strays {
+    every span in spans { not is_cut_off(stray, span, top_clogs.spans, gap) }
+  }
+
+  division
 }

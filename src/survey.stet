@@ -3,7 +3,7 @@ import ./clogs { Clogs, Series, Signature, Stride }
 import ./measure { Measurement }
 import ./plot { Plot, TipSize }
 import ./spans { Timeline, covers }
-import ./storms { Click, Division, Gap, Lead, Source }
+import ./storms { Click, Division, Gap, Lead, Source, Storm }
 
 pub data Survey {
   plot: Plot,
@@ -118,22 +118,36 @@ fn find_ground_clogs(
   })
 }
 
+spec fn is_top_click(time: Moment, division: Division) -> Bool {
+  any storm in division.storms { storm.clicks.has(Click { time, source: :top }) }
+}
+
 // The top funnel is blocked if it ticks on while the ground is quiet. That only counts after a
 // storm's first drip, since dry leaves can hold all of a drizzle.
 fn find_top_clogs(plot: Plot, division: Division, gap: Gap, signature: Signature) -> Timeline {
   proved require every storm in division.storms { storms.are_in_order(storm.clicks) }
 
+  claim every clog in result.spans { is_top_click(clog.start, division) }
+
   var blocked = Timeline.new()
   largest_tip = plot.ground.map(gauge => gauge.mm_per_tip).max() else return blocked
   stride = stride_for(plot.top.mm_per_tip, largest_tip)
   for storm in division.storms {
+    invariant every clog in blocked.spans { is_top_click(clog.start, division) }
+
     drips = storm.clicks.filter(click => click.source is not :top).map(click => click.time)
     first_drip = drips.first() else continue
     times = storm.clicks
       .filter(click => click.source is :top and click.time >= first_drip)
       .map(click => click.time)
     found = clogs.find(Series { times, stride }, spans.runs_of(drips, gap), signature)
-    for span in found.spans { blocked.add(span, 0s) }
+    prove every time in times { storm.clicks.has(Click { time, source: :top }) }
+    prove every span in found.spans { is_top_click(span.start, division) }
+    for span in found.spans {
+      invariant every clog in blocked.spans { is_top_click(clog.start, division) }
+
+      blocked.add(span, 0s)
+    }
   }
 
   blocked
@@ -170,6 +184,29 @@ fn mark_if_clogged(click: Click, ground_clogs: [Timeline]) -> Click {
   }
 }
 
+spec fn is_left_out_if_clogged(click: Click, storm: Measurement, blocked: Clogs) -> Bool {
+  match click.source {
+    :top => not covers(blocked.top.spans, click.time) or storm.throughfall is none
+    :ground(number) | :clogged(number) => {
+      if blocked.ground.get(number) is some(own) and covers(own.spans, click.time) {
+        storm.readings.get(number)?.status == :clogged
+      } else {
+        true
+      }
+    }
+  }
+}
+
+proof fn rain_adds_up(measurements: [Measurement], found: [Storm], tip: Int) {
+  require measurements.size == found.size
+  require every i, storm in found {
+    measurements[i].rain_mm.units == storms.rain_clicks(storm.clicks) * tip
+  }
+
+  claim measurements.sum(storm => storm.rain_mm.units)
+    == found.sum(storm => storms.rain_clicks(storm.clicks)) * tip
+}
+
 // Clogs on the ground are found first, since a storm's end can't be seen while a funnel ticks. The
 // top gauge is judged in the storms that this gives, which are divided again if it was blocked.
 pub fn analyze(plot: Plot, clicks: [Click], gap: Gap, lead: Lead, signature: Signature) -> Survey {
@@ -198,6 +235,17 @@ pub fn analyze(plot: Plot, clicks: [Click], gap: Gap, lead: Lead, signature: Sig
     measure.is_measurement_of(result.measurements[i], storm, plot, result.clogs, gap)
   }
 
+  // Whatever was clogged, the storms' rain adds up to all that the top gauge recorded.
+  claim result.measurements.sum(storm => storm.rain_mm.units)
+    == storms.rain_clicks(clicks) * plot.top.mm_per_tip.units
+
+  // No tick of a reported clog, above or below, is ever part of a share.
+  claim every i, storm in result.division.storms {
+    every click in storm.clicks {
+      is_left_out_if_clogged(click, result.measurements[i], result.clogs)
+    }
+  }
+
   records = records_of(plot, clicks)
   repeats = count_repeats(records.top) + records.ground.sum(times => count_repeats(times))
   ground_clogs = find_ground_clogs(plot, records, gap, signature)
@@ -208,5 +256,7 @@ pub fn analyze(plot: Plot, clicks: [Click], gap: Gap, lead: Lead, signature: Sig
 
   all_clogs = Clogs { top: top_clogs, ground: ground_clogs }
   measurements = division.storms.map(storm => measure.measure(storm, plot, all_clogs, gap))
+  prove storms.rain_clicks(marked) == storms.rain_clicks(clicks)
+  proof rain_adds_up(measurements, division.storms, plot.top.mm_per_tip.units)
   Survey { plot, gap, clogs: all_clogs, division, measurements, repeats }
 }
