@@ -11,43 +11,62 @@ fn error_at(line: Int, message: Str) -> InputError {
   InputError { message: "line {line}: {message}" }
 }
 
-// Passes on each row's line number, and its cells in the named columns. Other columns are ignored.
-fn each_row(text: Str, columns: [Str], handle: fn(Int, [Str]) fails InputError) {
-  {
-    var reader = csv.named_reader(text, ',')
-    reader.rename_columns(name => name.trim().lower_ascii())
-    positions = columns.map(column => {
-      reader.names.find_where(name => name == column)
-        else fail InputError { message: "the header has no column named {column}" }
-    })
+fn csv_error(e: csv.ParseError) -> InputError { error_at(e.line, "{e.kind.message()}") }
 
-    while reader.next() {
-      handle(reader.line, positions.map(at => reader.row[at].trim()))
-    }
-  } catch csv.ParseError(e) {
-    fail error_at(e.line, "{e.kind.message()}")
-  }
+// A file's rows, with the positions of the columns that are wanted. Other columns are ignored.
+type Rows { reader: csv.Reader, positions: List<Int> }
+
+fn Rows.new(text: Str, columns: [Str]) -> Rows {
+  var reader = csv.named_reader(text, ',') catch e { fail csv_error(e) }
+  reader.rename_columns(name => name.trim().lower_ascii()) catch e { fail csv_error(e) }
+  positions = columns.map(column => {
+    reader.names.find_where(name => name == column)
+      else fail InputError { message: "the header has no column named {column}" }
+  })
+
+  Rows { reader, positions }
 }
+
+// Moves to the next row, and returns false at the end of the file.
+fn Rows.next(edit self) -> Bool {
+  // No row is passed over, and one that isn't valid CSV isn't taken for the end.
+  claim if succeeds {
+    csv.Reader.next.calls.size == 1 and csv.Reader.next returned result
+  }
+
+  @reader.next() catch e { fail csv_error(e) }
+}
+
+fn Rows.cell(self, column: Size) -> Str { @reader.row[@positions[column]].trim() }
+
+fn Rows.error(self, message: Str) -> InputError { error_at(@reader.line, message) }
 
 fn parse_tip_size(text: Str) -> TipSize? { TipSize.of(try Millimeters.read(text)) }
 
 pub fn read_plot(text: Str) -> Plot {
+  // The file is read to its end, and each row is a gauge: the top one, or one of the ground's.
+  claim if succeeds { Rows.next never failed and last Rows.next returned false }
+  claim if succeeds { 1 + result.ground.size == Rows.next.calls.size - 1 }
+
   var top: Gauge? = none, ground = List<Gauge>(), names = Set<Text>()
-  each_row(text, ["gauge", "position", "mm_per_tip"], (line, cells) => {
-    name = cells[0]
-    if name.is_empty() { fail error_at(line, "the gauge has no name") }
-    if names.has(name) { fail error_at(line, "gauge \"{name}\" is listed twice") }
+  var rows = Rows(text, ["gauge", "position", "mm_per_tip"])
+  while rows.next() {
+    invariant ground.size + (if top is none { 0 } else { 1 }) == Rows.next.calls.size
+
+    name = rows.cell(0)
+    if name.is_empty() { fail rows.error("the gauge has no name") }
+    if names.has(name) { fail rows.error("gauge \"{name}\" is listed twice") }
     names.add(name)
 
-    mm_per_tip = parse_tip_size(cells[2])
-      else fail error_at(line, "mm_per_tip must be from 0.001 to 100, with at most 6 decimals")
-    match cells[1].lower_ascii() {
+    mm_per_tip = parse_tip_size(rows.cell(2))
+      else fail rows.error("mm_per_tip must be from 0.001 to 100, with at most 6 decimals")
+    match rows.cell(1).lower_ascii() {
       "above" if top is none => top = Gauge { name, mm_per_tip }
-      "above" => fail error_at(line, "only one gauge can be above the canopy")
+      "above" => fail rows.error("only one gauge can be above the canopy")
       "below" => ground.push(Gauge { name, mm_per_tip })
-      else => fail error_at(line, "the position must be above or below")
+      else => fail rows.error("the position must be above or below")
     }
-  })
+  }
 
   Plot { top: top else fail InputError { message: "no gauge is above the canopy" }, ground }
 }
@@ -65,22 +84,30 @@ fn parse_time(text: Str) -> (Moment, TimeStyle)? {
 pub data Logbook { clicks: List<Click> = [], style: TimeStyle? = none }
 
 pub fn Logbook.add_file(edit self, text: Str, plot: Plot) {
+  // The file is read to its end, and each row adds one click after those that were there.
+  claim if succeeds { Rows.next never failed and last Rows.next returned false }
+  claim if succeeds { @clicks.size - old @clicks.size == Rows.next.calls.size - 1 }
+  claim (old @clicks).is_prefix_of(@clicks)
+
   var sources = Map<Text, Source>()
   sources[plot.top.name] = :top
   for number, gauge in plot.ground { sources[gauge.name] = :ground(number) }
 
-  each_row(text, ["gauge", "time"], (line, cells) => {
-    source = sources.get(cells[0])
-      else fail error_at(line, "gauge \"{cells[0]}\" isn't in the list of gauges")
-    (moment, style) = parse_time(cells[1])
-      else fail error_at(line, "\"{cells[1]}\" isn't a time such as 2026-06-01 14:05:30")
+  var rows = Rows(text, ["gauge", "time"])
+  while rows.next() {
+    invariant @clicks.size - old @clicks.size == Rows.next.calls.size
+
+    (name, stamp) = (rows.cell(0), rows.cell(1))
+    source = sources.get(name) else fail rows.error("gauge \"{name}\" isn't in the list of gauges")
+    (moment, style) =
+      parse_time(stamp) else fail rows.error("\"{stamp}\" isn't a time such as 2026-06-01 14:05:30")
 
     // A mix would shift some gauges against the others by an unknown number of hours.
     if @style is some(earlier) and earlier != style {
-      fail error_at(line, "times with and without an offset from UTC can't be mixed")
+      fail rows.error("times with and without an offset from UTC can't be mixed")
     }
 
     @style = style
     @clicks.push(Click { time: moment, source })
-  })
+  }
 }

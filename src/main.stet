@@ -47,6 +47,22 @@ fn warn_of_repeats(repeats: Size) {
 }
 
 fn run(options: Options) {
+  // Nothing is printed unless every file was read, with no row refused.
+  claim before io.with_stdout(_) {
+    input.read_plot never failed
+      and Logbook.add_file never failed
+      and Logbook.add_file.calls.size == options.clicks.size
+  }
+
+  // Each option reaches the analysis.
+  claim before survey.analyze(_, _, gap, lead, signature) {
+    gap == options.gap
+      and lead == min(options.lead, options.gap)
+      and signature.min_pause == options.clog_pause
+      and signature.min_length == options.clog_length
+      and signature.spread == options.clog_spread
+  }
+
   plot = load(options.gauges, text => input.read_plot(text))
   var logbook = Logbook {}
   for file in options.clicks { load(file, text => logbook.add_file(text, plot)) }
