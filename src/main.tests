@@ -1,5 +1,8 @@
 // These tests run the real main on a simulated machine.
+import csv
+import random
 import server/scenarios { CommandResult, run_command, start_command, write_file }
+import ./drawn { Drawn }
 
 const gauges = "gauge,position,mm_per_tip\ntower,above,0.2\noak,below,0.2\nfir,below,0.1\n"
 
@@ -233,5 +236,61 @@ test "a reader that goes away ends the tool with 141" with scenarios {
     process = start_command("gauges above below")
     process.close_output()
     expect process.wait_for_exit(1m) == 141
+  })
+}
+
+// Saves the files as 0, 1 and 2, with either line ending, which the last line may lack.
+fn write_drawn(edit rng: random.Rng, files: [List<Text>]) {
+  for number, lines in files {
+    ending = if rng.below(2) == 0 { "\n" } else { "\r\n" }
+    write_file("./{number}", lines.join(ending) + if rng.below(2) == 0 { ending } else { "" })
+  }
+}
+
+// Returns a table's rows, without its header.
+fn table_of(which: Str) -> List<List<Text>> {
+  outcome = run_command("0 1 2 --csv {which}")
+  expect outcome.exit_code == 0
+  copy csv.rows(outcome.stdout, ',')[1..]
+}
+
+test "each row comes out once, with its own gauge and time" (seed: Int) with scenarios {
+  var rng = random.new(seed)
+  input = drawn.draw(edit rng)
+  with_tool(() => {
+    write_drawn(edit rng, input.files)
+    expect table_of("clicks").map(row => (row[0], row[1])).sorted() == input.clicks.sorted()
+  })
+}
+
+// Rows that can't be read, for the list of gauges and for each file of clicks.
+const bad_rows: List<List<Text>> = [
+  ["elm,below", "elm,below,0.2,", "elm,below,", "elm,,0.2", ",below,0.2", "e\"lm,below,0.2", " "],
+  [
+    "tower",
+    "tower,",
+    ",",
+    "elm,2026-06-01 10:00",
+    "tower,2026-06-31 10:00",
+    "tower,2026-06-01 10",
+    "tower,2026-06-01 10:00,",
+    "#tower,2026-06-01 10:00",
+    "gauge,time",
+    "\"tower\"x,2026-06-01 10:00",
+  ],
+  ["2026-06-01 10:00,tower", "2026-06-01 10:00,,Tower", "2026-06-01 24:00,,tower", ",,", "\u{0}"],
+]
+
+test "a bad row anywhere stops the run, and is named" (seed: Int) with scenarios {
+  var rng = random.new(seed)
+  var files = drawn.draw(edit rng).files
+  file = rng.below(3)
+  at = 1 + rng.below(files[file].size)
+  files[file].insert(at, bad_rows[file][rng.below(bad_rows[file].size)])
+  with_tool(() => {
+    write_drawn(edit rng, files)
+    outcome = run_command("0 1 2" + ["", " --csv storms", " --csv clicks"][rng.below(3)])
+    expect (outcome.exit_code, outcome.stdout) == (1, "")
+    expect outcome.stderr.starts_with("canopy: {file}: line {at + 1}: ")
   })
 }

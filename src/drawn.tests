@@ -1,0 +1,90 @@
+// Draws sets of input files for main.tests, with what each row should come out as.
+import random
+
+// The top gauge is first. Some names need quotes, and some differ only in case.
+const names: List<Text> = ["tower", "oak", "Oak", "fir, \"old\"", "=\u{e5}sp 2"]
+
+pub data DrawnGauge { name: Text, micrometers: Int }
+
+// Each file is a list of lines, which begins with its header. The first file lists the gauges.
+pub data Drawn {
+  gauges: List<DrawnGauge>,  // the top one, and then the others in the order of their file
+  files: List<List<Text>>,
+  clicks: List<(Text, Text)>,  // each row's gauge and time, as the output should have them
+}
+
+fn pick<T: Copy>(edit rng: random.Rng, choices: [T]) -> T { choices[rng.below(choices.size)] }
+
+// Writes a cell in any of the ways that mean the same.
+fn cell(edit rng: random.Rng, text: Str) -> Text {
+  padded = if rng.below(4) == 0 { " {text}  " } else { Text(text) }
+  if text.has(',') or rng.below(4) == 0 {
+    "\"" + padded.replace("\"", "\"\"") + "\""
+  } else {
+    padded
+  }
+}
+
+// Writes milliseconds since the start of June 1. They may run from May 31 to June 30.
+fn clock(ms: Int, separator: Str) -> Text {
+  (day, second) = (ms.floor_div(86_400_000), ms.floor_mod(86_400_000) / 1000)
+  date = if day < 0 { "2026-05-31" } else { "2026-06-{(day + 1).zero_pad(2)}" }
+  parts = [second / 3600, second / 60 % 60, second % 60].map(part => part.zero_pad(2))
+  fraction = if ms.floor_mod(1000) == 500 { ".5" } else { "" }
+  "{date}{separator}{parts.join(":")}{fraction}"
+}
+
+// Returns a time as a logger might write it, and as the output should.
+fn stamp(edit rng: random.Rng, ms: Int, is_zoned: Bool) -> (Text, Text) {
+  separator = if rng.below(2) == 0 { "T" } else { " " }
+  if is_zoned {
+    offsets: List<(Int, Text)> = [(0, "Z"), (120, "+02:00"), (-210, "-03:30")]
+    (minutes, offset) = pick(edit rng, offsets)
+    return (clock(ms + minutes * 60_000, separator) + offset, clock(ms, "T") + "Z")
+  }
+
+  written = clock(ms, separator)
+  has_no_seconds = ms % 60_000 == 0 and rng.below(2) == 0
+  (if has_no_seconds { written.trim_suffix(":00") } else { written }, clock(ms, " "))
+}
+
+fn gauge_file(edit rng: random.Rng, gauges: [DrawnGauge]) -> List<Text> {
+  var lines = List<Text>()
+  for gauge in gauges[1..] {
+    lines.push("{cell(edit rng, gauge.name)},below,0.{gauge.micrometers.zero_pad(3)}")
+  }
+
+  lines.insert(rng.below(lines.size + 1), "tower,above,0.{gauges[0].micrometers.zero_pad(3)}")
+  lines.insert(0, "gauge,position,mm_per_tip")
+  lines
+}
+
+// The clicks come in even runs, so that there are clogs and repeats as well as storms and strays.
+pub fn draw(edit rng: random.Rng) -> Drawn {
+  var gauges = List<DrawnGauge>()
+  for name in names[..1 + rng.below(names.size)] {
+    gauges.push(DrawnGauge { name, micrometers: pick(edit rng, [100, 200, 200, 254]) })
+  }
+
+  is_zoned = rng.below(2) == 0
+  var rows = List<(Text, Text)>(), clicks = List<(Text, Text)>()
+  for _ in 0..rng.below(12) {
+    name = gauges[max(rng.below(gauges.size + 1) - 1, 0)].name
+    start = rng.below(900) * 60_000 + pick(edit rng, [0, 0, 7000, 59_500])
+    pause = rng.below(25) * 60_000
+    for i in 0..1 + rng.below(pick(edit rng, [3, 20])) {
+      (written, printed) = stamp(edit rng, start + i * pause, is_zoned)
+      rows.push((cell(edit rng, name), cell(edit rng, written)))
+      clicks.push((name, printed))
+    }
+  }
+
+  rng.shuffle(edit rows)
+  var files: List<List<Text>> = [gauge_file(edit rng, gauges), ["gauge,time"], ["Time,note,Gauge"]]
+  for (name, time) in rows {
+    if rng.below(2) == 0 { files[1].push("{name},{time}") } else { files[2].push("{time},,{name}") }
+    if rng.below(20) == 0 { files[1 + rng.below(2)].push("") }
+  }
+
+  Drawn { gauges, files, clicks }
+}
