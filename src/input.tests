@@ -38,6 +38,12 @@ test "a bucket's size is checked" {
 
 expect read_plot("") fails InputError { message: "the header has no column named gauge" }
 
+test "a heading that's repeated is refused, since either column could be meant" {
+  expect read_plot(
+    "gauge,position,mm_per_tip,{each("gauge", " Gauge")}\nT,above,0.2,U"
+  ) fails InputError { .. }
+}
+
 test "every row is a click, even if it repeats another" {
   expect logbook_of("B,1970-01-01 00:07\nT,1970-01-01T00:02:00\nB,1970-01-01 00:07:00") == Logbook {
     clicks: [

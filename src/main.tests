@@ -2,7 +2,8 @@
 import csv
 import random
 import server/scenarios { CommandResult, run_command, start_command, write_file }
-import ./drawn { Drawn }
+import ./agreement { Printed }
+import ./drawn
 
 const gauges = "gauge,position,mm_per_tip\ntower,above,0.2\noak,below,0.2\nfir,below,0.1\n"
 
@@ -260,6 +261,22 @@ test "each row comes out once, with its own gauge and time" (seed: Int) with sce
   with_tool(() => {
     write_drawn(edit rng, input.files)
     expect table_of("clicks").map(row => (row[0], row[1])).sorted() == input.clicks.sorted()
+  })
+}
+
+test "the report and the three tables agree" (seed: Int) with scenarios {
+  var rng = random.new(seed)
+  input = drawn.draw(edit rng)
+  with_tool(() => {
+    write_drawn(edit rng, input.files)
+    printed = Printed {
+      report: run_command("0 1 2").stdout,
+      storms: table_of("storms"),
+      gauges: table_of("gauges"),
+      clicks: table_of("clicks"),
+    }
+
+    printed.expect_agreement(input.gauges)
   })
 }
 

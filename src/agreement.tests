@@ -1,0 +1,166 @@
+// Checks for main.tests that the four kinds of output tell one story. Everything is worked out from
+// the printed text, beginning with the table of clicks.
+import time
+import ./drawn { DrawnGauge }
+
+// The tables' rows, without their headers.
+pub data Printed {
+  report: Text,
+  storms: List<List<Text>>,
+  gauges: List<List<Text>>,
+  clicks: List<List<Text>>,
+}
+
+const gap = 7200.0
+
+fn seconds_at(stamp: Str) -> F64 {
+  moment = time.parse(stamp.trim_suffix("Z") + "Z") else panic("{stamp} isn't a time")
+  F64(moment.ms()) / 1000.0
+}
+
+// The cell has this many decimals, and is off by at most half of the last one.
+fn expect_rounded(cell: Str, exact: F64, places: Int) {
+  expect cell.cut('.').1?.size == places
+  shown = cell.to_float() else panic("{cell} isn't a number")
+  expect (shown - exact).abs() <= 0.50001 / F64(10.pow(places))
+}
+
+fn expect_minutes(cell: Str, seconds: F64) { expect_rounded(cell, seconds / 60.0, 1) }
+
+fn Printed.seconds_of(self, storm: Str, gauge: Str) -> List<F64> {
+  @clicks.filter(row => row[2] == storm and row[0] == gauge).map(row => seconds_at(row[1]))
+}
+
+// Checks a row of the storms table, and that storm's rows in the table of gauges.
+fn Printed.expect_storm(self, row: [Text], plot: [DrawnGauge]) {
+  [storm, start, end, showers, rain_mm, top, ground_mm, share, delay, dripping, used] =
+    row else panic("a storm has 11 cells")
+  rain = @seconds_of(storm, plot[0].name)
+  expect_rounded(rain_mm, F64(rain.size * plot[0].micrometers) / 1000.0, 3)
+  starts_shower = List.filled_by(rain.size, i => i == 0 or rain[i] - rain[i - 1] > gap)
+  expect showers == "{starts_shower.count(does => does)}"
+  for stamp in [start, end] {
+    expect @clicks.any(click => click[2] == storm and click[1] == stamp)
+  }
+
+  readings = @gauges.filter(reading => reading[0] == storm)
+  expect readings.map(reading => reading[1]) == plot[1..].map(gauge => gauge.name)
+  var depths = List<F64>(), delays = List<F64>(), ends = List<F64>()
+  for number, reading in readings {
+    drips = @seconds_of(storm, reading[1])
+    expect reading[3] == "{drips.size}"
+    if reading[2] != "working" {
+      expect reading[2] == "clogged" or (reading[2] == "silent" and drips.is_empty())
+      expect (reading[4], reading[5]) == ("", "")
+      continue
+    }
+
+    depths.push(F64(drips.size * plot[1 + number].micrometers) / 1000.0)
+    delays.push(drips[0] - seconds_at(start))
+    ends.push(drips[drips.size - 1])
+    expect_rounded(reading[4], depths[depths.size - 1], 3)
+    expect_minutes(reading[5], delays[delays.size - 1])
+  }
+
+  if top == "clogged" or depths.is_empty() {
+    expect [ground_mm, share, delay, dripping, used] == ["", "", "", "", "0"]
+    return
+  }
+
+  expect (top, used) == ("working", "{depths.size}")
+  mean = depths.sum() / F64(depths.size)
+  expect_rounded(ground_mm, mean, 3)
+  expect_rounded(share, 100_000.0 * mean / F64(rain.size * plot[0].micrometers), 1)
+  delays.sort_by(wait => wait)
+  expect_minutes(delay, (delays[delays.size / 2] + delays[(delays.size - 1) / 2]) / 2.0)
+  ends.sort_by(at => at)
+  expect_minutes(dripping, max(ends[ends.size - 1] - rain[rain.size - 1], 0.0))
+}
+
+// Returns the rows of a section of the report, whose cells are two or more spaces apart.
+fn Printed.section(self, title: Str) -> List<List<Text>> {
+  text = @report.split_text("\n\n").first_where(part => part.starts_with(title)) else return []
+  text.lines()[2..].map(line => {
+    line.split_text("  ").map(cell => Text(cell.trim())).filter(cell => not cell.is_empty())
+  })
+}
+
+fn Printed.expect_storm_sections(self, plot: [DrawnGauge]) {
+  shown = @section("Storms")
+  expect shown.size == @storms.size
+  var left_out = List<List<Text>>()
+  for index, row in @storms {
+    share = if row[7].is_empty() { "" } else { "{row[7]}%" }
+    figures =
+      [row[6], share, row[8], row[9]].map(cell => Text(if cell.is_empty() { "-" } else { cell }))
+    expect_minutes(shown[index][2], seconds_at(row[2]) - seconds_at(row[1]))
+    expect shown[index][..2] == row[..2] and shown[index][3..5] == row[3..5]
+    expect shown[index][5..] == figures + ["{row[10]}/{plot.size - 1}"]
+
+    faults = @gauges
+      .filter(reading => reading[0] == row[0] and reading[2] != "working")
+      .map(reading => "{reading[1]} ({reading[2]})")
+    if row[5] == "clogged" {
+      left_out.push([row[0], "all, since {plot[0].name} was clogged"])
+    } else if not faults.is_empty() {
+      left_out.push([row[0], faults.join(", ")])
+    }
+  }
+
+  expect @section("Left out") == left_out
+}
+
+// A gauge is called clogged in just the storms that are within the gap of a clog in the report.
+fn Printed.expect_clog_section(self, plot: [DrawnGauge]) {
+  clogs = @section("Clogged funnels")
+  for row in @storms {
+    near = clogs
+      .filter(clog => {
+        seconds_at(clog[1]) - seconds_at(row[2]) <= gap
+          and seconds_at(row[1]) - seconds_at(clog[2]) <= gap
+      })
+      .map(clog => clog[0])
+    expect (row[5] == "clogged") == near.has(plot[0].name)
+    for reading in @gauges.filter(reading => reading[0] == row[0]) {
+      expect (reading[2] == "clogged") == near.has(reading[1])
+    }
+  }
+
+  for stray in @clicks.filter(click => click[2].is_empty()) {
+    is_tick = clogs.any(clog => is_in_row(stray, clog))
+    expect stray[3] == if is_tick { "clog" } else { "no rain" }
+  }
+}
+
+// Whether a row of the report that begins with Gauge, From and To takes in this click.
+fn is_in_row(click: [Text], row: [Text]) -> Bool {
+  click[0] == row[0] and seconds_at(row[1]) <= seconds_at(click[1]) <= seconds_at(row[2])
+}
+
+fn Printed.expect_stray_section(self) {
+  strays = @clicks.filter(click => click[2].is_empty())
+  runs = @section("Stray clicks")
+  for stray in strays {
+    expect runs.count(run => is_in_row(stray, run) and run[4] == stray[3]) == 1
+  }
+
+  for run in runs {
+    own = strays.filter(stray => is_in_row(stray, run) and run[4] == stray[3])
+    expect run[1..4] == [own[0][1], own[own.size - 1][1], "{own.size}"]
+  }
+
+  counts = @report.lines()[0].words().filter_map(word => word.to_int())
+  expect counts == [@clicks.size, @clicks.size - strays.size, @storms.size, strays.size]
+}
+
+// The output has to come from the default options.
+pub fn Printed.expect_agreement(self, plot: [DrawnGauge]) {
+  numbers = List.filled_by(@storms.size, index => "{index + 1}")
+  expect @storms.map(row => row[0]) == numbers
+  expect @clicks.all(click => numbers.has(click[2]) == click[3].is_empty())
+  expect @gauges.size == @storms.size * (plot.size - 1)
+  for row in @storms { @expect_storm(row, plot) }
+  @expect_storm_sections(plot)
+  @expect_clog_section(plot)
+  @expect_stray_section()
+}
