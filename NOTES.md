@@ -11,6 +11,9 @@
 - **How slow and how even is a clog?** The spec gives no numbers, and there were no field records to
   fit them to. The defaults are a judgment, and options change them. If the top funnel and a ground
   one tick together, that looks like drizzle, and only one that outlasts the other is found.
+- **Can a clog be seen in a light storm?** Not if the funnel holds too little to tick six times. That
+  gauge then counts with what it let through in time. Nor is a top clog found whose ticks are more
+  than the gap apart, since each one looks like a shower.
 - **Whose rain is a blocked top funnel letting through?** Its ticks can't show where one storm's
   water ends, so each goes to the latest storm. The total is kept, but its split is a guess.
 

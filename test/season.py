@@ -1,9 +1,15 @@
 #!/usr/bin/env python3
 """Simulates years of rain on a forest, and compares the built program's findings with the truth.
 
-Leaves store water and drip it out. Now and then a gauge is dead, or its funnel is blocked.
-usage: season.py [STORMS [GROUND_GAUGES]]
+Leaves store water and drip it out, and a bucket keeps what it holds until the next rain. Now and
+then a gauge is dead, or its funnel is blocked. A wet spell is one of these:
+- heavy: a single storm
+- light: a storm of only a few buckets, which many gauges miss
+- pair: two storms some hours apart, so that a blocked funnel ticks from one into the other
+- top: such a pair, with the top funnel blocked
+usage: season.py [SPELLS [GROUND_GAUGES [SEED]]]
 """
+import collections
 import csv
 import datetime
 import math
@@ -13,15 +19,16 @@ import statistics
 import subprocess
 import sys
 
-STORMS = int(sys.argv[1]) if len(sys.argv) > 1 else 300
+SPELLS = int(sys.argv[1]) if len(sys.argv) > 1 else 500
 GAUGES = int(sys.argv[2]) if len(sys.argv) > 2 else 30
 TOP_TIP = 0.2
-MINUTES = 24 * 60  # A blocked funnel is cleared this long after the storm starts.
+GAP, LEAD = 2 * 3600, 10 * 60
+CLEARED_AFTER = 18 * 60  # A blocked funnel is cleared this many minutes after the last rain.
 FIRST_DAY = datetime.datetime(2020, 1, 1)
-random.seed(1)
+random.seed(int(sys.argv[3]) if len(sys.argv) > 3 else 1)
 
 
-def make_rain():
+def heavy_rain():
     """Returns the millimeters in each minute. One storm in five is perfectly steady."""
     if random.random() < 0.2:
         return [random.uniform(1.5, 4) / 60] * random.randint(240, 400)
@@ -31,6 +38,20 @@ def make_rain():
         rain += [pace * random.uniform(0.3, 1.7) for _ in range(random.randint(30, 60))]
         rain += [0] * random.randint(10, 90)
     return rain
+
+
+def light_rain():
+    minutes = random.randint(5, 90)
+    return [random.uniform(0.21, 1.2) / minutes] * minutes
+
+
+def make_storms(kind):
+    """Returns the rain of each storm in a spell, up to the start of the next."""
+    if kind in ("heavy", "light"):
+        return [heavy_rain() if kind == "heavy" else light_rain()]
+    while sum(first := heavy_rain()) < 20:  # This fills a blocked funnel, so that it ticks on.
+        pass
+    return [first + [0] * random.randint(8 * 60, 10 * 60), random.choice([heavy_rain, light_rain])()]
 
 
 def through_leaves(rain, gain):
@@ -44,10 +65,10 @@ def through_leaves(rain, gain):
     return flow
 
 
-def through_clog(flow):
+def through_clog(flow, minutes):
     """The funnel overflows at 12 mm, and leaks a little faster when it's fuller."""
     held, leak, leaked = 0, random.uniform(0.6, 1.0) / 60, []
-    for mm in flow + [0] * (MINUTES - len(flow)):
+    for mm in flow + [0] * (minutes - len(flow)):
         held = min(held + mm, 12)
         out = min(held, leak * (1 + math.sqrt(held / 12)) / 2 * random.uniform(0.9, 1.1))
         held -= out
@@ -57,19 +78,69 @@ def through_clog(flow):
 
 def write_clicks(out, name, tip, start, flow):
     """Returns the time of each click, in seconds from the start."""
-    level, clicks = 0, []
+    level, clicks = in_bucket[name], []
     for minute, mm in enumerate(flow):
-        while level + mm >= (full := (len(clicks) + 1) * tip):
+        while mm and level + mm >= (full := (len(clicks) + 1) * tip):
             clicks.append(round(60 * (minute + (full - level) / mm)))
             out.write(f"{name},{start + datetime.timedelta(seconds=clicks[-1])}\n")
         level += mm
+    in_bucket[name] = level - len(clicks) * tip
     return clicks
 
 
-def end_of_storm(clicks):
-    """A last drip that comes after two hours of quiet is a stray."""
-    clicks = sorted(clicks)
-    return next((a for a, b in zip(clicks, clicks[1:]) if b - a > 2 * 3600), clicks[-1])
+def true_spans(rain, drips):
+    """Returns each storm's first and last second. Only the clicks in `rain` can start one."""
+    spans = []
+    for at in sorted(rain | drips):
+        if spans and at - spans[-1][1] <= GAP:
+            spans[-1][1] = at
+        elif at in rain:
+            spans.append([at, at])
+    return spans
+
+
+def simulate_spell(out, kind, start):
+    """Writes the spell's clicks, and returns the truth about each of its storms."""
+    storms = make_storms(kind)
+    rain = [mm for storm in storms for mm in storm]
+    minutes = len(rain) + CLEARED_AFTER
+    flow = through_clog(rain, minutes) if kind == "top" else rain
+    top = write_clicks(out, "top", TOP_TIP, start, flow)
+
+    # NOTES.md has the two clogs that clicks can't show: one with too little water to tick for long,
+    # and one that ticks along with the top funnel.
+    odds = [90, 5, 5] if kind in ("heavy", "pair") else [95, 0, 5]
+    faults = random.choices([None, "clogged", "silent"], odds, k=GAUGES)
+    ground = []
+    for number, fault in enumerate(faults):
+        flow = []
+        for storm in [] if fault == "silent" else storms:
+            flow += through_leaves(storm, gains[number])[:None if storm is storms[-1] else len(storm)]
+        if fault == "clogged":
+            flow = through_clog(flow, minutes)
+        ground.append(write_clicks(out, f"g{number}", tips[number], start, flow))
+
+    drips = {at for fault, clicks in zip(faults, ground) if fault is None for at in clicks}
+    signs = {top[0]} | {at for at in drips if top[0] < at <= top[-1]} if kind == "top" else set(top)
+    spans = true_spans(signs, drips)
+    seen["clicks"] += len(top) + sum(map(len, ground))
+    seen["ground clog between storms"] += len(spans) > 1 and "clogged" in faults
+    seen["top clog between storms"] += len(spans) > 1 and kind == "top"
+
+    truths = []
+    for (first, last), (next_first, _) in zip(spans, spans[1:] + [[math.inf, math.inf]]):
+        counts = [sum(first - LEAD <= at <= last for at in clicks) for clicks in ground]
+        statuses = [fault or ("working" if count else "silent") for fault, count in zip(faults, counts)]
+        seen["sound gauge that missed a storm"] += statuses.count("silent") - faults.count("silent")
+        truths.append({
+            "start": str(start + datetime.timedelta(seconds=first)),
+            "rain_mm": TOP_TIP * sum(first - LEAD <= at < next_first - LEAD for at in top),
+            "top_gauge": "clogged" if kind == "top" else "working",
+            "statuses": statuses,
+            "catches": [tip * count for tip, count, status in zip(tips, counts, statuses)
+                        if status == "working"],
+        })
+    return truths
 
 
 def run(table):
@@ -85,36 +156,33 @@ with open("gauges.csv", "w") as out:
     out.write(f"gauge,position,mm_per_tip\ntop,above,{TOP_TIP}\n")
     out.writelines(f"g{number},below,{tip}\n" for number, tip in enumerate(tips))
 
-true_status, true_storms, total_clicks = {}, [], 0
+in_bucket, seen, true_storms = collections.defaultdict(float), collections.Counter(), []
 with open("clicks.csv", "w") as out:
     out.write("gauge,time\n")
-    for storm in range(1, STORMS + 1):
-        start, rain, working = FIRST_DAY + datetime.timedelta(days=2 * storm), make_rain(), []
-        top_clicks = write_clicks(out, "top", TOP_TIP, start, rain)
-        total_clicks += len(top_clicks)
-        for number, tip in enumerate(tips):
-            status = random.choices(["working", "clogged", "silent"], [90, 5, 5])[0]
-            flow = [] if status == "silent" else through_leaves(rain, gains[number])
-            if status == "clogged":
-                flow = through_clog(flow)
-            clicks = write_clicks(out, f"g{number}", tip, start, flow)
-            total_clicks += len(clicks)
-            true_status[str(storm), f"g{number}"] = status
-            if status == "working":
-                working.append((tip, clicks))
-        end = end_of_storm(top_clicks + [at for _, clicks in working for at in clicks])
-        catches = [tip * sum(at <= end for at in clicks) for tip, clicks in working]
-        true_storms.append((len(top_clicks) * TOP_TIP, statistics.mean(catches)))
+    for spell in range(SPELLS):
+        [kind] = random.choices(["heavy", "light", "pair", "top"], [60, 20, 12, 8])
+        true_storms += simulate_spell(out, kind, FIRST_DAY + datetime.timedelta(days=3 * spell))
+assert all(seen.values()), f"the season lacks a case: {seen}"
+
+found_storms = list(run("storms"))
+starts = {row["start"] for row in found_storms} ^ {truth["start"] for truth in true_storms}
+assert not starts, f"storms were missed or made up at {sorted(starts)[:10]}"
 
 found_status = {(row["storm"], row["gauge"]): row["status"] for row in run("gauges")}
+true_status = {(str(storm), f"g{number}"): status for storm, truth in enumerate(true_storms, 1)
+               for number, status in enumerate(truth["statuses"])}
 wrong = {key: (status, found_status.get(key)) for key, status in true_status.items()
          if found_status.get(key) != status}
 assert not wrong, f"{len(wrong)} gauges were misjudged (truth, finding): {list(wrong.items())[:10]}"
 
-found_storms = list(run("storms"))
-assert len(found_storms) == STORMS, len(found_storms)
-for row, (rain_mm, ground_mm) in zip(found_storms, true_storms):
-    assert row["rain_mm"] == f"{rain_mm:.3f}", row
-    assert abs(float(row["share_percent"]) - 100 * ground_mm / rain_mm) < 0.0501, row
+assert len(found_storms) == len(true_storms), len(found_storms)
+for row, truth in zip(found_storms, true_storms):
+    assert row["rain_mm"] == f"{truth['rain_mm']:.3f}", (row, truth)
+    assert row["top_gauge"] == truth["top_gauge"], (row, truth)
+    if truth["top_gauge"] == "clogged" or not truth["catches"]:
+        assert row["share_percent"] == "", (row, truth)
+    else:
+        share = 100 * statistics.mean(truth["catches"]) / truth["rain_mm"]
+        assert abs(float(row["share_percent"]) - share) < 0.0501, (row, truth)
 
-assert sum(1 for _ in run("clicks")) == total_clicks
+assert sum(1 for _ in run("clicks")) == seen["clicks"]
