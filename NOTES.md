@@ -10,7 +10,9 @@
   and an option changes that. A gauge that leaks unevenly looks like dripping, and can join storms.
 - **How slow and how even is a clog?** The spec gives no numbers, and there were no field records to
   fit them to. The defaults are a judgment, and options change them. If the top funnel and a ground
-  one tick together, that looks like drizzle, and only one that outlasts the other is found.
+  one tick together, that looks like drizzle. Both are found if the ground one ticks on for a clog's
+  length after the top, and a sound gauge shows the quiet. Otherwise at least one is missed, and its
+  ticks can join storms.
 - **Can a clog be seen in a light storm?** Not if the funnel holds too little to tick six times. That
   gauge then counts with what it let through in time. Nor is a top clog found whose ticks are more
   than the gap apart, since each one looks like a shower.
@@ -34,8 +36,8 @@
   of two of the one beside it.
 - To look for a clog, a small bucket's clicks are taken as many at a time as come nearest to one top
   bucket. The top gauge's are grouped in the same way, by the largest bucket on the ground.
-- The top gauge is only judged from a storm's first ground click on. If it was clogged, its rain is
-  still shown, and may be far off, or even zero.
+- The top gauge is judged by the ground gauges that count in a storm, from their first click on. If
+  it was clogged, its rain is still shown, and may be far off, or even zero.
 - A clog's ticks during a storm or its lead belong to that storm. A ground clog's other ticks are
   stray. A top clog's count as rain of the storm before them, but don't add to its length.
 - The report joins a gauge's strays in one row while they have the same cause and no pause longer

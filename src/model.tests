@@ -94,7 +94,9 @@ fn model_top_clogs(top: [Int], ground: [ModelGauge], drips: [Int]) -> List<Perio
   stride = model_stride(top_micrometers, ground.map(gauge => gauge.micrometers).max() else 1)
   var found = List<Period>()
   for storm in model_storms(top, drips) {
-    below = ground.flat_map(gauge => between(gauge.clicks, storm.from - lead, storm.to))
+    below = ground
+      .filter(gauge => not overlaps(gauge.clogs, storm.from - gap, storm.to + gap))
+      .flat_map(gauge => between(gauge.clicks, storm.from - lead, storm.to))
     first_drip = below.min() else continue
     found.append(model_clogs(between(top, max(first_drip, storm.from), storm.to), stride, below))
   }

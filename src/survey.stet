@@ -123,8 +123,15 @@ spec fn is_top_click(time: Moment, division: Division) -> Bool {
 }
 
 // The top funnel is blocked if it ticks on while the ground is quiet. That only counts after a
-// storm's first drip, since dry leaves can hold all of a drizzle.
-fn find_top_clogs(plot: Plot, division: Division, gap: Gap, signature: Signature) -> Timeline {
+// storm's first drip, since dry leaves can hold all of a drizzle. A ground gauge that's blocked
+// itself shows neither rain nor quiet, so none of its clicks in that storm is taken for a drip.
+fn find_top_clogs(
+  plot: Plot,
+  division: Division,
+  ground_clogs: [Timeline],
+  gap: Gap,
+  signature: Signature,
+) -> Timeline {
   proved require every storm in division.storms { storms.are_in_order(storm.clicks) }
 
   claim every clog in result.spans { is_top_click(clog.start, division) }
@@ -135,7 +142,10 @@ fn find_top_clogs(plot: Plot, division: Division, gap: Gap, signature: Signature
   for storm in division.storms {
     invariant every clog in blocked.spans { is_top_click(clog.start, division) }
 
-    drips = storm.clicks.filter(click => click.source is not :top).map(click => click.time)
+    is_blocked = ground_clogs.map(own => own.is_near(storm.span, gap))
+    drips = storm.clicks
+      .filter(click => click.source is :ground(number) and not is_blocked[number])
+      .map(click => click.time)
     first_drip = drips.first() else continue
     times = storm.clicks
       .filter(click => click.source is :top and click.time >= first_drip)
@@ -251,7 +261,7 @@ pub fn analyze(plot: Plot, clicks: [Click], gap: Gap, lead: Lead, signature: Sig
   ground_clogs = find_ground_clogs(plot, records, gap, signature)
   marked = clicks.map(click => mark_if_clogged(click, ground_clogs))
   var division = storms.divide(marked, gap, lead)
-  top_clogs = find_top_clogs(plot, division, gap, signature)
+  top_clogs = find_top_clogs(plot, division, ground_clogs, gap, signature)
   if not top_clogs.spans.is_empty() { division = storms.divide(marked, gap, lead, top_clogs) }
 
   all_clogs = Clogs { top: top_clogs, ground: ground_clogs }

@@ -90,3 +90,14 @@ test "a storm may fall between two ticks of the top funnel" {
   expect survey.outline() == [(0, 0, 7), (280, 280, 1), (370, 370, 0), (432, 432, 2)]
   expect survey.top_was_clogged() == [true, true, true, true]
 }
+
+test "a recognized clog on the ground doesn't hide one at the top" {
+  survey = surveyed(ticking(0, 400, 10), [2, 4, 7, 15, 300, 303], ticking(5, 600, 12))
+  expect survey.outline() == [(0, 15, 29), (300, 303, 12)]
+  expect survey.top_was_clogged() == [true, true]
+}
+
+test "steady rain isn't a clog at the top just because the ground's funnels are blocked" {
+  survey = surveyed(ticking(0, 400, 10), [], [1, 2, 3] + ticking(20, 600, 12))
+  expect survey.top_was_clogged() == [false]
+}
