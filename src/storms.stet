@@ -305,7 +305,8 @@ pub fn divide(
     }
   }
 
-  in_order = clicks.sorted_by(click => click.time)
+  var in_order = copy clicks
+  in_order.sort_by_int(click => click.time.micros())
   spans = find_spans(in_order, top_clogs, gap)
   prove every clog in top_clogs.spans {
     any span in spans { span.start <= clog.start and clog.start - span.end <= gap }

@@ -262,7 +262,10 @@ pub fn analyze(plot: Plot, clicks: [Click], gap: Gap, lead: Lead, signature: Sig
   marked = clicks.map(click => mark_if_clogged(click, ground_clogs))
   var division = storms.divide(marked, gap, lead)
   top_clogs = find_top_clogs(plot, division, ground_clogs, gap, signature)
-  if not top_clogs.spans.is_empty() { division = storms.divide(marked, gap, lead, top_clogs) }
+  if not top_clogs.spans.is_empty() {
+    division.storms.clear()  // Two divisions at once would take a third more memory.
+    division = storms.divide(marked, gap, lead, top_clogs)
+  }
 
   all_clogs = Clogs { top: top_clogs, ground: ground_clogs }
   measurements = division.storms.map(storm => measure.measure(storm, plot, all_clogs, gap))
