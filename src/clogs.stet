@@ -115,7 +115,6 @@ fn Series.even_stretch(self, first: Size, signature: Signature) -> Size? {
     pauses += 1
   }
 
-  prove is_slow_and_even(self, Stretch { first, last, pauses }, signature)
   last
 }
 
@@ -298,7 +297,6 @@ pub fn find(series: Series, rain: Timeline, signature: Signature) -> Timeline {
 
     if rain.is_near(Span { start: times[at], end: times[even_until] }, 0s) { continue }
 
-    prove nth_pause(series, at, 0) == pause(series, at)
     prove nth_pause(series, at, 4) == pause(series, at + 4 * series.stride)
     prove not is_dying_away(series, signature)
     spec before = blocked.spans

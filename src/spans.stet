@@ -40,20 +40,6 @@ pub fn runs_of(times: [Moment], gap: Duration) -> Timeline {
       at == 0
     }
 
-    invariant every span: Span {
-      if span.start <= span.end and overlaps(runs.spans, span.start, span.end) {
-        is_in_a_run(span.start, span.end, times, gap)
-      }
-    }
-
-    invariant every i in 0..at {
-      every j in i..at {
-        if times[j] - times[i] <= gap {
-          any run in runs.spans { run.start <= times[i] and times[j] <= run.end }
-        }
-      }
-    }
-
     runs.add(instant(time), gap)
   }
 

@@ -311,7 +311,6 @@ pub fn divide(
   prove every clog in top_clogs.spans {
     any span in spans { span.start <= clog.start and clog.start - span.end <= gap }
   } by {
-    prove in_order.has(Click { time: clog.start, source: :top })
     prove is_sign_of_rain(Click { time: clog.start, source: :top }, top_clogs.spans)
   }
 

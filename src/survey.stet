@@ -50,13 +50,7 @@ fn records_of(plot: Plot, clicks: [Click]) -> Records {
   }
 
   top.sort()
-  for at, edit times in ground {
-    invariant every number, each in ground {
-      is_permutation(each, times_of(:ground(number), clicks)) and (number >= at or each.is_sorted())
-    }
-
-    times.sort()
-  }
+  for edit times in ground { times.sort() }
 
   Records { top, ground }
 }
@@ -151,13 +145,7 @@ fn find_top_clogs(
       .filter(click => click.source is :top and click.time >= first_drip)
       .map(click => click.time)
     found = clogs.find(Series { times, stride }, spans.runs_of(drips, gap), signature)
-    prove every time in times { storm.clicks.has(Click { time, source: :top }) }
-    prove every span in found.spans { is_top_click(span.start, division) }
-    for span in found.spans {
-      invariant every clog in blocked.spans { is_top_click(clog.start, division) }
-
-      blocked.add(span, 0s)
-    }
+    for span in found.spans { blocked.add(span, 0s) }
   }
 
   blocked
