@@ -201,6 +201,16 @@ test "clicks that repeat are counted, with a warning" with scenarios {
   })
 }
 
+test "strays share a row up to a pause of just the gap" with scenarios {
+  with_tool(() => {
+    write_file("dry", "gauge,time\n" + rows("oak", "01:00 03:00 05:00:01"))
+    expect run_command("gauges dry").stdout.lines()[4..] == [
+      "oak    2026-06-01 01:00:00  2026-06-01 03:00:00       2  no rain",
+      "oak    2026-06-01 05:00:01  2026-06-01 05:00:01       1  no rain",
+    ]
+  })
+}
+
 test "a file with no clicks has no storms" with scenarios {
   with_tool(() => {
     write_file("dry", "gauge,time\n")

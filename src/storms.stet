@@ -270,6 +270,11 @@ pub spec fn is_division_of(
     }
   }
 
+  // Nor does such a drip go to the next storm's lead: it would have kept its own storm going.
+  are_uncut = every click in clicks {
+    every storm in storms { not is_cut_off(click, storm.span, top_clogs, gap) }
+  }
+
   // No storm begins while another is still dripping, or within the gap after that.
   are_separate = every j, later in storms {
     every i in 0..j { later.span.start - storms[i].span.end > gap }
@@ -278,7 +283,7 @@ pub spec fn is_division_of(
   // Showers with a longer quiet between them stay apart, even if a blocked funnel ticks through it.
   are_unbroken = every storm in storms { is_unbroken(storm.span, clicks, top_clogs, gap) }
 
-  is_complete and are_own_clicks and are_true_strays and are_separate and are_unbroken
+  is_complete and are_own_clicks and are_true_strays and are_uncut and are_separate and are_unbroken
 }
 
 // The clicks may come in any order. The storms, their clicks and the strays are in order of time.
