@@ -51,26 +51,47 @@ if output was lost.
   pauses. Each pause is at least `--clog-pause` (2m), and the longest is at most `--clog-spread` (30)
   percent more than the shortest. Its ticks don't keep a storm going, and the gauge is left out of
   every storm within the gap of the clog. If the top gauge ticks like that once the ground has gone
-  quiet, those storms have no ground figures, and while it ticks, a click on the ground starts a storm.
+  quiet, those storms have no ground figures. Its ticks still count as rain, of the latest storm,
+  and while they last, a click on the ground can start a storm.
 - **Ground** is the mean catch of the gauges that clicked and weren't clogged, and **Share** is that
   over the rain. It may be more than 100%. With no such gauge, both are unknown.
 - **Delay** is the median of those gauges' waits from the top gauge's first click to their own.
   **Dripping** is the time from the top gauge's last click to their last.
 
 ## What's proved
-- Every click that was read is in exactly one storm or among the strays, and no top click is stray.
-- A storm takes every drip up to the gap after its last one, and the next storm starts later than
-  that. A storm never spans a longer quiet, even if a recognized clog ticks through it.
-- A ground gauge counts in a storm just when it clicked and had no recognized clog within the gap,
-  however much it caught. Its depth, and the top gauge's, is its clicks times its bucket.
-- The mean and the share come from the gauges that count and no others, and the mean is never zero.
-  They're unknown just when no gauge counts, or the top gauge was clogged.
+These hold for the whole analysis, with the options that were given and the clogs that it reports.
+They're about runs that finish: it isn't proved that the program never stops with a panic.
+
+- **Clicks.** Every click that was read is in exactly one storm or among the strays. No top click is
+  stray, so the storms' rain adds up to all that the top gauge recorded.
+- **Storms.** A storm takes every drip up to the gap after its last one, and the next storm starts
+  later than that. A storm never spans a longer quiet, even if a recognized clog ticks through it,
+  above or below.
+- **Clogs on the ground.** Ticking outside any shower that's slow, even and long enough, as described
+  above, is always recognized, and is followed while it keeps pace. Nothing else is taken for a
+  clog. So a gauge isn't blamed if each of its clicks is in a shower or within `--clog-length` before
+  one, or if its pauses lengthen by more than the spread in every five. When a small bucket's clicks
+  are taken several at a time, only the first five pauses and `--clog-length` of such ticking are
+  sure to be in the clog.
+- **Gauges.** A ground gauge counts in a storm just when it clicked and had no recognized clog within
+  the gap, however much it caught. Its depth, and the top gauge's, is its clicks times its bucket.
+- **Averages.** The mean and the share come from the gauges that count and no others, and the mean is
+  never zero. They're unknown just when no gauge counts, or a top clog was within the gap. No tick of
+  a recognized clog is ever part of a share.
+- **Rows.** Each file is read to its end, and each row that the CSV library finds adds one gauge or
+  one click. If a row is refused, no report or table is printed.
 
 ## What's only tested
-Recognizing clogs, the delay, the dripping, the count of showers, reading the files and writing the
-output. Dividing and measuring are proved separately, so passing each the right options, storms and
-clogs is only tested too. Besides examples, the tests compare with a slow model on generated clicks,
-and run the built program on 300 simulated storms with known faults. It hasn't been tried on field
-records.
+- **Clogs at the top.** The search is the proved one, but which clicks it's given is only tested. A
+  slow model, which finds its own clogs, is compared with the whole analysis on generated clicks.
+- **The delay, the dripping and the count of showers,** by that model too, and the count of repeats,
+  by an example.
+- **Reading and writing.** That a row gets its own gauge and time, that a bad row is refused, that
+  what was read is what's analyzed, and all of the output. On generated files, each row has to come
+  out once in `--csv clicks`, and the report and the three tables have to agree.
+- **That the description of a clog fits real funnels.** The built program is run on 500 simulated wet
+  spells with known faults. They include light storms, and clogs above and below that tick from one
+  storm into the next. They leave out the clogs that NOTES.md says can be missed. It hasn't been
+  tried on field records.
 
 Ten million clicks take about two seconds and 700 MB.
