@@ -101,3 +101,11 @@ test "steady rain isn't a clog at the top just because the ground's funnels are 
   survey = surveyed(ticking(0, 400, 10), [], [1, 2, 3] + ticking(20, 600, 12))
   expect survey.top_was_clogged() == [false]
 }
+
+test "a large bucket that's silent or clogged doesn't hide a clog at the top" {
+  faulty = clicks_at(:ground(1), if each(false, true) { ticking(5, 900, 60) } else { [] })
+  clicks = clicks_at(:top, ticking(0, 400, 20)) + clicks_at(:ground(0), [1, 2, 9, 30, 300, 320])
+  survey = analyze(plot_with([0.2, 1]), clicks + faulty, 2h, 10m, Signature {})
+  expect survey.outline() == [(0, 30, 15), (300, 320, 6)]
+  expect survey.top_was_clogged() == [true, true]
+}
