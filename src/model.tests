@@ -2,7 +2,7 @@
 // code with it. The model counts in minutes, and tries every click as the start of a clog.
 import random
 import ./clogs { Signature }
-import ./helpers { clicks_at, minute, plot_with }
+import ./helpers { clicks_of, draw_ticking, minute, plot_with }
 import ./measure { Measurement, Status }
 import ./plot { Millimeters, TipSize }
 import ./spans { Timeline }
@@ -147,10 +147,8 @@ fn expect_ground_figures(
 
 // The last list of minutes is the top gauge's. They may be in any order.
 fn expect_same_as_model(minutes: [List<Int>], tips: [Int]) {
-  var clicks = clicks_at(:top, minutes[3])
-  for number in 0..3 { clicks.append(clicks_at(:ground(number), minutes[number])) }
   plot = plot_with(tips.map(tip => TipSize(Millimeters.units(tip * 1000))))
-  found = survey.analyze(plot, clicks, gap * 1m, lead * 1m, Signature {})
+  found = survey.analyze(plot, clicks_of(minutes), gap * 1m, lead * 1m, Signature {})
 
   top = minutes[3].sorted()
   ground = List.filled_by(3, number => {
@@ -201,19 +199,8 @@ test "the survey matches a simple model" (bursts: List<Burst>) {
   expect_same_as_model(minutes, [200, 100, 500])
 }
 
-// Long runs whose pauses wobble, so that clogs at the top are common too, and so is ticking that's
-// only just even enough.
 test "the survey matches the model on long, uneven ticking" (seed: Int) {
-  var rng = random.new(seed), minutes = List.filled(4, List<Int>())
-  for _ in 0..2 + rng.below(7) {
-    gauge = min(rng.below(5), 3)
-    (pause, wobble) = (rng.below(25), rng.below(7))
-    var at = rng.below(500)
-    for _ in 0..1 + rng.below(if rng.below(2) == 0 { 3 } else { 28 }) {
-      minutes[gauge].push(at)
-      at += pause + rng.below(wobble + 1)
-    }
-  }
-
+  var rng = random.new(seed)
+  minutes = draw_ticking(edit rng)
   expect_same_as_model(minutes, [[200, 100, 500], [200, 254, 70], [50, 100, 200]][rng.below(3)])
 }

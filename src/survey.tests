@@ -1,4 +1,5 @@
-import ./helpers { clicks_at, plot_with, ticking }
+import random
+import ./helpers { clicks_at, clicks_of, draw_ticking, plot_with, ticking }
 import ./measure { Status }
 
 // Surveys two ground gauges whose buckets match the top one's, with a gap of an hour.
@@ -108,4 +109,22 @@ test "a large bucket that's silent or clogged doesn't hide a clog at the top" {
   survey = analyze(plot_with([0.2, 1]), clicks + faulty, 2h, 10m, Signature {})
   expect survey.outline() == [(0, 30, 15), (300, 320, 6)]
   expect survey.top_was_clogged() == [true, true]
+}
+
+const bucket_sizes: List<TipSize> = [0.1, 0.2, 0.254, 1, 100]
+
+fn draw_bucket(edit rng: random.Rng) -> TipSize { bucket_sizes[rng.below(bucket_sizes.size)] }
+
+test "a gauge that's silent or clogged throughout might as well not be there" (seed: Int) {
+  var rng = random.new(seed)
+  clicks = clicks_of(draw_ticking(edit rng))
+  tips: List<TipSize> = [0.2, 0.1, 0.254]
+  without = analyze(plot_with(tips), clicks, 1h, 10m, Signature {})
+
+  ticks = if rng.below(2) == 0 { ticking(-100, 2000, 5 + rng.below(50)) } else { [] }
+  plot = plot_with(tips + [draw_bucket(edit rng)])
+  survey = analyze(plot, clicks + clicks_at(:ground(3), ticks), 1h, 10m, Signature {})
+  expect survey.clogs.top.spans == without.clogs.top.spans
+  expect survey.measurements.map(storm => Measurement { ..storm, readings: storm.readings[..3] })
+    == without.measurements
 }
