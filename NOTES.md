@@ -35,7 +35,8 @@
 - A clog is followed both ways from its even stretch, while each pause is slow and within a factor
   of two of the one beside it.
 - To look for a clog, a small bucket's clicks are taken as many at a time as come nearest to one top
-  bucket. The top gauge's are grouped in the same way, by the largest bucket on the ground.
+  bucket. The top gauge's are grouped in the same way, by the largest bucket among the ground gauges
+  that count in that storm.
 - The top gauge is judged by the ground gauges that count in a storm, from their first click on. If
   it was clogged, its rain is still shown, and may be far off, or even zero.
 - A clog's ticks during a storm or its lead belong to that storm. A ground clog's other ticks are

@@ -91,13 +91,16 @@ fn model_clogs(ticks: [Int], stride: Int, witness: [Int]) -> List<Period> {
 data ModelGauge { micrometers: Int, clicks: List<Int>, clogs: List<Period> }
 
 fn model_top_clogs(top: [Int], ground: [ModelGauge], drips: [Int]) -> List<Period> {
-  stride = model_stride(top_micrometers, ground.map(gauge => gauge.micrometers).max() else 1)
   var found = List<Period>()
   for storm in model_storms(top, drips) {
-    below = ground
-      .filter(gauge => not overlaps(gauge.clogs, storm.from - gap, storm.to + gap))
-      .flat_map(gauge => between(gauge.clicks, storm.from - lead, storm.to))
+    counted = ground.filter(gauge => {
+      not overlaps(gauge.clogs, storm.from - gap, storm.to + gap)
+        and not between(gauge.clicks, storm.from - lead, storm.to).is_empty()
+    })
+
+    below = counted.flat_map(gauge => between(gauge.clicks, storm.from - lead, storm.to))
     first_drip = below.min() else continue
+    stride = model_stride(top_micrometers, counted.map(gauge => gauge.micrometers).max() else 1)
     found.append(model_clogs(between(top, max(first_drip, storm.from), storm.to), stride, below))
   }
 

@@ -116,9 +116,20 @@ spec fn is_top_click(time: Moment, division: Division) -> Bool {
   any storm in division.storms { storm.clicks.has(Click { time, source: :top }) }
 }
 
+// The drips of the ground gauges that count in a storm, and the largest bucket among those gauges.
+data Witnesses { drips: List<Moment>, largest_tip: TipSize }
+
+// A ground gauge that's silent, or blocked itself, shows neither rain nor quiet. Returns none if
+// they all are.
+fn witnesses_of(storm: Storm, plot: Plot, ground_clogs: [Timeline], gap: Gap) -> Witnesses? {
+  is_blocked = ground_clogs.map(own => own.is_near(storm.span, gap))
+  drips = storm.clicks.filter(click => click.source is :ground(number) and not is_blocked[number])
+  largest_tip = try drips.map(drip => plot.gauge(drip.source).mm_per_tip).max()
+  Witnesses { drips: drips.map(drip => drip.time), largest_tip }
+}
+
 // The top funnel is blocked if it ticks on while the ground is quiet. That only counts after a
-// storm's first drip, since dry leaves can hold all of a drizzle. A ground gauge that's blocked
-// itself shows neither rain nor quiet, so none of its clicks in that storm is taken for a drip.
+// storm's first drip, since dry leaves can hold all of a drizzle.
 fn find_top_clogs(
   plot: Plot,
   division: Division,
@@ -131,18 +142,13 @@ fn find_top_clogs(
   claim every clog in result.spans { is_top_click(clog.start, division) }
 
   var blocked = Timeline.new()
-  largest_tip = plot.ground.map(gauge => gauge.mm_per_tip).max() else return blocked
-  stride = stride_for(plot.top.mm_per_tip, largest_tip)
   for storm in division.storms {
     invariant every clog in blocked.spans { is_top_click(clog.start, division) }
 
-    is_blocked = ground_clogs.map(own => own.is_near(storm.span, gap))
-    drips = storm.clicks
-      .filter(click => click.source is :ground(number) and not is_blocked[number])
-      .map(click => click.time)
-    first_drip = drips.first() else continue
+    Witnesses { drips, largest_tip } = witnesses_of(storm, plot, ground_clogs, gap) else continue
+    stride = stride_for(plot.top.mm_per_tip, largest_tip)
     times = storm.clicks
-      .filter(click => click.source is :top and click.time >= first_drip)
+      .filter(click => click.source is :top and click.time >= drips[0])
       .map(click => click.time)
     found = clogs.find(Series { times, stride }, spans.runs_of(drips, gap), signature)
     for span in found.spans { blocked.add(span, 0s) }
