@@ -128,3 +128,10 @@ test "a gauge that's silent or clogged throughout might as well not be there" (s
   expect survey.measurements.map(storm => Measurement { ..storm, readings: storm.readings[..3] })
     == without.measurements
 }
+
+test "a top clog is followed back past the first drip, so its earlier ticks join no storms" {
+  // The first shower's drips are over before the blocked funnel has let one bucket through.
+  survey = surveyed(ticking(20, 900, 20), [1, 2, 5, 9, 500, 503, 520], [])
+  expect survey.outline() == [(20, 20, 24), (500, 520, 21)]
+  expect survey.top_was_clogged() == [true, true]
+}
