@@ -1,6 +1,7 @@
 import random
-import ./helpers { clicks_at, clicks_of, draw_ticking, plot_with, ticking }
+import ./helpers { clicks_at, clicks_of, draw_ticking, minute, plot_with, ticking }
 import ./measure { Status }
+import ./spans { Span }
 
 // Surveys two ground gauges whose buckets match the top one's, with a gap of an hour.
 fn surveyed(rain: [Int], first: [Int], second: [Int]) -> Survey {
@@ -134,4 +135,20 @@ test "a top clog is followed back past the first drip, so its earlier ticks join
   survey = surveyed(ticking(20, 900, 20), [1, 2, 5, 9, 500, 503, 520], [])
   expect survey.outline() == [(20, 20, 24), (500, 520, 21)]
   expect survey.top_was_clogged() == [true, true]
+}
+
+test "a top funnel's even ticking is a clog as a whole or not at all" (seed: Int) {
+  var rng = random.new(seed)
+  ticks = ticking(rng.below(200), 400 + rng.below(600), 5 + rng.below(50))
+  drips = draw_ticking(edit rng)[0]
+  survey = surveyed(ticks, drips, [])
+  if survey.clogs.top.spans.is_empty() { return }
+
+  expect survey.clogs.top.spans
+    == [Span { start: minute(ticks[0]), end: minute(ticks[ticks.size - 1]) }]
+
+  // So only dripping keeps a storm going.
+  for (first, last, _) in survey.outline() {
+    for at in first..last { expect drips.any(drip => at < drip <= at + 60) }
+  }
 }
