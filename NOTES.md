@@ -37,8 +37,9 @@
 - To look for a clog, a small bucket's clicks are taken as many at a time as come nearest to one top
   bucket. The top gauge's are grouped in the same way, by the largest bucket among the ground gauges
   that count in that storm.
-- The top gauge is judged by the ground gauges that count in a storm, from their first click on. If
-  it was clogged, its rain is still shown, and may be far off, or even zero.
+- The top gauge is judged by the ground gauges that count in a storm. Its even stretch has to come
+  after their first click, but is followed back past it. If it was clogged, its rain is still shown,
+  and may be far off, or even zero.
 - A clog's ticks during a storm or its lead belong to that storm. A ground clog's other ticks are
   stray. A top clog's count as rain of the storm before them, but don't add to its length.
 - The report joins a gauge's strays in one row while they have the same cause and no pause longer

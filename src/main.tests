@@ -107,7 +107,7 @@ test "a storm has no share if the top funnel was blocked" with scenarios {
 
     Clogged funnels
     Gauge  From                 To
-    tower  2026-06-01 06:20:00  2026-06-01 08:00:00
+    tower  2026-06-01 06:00:00  2026-06-01 08:00:00
 
     """
   with_tool(() => {

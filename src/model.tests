@@ -57,7 +57,7 @@ fn is_in_step(ticks: [Int], stride: Int, at: Int, beside: Int) -> Bool {
   pause >= 2 and max(pause, known) <= 2 * min(pause, known)
 }
 
-// `witness` is the clicks of the gauges that would show rain.
+// `witness` is the minutes in which it may have rained, going by the other gauges.
 fn model_clogs(ticks: [Int], stride: Int, witness: [Int]) -> List<Period> {
   showers = model_storms(witness, [])
   var found = List<Period>()
@@ -101,7 +101,8 @@ fn model_top_clogs(top: [Int], ground: [ModelGauge], drips: [Int]) -> List<Perio
     below = counted.flat_map(gauge => between(gauge.clicks, storm.from - lead, storm.to))
     first_drip = below.min() else continue
     stride = model_stride(top_micrometers, counted.map(gauge => gauge.micrometers).max() else 1)
-    found.append(model_clogs(between(top, max(first_drip, storm.from), storm.to), stride, below))
+    before_drips = List.filled_by(first_drip, at => at)
+    found.append(model_clogs(between(top, storm.from, storm.to), stride, before_drips + below))
   }
 
   found

@@ -2,7 +2,7 @@
 import ./clogs { Clogs, Series, Signature, Stride }
 import ./measure { Measurement }
 import ./plot { Plot, TipSize }
-import ./spans { Timeline, covers }
+import ./spans { Span, Timeline, covers }
 import ./storms { Click, Division, Gap, Lead, Source, Storm }
 
 pub data Survey {
@@ -128,8 +128,16 @@ fn witnesses_of(storm: Storm, plot: Plot, ground_clogs: [Timeline], gap: Gap) ->
   Witnesses { drips: drips.map(drip => drip.time), largest_tip }
 }
 
-// The top funnel is blocked if it ticks on while the ground is quiet. That only counts after a
-// storm's first drip, since dry leaves can hold all of a drizzle.
+// It may be raining while the ground drips, and before its first drip too, since dry leaves can
+// hold all of a drizzle.
+fn possible_rain(storm: Storm, drips: [Moment], gap: Gap) -> Timeline {
+  var rain = Timeline.new()
+  rain.add(Span { start: min(storm.span.start, drips[0]), end: drips[0] }, gap)
+  for drip in drips { rain.add(spans.instant(drip), gap) }
+  rain
+}
+
+// The top funnel is blocked if it ticks on while the ground shows that it isn't raining.
 fn find_top_clogs(
   plot: Plot,
   division: Division,
@@ -147,10 +155,8 @@ fn find_top_clogs(
 
     Witnesses { drips, largest_tip } = witnesses_of(storm, plot, ground_clogs, gap) else continue
     stride = stride_for(plot.top.mm_per_tip, largest_tip)
-    times = storm.clicks
-      .filter(click => click.source is :top and click.time >= drips[0])
-      .map(click => click.time)
-    found = clogs.find(Series { times, stride }, spans.runs_of(drips, gap), signature)
+    times = storm.clicks.filter(click => click.source is :top).map(click => click.time)
+    found = clogs.find(Series { times, stride }, possible_rain(storm, drips, gap), signature)
     for span in found.spans { blocked.add(span, 0s) }
   }
 

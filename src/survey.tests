@@ -1,7 +1,6 @@
 import random
 import ./helpers { clicks_at, clicks_of, draw_ticking, minute, plot_with, ticking }
 import ./measure { Status }
-import ./spans { Span }
 
 // Surveys two ground gauges whose buckets match the top one's, with a gap of an hour.
 fn surveyed(rain: [Int], first: [Int], second: [Int]) -> Survey {
