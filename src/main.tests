@@ -155,6 +155,22 @@ test "the gauges table gives no depth for a clogged or silent gauge" with scenar
   })
 }
 
+test "the gauges table gives no delay if the top funnel was blocked" with scenarios {
+  expected = """
+    storm,gauge,status,clicks,mm,delay_min
+    1,oak,working,2,0.400,
+    1,fir,silent,0,,
+    2,oak,working,1,0.200,
+    2,fir,silent,0,,
+
+    """
+  with_tool(() => {
+    ticks = rows("tower", "06:00 06:30 07:00 07:30 08:00 08:30 09:00 09:30")
+    write_file("day", "gauge,time\n" + ticks + rows("oak", "05:55 06:05 09:10"))
+    expect run_command("gauges day --csv gauges") == CommandResult { stdout: expected }
+  })
+}
+
 test "the clicks table has every click, with zoned times in UTC" with scenarios {
   expected = """
     gauge,time,storm,stray
