@@ -59,8 +59,11 @@ fn Printed.expect_storm(self, row: [Text], plot: [DrawnGauge]) {
     delays.push(drips[0] - seconds_at(start))
     ends.push(drips[drips.size - 1])
     expect_rounded(reading[4], depths[depths.size - 1], 3)
-    expect_minutes(reading[5], delays[delays.size - 1])
+    if top == "working" { expect_minutes(reading[5], delays[delays.size - 1]) }
   }
+
+  // The gauges that show a delay are just those that the storm's own delay comes from.
+  expect "{readings.count(reading => not reading[5].is_empty())}" == used
 
   if top == "clogged" or depths.is_empty() {
     expect [ground_mm, share, delay, dripping, used] == ["", "", "", "", "0"]
