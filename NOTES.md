@@ -44,7 +44,8 @@
   stray. A top clog's count as rain of the storm before them, but don't add to its length.
 - The report joins a gauge's strays in one row while they have the same cause and no pause longer
   than the gap.
-- `--csv gauges` gives no depth or delay for a clogged or silent gauge.
+- `--csv gauges` gives no depth or delay for a clogged or silent gauge. If the top gauge was
+  clogged, the others keep their depths, but have no delay.
 - Rows with the same gauge and time all count, with a warning on standard error.
 - Plain and zoned times can't be mixed in a run. A plain time may leave out its seconds.
 - Files are UTF-8. Extra columns, blank lines and spaces around a cell are ignored. Case matters in a

@@ -51,8 +51,8 @@ if output was lost.
   pauses. Each pause is at least `--clog-pause` (2m), and the longest is at most `--clog-spread` (30)
   percent more than the shortest. Its ticks don't keep a storm going, and the gauge is left out of
   every storm within the gap of the clog. If the top gauge ticks like that once the ground has gone
-  quiet, those storms have no ground figures. Its ticks still count as rain, of the latest storm,
-  and while they last, a click on the ground can start a storm.
+  quiet, those storms have no mean, share, delay or dripping. Its ticks still count as rain, of the
+  latest storm, and while they last, a click on the ground can start a storm.
 - **Ground** is the mean catch of the gauges that clicked and weren't clogged, and **Share** is that
   over the rain. It may be more than 100%. With no such gauge, both are unknown.
 - **Delay** is the median of those gauges' waits from the top gauge's first click to their own.

@@ -30,6 +30,13 @@ pub data Measurement {
   throughfall: Throughfall?,  // none if the top gauge was clogged, or no ground gauge was working
 }
 
+// One gauge's wait from the start of the rain. A blocked top funnel doesn't show when that was.
+pub fn Measurement.delay_of(self, reading: Reading) -> Duration? {
+  if @is_top_clogged or reading.status is not :working { return none }
+  caught = reading.span else panic("a working gauge has clicked")
+  caught.start - @span.start
+}
+
 spec fn clicks_of(gauge: Int, clicks: [Click]) -> Int {
   clicks.count(click => click.source is :ground(number) | :clogged(number) and number == gauge)
 }

@@ -36,19 +36,14 @@ fn write_gauges(edit out: csv.Writer, survey: Survey) {
   out.write_row(["storm", "gauge", "status", "clicks", "mm", "delay_min"])
   for index, storm in survey.measurements {
     for number, reading in storm.readings {
-      out.write_cell("{index + 1}")
-      out.write_cell(survey.plot.ground[number].name)
-      out.write_cell(reading.status.name)
-      out.write_cell("{reading.clicks}")
-      if reading.status is :working and reading.span is some(caught) {
-        out.write_cell(cells.millimeters(reading.mm))
-        out.write_cell(cells.minutes(caught.start - storm.span.start))
-      } else {
-        out.write_cell("")
-        out.write_cell("")
-      }
-
-      out.end_row()
+      out.write_row([
+        "{index + 1}",
+        survey.plot.ground[number].name,
+        reading.status.name,
+        "{reading.clicks}",
+        if reading.status is :working { cells.millimeters(reading.mm) } else { "" },
+        storm.delay_of(reading).map(cells.minutes) else "",
+      ])
     }
   }
 }
