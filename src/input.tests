@@ -44,6 +44,15 @@ test "a heading that's repeated is refused, since either column could be meant" 
   ) fails InputError { .. }
 }
 
+test "a line of spaces, spaces around quotes, and repeated extra columns are ignored" {
+  text = each(
+    " \ngauge,position,mm_per_tip\n\t \r\nT,above,0.2\n  ",
+    "gauge, \"position\", mm_per_tip\n\"T\" , \"above\", 0.2",
+    "gauge,flag,position,flag,mm_per_tip,Flag\nT,,above,,0.2,",
+  )
+  expect read_plot(text) == plot_of("T,above,0.2")
+}
+
 test "every row is a click, even if it repeats another" {
   expect logbook_of("B,1970-01-01 00:07\nT,1970-01-01T00:02:00\nB,1970-01-01 00:07:00") == Logbook {
     clicks: [
