@@ -15,14 +15,33 @@ pub data Drawn {
 
 fn pick<T: Copy>(edit rng: random.Rng, choices: [T]) -> T { choices[rng.below(choices.size)] }
 
+fn spaces(edit rng: random.Rng) -> Text { pick<Text>(edit rng, ["", "", "", " ", " \t "]) }
+
+fn padded(edit rng: random.Rng, text: Str) -> Text { spaces(edit rng) + text + spaces(edit rng) }
+
 // Writes a cell in any of the ways that mean the same.
 fn cell(edit rng: random.Rng, text: Str) -> Text {
-  padded = if rng.below(4) == 0 { " {text}  " } else { Text(text) }
+  inside = padded(edit rng, text)
   if text.has(',') or rng.below(4) == 0 {
-    "\"" + padded.replace("\"", "\"\"") + "\""
+    padded(edit rng, "\"" + inside.replace("\"", "\"\"") + "\"")
   } else {
-    padded
+    inside
   }
+}
+
+// Adds what a reader has to ignore: blank lines, and columns whose headings may repeat.
+pub fn add_clutter(edit rng: random.Rng, edit lines: List<Text>) {
+  for _ in 0..rng.below(4) {
+    is_first = rng.below(2) == 0
+    for edit line in lines {
+      if line.is_empty() { continue }
+      word = pick<Text>(edit rng, ["", "note", "Note", "wet, \"cold\""])
+      extra = cell(edit rng, word)
+      line = if is_first { "{extra},{line}" } else { "{line},{extra}" }
+    }
+  }
+
+  for _ in 0..rng.below(4) { lines.insert(rng.below(lines.size + 1), spaces(edit rng)) }
 }
 
 // Writes milliseconds since the start of June 1. They may run from May 31 to June 30.

@@ -283,7 +283,8 @@ fn table_of(which: Str) -> List<List<Text>> {
 
 test "each row comes out once, with its own gauge and time" (seed: Int) with scenarios {
   var rng = random.new(seed)
-  input = drawn.draw(edit rng)
+  var input = drawn.draw(edit rng)
+  for edit lines in input.files { drawn.add_clutter(edit rng, edit lines) }
   with_tool(() => {
     write_drawn(edit rng, input.files)
     expect table_of("clicks").map(row => (row[0], row[1])).sorted() == input.clicks.sorted()
@@ -308,7 +309,7 @@ test "the report and the three tables agree" (seed: Int) with scenarios {
 
 // Rows that can't be read, for the list of gauges and for each file of clicks.
 const bad_rows: List<List<Text>> = [
-  ["elm,below", "elm,below,0.2,", "elm,below,", "elm,,0.2", ",below,0.2", "e\"lm,below,0.2", " "],
+  ["elm,below", "elm,below,0.2,", "elm,below,", "elm,,0.2", ",below,0.2", "e\"lm,below,0.2", " ,"],
   [
     "tower",
     "tower,",
