@@ -11,30 +11,57 @@ fn error_at(line: Int, message: Str) -> InputError {
   InputError { message: "line {line}: {message}" }
 }
 
-fn csv_error(e: csv.ParseError) -> InputError { error_at(e.line, "{e.kind.message()}") }
+// Strict CSV allows no spaces outside a cell's quotes. Dropping them is slow, and most loggers
+// write no quotes.
+fn to_strict(text: Str) -> Text {
+  if not text.has('"') { return text }
+  csv.repair(text, ',', csv.Leniency { trim_around_quotes: true })
+}
+
+fn is_blank(row: [Text]) -> Bool { row.size == 1 and row[0].is_blank() }
+
+// Moves to the next row that isn't a blank line, and returns false at the end of the file.
+fn advance(edit reader: csv.Reader) -> Bool {
+  // No other row is passed over, and one that isn't valid CSV isn't taken for the end.
+  claim before csv.Reader.next(current) { csv.Reader.next never called or is_blank(current.row) }
+  claim if succeeds {
+    csv.Reader.next never failed and last csv.Reader.next returned result
+  }
+
+  loop {
+    has_row = reader.next() catch e { fail error_at(e.line, "{e.kind.message()}") }
+    if not has_row or not is_blank(reader.row) { return has_row }
+  }
+}
 
 // A file's rows, with the positions of the columns that are wanted. Other columns are ignored.
-type Rows { reader: csv.Reader, positions: List<Int> }
+type Rows { reader: csv.Reader, width: Size, positions: List<Int> }
 
 fn Rows.new(text: Str, columns: [Str]) -> Rows {
-  var reader = csv.named_reader(text, ',') catch e { fail csv_error(e) }
-  reader.rename_columns(name => name.trim().lower_ascii()) catch e { fail csv_error(e) }
+  var reader = csv.reader(text, ',')
+  names = if advance(edit reader) { reader.row.map(name => name.trim().lower_ascii()) } else { [] }
   positions = columns.map(column => {
-    reader.names.find_where(name => name == column)
+    if names.count(name => name == column) > 1 {
+      fail InputError { message: "the header has more than one column named {column}" }
+    }
+
+    names.find_where(name => name == column)
       else fail InputError { message: "the header has no column named {column}" }
   })
 
-  Rows { reader, positions }
+  Rows { reader, width: names.size, positions }
 }
 
 // Moves to the next row, and returns false at the end of the file.
 fn Rows.next(edit self) -> Bool {
-  // No row is passed over, and one that isn't valid CSV isn't taken for the end.
-  claim if succeeds {
-    csv.Reader.next.calls.size == 1 and csv.Reader.next returned result
+  claim if succeeds { advance.calls.size == 1 and advance returned result }
+
+  has_row = advance(edit @reader)
+  if has_row and @reader.row.size != @width {
+    fail @error("a row has a different number of cells than the header")
   }
 
-  @reader.next() catch e { fail csv_error(e) }
+  has_row
 }
 
 fn Rows.cell(self, column: Size) -> Str { @reader.row[@positions[column]].trim() }
@@ -49,7 +76,8 @@ pub fn read_plot(text: Str) -> Plot {
   claim if succeeds { 1 + result.ground.size == Rows.next.calls.size - 1 }
 
   var top: Gauge? = none, ground = List<Gauge>(), names = Set<Text>()
-  var rows = Rows(text, ["gauge", "position", "mm_per_tip"])
+  strict = to_strict(text)
+  var rows = Rows(strict, ["gauge", "position", "mm_per_tip"])
   while rows.next() {
     invariant ground.size + (if top is none { 0 } else { 1 }) == Rows.next.calls.size
 
@@ -93,7 +121,8 @@ pub fn Logbook.add_file(edit self, text: Str, plot: Plot) {
   sources[plot.top.name] = :top
   for number, gauge in plot.ground { sources[gauge.name] = :ground(number) }
 
-  var rows = Rows(text, ["gauge", "time"])
+  strict = to_strict(text)
+  var rows = Rows(strict, ["gauge", "time"])
   while rows.next() {
     invariant @clicks.size - old @clicks.size == Rows.next.calls.size
 
