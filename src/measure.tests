@@ -44,3 +44,14 @@ test "showers that are joined by their dripping are measured together" {
   storm = measured([0, 60, 121, 300], [90, 180, 240, 310])
   expect (storm.showers, storm.rain_mm, storm.throughfall?.share) == (3, 0.8, 100)
 }
+
+// The share of ground gauges that each caught the same depth.
+fn share_of(gauges: Size, mm: Catch, rain_mm: Millimeters) -> Percent? {
+  span = spans.instant(Moment.epoch())
+  readings = List.filled(gauges, Reading { status: :working, clicks: 1, mm, span })
+  throughfall_of(readings, span, rain_mm)?.share
+}
+
+test "ten million clicks of the largest bucket over ten thousand gauges have a share" {
+  expect share_of(10_000, 100, 1_000_000_000) == 0
+}
