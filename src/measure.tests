@@ -1,4 +1,5 @@
 import ./helpers { clicks_at, plot_with }
+import ./plot { TipSize }
 
 // Measures a single storm. The last of the three ground gauges has a bucket of 0.1 mm.
 fn measured(rain: [Int], first: [Int], second: [Int] = [], third: [Int] = []) -> Measurement {
@@ -54,4 +55,19 @@ fn share_of(gauges: Size, mm: Catch, rain_mm: Millimeters) -> Percent? {
 
 test "ten million clicks of the largest bucket over ten thousand gauges have a share" {
   expect share_of(10_000, 100, 1_000_000_000) == 0
+}
+
+type GaugeCount = Int where 1 <= it <= 20_000
+type TopClicks = Int where 1 <= it <= 1_000_000_000
+type GroundClicks = Int where 1 <= it <= 50_000
+
+test "the share is right for any buckets, and up to a billion clicks above and below" (
+  gauges: GaugeCount,
+  top_clicks: TopClicks,
+  ground_clicks: GroundClicks,
+) {
+  sizes: List<TipSize> = [0.001, 0.254, 100]
+  (mm, rain_mm) = (sizes[each(0..3)] * ground_clicks, sizes[each(0..3)] * top_clicks)
+  share = share_of(gauges, mm, rain_mm) else panic("the gauges are working")
+  expect (share.units * rain_mm.units - 1000 * mm.units).abs() * 2 <= rain_mm.units
 }
