@@ -131,8 +131,8 @@ fn throughfall_of(readings: [Reading], rain: Span, rain_mm: Millimeters) -> Thro
   if working.is_empty() { return none }
 
   total = working.sum(reading => reading.mm.units)
-  tenths_of_percent = total.mul_div(1000, working.size * rain_mm.units, :half_up)
-    else panic("the range of a tip's size keeps a share from overflowing")
+  rain_on_all = i128(working.size) * rain_mm.units
+  tenths_of_percent = Int((2000 * i128(total) + rain_on_all) / (2 * rain_on_all))
   catches = working.map(reading => reading.span else panic("a working gauge has clicked"))
   last_drip = catches.map(span => span.end).max() else panic("there's a working gauge")
   Throughfall {
