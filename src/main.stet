@@ -54,6 +54,9 @@ fn run(options: Options) {
       and Logbook.add_file.calls.size == options.clicks.size
   }
 
+  // Nor does anything reach standard output in another way.
+  claim never uses Stdout except [io.with_stdout]
+
   // Each option reaches the analysis.
   claim before survey.analyze(_, _, gap, lead, signature) {
     gap == options.gap
