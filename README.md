@@ -40,7 +40,7 @@ or `--csv clicks` (each click with its storm, and then the strays).
   Zoned times are printed in UTC. Use them if your loggers follow daylight saving time.
 
 The exit code is 1 for a mistake in a file, 2 for a wrong option or a file that can't be read, and 3
-if output was lost.
+if output was lost. A pipe that closes early ends the command quietly, with 141.
 
 ## How it decides
 - **A storm** starts with a click at the top, and ends at the last click before a quiet of more than
@@ -49,10 +49,12 @@ if output was lost.
   it too, since rain begins before the top bucket fills. The remaining clicks are stray.
 - **A clog** is ticking that goes on outside any shower for `--clog-length` (1h) and at least five
   pauses. Each pause is at least `--clog-pause` (2m), and the longest is at most `--clog-spread` (30)
-  percent more than the shortest. Its ticks don't keep a storm going, and the gauge is left out of
-  every storm within the gap of the clog. If the top gauge ticks like that once the ground has gone
-  quiet, those storms have no mean, share, delay or dripping. Its ticks still count as rain, of the
-  latest storm, and while they last, a click on the ground can start a storm.
+  percent more than the shortest. A smaller bucket's clicks are taken as many at a time as come
+  nearest to one top bucket, so a gauge with half the bucket needs eleven clicks, and not six.
+- **A clog's ticks** don't keep a storm going, and the gauge is left out of every storm within the
+  gap of the clog. If the top gauge ticks like that once the ground has gone quiet, those storms have
+  no mean, share, delay or dripping. Its ticks still count as rain, of the latest storm, and while
+  they last, a click on the ground can start a storm.
 - **Ground** is the mean catch of the gauges that clicked and weren't clogged, and **Share** is that
   over the rain. It may be more than 100%. With no such gauge, both are unknown.
 - **Delay** is the median of those gauges' waits from the top gauge's first click to their own.
@@ -78,20 +80,25 @@ They're about runs that finish: it isn't proved that the program never stops wit
 - **Averages.** The mean and the share come from the gauges that count and no others, and the mean is
   never zero. They're unknown just when no gauge counts, or a top clog was within the gap. No tick of
   a recognized clog is ever part of a share.
-- **Rows.** Each file is read to its end, and each row that the CSV library finds adds one gauge or
-  one click. If a row is refused, no report or table is printed.
+- **Rows.** A file that's accepted was read to its end, and each row that the CSV library finds after
+  the header adds one gauge or one click, unless it's a blank line. If a row is refused, no report or
+  table is printed.
 
 ## What's only tested
 - **Clogs at the top.** The search is the proved one, but which clicks it's given is only tested. A
-  slow model, which finds its own clogs, is compared with the whole analysis on generated clicks.
+  slow model, which finds its own clogs, is compared with the whole analysis on generated clicks. On
+  such clicks, a ground gauge that's silent or clogged throughout has to change no storm, and even
+  ticking at the top has to be one whole clog or none.
 - **The delay, the dripping and the count of showers,** by that model too, and the count of repeats,
   by an example.
-- **Reading and writing.** That a row gets its own gauge and time, that a bad row is refused, that
-  what was read is what's analyzed, and all of the output. On generated files, each row has to come
-  out once in `--csv clicks`, and the report and the three tables have to agree.
+- **Reading and writing.** That each named file is read, that a good row is accepted with its own
+  gauge and time, that a bad row is refused, that what was read is what's analyzed, and all of the
+  output. On generated files, each row has to come out once in `--csv clicks`, and the report and the
+  three tables have to agree.
 - **That the description of a clog fits real funnels.** The built program is run on 500 simulated wet
   spells with known faults. They include light storms, and clogs above and below that tick from one
   storm into the next. They leave out the clogs that NOTES.md says can be missed. It hasn't been
   tried on field records.
 
-Ten million clicks take about two seconds and 700 MB.
+Ten million clicks take about two seconds and 700 MB, and a second or two more if the files have
+quotes. The search for clogs slows down if `--clog-length` is thousands of times `--clog-pause`.
