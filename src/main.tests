@@ -207,13 +207,98 @@ test "the lead takes in early clicks, and is never more than the gap" with scena
   })
 }
 
-test "clicks that repeat are counted, with a warning" with scenarios {
+fn repeat_warning(clicks: Str) -> Text {
+  "canopy: warning: counted {clicks} with the same gauge and time as another\n"
+}
+
+fn overlap_warning(copies: Str) -> Text {
+  "canopy: warning: the files overlap: left out {copies} of what another file has\n"
+}
+
+test "clicks that repeat within a file are counted, with a warning" with scenarios {
   with_tool(() => {
-    write_file("again", "gauge,time\n" + rows("tower", "06:00") + rows("oak", "06:08 06:11"))
+    again = rows("tower", "06:00 06:00") + rows("oak", "06:08 06:08 06:11")
+    write_file("again", "gauge,time\n" + again)
     outcome = run_command("gauges above below again")
     expect outcome.exit_code == 0 and outcome.stdout.starts_with("24 clicks: 20 in 3 storms")
-    expect outcome.stderr
-      == "canopy: warning: counted 2 clicks with the same gauge and time as another\n"
+    expect outcome.stderr == overlap_warning("2 copies") + repeat_warning("2 clicks")
+  })
+}
+
+const example_gauges: [u8] = embed "../example/gauges.csv"
+const example_clicks: [u8] = embed "../example/clicks.csv"
+
+test "a file that's named twice doesn't double the rain or hide a clog" with scenarios {
+  expected = """
+    storm,start,end,showers,rain_mm,top_gauge,ground_mm,share_percent,delay_min,dripping_min,gauges_used
+    1,2026-06-01 06:00:00,2026-06-01 10:05:00,2,2.400,working,1.890,78.8,7.0,45.0,3
+    2,2026-06-02 15:00:00,2026-06-02 15:42:00,1,1.200,working,0.800,66.7,8.0,27.0,1
+    3,2026-06-03 21:30:00,2026-06-03 21:30:00,1,0.200,working,,,,,0
+
+    """
+  with_tool(() => {
+    write_file("plot", example_gauges)
+    write_file("clicks", example_clicks)
+    expect run_command("plot clicks clicks --csv storms")
+      == CommandResult { stdout: expected, stderr: overlap_warning("58 copies") }
+  })
+}
+
+const even_gauges = "gauge,position,mm_per_tip\ntop,above,0.2\na,below,0.2\nb,below,0.2\n"
+
+test "a gauge has as many clicks at an instant as the file with the most" with scenarios {
+  with_tool(() => {
+    write_file("plot", even_gauges)
+    write_file("1", "gauge,time\n" + rows("top", "06:00 06:01 06:01") + rows("a", "06:03 06:03"))
+    write_file(
+      "2",
+      "gauge,time\n"
+        + rows("top", "06:01:00 06:01:00 06:01:00")
+        + rows("a", "06:03:00")
+        + rows("top", "06:04:00"),
+    )
+    write_file("3", "gauge,time\n" + rows("b", "06:03") + rows("top", "06:01") + rows("a", "06:10"))
+    outcome = run_command("plot {each("1 2 3", "3 2 1", "2 3 1")} --csv storms")
+    expect outcome.exit_code == 0
+    expect outcome.stdout.lines()[1..]
+      == ["1,2026-06-01 06:00:00,2026-06-01 06:10:00,1,1.000,working,0.400,40.0,3.0,6.0,2"]
+    expect outcome.stderr == overlap_warning("4 copies") + repeat_warning("3 clicks")
+  })
+}
+
+test "a copy is found by its instant, however that's written" with scenarios {
+  expected = """
+    gauge,time,storm,stray
+    top,2026-06-01T06:00:00Z,1,
+    a,2026-06-01T06:05:00Z,1,
+    a,2026-06-01T06:05:01Z,1,
+    b,2026-06-01T18:00:00Z,,no rain
+
+    """
+  with_tool(() => {
+    write_file("plot", even_gauges)
+    write_file(
+      "1",
+      "gauge,time\ntop,2026-06-01T08:00:00+02:00\na,2026-06-01T08:05:00+02:00\nb,2026-06-01T20:00:00+02:00\n",
+    )
+    write_file(
+      "2",
+      "gauge,time\ntop,2026-06-01T06:00:00Z\na,2026-06-01T06:05:01Z\nb,2026-06-01T18:00:00Z\n",
+    )
+    expect run_command("plot 1 2 --csv clicks")
+      == CommandResult { stdout: expected, stderr: overlap_warning("2 copies") }
+  })
+}
+
+test "another gauge's click at the same instant isn't a copy" with scenarios {
+  with_tool(() => {
+    write_file("plot", even_gauges)
+    write_file("1", "gauge,time\n" + rows("top", "06:00 06:00") + rows("a", "06:02 06:02"))
+    write_file("2", "gauge,time\n" + rows("b", "06:02"))
+    expect run_command("plot 1 2 --csv gauges") == CommandResult {
+      stdout: "storm,gauge,status,clicks,mm,delay_min\n1,a,working,2,0.400,2.0\n1,b,working,1,0.200,2.0\n",
+      stderr: repeat_warning("2 clicks"),
+    }
   })
 }
 
