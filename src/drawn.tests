@@ -10,7 +10,18 @@ pub data DrawnGauge { name: Text, micrometers: Int }
 pub data Drawn {
   gauges: List<DrawnGauge>,  // the top one, and then the others in the order of their file
   files: List<List<Text>>,
-  clicks: List<(Text, Text)>,  // each row's gauge and time, as the output should have them
+  logged: List<List<Logged>>,  // the rows of each file of clicks
+}
+
+// A row's gauge and time, as the output should have them.
+pub type Logged = (Text, Text)
+
+// For each gauge and instant, there are as many clicks as the most rows that any one file has.
+pub fn Drawn.clicks(self) -> List<Logged> {
+  Set.of(@logged.flat_map(rows => copy rows)).keys().flat_map(click => {
+    most = @logged.map(rows => rows.count(row => row == click)).max() else panic("there are files")
+    List.filled(most, click)
+  })
 }
 
 fn pick<T: Copy>(edit rng: random.Rng, choices: [T]) -> T { choices[rng.below(choices.size)] }
@@ -79,6 +90,7 @@ fn gauge_file(edit rng: random.Rng, gauges: [DrawnGauge]) -> List<Text> {
 }
 
 // The clicks come in even runs, so that there are clogs and repeats as well as storms and strays.
+// Some are in both files, and may be written differently in each.
 pub fn draw(edit rng: random.Rng) -> Drawn {
   var gauges = List<DrawnGauge>()
   for name in names[..1 + rng.below(names.size)] {
@@ -86,24 +98,30 @@ pub fn draw(edit rng: random.Rng) -> Drawn {
   }
 
   is_zoned = rng.below(2) == 0
-  var rows = List<(Text, Text)>(), clicks = List<(Text, Text)>()
+  var clicks = List<(Text, Int)>()
   for _ in 0..rng.below(12) {
     name = gauges[max(rng.below(gauges.size + 1) - 1, 0)].name
     start = rng.below(900) * 60_000 + pick(edit rng, [0, 0, 7000, 59_500])
     pause = rng.below(25) * 60_000
-    for i in 0..1 + rng.below(pick(edit rng, [3, 20])) {
-      (written, printed) = stamp(edit rng, start + i * pause, is_zoned)
-      rows.push((cell(edit rng, name), cell(edit rng, written)))
-      clicks.push((name, printed))
-    }
+    for i in 0..1 + rng.below(pick(edit rng, [3, 20])) { clicks.push((name, start + i * pause)) }
   }
 
-  rng.shuffle(edit rows)
+  rng.shuffle(edit clicks)
   var files: List<List<Text>> = [gauge_file(edit rng, gauges), ["gauge,time"], ["Time,note,Gauge"]]
-  for (name, time) in rows {
-    if rng.below(2) == 0 { files[1].push("{name},{time}") } else { files[2].push("{time},,{name}") }
+  var logged = List.filled(2, List<Logged>())
+  percent_in_both = pick(edit rng, [0, 20, 90])
+  for (name, ms) in clicks {
+    (own_file, is_in_both) = (rng.below(2), rng.below(100) < percent_in_both)
+    for file in 0..2 {
+      if file != own_file and not is_in_both { continue }
+      (written, printed) = stamp(edit rng, ms, is_zoned)
+      (gauge, time) = (cell(edit rng, name), cell(edit rng, written))
+      files[1 + file].push(if file == 0 { "{gauge},{time}" } else { "{time},,{gauge}" })
+      logged[file].push((name, printed))
+    }
+
     if rng.below(20) == 0 { files[1 + rng.below(2)].push("") }
   }
 
-  Drawn { gauges, files, clicks }
+  Drawn { gauges, files, logged }
 }

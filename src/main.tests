@@ -351,7 +351,7 @@ test "a reader that goes away ends the tool with 141" with scenarios {
   })
 }
 
-// Saves the files as 0, 1 and 2, with either line ending, which the last line may lack.
+// Saves the files as 0, 1, 2 and so on, with either line ending, which the last line may lack.
 fn write_drawn(edit rng: random.Rng, files: [List<Text>]) {
   for number, lines in files {
     ending = if rng.below(2) == 0 { "\n" } else { "\r\n" }
@@ -366,13 +366,66 @@ fn table_of(which: Str) -> List<List<Text>> {
   copy csv.rows(outcome.stdout, ',')[1..]
 }
 
-test "each row comes out once, with its own gauge and time" (seed: Int) with scenarios {
+test "each click comes out once, with its own gauge and time" (seed: Int) with scenarios {
   var rng = random.new(seed)
   var input = drawn.draw(edit rng)
   for edit lines in input.files { drawn.add_clutter(edit rng, edit lines) }
   with_tool(() => {
     write_drawn(edit rng, input.files)
-    expect table_of("clicks").map(row => (row[0], row[1])).sorted() == input.clicks.sorted()
+    expect table_of("clicks").map(row => (row[0], row[1])).sorted() == input.clicks().sorted()
+  })
+}
+
+test "the warnings count the copies, and the repeats that remain" (seed: Int) with scenarios {
+  var rng = random.new(seed)
+  input = drawn.draw(edit rng)
+  clicks = input.clicks()
+  copies = input.logged.sum(rows => rows.size) - clicks.size
+  repeats = clicks.size - Set.of(clicks).size
+  var expected = ""
+  if copies > 0 {
+    expected += overlap_warning(copies.with_noun("copy", "copies"))
+  }
+
+  if repeats > 0 {
+    expected += repeat_warning(repeats.with_noun("click", "clicks"))
+  }
+
+  with_tool(() => {
+    write_drawn(edit rng, input.files)
+    expect run_command("0 1 2").stderr == expected
+  })
+}
+
+// Sorts each run of lines whose first time is the same, since rows that tie may come in any order.
+fn with_ties_sorted(output: Str) -> List<Text> {
+  lines = output.lines().map(line => Text(line))
+  lines
+    .chunks_by(line => line.cut_text("2026-").1.map(rest => Text(rest.first_bytes(14))))
+    .flat_map(run => if run[0].contains("2026-") { run.sorted() } else { copy run })
+}
+
+test "files that are reordered, repeated or partly repeated change nothing" (seed: Int)
+    with scenarios {
+  var rng = random.new(seed)
+  var files = drawn.draw(edit rng).files
+  var names: List<Text> = ["1", "2"]
+  for _ in 0..rng.below(4) {
+    var part = copy files[1 + rng.below(2)]
+    for _ in 0..rng.below(part.size) { _ = part.swap_remove(1 + rng.below(part.size - 1)) }
+    names.push("{files.size}")
+    files.push(part)
+  }
+
+  for _ in 0..rng.below(3) { names.push(names[rng.below(names.size)]) }
+  rng.shuffle(edit names)
+  option = ["", "--csv storms", "--csv gauges", "--csv clicks"][rng.below(4)]
+  with_tool(() => {
+    write_drawn(edit rng, files)
+    outcome = run_command("0 {names.join(" ")} {option}")
+    expect outcome.exit_code == 0
+    expect with_ties_sorted(outcome.stdout)
+      == with_ties_sorted(run_command("0 1 2 {option}").stdout)
   })
 }
 
