@@ -33,19 +33,20 @@
   clicks. Waiting until the top's next click is overdue would spare it, and miss more short clogs.
   The other is a click of dew at the same time on six dry days in a row, which can cost the gauge the
   storm before. A longest pause for a clog would spare that.
-- **Should rows that repeat be dropped?** They count, since a logger of whole minutes repeats a time
-  in heavy rain. But downloads that overlap then double the rain, with only a warning.
 - **Whose rain is a blocked top funnel letting through?** Its ticks can't show where one storm's
   water ends, so each goes to the latest storm. The total is kept, but its split is a guess.
 
 ## Rules that must always hold
-1. Every click belongs to one storm or is listed as stray. None is lost or counted twice.
+1. Every click belongs to one storm or is listed as stray. None is lost or counted twice. Each
+   click line of an accepted file is such a click, or a copy of one that another file has.
 2. Trailing drips stay with their shower, and showers whose dripping overlaps are measured together.
 3. A clogged or silent gauge never enters the average, as zero or as anything else.
 4. Catching more than the top gauge isn't by itself a fault: that gauge counts in full.
 5. A blocked funnel's ticking is recognized, and never joins two storms. Steady rain and dripping
    that dies away aren't taken for a clog. The open questions list where this still fails.
 6. A row that can't be read stops the run, and is never skipped.
+7. Naming a file again, adding part of one, or reordering the files changes nothing on standard
+   output, except the order of rows that tie in time.
 
 ## Other rules
 - A shower is a run of top clicks with no pause longer than the gap. Even one click makes a storm.
@@ -65,7 +66,7 @@
   than the gap.
 - `--csv gauges` gives no depth or delay for a clogged or silent gauge. If the top gauge was
   clogged, the others keep their depths, but have no delay.
-- Rows with the same gauge and time all count, with a warning on standard error.
+- Times are kept to the microsecond, so two that differ only beyond that are the same instant.
 - Plain and zoned times can't be mixed in a run. A plain time may leave out its seconds.
 - Files are UTF-8. Extra columns, blank lines and spaces around a cell are ignored. Case matters in a
   gauge's name, but not in a heading or a position.

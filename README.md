@@ -38,6 +38,12 @@ or `--csv clicks` (each click with its storm, and then the strays).
 - **The other files have a row for each click,** in any order, in the columns `gauge` and `time`. A
   time is either plain, as in `2026-06-01 14:05:30`, or zoned, as in `2026-06-01T14:05:30+02:00`.
   Zoned times are printed in UTC. Use them if your loggers follow daylight saving time.
+- **Downloads may overlap.** For each gauge and instant, however it's written, the number of clicks
+  is the most rows that any one file has. The other rows are copies, and appear in no count, figure
+  or table. A warning on standard error gives their number. So a minute's clicks that are split
+  between two files can be undercounted, if the logger records whole minutes.
+- **Rows that repeat within a file all count,** with a warning of their own, since such a logger
+  repeats a time in heavy rain. So downloads that are pasted into one file still count twice.
 
 The exit code is 1 for a mistake in a file, 2 for a wrong option or a file that can't be read, and 3
 if output was lost. A pipe that closes early ends the command quietly, with 141.

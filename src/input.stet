@@ -108,23 +108,26 @@ fn parse_time(text: Str) -> (Moment, TimeStyle)? {
   (try (time.parse("{text}Z") else time.parse("{text}:00Z")), :plain)
 }
 
-// The clicks of all the files, as they were read. There's no style until there's a click.
-pub data Logbook { clicks: List<Click> = [], style: TimeStyle? = none }
+// The clicks of each file, as they were read. There's no style until there's a click.
+pub data Logbook { files: List<List<Click>> = [], style: TimeStyle? = none }
 
 pub fn Logbook.add_file(edit self, text: Str, plot: Plot) {
-  // The file is read to its end, and each row adds one click after those that were there.
+  // The file is read to its end, and each row is one click of a file that follows the others.
   claim if succeeds { Rows.next never failed and last Rows.next returned false }
-  claim if succeeds { @clicks.size - old @clicks.size == Rows.next.calls.size - 1 }
-  claim (old @clicks).is_prefix_of(@clicks)
+  claim if succeeds {
+    @files.size == old @files.size + 1 and @files[old @files.size].size == Rows.next.calls.size - 1
+  }
+
+  claim (old @files).is_prefix_of(@files)
 
   var sources = Map<Text, Source>()
   sources[plot.top.name] = :top
   for number, gauge in plot.ground { sources[gauge.name] = :ground(number) }
 
   strict = to_strict(text)
-  var rows = Rows(strict, ["gauge", "time"])
+  var rows = Rows(strict, ["gauge", "time"]), clicks = List<Click>()
   while rows.next() {
-    invariant @clicks.size - old @clicks.size == Rows.next.calls.size
+    invariant clicks.size == Rows.next.calls.size
 
     (name, stamp) = (rows.cell(0), rows.cell(1))
     source = sources.get(name) else fail rows.error("gauge \"{name}\" isn't in the list of gauges")
@@ -137,6 +140,8 @@ pub fn Logbook.add_file(edit self, text: Str, plot: Plot) {
     }
 
     @style = style
-    @clicks.push(Click { time: moment, source })
+    clicks.push(Click { time: moment, source })
   }
+
+  @files.push(clicks)
 }

@@ -5,6 +5,7 @@ import cli
 import io
 import system
 import ./clogs { PositiveDuration, Signature, Spread }
+import ./downloads
 import ./input { InputError, Logbook }
 import ./report
 import ./storms { Gap, Lead }
@@ -39,8 +40,13 @@ fn load<T: Owned>(file: cli.File, parse: fn(Str) -> T fails InputError) -> T {
   parse(text) catch e { fail Failure.bad_input("{file.text()}: {e.message}") }
 }
 
+fn warn_of_overlap(copies: Size) {
+  left_out = copies.with_noun("copy", "copies")
+  io.print_error("canopy: warning: the files overlap: left out {left_out} of what another file has")
+}
+
 // A logger that records whole minutes repeats a time in heavy rain, so repeats can't be dropped.
-// But they also come from downloads that overlap, which would double the rain.
+// But they also come from downloads that were pasted into one file, which would double the rain.
 fn warn_of_repeats(repeats: Size) {
   counted = repeats.with_noun("click", "clicks")
   io.print_error("canopy: warning: counted {counted} with the same gauge and time as another")
@@ -69,6 +75,8 @@ fn run(options: Options) {
   plot = load(options.gauges, text => input.read_plot(text))
   var logbook = Logbook {}
   for file in options.clicks { load(file, text => logbook.add_file(text, plot)) }
+  joined = downloads.join(take logbook.files)
+  if joined.copies > 0 { warn_of_overlap(joined.copies) }
 
   signature = Signature {
     min_pause: options.clog_pause,
@@ -77,7 +85,7 @@ fn run(options: Options) {
   }
 
   lead = min(options.lead, options.gap)
-  findings = survey.analyze(plot, logbook.clicks, options.gap, lead, signature)
+  findings = survey.analyze(plot, joined.clicks, options.gap, lead, signature)
   if findings.repeats > 0 { warn_of_repeats(findings.repeats) }
 
   style = logbook.style else :plain  // With no clicks, there are no times to write.
