@@ -70,7 +70,9 @@ if output was lost. A pipe that closes early ends the command quietly, with 141.
 These hold for the whole analysis, with the options that were given and the clogs that it reports.
 They're about runs that finish: it isn't proved that the program never stops with a panic.
 
-- **Clicks.** Every click that was read is in exactly one storm or among the strays. No top click is
+- **Copies.** For each gauge and instant, the analysis is given as many clicks as the most that were
+  read from any one file. The other rows are counted as copies.
+- **Clicks.** Each of those clicks is in exactly one storm or among the strays. No top click is
   stray, so the storms' rain adds up to all that the top gauge recorded.
 - **Storms.** A storm takes every drip up to the gap after its last one, and the next storm starts
   later than that. A storm never spans a longer quiet, even if a recognized clog ticks through it,
@@ -87,20 +89,21 @@ They're about runs that finish: it isn't proved that the program never stops wit
   never zero. They're unknown just when no gauge counts, or a top clog was within the gap. No tick of
   a recognized clog is ever part of a share.
 - **Rows.** A file that's accepted was read to its end, and each row that the CSV library finds after
-  the header adds one gauge or one click, unless it's a blank line. If a row is refused, no report or
-  table is printed.
+  the header is read as one gauge or one click, unless it's a blank line. If a row is refused, no
+  report or table is printed.
 
 ## What's only tested
 - **Clogs at the top.** The search is the proved one, but which clicks it's given is only tested. A
   slow model, which finds its own clogs, is compared with the whole analysis on generated clicks. On
   such clicks, a ground gauge that's silent or clogged throughout has to change no storm, and even
   ticking at the top has to be one whole clog or none.
-- **The delay, the dripping and the count of showers,** by that model too, and the count of repeats,
-  by an example.
+- **The delay, the dripping and the count of showers,** by that model too, and the numbers in the
+  warnings, on generated files.
 - **Reading and writing.** That each named file is read, that a good row is accepted with its own
-  gauge and time, that a bad row is refused, that what was read is what's analyzed, and all of the
-  output. On generated files, each row has to come out once in `--csv clicks`, and the report and the
-  three tables have to agree.
+  gauge and time, that a bad row is refused, that what was read is what's joined, and all of the
+  output. On generated files, each click has to come out once in `--csv clicks`, and the report and
+  the three tables have to agree. Naming files again, in part or in another order, may only reorder
+  rows that tie in time.
 - **That the description of a clog fits real funnels.** The built program is run on 500 simulated wet
   spells with known faults. They include light storms, and clogs above and below that tick from one
   storm into the next. They leave out the clogs that NOTES.md says can be missed. It hasn't been

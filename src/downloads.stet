@@ -1,5 +1,5 @@
 // Joins the files of clicks. A logger that isn't wiped gives its old clicks again in each download.
-import ./storms { Click, Source }
+import ./storms { Click, Source, copies }
 
 // `copies` is how many rows were left out.
 pub data Joined { clicks: List<Click>, copies: Size }
@@ -7,12 +7,45 @@ pub data Joined { clicks: List<Click>, copies: Size }
 // A click, and the number of the file that it came from.
 data Row { click: Click, file: Size }
 
+spec fn times_in(file: Int, click: Click, rows: [Row]) -> Int {
+  rows.count(row => row.file == file and row.click == click)
+}
+
 // Rows that tie in time are in the order of their files.
+spec fn are_in_order(rows: [Row]) -> Bool {
+  every j in 0..rows.size {
+    every i in 0..j {
+      rows[i].click.time < rows[j].click.time
+        or (rows[i].click.time == rows[j].click.time and rows[i].file <= rows[j].file)
+    }
+  }
+}
+
+spec fn are_rows_of(rows: [Row], files: [List<Click>]) -> Bool {
+  rows.size == files.sum(clicks => clicks.size)
+    and (every row in rows { row.file < files.size })
+    and every file, clicks in files {
+      every click: Click { times_in(file, click, rows) == copies(click, clicks) }
+    }
+}
+
 fn rows_in_order(take files: List<List<Click>>) -> List<Row> {
+  claim are_rows_of(result, old files) and are_in_order(result)
+
   var rows = List<Row>()
   rows.reserve(files.sum(clicks => clicks.size))
   for file, clicks in take files {
-    for click in clicks { rows.push(Row { click, file }) }
+    invariant are_rows_of(rows, (old files)[..file])
+    invariant every j in 0..rows.size {
+      every i in 0..j { rows[i].file <= rows[j].file }
+    }
+
+    spec earlier = rows
+    for at, click in clicks {
+      invariant rows == earlier + clicks[..at].map(each => Row { click: each, file })
+
+      rows.push(Row { click, file })
+    }
   }
 
   rows.sort_by_int(row => row.click.time.micros())
@@ -22,9 +55,34 @@ fn rows_in_order(take files: List<List<Click>>) -> List<Row> {
 // A gauge's latest row, how many rows its file has had for that instant, and the most that any has.
 data Tally { latest: Row, in_file: Size = 0, most: Size = 0 }
 
+spec fn are_most_of(clicks: [Click], rows: [Row]) -> Bool {
+  every click: Click {
+    (every file: Int { times_in(file, click, rows) <= copies(click, clicks) })
+      and (copies(click, clicks) == 0
+        or any row in rows { times_in(row.file, click, rows) == copies(click, clicks) })
+  }
+}
+
 fn without_copies(rows: [Row]) -> List<Click> {
+  proved require are_in_order(rows)
+  claim are_most_of(result, rows)
+
   var clicks = List<Click>(), tallies = Map<Source, Tally>()
-  for row in rows {
+  for at, row in rows {
+    invariant are_most_of(clicks, rows[..at])
+    invariant every source, tally in tallies {
+      tally.latest.click.source == source
+        and rows[..at].has(tally.latest)
+        and tally.in_file == times_in(tally.latest.file, tally.latest.click, rows[..at])
+        and tally.most == copies(tally.latest.click, clicks)
+    }
+
+    invariant every done in rows[..at] {
+      tallies.get(done.click.source) is some(tally)
+        and (done.click.time < tally.latest.click.time
+          or (done.click.time == tally.latest.click.time and done.file <= tally.latest.file))
+    }
+
     edit tally = tallies.get_or_insert(row.click.source, Tally { latest: row })
     if row.click != tally.latest.click { tally.most = 0 }
     if row != tally.latest { tally.in_file = 0 }
@@ -40,6 +98,16 @@ fn without_copies(rows: [Row]) -> List<Click> {
 }
 
 pub fn join(take files: List<List<Click>>) -> Joined {
+  // For each gauge and instant, there are as many clicks as the most rows that any one file has.
+  claim every click: Click {
+    (every file in old files { copies(click, file) <= copies(click, result.clicks) })
+      and (copies(click, result.clicks) == 0
+        or any file in old files { copies(click, file) == copies(click, result.clicks) })
+  }
+
+  // Every other row is counted as a copy.
+  claim result.clicks.size + result.copies == (old files).sum(file => file.size)
+
   // One file has no copies, and needn't wait for the sort.
   if files.size == 1 { return Joined { clicks: files.remove(0), copies: 0 } }
 

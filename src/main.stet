@@ -63,6 +63,12 @@ fn run(options: Options) {
   // Nor does anything reach standard output in another way.
   claim never uses Stdout except [io.with_stdout]
 
+  // No copy reaches the analysis: it's given the clicks of all the files, joined.
+  claim before downloads.join(files) { files.size == options.clicks.size }
+  claim before survey.analyze(_, clicks, _, _, _) {
+    downloads.join.calls.size == 1 and every downloads.join(_) returned all { all.clicks == clicks }
+  }
+
   // Each option reaches the analysis.
   claim before survey.analyze(_, _, gap, lead, signature) {
     gap == options.gap
