@@ -336,6 +336,64 @@ test "bad input names its file, and prints no report" with scenarios {
   })
 }
 
+fn open_quote_refusal(file: Str, line: Int) -> CommandResult {
+  CommandResult {
+    exit_code: 1,
+    stderr: "canopy: {file}: line {line}: a quote isn't closed on its line\n",
+  }
+}
+
+test "ditto marks stop the run, and don't swallow the clicks between them" with scenarios {
+  ditto = each(" \"", "\"")
+  clicks = """
+    gauge,time,note
+    top,2026-06-01 06:00,{ditto}
+    top,2026-06-01 06:01,x
+    a,2026-06-01 06:02,x
+    top,2026-06-01 06:03,{ditto}
+    b,2026-06-01 06:05,
+
+    """
+  with_tool(() => {
+    write_file("plot", even_gauges)
+    write_file("c.csv", clicks)
+    expect run_command("plot c.csv") == open_quote_refusal("c.csv", 2)
+  })
+}
+
+test "ditto marks don't swallow a gauge" with scenarios {
+  with_tool(() => {
+    write_file(
+      "g.csv",
+      "gauge,position,mm_per_tip,note\ntop,above,0.2,new\n\na,below,0.2,\"\nb,below,0.2,\"\n",
+    )
+    write_file("day", "gauge,time\n" + rows("top", "06:00") + rows("a", "06:02"))
+    expect run_command("g.csv day") == open_quote_refusal("g.csv", 4)
+  })
+}
+
+test "a quoted cell on one line may have commas, doubled quotes and spaces around it"
+    with scenarios {
+  lines = [
+    "gauge,time,note",
+    `top,2026-06-01 06:00, "8"" funnel, new" `,
+    `"a",2026-06-01 06:02,""""`,
+    `b,2026-06-01 06:05,""`,
+  ]
+  expected = """
+    gauge,time,storm,stray
+    top,2026-06-01 06:00:00,1,
+    a,2026-06-01 06:02:00,1,
+    b,2026-06-01 06:05:00,1,
+
+    """
+  with_tool(() => {
+    write_file("plot", even_gauges)
+    write_file("day", lines.join("\r\n") + "\r\n")
+    expect run_command("plot day --csv clicks") == CommandResult { stdout: expected }
+  })
+}
+
 test "a wrong command line is refused" with scenarios {
   with_tool(() => {
     refusal = run_command(each("gauges", "gauges above --gap 0s", "gauges above --gap soon"))
