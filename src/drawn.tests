@@ -55,6 +55,33 @@ pub fn add_clutter(edit rng: random.Rng, edit lines: List<Text>) {
   for _ in 0..rng.below(4) { lines.insert(rng.below(lines.size + 1), spaces(edit rng)) }
 }
 
+// Leaves a quote open in a line of the file, and returns that line's number. It may be in a new
+// first or last column, or alone in its line. Later lines may close it, well or badly, or open
+// their own.
+pub fn add_open_quote(edit rng: random.Rng, edit lines: List<Text>) -> Int {
+  (open_at, is_first) = (rng.below(lines.size), rng.below(2) == 0)
+  for at, edit line in lines {
+    note = if at < open_at {
+      ""
+    } else if at == open_at {
+      pick<Text>(edit rng, [`"`, `"`, `"wet, cold`, `"8"" funnel`, `"""`])
+    } else {
+      pick<Text>(edit rng, ["", "", "", "", `"`, `"`, `and windy"`, `""`, `"x"`])
+    }
+
+    extra = padded(edit rng, note)
+    if line.is_blank() {
+      line = extra
+    } else if is_first and not (at == open_at and line.has('"')) {  // That quote would close it.
+      line = "{extra},{line}"
+    } else {
+      line = "{line},{extra}"
+    }
+  }
+
+  open_at + 1
+}
+
 // Writes milliseconds since the start of June 1. They may run from May 31 to June 30.
 fn clock(ms: Int, separator: Str) -> Text {
   (day, second) = (ms.floor_div(86_400_000), ms.floor_mod(86_400_000) / 1000)

@@ -20,6 +20,12 @@ fn to_strict(text: Str) -> Text {
 
 fn is_blank(row: [Text]) -> Bool { row.size == 1 and row[0].is_blank() }
 
+spec fn is_one_line(row: [Text]) -> Bool {
+  every cell in row {
+    every byte in cell.bytes { byte != '\n' }
+  }
+}
+
 // Moves to the next row that isn't a blank line, and returns false at the end of the file.
 fn advance(edit reader: csv.Reader) -> Bool {
   // No other row is passed over, and one that isn't valid CSV isn't taken for the end.
@@ -27,6 +33,10 @@ fn advance(edit reader: csv.Reader) -> Bool {
   claim if succeeds {
     csv.Reader.next never failed and last csv.Reader.next returned result
   }
+
+  // No row, whether it's used or passed over, has other lines hidden in it.
+  claim before csv.Reader.next(current) { csv.Reader.next never called or is_one_line(current.row) }
+  claim if succeeds and result { is_one_line(reader.row) }
 
   loop {
     has_row = reader.next() catch e { fail error_at(e.line, "{e.kind.message()}") }

@@ -534,3 +534,14 @@ test "a bad row anywhere stops the run, and is named" (seed: Int) with scenarios
     expect outcome.stderr.starts_with("canopy: {file}: line {at + 1}: ")
   })
 }
+
+test "a quote that's left open anywhere stops the run at its line" (seed: Int) with scenarios {
+  var rng = random.new(seed)
+  var files = drawn.draw(edit rng).files
+  file = rng.below(3)
+  line_number = drawn.add_open_quote(edit rng, edit files[file])
+  with_tool(() => {
+    write_drawn(edit rng, files)
+    expect run_command("0 1 2") == open_quote_refusal("{file}", line_number)
+  })
+}
