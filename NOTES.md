@@ -44,7 +44,7 @@
 4. Catching more than the top gauge isn't by itself a fault: that gauge counts in full.
 5. A blocked funnel's ticking is recognized, and never joins two storms. Steady rain and dripping
    that dies away aren't taken for a clog. The open questions list where this still fails.
-6. A row that can't be read stops the run, and is never skipped.
+6. A row that can't be read stops the run, and is never skipped. A row is one line.
 7. Naming a file again, adding part of one, or reordering the files changes nothing on standard
    output, except the order of rows that tie in time.
 
@@ -70,5 +70,6 @@
 - Plain and zoned times can't be mixed in a run. A plain time may leave out its seconds.
 - Files are UTF-8. Extra columns, blank lines and spaces around a cell are ignored. Case matters in a
   gauge's name, but not in a heading or a position.
+- A line ends with LF or CR LF. A CR by itself is text inside quotes, and stops the run elsewhere.
 - A bucket holds from 0.001 to 100 mm, with at most six decimals.
 - Depths are printed to three decimals, and shares and minutes to one.

@@ -44,6 +44,9 @@ or `--csv clicks` (each click with its storm, and then the strays).
   between two files can be undercounted, if the logger records whole minutes.
 - **Rows that repeat within a file all count,** with a warning of their own, since such a logger
   repeats a time in heavy rain. So downloads that are pasted into one file still count twice.
+- **A row is one line,** in every file, and so is a header. A quoted cell that isn't closed on the
+  line where it opens stops the run, even in a column that's ignored. So a ditto mark (`"`) is
+  refused, and so is a real note of several lines.
 
 The exit code is 1 for a mistake in a file, 2 for a wrong option or a file that can't be read, and 3
 if output was lost. A pipe that closes early ends the command quietly, with 141.
@@ -89,8 +92,8 @@ They're about runs that finish: it isn't proved that the program never stops wit
   never zero. They're unknown just when no gauge counts, or a top clog was within the gap. No tick of
   a recognized clog is ever part of a share.
 - **Rows.** A file that's accepted was read to its end, and each row that the CSV library finds after
-  the header is read as one gauge or one click, unless it's a blank line. If a row is refused, no
-  report or table is printed.
+  the header is read as one gauge or one click, unless it's a blank line. No row or header has a line
+  break in a cell, so none hides another line. If a row is refused, no report or table is printed.
 
 ## What's only tested
 - **Clogs at the top.** The search is the proved one, but which clicks it's given is only tested. A
@@ -100,10 +103,10 @@ They're about runs that finish: it isn't proved that the program never stops wit
 - **The delay, the dripping and the count of showers,** by that model too, and the numbers in the
   warnings, on generated files.
 - **Reading and writing.** That each named file is read, that a good row is accepted with its own
-  gauge and time, that a bad row is refused, that what was read is what's joined, and all of the
-  output. On generated files, each click has to come out once in `--csv clicks`, and the report and
-  the three tables have to agree. Naming files again, in part or in another order, may only reorder
-  rows that tie in time.
+  gauge and time, that a bad row or an open quote is refused with its line's number, that what was
+  read is what's joined, and all of the output. On generated files, each click has to come out once
+  in `--csv clicks`, and the report and the three tables have to agree. Naming files again, in part
+  or in another order, may only reorder rows that tie in time.
 - **That the description of a clog fits real funnels.** The built program is run on 500 simulated wet
   spells with known faults. They include light storms, and clogs above and below that tick from one
   storm into the next. They leave out the clogs that NOTES.md says can be missed. It hasn't been

@@ -11,6 +11,10 @@ fn error_at(line: Int, message: Str) -> InputError {
   InputError { message: "line {line}: {message}" }
 }
 
+// CSV lets a quoted cell run over several lines, but then two ditto marks would swallow the rows
+// between them.
+fn open_quote_at(line: Int) -> InputError { error_at(line, "a quote isn't closed on its line") }
+
 // Strict CSV allows no spaces outside a cell's quotes. Dropping them is slow, and most loggers
 // write no quotes.
 fn to_strict(text: Str) -> Text {
@@ -39,7 +43,13 @@ fn advance(edit reader: csv.Reader) -> Bool {
   claim if succeeds and result { is_one_line(reader.row) }
 
   loop {
-    has_row = reader.next() catch e { fail error_at(e.line, "{e.kind.message()}") }
+    has_row = reader.next() catch e {
+      // The reader only gets past a row's first line by following a quote.
+      if e.kind is :unclosed_quote or e.line > reader.line { fail open_quote_at(reader.line) }
+      fail error_at(e.line, "{e.kind.message()}")
+    }
+
+    if reader.row.any(cell => cell.has('\n')) { fail open_quote_at(reader.line) }
     if not has_row or not is_blank(reader.row) { return has_row }
   }
 }

@@ -53,6 +53,14 @@ test "a line of spaces, spaces around quotes, and repeated extra columns are ign
   expect read_plot(text) == plot_of("T,above,0.2")
 }
 
+test "a quote that runs past its line is refused in a header, and in what looks like a blank line" {
+  text = each(
+    "gauge,position,\"mm_per_tip\n\"\nT,above,0.2",
+    "\"\n\"\ngauge,position,mm_per_tip\nT,above,0.2",
+  )
+  expect read_plot(text) fails InputError { message: "line 1: a quote isn't closed on its line" }
+}
+
 test "every row is a click, even if it repeats another" {
   expect logbook_of("B,1970-01-01 00:07\nT,1970-01-01T00:02:00\nB,1970-01-01 00:07:00") == Logbook {
     files: [
@@ -76,7 +84,7 @@ table BadClicks | rows: Str                                    | message: Str {
   no_such_day   | "T,2026-02-30 10:00"                         | "line 2: \"2026-02-30 10:00\" isn't a time such as 2026-06-01 14:05:30"
   date_only     | "\nT,2026-06-01"                             | "line 3: \"2026-06-01\" isn't a time such as 2026-06-01 14:05:30"
   mixed         | "T,2026-06-01 10:00\nA,2026-06-01T10:00:00Z" | "line 3: times with and without an offset from UTC can't be mixed"
-  open_quote    | "T,\"2026"                                   | "line 2: a quote isn't closed"
+  open_quote    | "T,\"2026"                                   | "line 2: a quote isn't closed on its line"
 }
 
 test "a bad click is refused" {
