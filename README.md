@@ -69,6 +69,27 @@ if output was lost. A pipe that closes early ends the command quietly, with 141.
 - **Delay** is the median of those gauges' waits from the top gauge's first click to their own.
   **Dripping** is the time from the top gauge's last click to their last.
 
+## Limits
+- **A gauge with no click in a storm is left out,** though it may only have been dry. So a very light
+  storm's share reads high.
+- **A logger that dies in mid-storm counts with what it caught, and a dead top gauge gives no
+  storm.** The clicks alone can't show either. The share is then too low, or too high if the top one
+  died. Steady rain that only the top or only the ground recorded can be taken for a clog.
+- **The default gap and the description of a clog are a judgment.** A gauge that leaks unevenly looks
+  like dripping, and can join storms. So can a clog that's missed, which also counts in the average.
+  These clogs are missed:
+  - One that lets through less than five buckets (the top gauge's, if those are larger) between two
+    showers or after the last, as is usual in a light storm.
+  - One that stumbles, with a lost click, a bounce or a repeated row, unless the ticking on one side
+    is enough by itself. The other side may still be taken for drips.
+  - One at the top with no drip before it in its storm. A longer `--lead` helps.
+  - One at the top whose ticks are, or slow to, more than the gap apart. Each looks like a shower.
+  - The top funnel and a ground one ticking together, which looks like drizzle.
+- **A sound gauge that ticks like a clog is left out,** as with dew at the same time on six dry days,
+  or a drip point in very light drizzle. The report shows it as clogged, and that's safer than
+  averaging a blocked one.
+- **A blocked top funnel's ticks go to the latest storm.** Only their total is sure.
+
 ## What's proved
 These hold for the whole analysis, with the options that were given and the clogs that it reports.
 They're about runs that finish: it isn't proved that the program never stops with a panic.
@@ -109,7 +130,7 @@ They're about runs that finish: it isn't proved that the program never stops wit
   or in another order, may only reorder rows that tie in time.
 - **That the description of a clog fits real funnels.** The built program is run on 500 simulated wet
   spells with known faults. They include light storms, and clogs above and below that tick from one
-  storm into the next. They leave out the clogs that NOTES.md says can be missed. It hasn't been
+  storm into the next. They leave out the missed clogs that are listed under Limits. It hasn't been
   tried on field records.
 
 Ten million clicks take about two seconds and 700 MB, and a second or two more if the files have
