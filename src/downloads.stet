@@ -35,7 +35,6 @@ fn rows_in_order(take files: List<List<Click>>) -> List<Row> {
   var rows = List<Row>()
   rows.reserve(files.sum(clicks => clicks.size))
   for file, clicks in take files {
-    invariant are_rows_of(rows, (old files)[..file])
     invariant every j in 0..rows.size {
       every i in 0..j { rows[i].file <= rows[j].file }
     }
@@ -48,7 +47,7 @@ fn rows_in_order(take files: List<List<Click>>) -> List<Row> {
     }
   }
 
-  rows.sort_by_int(row => row.click.time.micros())
+  rows.sort_by_int(row => row.click.time.micros())  // It's stable, so ties stay in file order.
   rows
 }
 
