@@ -107,7 +107,7 @@ def simulate_spell(out, kind, start):
     flow = through_clog(rain, minutes) if kind == "top" else rain
     top = write_clicks(out, "top", TOP_TIP, start, flow)
 
-    # NOTES.md has the two clogs that clicks can't show: one with too little water to tick for long,
+    # README.md has the two clogs that clicks can't show: one with too little water to tick for long,
     # and one that ticks along with the top funnel.
     odds = [90, 5, 5] if kind in ("heavy", "pair") else [95, 0, 5]
     faults = random.choices([None, "clogged", "silent"], odds, k=GAUGES)
