@@ -143,8 +143,8 @@ def simulate_spell(out, kind, start):
     return truths
 
 
-def run(table):
-    command = [os.environ["PROGRAM"], "gauges.csv", "clicks.csv", "--csv", table]
+def run(table, files=("clicks.csv",)):
+    command = [os.environ["PROGRAM"], "gauges.csv", *files, "--csv", table]
     output = subprocess.run(command, check=True, capture_output=True, text=True).stdout
     return csv.DictReader(output.splitlines())
 
@@ -186,3 +186,14 @@ for row, truth in zip(found_storms, true_storms):
         assert abs(float(row["share_percent"]) - share) < 0.0501, (row, truth)
 
 assert sum(1 for _ in run("clicks")) == seen["clicks"]
+
+# The loggers are never wiped, so each of three downloads has all the clicks so far.
+with open("clicks.csv") as season:
+    header, *lines = season
+lines.sort(key=lambda line: line.split(",")[1])
+downloads = [f"download{number}.csv" for number in (1, 2, 3)]
+for number, name in enumerate(downloads, 1):
+    with open(name, "w") as out:
+        out.writelines([header] + lines[:len(lines) * number // 3])
+for table in ("storms", "gauges"):
+    assert list(run(table, downloads)) == list(run(table)), f"overlap changed the {table}"
