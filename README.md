@@ -125,9 +125,9 @@ They're about runs that finish: it isn't proved that the program never stops wit
   warnings, on generated files.
 - **Reading and writing.** That each named file is read, that a good row is accepted with its own
   gauge and time, that a bad row or an open quote is refused with its line's number, that what was
-  read is what's joined, and all of the output. On generated files, each click has to come out once
-  in `--csv clicks`, and the report and the three tables have to agree. Naming files again, in part
-  or in another order, may only reorder rows that tie in time.
+  read reaches the search for copies unchanged, and all of the output. On generated files, each click
+  has to come out once in `--csv clicks`, and the report and the three tables have to agree. Naming
+  files again, in part or in another order, may only reorder rows that tie in time.
 - **That the description of a clog fits real funnels.** The built program is run on 500 simulated wet
   spells with known faults. They include light storms, and clogs above and below that tick from one
   storm into the next. They leave out the missed clogs that are listed under Limits. It hasn't been
