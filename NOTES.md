@@ -7,6 +7,7 @@ None.
 1. Every click belongs to one storm or is listed as stray. None is lost or counted twice. Each
    click line of an accepted file is such a click, or a copy of one that another file has.
 2. Trailing drips stay with their shower, and showers whose dripping overlaps are measured together.
+   A click during its gauge's outage is neither rain nor a drip.
 3. A clogged or silent gauge never enters the average, as zero or as anything else.
 4. Catching more than the top gauge isn't by itself a fault: that gauge counts in full.
 5. A blocked funnel's ticking is recognized, and never joins two storms. Steady rain and dripping
@@ -14,6 +15,12 @@ None.
 6. A row that can't be read stops the run, and is never skipped. A row is one line.
 7. Naming a file again, adding part of one, or reordering the files changes nothing on standard
    output, except the order of rows that tie in time.
+8. No depth, mean or share rests on a gauge that was out of service within the gap of that storm. A
+   gauge that was out is never shown or averaged as zero.
+9. A gauge's clicks during its outage are stray. Adding or removing them changes no storm, clog or
+   figure, only the strays, the count of clicks and the warning of copies.
+10. A log of outages with no rows changes nothing. One of thousands of rows stays quick on millions of
+    clicks.
 
 ## Other rules
 - A shower is a run of top clicks with no pause longer than the gap. Even one click makes a storm.
@@ -26,15 +33,24 @@ None.
   bucket among the ground gauges that count in that storm.
 - The top gauge is judged by the ground gauges that count in a storm. Its even stretch has to come
   after their first click, but is followed back past it. If it was clogged, its rain is still shown,
-  and may be far off, or even zero.
+  and may be far off, or even zero, unless it was out of service too.
+- The top funnel is judged in storms that its ticks still hold together. So a ground gauge with a clog
+  or an outage within the gap of any part of such a storm isn't used to judge it.
+- When ground clogs are sought, a top outage joins the showers and other top outages within the gap of
+  it, as clicks would. It doesn't itself start a storm or keep one going.
+- A clog may run across an outage of its gauge, if the remaining clicks keep pace.
+- An outage's distance from a storm is measured from the storm's start and end. Its lead and a top
+  clog's later ticks don't count.
 - A clog's ticks during a storm or its lead belong to that storm. A ground clog's other ticks are
   stray. A top clog's count as rain of the storm before them, but don't add to its length.
 - The report joins a gauge's strays in one row while they have the same cause and no pause longer
   than the gap.
-- `--csv gauges` gives no depth or delay for a clogged or silent gauge. If the top gauge was
-  clogged, the others keep their depths, but have no delay.
+- `--csv gauges` gives no depth or delay for a gauge that's clogged, silent or out of service. If the
+  top gauge was clogged or out of service, the others keep their depths, but have no delay.
 - Times are kept to the microsecond, so two that differ only beyond that are the same instant.
-- Plain and zoned times can't be mixed in a run. A plain time may leave out its seconds.
+- Plain and zoned times can't be mixed in a run. The log of outages is read last, so it gets the blame
+  if it differs from the clicks. A plain time may leave out its seconds.
+- In the log of outages, `*` is every gauge even if a gauge has that name.
 - Files are UTF-8. Extra columns, blank lines and spaces around a cell are ignored. Case matters in a
   gauge's name, but not in a heading or a position.
 - A line ends with LF or CR LF. A CR by itself is text inside quotes, and stops the run elsewhere.
