@@ -7,7 +7,11 @@ import ./storms { Click, Gap, Storm }
 pub type Percent = Decimal(1)
 pub type Catch = Millimeters where it >= 0
 
-pub type Status = working | silent | clogged
+pub table Status | label: Str {
+  working        | "working"
+  silent         | "silent"
+  clogged        | "clogged"
+}
 
 // What one ground gauge recorded in one storm. With no clicks, it has no span.
 pub data Reading { status: Status, clicks: Size, mm: Catch, span: Span? }
@@ -25,14 +29,14 @@ pub data Measurement {
   span: Span,
   showers: Size,
   rain_mm: Millimeters,
-  is_top_clogged: Bool,
+  top: Status,                // never silent
   readings: List<Reading>,    // one for each of the plot's ground gauges
   throughfall: Throughfall?,  // none if the top gauge was clogged, or no ground gauge was working
 }
 
 // One gauge's wait from the start of the rain. A blocked top funnel doesn't show when that was.
 pub fn Measurement.delay_of(self, reading: Reading) -> Duration? {
-  if @is_top_clogged or reading.status is not :working { return none }
+  if @top is not :working or reading.status is not :working { return none }
   caught = reading.span else panic("a working gauge has clicked")
   caught.start - @span.start
 }
@@ -158,7 +162,7 @@ pub spec fn is_measurement_of(
   }
 
   is_top_right = found.rain_mm.units == top_clicks * plot.top.mm_per_tip.units
-    and found.is_top_clogged == was_top_blocked
+    and found.top == if was_top_blocked { :clogged } else { :working }
 
   are_readings_right = found.readings.size == plot.ground.size
     and clogs.ground.size == plot.ground.size
@@ -188,8 +192,8 @@ pub fn measure(storm: Storm, plot: Plot, clogs: Clogs, gap: Gap) -> Measurement 
   rain = storm.clicks.filter(click => click.source is :top).map(click => click.time)
   rain_mm = plot.top.mm_per_tip * rain.size
   readings = read_gauges(storm, plot, clogs.ground, gap)
-  is_top_clogged = clogs.top.is_near(storm.span, gap)
-  throughfall = if is_top_clogged {
+  top: Status = if clogs.top.is_near(storm.span, gap) { :clogged } else { :working }
+  throughfall = if top is not :working {
     none
   } else {
     last_rain = rain.last() else panic("a storm starts at the top unless that funnel is blocked")
@@ -200,7 +204,7 @@ pub fn measure(storm: Storm, plot: Plot, clogs: Clogs, gap: Gap) -> Measurement 
     span: storm.span,
     showers: spans.runs_of(rain, gap).spans.size,
     rain_mm,
-    is_top_clogged,
+    top,
     readings,
     throughfall,
   }

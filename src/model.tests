@@ -134,7 +134,7 @@ fn expect_ground_figures(
     last_drip = max(last_drip, own[own.size - 1])
   }
 
-  expect found.is_top_clogged == is_top_clogged
+  expect found.top == if is_top_clogged { :clogged } else { :working }
   if delays.is_empty() or is_top_clogged {
     expect found.throughfall is none
     return

@@ -55,11 +55,11 @@ fn storm_section(survey: Survey, style: TimeStyle) -> Text {
 
 // Returns none if every gauge was counted.
 fn left_out(storm: Measurement, plot: Plot) -> Text? {
-  if storm.is_top_clogged { return "all, since {plot.top.name} was clogged" }
+  if storm.top is not :working { return "all, since {plot.top.name} was {storm.top.label}" }
   var gauges = List<Text>()
   for number, reading in storm.readings {
     if reading.status is not :working {
-      gauges.push("{plot.ground[number].name} ({reading.status.name})")
+      gauges.push("{plot.ground[number].name} ({reading.status.label})")
     }
   }
 

@@ -40,7 +40,7 @@ test "a drip point that catches ten times the drizzle isn't a clog" {
   expect survey.statuses(0) == [:working]
 }
 
-fn Survey.top_was_clogged(self) -> List<Bool> { @measurements.map(storm => storm.is_top_clogged) }
+fn Survey.top_was_clogged(self) -> List<Bool> { @measurements.map(storm => storm.top is :clogged) }
 
 test "the top funnel is blocked if it ticks on after the ground has gone quiet" {
   survey = surveyed(ticking(0, 200, 10) + [900], [2, 4, 7, 15], [3, 9, 905])

@@ -21,7 +21,7 @@ fn write_storms(edit out: csv.Writer, survey: Survey, style: TimeStyle) {
       cells.moment(storm.span.end, style),
       "{storm.showers}",
       cells.millimeters(storm.rain_mm),
-      if storm.is_top_clogged { "clogged" } else { "working" },
+      storm.top.label,
       ground.map(found => cells.millimeters(found.mm)) else "",
       ground.map(found => "{found.share}") else "",
       ground.map(found => cells.minutes(found.delay)) else "",
@@ -39,7 +39,7 @@ fn write_gauges(edit out: csv.Writer, survey: Survey) {
       out.write_row([
         "{index + 1}",
         survey.plot.ground[number].name,
-        reading.status.name,
+        reading.status.label,
         "{reading.clicks}",
         if reading.status is :working { cells.millimeters(reading.mm) } else { "" },
         storm.delay_of(reading).map(cells.minutes) else "",
