@@ -1,9 +1,17 @@
 // Tests give their times as minutes since the start of 1970.
 import random
+import ./outages { Outage }
 import ./plot { Gauge, Plot, TipSize }
+import ./spans { Span }
 import ./storms { Click, Source }
 
 pub fn minute(n: Int) -> Moment { Moment.epoch() + n * 1m }
+
+pub fn between(first: Int, last: Int) -> Span { Span { start: minute(first), end: minute(last) } }
+
+pub fn outage(gauge: Source?, first: Int, last: Int) -> Outage {
+  Outage { gauge, span: between(first, last) }
+}
 
 // The top gauge tips at 0.2 mm.
 pub fn plot_with(ground: [TipSize]) -> Plot {

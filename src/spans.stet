@@ -86,3 +86,35 @@ pub spec fn are_runs_of(runs: [Span], times: [Moment], gap: Duration) -> Bool {
     }
   }
 }
+
+// Whether a part overlaps the span, or the span lies in a pause between two that's at most the gap.
+pub spec fn is_bridged(start: Moment, end: Moment, parts: [Span], gap: Duration) -> Bool {
+  any earlier in parts {
+    any later in parts {
+      earlier.start <= end and start <= later.end and later.start - earlier.end <= gap
+    }
+  }
+}
+
+// Joins the spans that overlap or come within the gap of each other. They may be in any order.
+pub fn join(parts: [Span], gap: Duration) -> Timeline {
+  require gap >= 0s
+  proved require every part in parts { part.start <= part.end }
+  claim every span: Span {
+    if span.start <= span.end {
+      overlaps(result.spans, span.start, span.end) == is_bridged(span.start, span.end, parts, gap)
+    }
+  }
+
+  var in_order = copy parts, joined = List<Span>()
+  in_order.sort_by_int(part => part.start.micros())
+  for part in in_order {
+    if joined.size > 0 and part.start - joined[joined.size - 1].end <= gap {
+      joined[joined.size - 1].end = max(joined[joined.size - 1].end, part.end)
+    } else {
+      joined.push(part)
+    }
+  }
+
+  Timeline { spans: joined }
+}
