@@ -1,7 +1,9 @@
-// Reads the CSV files: the list of gauges, and their clicks.
+// Reads the CSV files: the list of gauges, their clicks, and the log of their outages.
 import csv
 import time
+import ./outages { Outage }
 import ./plot { Gauge, Millimeters, Plot, TipSize }
+import ./spans { Span }
 import ./storms { Click, Source }
 
 // What's wrong with a file, in words for the user.
@@ -128,8 +130,40 @@ fn parse_time(text: Str) -> (Moment, TimeStyle)? {
   (try (time.parse("{text}Z") else time.parse("{text}:00Z")), :plain)
 }
 
-// The clicks of each file, as they were read. There's no style until there's a click.
-pub data Logbook { files: List<List<Click>> = [], style: TimeStyle? = none }
+// `run_style` is that of the times that have been read so far, in any file.
+fn Rows.time(self, column: Size, edit run_style: TimeStyle?) -> Moment {
+  stamp = @cell(column)
+  (moment, style) =
+    parse_time(stamp) else fail @error("\"{stamp}\" isn't a time such as 2026-06-01 14:05:30")
+
+  // A mix would shift some gauges against the others by an unknown number of hours.
+  if run_style is some(earlier) and earlier != style {
+    fail @error("times with and without an offset from UTC can't be mixed")
+  }
+
+  run_style = style
+  moment
+}
+
+fn sources_by_name(plot: Plot) -> Map<Text, Source> {
+  var sources = Map<Text, Source>()
+  sources[plot.top.name] = :top
+  for number, gauge in plot.ground { sources[gauge.name] = :ground(number) }
+  sources
+}
+
+fn Rows.source(self, column: Size, sources: Map<Text, Source>) -> Source {
+  name = @cell(column)
+  sources.get(name) else fail @error("gauge \"{name}\" isn't in the list of gauges")
+}
+
+// The clicks of each file, and the outages, as they were read. There's no style until there's a
+// time.
+pub data Logbook {
+  files: List<List<Click>> = [],
+  outages: List<Outage> = [],
+  style: TimeStyle? = none,
+}
 
 pub fn Logbook.add_file(edit self, text: Str, plot: Plot) {
   // The file is read to its end, and each row is one click of a file that follows the others.
@@ -140,28 +174,36 @@ pub fn Logbook.add_file(edit self, text: Str, plot: Plot) {
 
   claim (old @files).is_prefix_of(@files)
 
-  var sources = Map<Text, Source>()
-  sources[plot.top.name] = :top
-  for number, gauge in plot.ground { sources[gauge.name] = :ground(number) }
-
+  sources = sources_by_name(plot)
   strict = to_strict(text)
   var rows = Rows(strict, ["gauge", "time"]), clicks = List<Click>()
   while rows.next() {
     invariant clicks.size == Rows.next.calls.size
 
-    (name, stamp) = (rows.cell(0), rows.cell(1))
-    source = sources.get(name) else fail rows.error("gauge \"{name}\" isn't in the list of gauges")
-    (moment, style) =
-      parse_time(stamp) else fail rows.error("\"{stamp}\" isn't a time such as 2026-06-01 14:05:30")
-
-    // A mix would shift some gauges against the others by an unknown number of hours.
-    if @style is some(earlier) and earlier != style {
-      fail rows.error("times with and without an offset from UTC can't be mixed")
-    }
-
-    @style = style
-    clicks.push(Click { time: moment, source })
+    source = rows.source(0, sources)
+    clicks.push(Click { time: rows.time(1, edit @style), source })
   }
 
   @files.push(clicks)
+}
+
+pub fn Logbook.read_outages(edit self, text: Str, plot: Plot) {
+  // The file is read to its end, and each row is one outage.
+  claim if succeeds { Rows.next never failed and last Rows.next returned false }
+  claim if succeeds { @outages.size == Rows.next.calls.size - 1 }
+
+  sources = sources_by_name(plot)
+  strict = to_strict(text)
+  var rows = Rows(strict, ["gauge", "from", "to"]), log = List<Outage>()
+  while rows.next() {
+    invariant log.size == Rows.next.calls.size
+
+    gauge: Source? = if rows.cell(0) == "*" { none } else { rows.source(0, sources) }
+    start = if rows.cell(1).is_empty() { outages.beginning } else { rows.time(1, edit @style) }
+    end = if rows.cell(2).is_empty() { outages.ever_after } else { rows.time(2, edit @style) }
+    if end < start { fail rows.error("\"to\" is before \"from\"") }
+    log.push(Outage { gauge, span: Span { start, end } })
+  }
+
+  @outages = log
 }

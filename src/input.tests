@@ -1,4 +1,4 @@
-import ./helpers { minute }
+import ./helpers { minute, outage }
 
 fn plot_of(rows: Str) -> Plot { read_plot("gauge,position,mm_per_tip\n{rows}") }
 
@@ -90,4 +90,44 @@ table BadClicks | rows: Str                                    | message: Str {
 test "a bad click is refused" {
   bad = each(BadClicks.all)
   expect logbook_of(bad.rows) fails InputError { message: bad.message }
+}
+
+// The plot has a gauge that's named *.
+fn outages_of(rows: Str) -> List<Outage> {
+  var logbook = Logbook {}
+  logbook.read_outages("gauge,from,to\n{rows}", plot_of("T,above,0.2\nA,below,0.2\n*,below,0.2"))
+  logbook.outages
+}
+
+expect outages_of("") == []
+
+test "an outage is of one gauge, or of every gauge for a star, and may last only an instant" {
+  times = "1970-01-01 00:05,1970-01-01T00:09:00"
+  expect outages_of("A,{times}\n \"*\" ,{times}\nT,1970-01-01 00:01,1970-01-01 00:01")
+    == [outage(:ground(0), 5, 9), outage(none, 5, 9), outage(:top, 1, 1)]
+}
+
+test "an empty end is open, and takes in the earliest or the latest time that can be written" {
+  [early, late, always] = outages_of(
+    "A,,0000-01-01T00:00:00Z\nA,9999-12-31T23:59:59.999999Z, \nA,,"
+  ) else panic("there are three rows")
+  expect early.span.start < early.span.end and late.span.start < late.span.end
+  expect always.span == Span { start: early.span.start, end: late.span.end }
+}
+
+table BadOutages | rows: Str                                 | message: Str {
+  unknown        | "a,,"                                     | "line 2: gauge \"a\" isn't in the list of gauges"
+  unnamed        | ",,"                                      | "line 2: gauge \"\" isn't in the list of gauges"
+  bad_from       | "A,2026-06-01,"                           | "line 2: \"2026-06-01\" isn't a time such as 2026-06-01 14:05:30"
+  bad_to         | "A,,\n*,,never"                           | "line 3: \"never\" isn't a time such as 2026-06-01 14:05:30"
+  backwards      | "A,2026-06-01 10:00,2026-06-01 09:59:59"  | "line 2: \"to\" is before \"from\""
+  mixed_row      | "A,2026-06-01 10:00,2026-06-01T09:00:00Z" | "line 2: times with and without an offset from UTC can't be mixed"
+  mixed_rows     | "A,,2026-06-01T10:00:00Z\nT,2026-06-01 10:00," | "line 3: times with and without an offset from UTC can't be mixed"
+  short          | "A,2026-06-01 10:00"                      | "line 2: a row has a different number of cells than the header"
+  open_quote     | "A,,\"\nT,,\""                            | "line 2: a quote isn't closed on its line"
+}
+
+test "a bad outage is refused" {
+  bad = each(BadOutages.all)
+  expect outages_of(bad.rows) fails InputError { message: bad.message }
 }
