@@ -50,6 +50,7 @@ None.
 - Times are kept to the microsecond, so two that differ only beyond that are the same instant.
 - Plain and zoned times can't be mixed in a run. The log of outages is read last, so it gets the blame
   if it differs from the clicks. A plain time may leave out its seconds.
+- If `--outages` is given more than once, the rows of all the logs count.
 - In the log of outages, `*` is every gauge even if a gauge has that name.
 - Files are UTF-8. Extra columns, blank lines and spaces around a cell are ignored. Case matters in a
   gauge's name, but not in a heading or a position.

@@ -32,6 +32,7 @@ pub fn stray_cause(source: Source) -> Str {
     :top => panic("rain is never stray")
     :ground(_) => "no rain"
     :clogged(_) => "clog"
+    :top_out | :ground_out(_) => "out of service"
   }
 }
 

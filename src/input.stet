@@ -187,10 +187,14 @@ pub fn Logbook.add_file(edit self, text: Str, plot: Plot) {
   @files.push(clicks)
 }
 
-pub fn Logbook.read_outages(edit self, text: Str, plot: Plot) {
-  // The file is read to its end, and each row is one outage.
+pub fn Logbook.add_outages(edit self, text: Str, plot: Plot) {
+  // The file is read to its end, and each row is one outage that follows the others.
   claim if succeeds { Rows.next never failed and last Rows.next returned false }
-  claim if succeeds { @outages.size == Rows.next.calls.size - 1 }
+  claim if succeeds {
+    @outages.size == old @outages.size + Rows.next.calls.size - 1
+  }
+
+  claim (old @outages).is_prefix_of(@outages)
 
   sources = sources_by_name(plot)
   strict = to_strict(text)
@@ -205,5 +209,5 @@ pub fn Logbook.read_outages(edit self, text: Str, plot: Plot) {
     log.push(Outage { gauge, span: Span { start, end } })
   }
 
-  @outages = log
+  @outages.append(log)
 }

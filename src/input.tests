@@ -95,7 +95,7 @@ test "a bad click is refused" {
 // The plot has a gauge that's named *.
 fn outages_of(rows: Str) -> List<Outage> {
   var logbook = Logbook {}
-  logbook.read_outages("gauge,from,to\n{rows}", plot_of("T,above,0.2\nA,below,0.2\n*,below,0.2"))
+  logbook.add_outages("gauge,from,to\n{rows}", plot_of("T,above,0.2\nA,below,0.2\n*,below,0.2"))
   logbook.outages
 }
 

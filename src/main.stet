@@ -16,8 +16,10 @@ import ./tables { Table }
 data Options {
   gauges: cli.File,  // a CSV file with the columns gauge, position (above or below) and mm_per_tip
   clicks: ClickFiles,  // CSV files with the columns gauge and time, and a row for each click
-  csv: Table?,  // print one table as CSV, in place of the report
-  gap: Gap = 2h,  // a storm ends after this long with no click
+  // a CSV file with the columns gauge, from and to, and a row for each outage
+  outages: List<cli.File>,
+  csv: Table?,       // print one table as CSV, in place of the report
+  gap: Gap = 2h,     // a storm ends after this long with no click
   lead: Lead = 10m,  // how far ahead of the top gauge a ground gauge may click, up to the gap
   // a clog's ticks are at least this far apart
   clog_pause: PositiveDuration = Signature {}.min_pause,
@@ -26,7 +28,9 @@ data Options {
   clog_spread: Spread = Signature {}.spread,
 }
 
-Options is cli.Cli { gauges as "GAUGES", clicks as "CLICKS", csv as "--csv" }
+Options is cli.Cli {
+  gauges as "GAUGES", clicks as "CLICKS", outages as "--outages FILE", csv as "--csv"
+}
 
 type ClickFiles = List<cli.File> where it.size > 0
 
@@ -58,6 +62,8 @@ fn run(options: Options) {
     input.read_plot never failed
       and Logbook.add_file never failed
       and Logbook.add_file.calls.size == options.clicks.size
+      and Logbook.add_outages never failed
+      and Logbook.add_outages.calls.size == options.outages.size
   }
 
   // Nor does anything reach standard output in another way.
@@ -65,12 +71,12 @@ fn run(options: Options) {
 
   // No copy reaches the analysis: it's given the clicks of all the files, joined.
   claim before downloads.join(files) { files.size == options.clicks.size }
-  claim before survey.analyze(_, clicks, _, _, _) {
+  claim before survey.analyze(_, clicks, _, _, _, _) {
     downloads.join.calls.size == 1 and every downloads.join(_) returned all { all.clicks == clicks }
   }
 
   // Each option reaches the analysis.
-  claim before survey.analyze(_, _, gap, lead, signature) {
+  claim before survey.analyze(_, _, gap, lead, signature, _) {
     gap == options.gap
       and lead == min(options.lead, options.gap)
       and signature.min_pause == options.clog_pause
@@ -81,6 +87,7 @@ fn run(options: Options) {
   plot = load(options.gauges, text => input.read_plot(text))
   var logbook = Logbook {}
   for file in options.clicks { load(file, text => logbook.add_file(text, plot)) }
+  for file in options.outages { load(file, text => logbook.add_outages(text, plot)) }
   joined = downloads.join(take logbook.files)
   if joined.copies > 0 { warn_of_overlap(joined.copies) }
 
@@ -91,7 +98,7 @@ fn run(options: Options) {
   }
 
   lead = min(options.lead, options.gap)
-  findings = survey.analyze(plot, joined.clicks, options.gap, lead, signature)
+  findings = survey.analyze(plot, joined.clicks, options.gap, lead, signature, logbook.outages)
   if findings.repeats > 0 { warn_of_repeats(findings.repeats) }
 
   style = logbook.style else :plain  // With no clicks, there are no times to write.

@@ -302,6 +302,98 @@ test "another gauge's click at the same instant isn't a copy" with scenarios {
   })
 }
 
+const three_below = even_gauges + "c,below,0.2\n"
+
+// Runs the tool on the gauges top, a, b and c, with these rows of clicks and of outages.
+fn run_with_log(clicks: Str, log: Str, options: Str = "") -> CommandResult {
+  write_file("g.csv", three_below)
+  write_file("c.csv", "gauge,time\n{clicks}")
+  write_file("o.csv", "gauge,from,to\n{log}")
+  run_command("g.csv c.csv --outages o.csv {options}")
+}
+
+test "clicks during an outage are stray, even in mid-storm, and keep no storm going"
+    with scenarios {
+  clicks = """
+    top,2026-06-01T06:00:00Z
+    a,2026-06-01T06:04:59Z
+    a,2026-06-01T06:05:00Z
+    b,2026-06-01T06:10:00Z
+    a,2026-06-01T07:30:00Z
+    b,2026-06-01T08:30:00Z
+    top,2026-06-01T09:00:00Z
+    a,2026-06-01T09:05:00Z
+    a,2026-06-01T09:05:01Z
+    """
+  log = """
+    a,2026-06-01T07:00:00Z,2026-06-01T09:05:00Z
+    a,2026-06-01T08:05:00+02:00,2026-06-01T09:40:00+02:00
+    a,2026-06-01T07:00:00Z,2026-06-01T09:05:00Z
+    """
+  expected = """
+    gauge,time,storm,stray
+    top,2026-06-01T06:00:00Z,1,
+    a,2026-06-01T06:04:59Z,1,
+    b,2026-06-01T06:10:00Z,1,
+    top,2026-06-01T09:00:00Z,2,
+    a,2026-06-01T09:05:01Z,2,
+    a,2026-06-01T06:05:00Z,,out of service
+    a,2026-06-01T07:30:00Z,,out of service
+    b,2026-06-01T08:30:00Z,,no rain
+    a,2026-06-01T09:05:00Z,,out of service
+
+    """
+  with_tool(() => {
+    write_file("d.csv", "gauge,time\na,2026-06-01T07:30:00Z\n")
+    expect run_with_log(clicks, log, "d.csv --csv clicks")
+      == CommandResult { stdout: expected, stderr: overlap_warning("1 copy") }
+  })
+}
+
+test "a test pour is no storm, and its repeats bring no warning" with scenarios {
+  expected = """
+    5 clicks: 0 in 0 storms, 5 stray
+
+    Stray clicks
+    Gauge  From                 To                   Clicks  Cause
+    top    2026-06-01 10:00:00  2026-06-01 10:01:00       3  out of service
+    a      2026-06-01 10:10:00  2026-06-01 10:10:00       2  out of service
+
+    """
+  with_tool(() => {
+    clicks = rows("top", "10:00 10:00 10:01") + rows("a", "10:10 10:10")
+    expect run_with_log(clicks, each("*,2026-06-01 10:00,2026-06-01 10:10", "*,,"))
+      == CommandResult { stdout: expected }
+  })
+}
+
+test "a second log adds to the first" with scenarios {
+  with_tool(() => {
+    write_file("more", "gauge,from,to\nb,,\n")
+    clicks = rows("top", "06:00") + rows("a", "06:05") + rows("b", "06:05")
+    expect run_with_log(clicks, "a,,\n", "--outages more").stdout
+      .starts_with("3 clicks: 1 in 1 storm, 2 stray\n")
+  })
+}
+
+test "a log that's bad or can't be read stops the run" with scenarios {
+  with_tool(() => {
+    clicks = rows("top", "06:00") + rows("a", "06:05")
+    expect run_with_log(clicks, "b,,\n\na,2026-06-02 10:00,2026-06-02 09:59\n") == CommandResult {
+      exit_code: 1,
+      stderr: "canopy: o.csv: line 4: \"to\" is before \"from\"\n",
+    }
+
+    expect run_with_log(clicks, "a,2026-06-02T10:00:00Z,\n") == CommandResult {
+      exit_code: 1,
+      stderr: "canopy: o.csv: line 2: times with and without an offset from UTC can't be mixed\n",
+    }
+
+    expect run_command("g.csv c.csv --outages x")
+      == CommandResult { exit_code: 2, stderr: "canopy: x: no such file or folder\n" }
+  })
+}
+
 test "strays share a row up to a pause of just the gap" with scenarios {
   with_tool(() => {
     write_file("dry", "gauge,time\n" + rows("oak", "01:00 03:00 05:00:01"))

@@ -1,6 +1,6 @@
 // The field log of when gauges were out of service.
 import ./spans { Span, Timeline }
-import ./storms { Source }
+import ./storms { Click, Source }
 
 // A row of the log. With no gauge, it's an outage of every gauge.
 pub data Outage { gauge: Source?, span: Span } where span.start <= span.end
@@ -36,7 +36,8 @@ pub fn Outages.new(log: [Outage], ground_gauges: Size) -> Outages {
     match gauge {
       none => all.push(span)
       some(:top) => top.push(span)
-      some(:ground(number) | :clogged(number)) => ground[number].push(span)
+      some(:ground(number)) => ground[number].push(span)
+      some(:clogged(_) | :top_out | :ground_out(_)) => panic("only clicks are marked")
     }
   }
 
@@ -58,4 +59,31 @@ pub fn Outages.is_ground_out(self, number: Size, span: Span, margin: Duration) -
   claim result == was_out(@log, :ground(number), span, margin)
 
   @all.is_near(span, margin) or @ground[number].is_near(span, margin)
+}
+
+pub spec fn with_outage_mark(click: Click, log: [Outage]) -> Click {
+  if not was_out(log, click.source, Span { start: click.time, end: click.time }, 0s) {
+    return click
+  }
+
+  match click.source {
+    :top => Click { time: click.time, source: :top_out }
+    :ground(number) => Click { time: click.time, source: :ground_out(number) }
+    else => click
+  }
+}
+
+// Marks a click that came during an outage of its gauge.
+pub fn Outages.mark(self, click: Click) -> Click {
+  claim result == with_outage_mark(click, @log)
+
+  at = spans.instant(click.time)
+  match click.source {
+    :top if @is_top_out(at, 0s) => Click { ..click, source: :top_out }
+    :ground(number) if @is_ground_out(number, at, 0s) => Click {
+      ..click,
+      source: :ground_out(number),
+    }
+    else => click
+  }
 }

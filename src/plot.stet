@@ -13,7 +13,7 @@ pub data Plot { top: Gauge, ground: List<Gauge> }
 
 pub fn Plot.gauge(self, source: Source) -> read Gauge {
   match source {
-    :top => @top
-    :ground(number) | :clogged(number) => @ground[number]
+    :top | :top_out => @top
+    :ground(number) | :clogged(number) | :ground_out(number) => @ground[number]
   }
 }

@@ -5,9 +5,13 @@ import ./spans { Span, Timeline, covers }
 pub type Source =
   | top
   | ground(Size)
-  | clogged(Size)  // a ground gauge, while its funnel was blocked
+  | clogged(Size)     // a ground gauge, while its funnel was blocked
+  | top_out           // the top gauge, while it was out of service
+  | ground_out(Size)  // a ground gauge, while it was out of service
 
 pub data Click { time: Moment, source: Source }
+
+pub spec fn is_out(click: Click) -> Bool { click.source is :top_out | :ground_out(_) }
 
 // The span runs from the first click of the rain to the last click of the rain or its dripping.
 // Clicks on the ground may come before it, by up to the lead. A blocked top funnel lets the storm's
@@ -44,7 +48,7 @@ spec fn is_rain_or_drip(click: Click, top_clogs: [Span]) -> Bool {
   match click.source {
     :top => not covers(top_clogs, click.time)
     :ground(_) => true
-    :clogged(_) => false
+    :clogged(_) | :top_out | :ground_out(_) => false
   }
 }
 
@@ -54,7 +58,7 @@ spec fn is_sign_of_rain(click: Click, top_clogs: [Span]) -> Bool {
   match click.source {
     :top => not any clog in top_clogs { clog.start < click.time <= clog.end }
     :ground(_) => covers(top_clogs, click.time)
-    :clogged(_) => false
+    :clogged(_) | :top_out | :ground_out(_) => false
   }
 }
 
@@ -88,7 +92,7 @@ fn keeps_storm_going(click: Click, top_clogs: Timeline) -> Bool {
   match click.source {
     :top => top_clogs.span_at(click.time) is none
     :ground(_) => true
-    :clogged(_) => false
+    :clogged(_) | :top_out | :ground_out(_) => false
   }
 }
 
@@ -99,7 +103,7 @@ fn starts_storm(click: Click, top_clogs: Timeline) -> Bool {
   match click.source {
     :top => clog is none or clog?.start == click.time
     :ground(_) => clog is not none
-    :clogged(_) => false
+    :clogged(_) | :top_out | :ground_out(_) => false
   }
 }
 
@@ -154,7 +158,8 @@ spec fn trails(click: Click, span: Span, spans: [Span], lead: Duration) -> Bool 
 }
 
 // Gives each click to the storm whose span or lead holds it, whatever the order of clicks that tie.
-// A top click between storms is rain that a blocked funnel held back from the earlier one.
+// A top click between storms is rain that a blocked funnel held back from the earlier one. A click
+// during its gauge's outage is stray, wherever it falls.
 fn share_out(clicks: [Click], spans: [Span], lead: Lead) -> Division {
   proved require are_in_order(clicks), are_apart(spans, lead)
   proved require every span in spans { span.start <= span.end }
@@ -169,20 +174,21 @@ fn share_out(clicks: [Click], spans: [Span], lead: Lead) -> Division {
   claim every storm in result.storms {
     every click in storm.clicks {
       clicks.has(click)
+        and not is_out(click)
         and (holds(storm.span, lead, click.time) or trails(click, storm.span, spans, lead))
     }
   }
 
   claim every storm in result.storms {
     every click in clicks {
-      if holds(storm.span, lead, click.time) { storm.clicks.has(click) }
+      if holds(storm.span, lead, click.time) and not is_out(click) { storm.clicks.has(click) }
     }
   }
 
   claim every stray in result.strays {
     clicks.has(stray)
       and stray.source is not :top
-      and every span in spans { not holds(span, lead, stray.time) }
+      and (is_out(stray) or every span in spans { not holds(span, lead, stray.time) })
   }
 
   claim every click: Click {
@@ -201,7 +207,7 @@ fn share_out(clicks: [Click], spans: [Span], lead: Lead) -> Division {
     invariant storms.sum(storm => rain_clicks(storm.clicks)) == rain_clicks(clicks[..at])
     invariant every storm in storms {
       every each in clicks[..at] {
-        if holds(storm.span, lead, each.time) { storm.clicks.has(each) }
+        if holds(storm.span, lead, each.time) and not is_out(each) { storm.clicks.has(each) }
       }
     }
 
@@ -215,7 +221,9 @@ fn share_out(clicks: [Click], spans: [Span], lead: Lead) -> Division {
       current += 1
     }
 
-    if current < spans.size and spans[current].start - click.time <= lead {
+    if click.source is :top_out | :ground_out(_) {
+      strays.push(click)
+    } else if current < spans.size and spans[current].start - click.time <= lead {
       storms[current].clicks.push(click)
     } else if click.source is :top {
       prove current > 0  // So there always is an earlier storm.
@@ -251,22 +259,25 @@ pub spec fn is_division_of(
   is_complete = every click: Click { times_listed(click, storms, strays) == copies(click, clicks) }
 
   // A storm starts with rain. It holds only clicks from its own span and lead, and the ticks of a
-  // blocked top funnel that come before the next storm.
+  // blocked top funnel that come before the next storm. None is from a gauge that was out.
   are_own_clicks = every storm in storms {
     storm.span.start <= storm.span.end
       and starts_with_rain(storm.span, storm.clicks, top_clogs)
       and are_in_order(storm.clicks)
       and every click in storm.clicks {
         clicks.has(click)
+          and not is_out(click)
           and (holds(storm.span, lead, click.time)
             or (covers(top_clogs, click.time) and trails(click, storm.span, all_spans, lead)))
       }
   }
 
-  // Rain is never stray, and nor is any click during a storm, or a drip within the gap after it.
+  // Rain is never stray, and nor is any click during a storm, or a drip within the gap after it,
+  // unless its gauge was out of service.
   are_true_strays = every stray in strays {
     stray.source is not :top and not is_sign_of_rain(stray, top_clogs) and every storm in storms {
-      not holds(storm.span, lead, stray.time) and not is_cut_off(stray, storm.span, top_clogs, gap)
+      (is_out(stray) or not holds(storm.span, lead, stray.time))
+        and not is_cut_off(stray, storm.span, top_clogs, gap)
     }
   }
 

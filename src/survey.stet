@@ -1,6 +1,7 @@
 // Runs the whole analysis of a plot's clicks.
 import ./clogs { Clogs, Series, Signature, Stride }
 import ./measure { Measurement }
+import ./outages { Outage, Outages, with_outage_mark }
 import ./plot { Plot, TipSize }
 import ./spans { Span, Timeline, covers }
 import ./storms { Click, Division, Gap, Lead, Source, Storm }
@@ -14,7 +15,7 @@ pub data Survey {
   repeats: Size,                    // clicks with the same gauge and time as an earlier one
 }
 
-// The times of each gauge's clicks, in order.
+// The times of each gauge's clicks while it was in service, in order.
 data Records { top: List<Moment>, ground: List<List<Moment>> }
 
 spec fn gauge_of(click: Click) -> Source {
@@ -46,6 +47,7 @@ fn records_of(plot: Plot, clicks: [Click]) -> Records {
     match click.source {
       :top => top.push(click.time)
       :ground(number) | :clogged(number) => ground[number].push(click.time)
+      :top_out | :ground_out(_) => {}
     }
   }
 
@@ -204,6 +206,7 @@ spec fn is_left_out_if_clogged(click: Click, storm: Measurement, blocked: Clogs)
         true
       }
     }
+    :top_out | :ground_out(_) => false
   }
 }
 
@@ -217,23 +220,33 @@ proof fn rain_adds_up(measurements: [Measurement], found: [Storm], tip: Int) {
     == found.sum(storm => storms.rain_clicks(storm.clicks)) * tip
 }
 
-// Clogs on the ground are found first, since a storm's end can't be seen while a funnel ticks. The
+// Clicks during an outage are marked before anything else, so that nothing rests on them. Then
+// clogs on the ground are found, since a storm's end can't be seen while a funnel ticks. The
 // top gauge is judged in the storms that this gives, which are divided again if it was blocked.
-pub fn analyze(plot: Plot, clicks: [Click], gap: Gap, lead: Lead, signature: Signature) -> Survey {
+pub fn analyze(
+  plot: Plot,
+  clicks: [Click],
+  gap: Gap,
+  lead: Lead,
+  signature: Signature,
+  log: [Outage] = [],
+) -> Survey {
   require lead <= gap
 
   claim result.plot == plot and result.gap == gap
 
-  // The ground's clogs are those that its clicks show.
+  spec logged = clicks.map(click => with_outage_mark(click, log))
+
+  // The ground's clogs are those that its remaining clicks show.
   claim any records: Records {
-    are_records_of(records, plot, clicks)
+    are_records_of(records, plot, logged)
       and are_ground_clogs_of(result.clogs.ground, plot, records, gap, signature)
   }
 
   // The storms keep their rules, with the very clogs that are reported.
   claim storms.is_division_of(
     result.division,
-    clicks.map(click => with_mark(click, result.clogs.ground)),
+    logged.map(click => with_mark(click, result.clogs.ground)),
     result.clogs.top.spans,
     gap,
     lead,
@@ -245,9 +258,9 @@ pub fn analyze(plot: Plot, clicks: [Click], gap: Gap, lead: Lead, signature: Sig
     measure.is_measurement_of(result.measurements[i], storm, plot, result.clogs, gap)
   }
 
-  // Whatever was clogged, the storms' rain adds up to all that the top gauge recorded.
+  // Whatever was clogged, the storms' rain adds up to all that the top gauge recorded in service.
   claim result.measurements.sum(storm => storm.rain_mm.units)
-    == storms.rain_clicks(clicks) * plot.top.mm_per_tip.units
+    == storms.rain_clicks(logged) * plot.top.mm_per_tip.units
 
   // No tick of a reported clog, above or below, is ever part of a share.
   claim every i, storm in result.division.storms {
@@ -256,10 +269,12 @@ pub fn analyze(plot: Plot, clicks: [Click], gap: Gap, lead: Lead, signature: Sig
     }
   }
 
-  records = records_of(plot, clicks)
+  outages = Outages(log, plot.ground.size)
+  var marked = clicks.map(click => outages.mark(click))
+  records = records_of(plot, marked)
   repeats = count_repeats(records.top) + records.ground.sum(times => count_repeats(times))
   ground_clogs = find_ground_clogs(plot, records, gap, signature)
-  marked = clicks.map(click => mark_if_clogged(click, ground_clogs))
+  for edit click in marked { click = mark_if_clogged(click, ground_clogs) }
   var division = storms.divide(marked, gap, lead)
   top_clogs = find_top_clogs(plot, division, ground_clogs, gap, signature)
   if not top_clogs.spans.is_empty() {
@@ -269,7 +284,7 @@ pub fn analyze(plot: Plot, clicks: [Click], gap: Gap, lead: Lead, signature: Sig
 
   all_clogs = Clogs { top: top_clogs, ground: ground_clogs }
   measurements = division.storms.map(storm => measure.measure(storm, plot, all_clogs, gap))
-  prove storms.rain_clicks(marked) == storms.rain_clicks(clicks)
+  prove storms.rain_clicks(marked) == storms.rain_clicks(logged)
   proof rain_adds_up(measurements, division.storms, plot.top.mm_per_tip.units)
   Survey { plot, gap, clogs: all_clogs, division, measurements, repeats }
 }
