@@ -367,6 +367,40 @@ test "a test pour is no storm, and its repeats bring no warning" with scenarios 
   })
 }
 
+test "a ground gauge is out of service in the storms within the gap of its outage" with scenarios {
+  log = """
+    a,2026-06-01 08:30,2026-06-01 09:00
+    b,2026-06-01 08:30:01,2026-06-01 09:00
+    b,,2026-06-01 03:59:59
+    c,,2026-06-01 04:00
+    """
+  expected = """
+    storm,gauge,status,clicks,mm,delay_min
+    1,a,out of service,2,,
+    1,b,working,2,0.400,4.0
+    1,c,out of service,0,,
+
+    """
+  with_tool(() => {
+    clicks = rows("top", "06:00 06:05")
+      + rows("a", "06:03 06:30 08:30")
+      + rows("b", "06:04 06:10 08:30:01")
+    expect run_with_log(clicks, log, "--csv gauges") == CommandResult { stdout: expected }
+    expect run_with_log(clicks, log).stdout.contains("1  a (out of service), c (out of service)\n")
+  })
+}
+
+const storms_header = "storm,start,end,showers,rain_mm,top_gauge,ground_mm,share_percent,delay_min,dripping_min,gauges_used\n"
+
+test "steady rain isn't a clog at the top just because the ground's logger died" with scenarios {
+  expected = "1,2026-06-01 06:00:00,2026-06-01 07:45:00,1,1.600,working,,,,,0\n"
+  with_tool(() => {
+    clicks = rows("top", "06:00 06:15 06:30 06:45 07:00 07:15 07:30 07:45") + rows("a", "06:05")
+    expect run_with_log(clicks, "a,2026-06-01 06:10,\n", "--csv storms")
+      == CommandResult { stdout: storms_header + expected }
+  })
+}
+
 test "a second log adds to the first" with scenarios {
   with_tool(() => {
     write_file("more", "gauge,from,to\nb,,\n")

@@ -1,5 +1,6 @@
 // Works out a storm's rainfall, its delay at ground level, and the share that reached the ground.
 import ./clogs { Clogs }
+import ./outages { Outage, Outages, was_out }
 import ./plot { Millimeters, Plot }
 import ./spans { Span, Timeline }
 import ./storms { Click, Gap, Storm }
@@ -11,6 +12,7 @@ pub table Status | label: Str {
   working        | "working"
   silent         | "silent"
   clogged        | "clogged"
+  out_of_service | "out of service"
 }
 
 // What one ground gauge recorded in one storm. With no clicks, it has no span.
@@ -45,13 +47,14 @@ spec fn clicks_of(gauge: Int, clicks: [Click]) -> Int {
   clicks.count(click => click.source is :ground(number) | :clogged(number) and number == gauge)
 }
 
-// A gauge counts if it clicked and no clog was near, whatever it caught.
+// A gauge counts if it clicked and no clog or outage was near, whatever it caught.
 spec fn is_reading_of(
   reading: Reading,
-  gauge: Int,
+  gauge: Size,
   storm: Storm,
   plot: Plot,
   clogs: [Timeline],
+  log: [Outage],
   gap: Duration,
 ) -> Bool {
   clicks = clicks_of(gauge, storm.clicks)
@@ -59,10 +62,12 @@ spec fn is_reading_of(
     storm.span.start - clog.end <= gap and clog.start - storm.span.end <= gap
   }
 
+  is_out = was_out(log, :ground(gauge), storm.span, gap)
   reading.clicks == clicks
     and reading.mm.units == clicks * plot.ground[gauge].mm_per_tip.units
-    and (reading.status is :clogged) == was_blocked
-    and (reading.status is :working) == (clicks > 0 and not was_blocked)
+    and (reading.status is :out_of_service) == is_out
+    and (reading.status is :clogged) == (was_blocked and not is_out)
+    and (reading.status is :working) == (clicks > 0 and not was_blocked and not is_out)
 }
 
 // The mean and the share come from the working gauges alone, and the share is off by at most half
@@ -95,20 +100,33 @@ fn tally_ground(clicks: [Click], gauges: Size) -> List<Tally> {
 }
 
 // How much a gauge caught plays no part, since leaves can funnel several times the rain into one.
-fn status_of(tally: Tally, is_clogged: Bool) -> Status {
+fn status_of(tally: Tally, is_clogged: Bool, is_out: Bool) -> Status {
+  if is_out { return :out_of_service }
   if is_clogged { :clogged } else if tally.clicks == 0 { :silent } else { :working }
 }
 
 // A blocked funnel may not start to tick until the other gauges have finished, so a clog spoils the
-// storms within the gap of it as well.
-fn read_gauges(storm: Storm, plot: Plot, clogs: [Timeline], gap: Gap) -> List<Reading> {
+// storms within the gap of it as well. So does an outage.
+fn read_gauges(
+  storm: Storm,
+  plot: Plot,
+  clogs: [Timeline],
+  outages: Outages,
+  gap: Gap,
+) -> List<Reading> {
   require clogs.size == plot.ground.size
   claim result.size == plot.ground.size
-  claim every gauge, reading in result { is_reading_of(reading, gauge, storm, plot, clogs, gap) }
+  claim every gauge, reading in result {
+    is_reading_of(reading, gauge, storm, plot, clogs, outages.log, gap)
+  }
 
   tallies = tally_ground(storm.clicks, plot.ground.size)
   List.filled_by(plot.ground.size, number => Reading {
-    status: status_of(tallies[number], clogs[number].is_near(storm.span, gap)),
+    status: status_of(
+      tallies[number],
+      clogs[number].is_near(storm.span, gap),
+      outages.is_ground_out(number, storm.span, gap),
+    ),
     clicks: tallies[number].clicks,
     mm: plot.ground[number].mm_per_tip * tallies[number].clicks,
     span: tallies[number].span,
@@ -154,6 +172,7 @@ pub spec fn is_measurement_of(
   storm: Storm,
   plot: Plot,
   clogs: Clogs,
+  log: [Outage],
   gap: Duration,
 ) -> Bool {
   top_clicks = storm.clicks.count(click => click.source is :top)
@@ -167,7 +186,7 @@ pub spec fn is_measurement_of(
   are_readings_right = found.readings.size == plot.ground.size
     and clogs.ground.size == plot.ground.size
     and every gauge, reading in found.readings {
-      is_reading_of(reading, gauge, storm, plot, clogs.ground, gap)
+      is_reading_of(reading, gauge, storm, plot, clogs.ground, log, gap)
     }
 
   // There's an average just when there's something to make it from. However many gauges fail, the
@@ -182,16 +201,16 @@ pub spec fn is_measurement_of(
   found.span == storm.span and is_top_right and are_readings_right and is_average_right
 }
 
-pub fn measure(storm: Storm, plot: Plot, clogs: Clogs, gap: Gap) -> Measurement {
+pub fn measure(storm: Storm, plot: Plot, clogs: Clogs, outages: Outages, gap: Gap) -> Measurement {
   require clogs.ground.size == plot.ground.size
   proved require storms.are_in_order(storm.clicks)
   proved require storm.clicks.any(click => click.source is :top)
     or spans.covers(clogs.top.spans, storm.span.start)
-  claim is_measurement_of(result, storm, plot, clogs, gap)
+  claim is_measurement_of(result, storm, plot, clogs, outages.log, gap)
 
   rain = storm.clicks.filter(click => click.source is :top).map(click => click.time)
   rain_mm = plot.top.mm_per_tip * rain.size
-  readings = read_gauges(storm, plot, clogs.ground, gap)
+  readings = read_gauges(storm, plot, clogs.ground, outages, gap)
   top: Status = if clogs.top.is_near(storm.span, gap) { :clogged } else { :working }
   throughfall = if top is not :working {
     none

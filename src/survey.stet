@@ -121,11 +121,20 @@ spec fn is_top_click(time: Moment, division: Division) -> Bool {
 // The drips of the ground gauges that count in a storm, and the largest bucket among those gauges.
 data Witnesses { drips: List<Moment>, largest_tip: TipSize }
 
-// A ground gauge that's silent, or blocked itself, shows neither rain nor quiet. Returns none if
-// they all are.
-fn witnesses_of(storm: Storm, plot: Plot, ground_clogs: [Timeline], gap: Gap) -> Witnesses? {
-  is_blocked = ground_clogs.map(own => own.is_near(storm.span, gap))
-  drips = storm.clicks.filter(click => click.source is :ground(number) and not is_blocked[number])
+// A ground gauge that's silent, out of service or blocked itself shows neither rain nor quiet.
+// Returns none if they all are.
+fn witnesses_of(
+  storm: Storm,
+  plot: Plot,
+  ground_clogs: [Timeline],
+  outages: Outages,
+  gap: Gap,
+) -> Witnesses? {
+  is_faulty = List.filled_by(plot.ground.size, number => {
+    ground_clogs[number].is_near(storm.span, gap) or outages.is_ground_out(number, storm.span, gap)
+  })
+
+  drips = storm.clicks.filter(click => click.source is :ground(number) and not is_faulty[number])
   largest_tip = try drips.map(drip => plot.gauge(drip.source).mm_per_tip).max()
   Witnesses { drips: drips.map(drip => drip.time), largest_tip }
 }
@@ -144,6 +153,7 @@ fn find_top_clogs(
   plot: Plot,
   division: Division,
   ground_clogs: [Timeline],
+  outages: Outages,
   gap: Gap,
   signature: Signature,
 ) -> Timeline {
@@ -155,7 +165,8 @@ fn find_top_clogs(
   for storm in division.storms {
     invariant every clog in blocked.spans { is_top_click(clog.start, division) }
 
-    Witnesses { drips, largest_tip } = witnesses_of(storm, plot, ground_clogs, gap) else continue
+    Witnesses { drips, largest_tip } =
+      witnesses_of(storm, plot, ground_clogs, outages, gap) else continue
     stride = stride_for(plot.top.mm_per_tip, largest_tip)
     times = storm.clicks.filter(click => click.source is :top).map(click => click.time)
     found = clogs.find(Series { times, stride }, possible_rain(storm, drips, gap), signature)
@@ -201,7 +212,7 @@ spec fn is_left_out_if_clogged(click: Click, storm: Measurement, blocked: Clogs)
     :top => not covers(blocked.top.spans, click.time) or storm.throughfall is none
     :ground(number) | :clogged(number) => {
       if blocked.ground.get(number) is some(own) and covers(own.spans, click.time) {
-        storm.readings.get(number)?.status == :clogged
+        storm.readings.get(number)?.status is some(:clogged | :out_of_service)
       } else {
         true
       }
@@ -255,7 +266,7 @@ pub fn analyze(
   // Each measurement is that of its own storm, with those clogs too.
   claim result.measurements.size == result.division.storms.size
   claim every i, storm in result.division.storms {
-    measure.is_measurement_of(result.measurements[i], storm, plot, result.clogs, gap)
+    measure.is_measurement_of(result.measurements[i], storm, plot, result.clogs, log, gap)
   }
 
   // Whatever was clogged, the storms' rain adds up to all that the top gauge recorded in service.
@@ -276,14 +287,14 @@ pub fn analyze(
   ground_clogs = find_ground_clogs(plot, records, gap, signature)
   for edit click in marked { click = mark_if_clogged(click, ground_clogs) }
   var division = storms.divide(marked, gap, lead)
-  top_clogs = find_top_clogs(plot, division, ground_clogs, gap, signature)
+  top_clogs = find_top_clogs(plot, division, ground_clogs, outages, gap, signature)
   if not top_clogs.spans.is_empty() {
     division.storms.clear()  // Two divisions at once would take a third more memory.
     division = storms.divide(marked, gap, lead, top_clogs)
   }
 
   all_clogs = Clogs { top: top_clogs, ground: ground_clogs }
-  measurements = division.storms.map(storm => measure.measure(storm, plot, all_clogs, gap))
+  measurements = division.storms.map(storm => measure.measure(storm, plot, all_clogs, outages, gap))
   prove storms.rain_clicks(marked) == storms.rain_clicks(logged)
   proof rain_adds_up(measurements, division.storms, plot.top.mm_per_tip.units)
   Survey { plot, gap, clogs: all_clogs, division, measurements, repeats }

@@ -1,11 +1,11 @@
 import random
-import ./helpers { clicks_at, clicks_of, draw_ticking, minute, plot_with, ticking }
+import ./helpers { clicks_at, clicks_of, draw_ticking, minute, outage, plot_with, ticking }
 import ./measure { Status }
 
 // Surveys two ground gauges whose buckets match the top one's, with a gap of an hour.
-fn surveyed(rain: [Int], first: [Int], second: [Int]) -> Survey {
+fn surveyed(rain: [Int], first: [Int], second: [Int], log: [Outage] = []) -> Survey {
   clicks = clicks_at(:top, rain) + clicks_at(:ground(0), first) + clicks_at(:ground(1), second)
-  analyze(plot_with([0.2, 0.2]), clicks, 1h, 10m, Signature {})
+  analyze(plot_with([0.2, 0.2]), clicks, 1h, 10m, Signature {}, log)
 }
 
 fn Survey.statuses(self, gauge: Size) -> List<Status> {
@@ -150,4 +150,17 @@ test "a top funnel's even ticking is a clog as a whole or not at all" (seed: Int
   for (first, last, _) in survey.outline() {
     for at in first..last { expect drips.any(drip => at < drip <= at + 60) }
   }
+}
+
+test "an outage outranks a clog, which is still reported" {
+  survey = surveyed([0, 5], [8], ticking(6, 200, 10), [outage(:ground(1), -90, -60)])
+  expect survey.statuses(1) == [:out_of_service]
+  expect survey.clogs.ground[1].spans.size == 1
+}
+
+test "the remaining clicks of a gauge that's out keep a storm going, but are in no figure" {
+  survey = surveyed([0, 100], [4], [1, 50, 130], [outage(:ground(1), 10, 20)])
+  expect survey.outline() == [(0, 130, 2)]
+  expect survey.measurements[0].throughfall
+    == measure.Throughfall { gauges: 1, mm: 0.2, share: 50, delay: 4m, dripping: 0s }
 }
