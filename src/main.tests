@@ -7,9 +7,9 @@ import ./drawn
 
 const gauges = "gauge,position,mm_per_tip\ntower,above,0.2\noak,below,0.2\nfir,below,0.1\n"
 
-// Returns rows for a gauge's clicks on June 1, at times such as "10:00 10:05".
-fn rows(gauge: Str, times: Str) -> Text {
-  times.words().map(at => "{gauge},2026-06-01 {at}\n").join("")
+// Returns rows for a gauge's clicks on a day in June, at times such as "10:00 10:05".
+fn rows(gauge: Str, times: Str, day: Int = 1) -> Text {
+  times.words().map(at => "{gauge},2026-06-{day.zero_pad(2)} {at}\n").join("")
 }
 
 // Runs a test's commands on a machine that has the files gauges, above and below.
@@ -398,6 +398,74 @@ test "steady rain isn't a clog at the top just because the ground's logger died"
     clicks = rows("top", "06:00 06:15 06:30 06:45 07:00 07:15 07:30 07:45") + rows("a", "06:05")
     expect run_with_log(clicks, "a,2026-06-01 06:10,\n", "--csv storms")
       == CommandResult { stdout: storms_header + expected }
+  })
+}
+
+test "the report shows a flat battery, test pours and a fallen mast" with scenarios {
+  clicks = rows("top", "06:00 06:02 06:05 06:09 06:15")
+    + rows("a", "06:04 06:08 06:14 06:30")
+    + rows("b", "06:06 06:12 06:40")
+    + rows("c", "06:05")
+    + rows("top", "10:00 10:01 10:02", day: 2)
+    + rows("a", "10:10 10:11", day: 2)
+    + rows("a", "14:00 14:20", day: 3)
+    + rows("b", "14:05", day: 3)
+  log = """
+    gauge,from,to,note
+    c,2026-06-01 06:07,,battery flat
+    *,2026-06-02 09:45,2026-06-02 10:30,test pours
+    top,2026-06-03 00:00,2026-06-04 00:00,mast down
+
+    """
+  expected = """
+    21 clicks: 16 in 2 storms, 5 stray
+
+    Storms (depths in mm, times in minutes)
+    Storm  Start                Length  Showers   Rain  Ground  Share  Delay  Dripping  Gauges
+        1  2026-06-01 06:00:00    40.0        1  1.000   0.700  70.0%    5.0      25.0     2/3
+        2  2026-06-03 14:00:00    20.0        -      -       -      -      -         -     0/3
+
+    Left out of the averages
+    Storm  Gauges
+        1  c (out of service)
+        2  all, since top was out of service
+
+    Stray clicks
+    Gauge  From                 To                   Clicks  Cause
+    top    2026-06-02 10:00:00  2026-06-02 10:02:00       3  out of service
+    a      2026-06-02 10:10:00  2026-06-02 10:11:00       2  out of service
+
+    """
+  with_tool(() => {
+    write_file("g.csv", three_below)
+    write_file("c.csv", "gauge,time\n{clicks}")
+    write_file("o.csv", log)
+    expect run_command("g.csv c.csv --outages o.csv") == CommandResult { stdout: expected }
+  })
+}
+
+test "ground gauges keep their depths, but have no delay, while the top gauge is out"
+    with scenarios {
+  ticks = "06:10 06:25 06:40 06:55 07:10 07:25 07:40"
+  clicks = rows("top", "06:00 06:03")
+    + rows("a", "06:04 06:09")
+    + rows("b", ticks)
+    + rows("c", ticks)
+    + rows("a", "12:00 12:10 12:15", day: 2)
+    + rows("b", "12:02", day: 2)
+  log = "b,2026-06-01 08:00,2026-06-01 08:10\ntop,2026-06-02 11:00,\n"
+  expected = """
+    storm,gauge,status,clicks,mm,delay_min
+    1,a,working,2,0.400,4.0
+    1,b,out of service,0,,
+    1,c,clogged,0,,
+    2,a,working,3,0.600,
+    2,b,working,1,0.200,
+    2,c,silent,0,,
+
+    """
+  with_tool(() => {
+    expect run_with_log(clicks, log, "--csv gauges") == CommandResult { stdout: expected }
   })
 }
 

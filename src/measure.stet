@@ -29,14 +29,14 @@ pub data Throughfall {
 
 pub data Measurement {
   span: Span,
-  showers: Size,
-  rain_mm: Millimeters,
+  showers: Size?,             // none if the top gauge was out of service
+  rain_mm: Millimeters?,      // likewise
   top: Status,                // never silent
   readings: List<Reading>,    // one for each of the plot's ground gauges
-  throughfall: Throughfall?,  // none if the top gauge was clogged, or no ground gauge was working
+  throughfall: Throughfall?,  // none unless the top gauge and a ground gauge were working
 }
 
-// One gauge's wait from the start of the rain. A blocked top funnel doesn't show when that was.
+// One gauge's wait from the start of the rain. Only a working top gauge shows when that was.
 pub fn Measurement.delay_of(self, reading: Reading) -> Duration? {
   if @top is not :working or reading.status is not :working { return none }
   caught = reading.span else panic("a working gauge has clicked")
@@ -180,8 +180,15 @@ pub spec fn is_measurement_of(
     storm.span.start - clog.end <= gap and clog.start - storm.span.end <= gap
   }
 
-  is_top_right = found.rain_mm.units == top_clicks * plot.top.mm_per_tip.units
-    and found.top == if was_top_blocked { :clogged } else { :working }
+  was_top_out = was_out(log, :top, storm.span, gap)
+  is_top_right = if was_top_out {
+    found.top is :out_of_service and found.showers is none and found.rain_mm is none
+  } else {
+    found.rain_mm is some(rain_mm)
+      and rain_mm.units == top_clicks * plot.top.mm_per_tip.units
+      and found.showers is not none
+      and found.top == if was_top_blocked { :clogged } else { :working }
+  }
 
   are_readings_right = found.readings.size == plot.ground.size
     and clogs.ground.size == plot.ground.size
@@ -191,9 +198,14 @@ pub spec fn is_measurement_of(
 
   // There's an average just when there's something to make it from. However many gauges fail, the
   // forest floor is never reported as dry.
-  can_average = not was_top_blocked and found.readings.any(reading => reading.status is :working)
+  can_average = not was_top_blocked
+    and not was_top_out
+    and found.readings.any(reading => reading.status is :working)
   is_average_right = if found.throughfall is some(ground) {
-    can_average and is_average_of(ground, found.readings, found.rain_mm) and ground.mm >= 0.001
+    can_average
+      and found.rain_mm is some(rain_mm)
+      and is_average_of(ground, found.readings, rain_mm)
+      and ground.mm >= 0.001
   } else {
     not can_average
   }
@@ -206,11 +218,23 @@ pub fn measure(storm: Storm, plot: Plot, clogs: Clogs, outages: Outages, gap: Ga
   proved require storms.are_in_order(storm.clicks)
   proved require storm.clicks.any(click => click.source is :top)
     or spans.covers(clogs.top.spans, storm.span.start)
+    or was_out(outages.log, :top, spans.instant(storm.span.start), 0s)
   claim is_measurement_of(result, storm, plot, clogs, outages.log, gap)
+
+  readings = read_gauges(storm, plot, clogs.ground, outages, gap)
+  if outages.is_top_out(storm.span, gap) {
+    return Measurement {
+      span: storm.span,
+      showers: none,
+      rain_mm: none,
+      top: :out_of_service,
+      readings,
+      throughfall: none,
+    }
+  }
 
   rain = storm.clicks.filter(click => click.source is :top).map(click => click.time)
   rain_mm = plot.top.mm_per_tip * rain.size
-  readings = read_gauges(storm, plot, clogs.ground, outages, gap)
   top: Status = if clogs.top.is_near(storm.span, gap) { :clogged } else { :working }
   throughfall = if top is not :working {
     none

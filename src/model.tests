@@ -176,7 +176,7 @@ fn expect_same_as_model(minutes: [List<Int>], tips: [Int]) {
     next_start = storms.get(index + 1)?.from else last_minute
     rain = between(top, storm.from - lead, next_start - lead - 1)
     expect (measured.span.start, measured.span.end) == (minute(storm.from), minute(storm.to))
-    expect measured.rain_mm.units == rain.size * top_micrometers * 1000
+    expect measured.rain_mm?.units == rain.size * top_micrometers * 1000
     expect measured.showers == model_storms(rain, []).size
 
     is_top_clogged = overlaps(top_clogs, storm.from - gap, storm.to + gap)

@@ -22,8 +22,8 @@ fn storm_row(number: Int, storm: Measurement, style: TimeStyle) -> List<Text> {
     "{number}",
     cells.moment(storm.span.start, style),
     cells.minutes(storm.span.end - storm.span.start),
-    "{storm.showers}",
-    cells.millimeters(storm.rain_mm),
+    storm.showers.map(count => "{count}") else "-",
+    storm.rain_mm.map(cells.millimeters) else "-",
     ground.map(found => cells.millimeters(found.mm)) else "-",
     ground.map(found => "{found.share}%") else "-",
     ground.map(found => cells.minutes(found.delay)) else "-",

@@ -1,4 +1,5 @@
 // Divides clicks into storms and strays.
+import ./outages { Outage, Outages, was_out }
 import ./spans { Span, Timeline, covers }
 
 // The gauge that a click came from. Those below the canopy are numbered from 0.
@@ -53,18 +54,18 @@ spec fn is_rain_or_drip(click: Click, top_clogs: [Span]) -> Bool {
 }
 
 // A clog's first tick shows that it has rained, but its later ones don't. While the top funnel is
-// blocked, only the ground can show a new shower.
-spec fn is_sign_of_rain(click: Click, top_clogs: [Span]) -> Bool {
+// blocked or out of service, only the ground can show a new shower.
+spec fn is_sign_of_rain(click: Click, top_clogs: [Span], log: [Outage]) -> Bool {
   match click.source {
     :top => not any clog in top_clogs { clog.start < click.time <= clog.end }
-    :ground(_) => covers(top_clogs, click.time)
+    :ground(_) => covers(top_clogs, click.time) or was_out(log, :top, spans.instant(click.time), 0s)
     :clogged(_) | :top_out | :ground_out(_) => false
   }
 }
 
-spec fn starts_with_rain(span: Span, clicks: [Click], top_clogs: [Span]) -> Bool {
+spec fn starts_with_rain(span: Span, clicks: [Click], top_clogs: [Span], log: [Outage]) -> Bool {
   any click in clicks {
-    click.time == span.start and is_sign_of_rain(click, top_clogs)
+    click.time == span.start and is_sign_of_rain(click, top_clogs, log)
   }
 }
 
@@ -96,13 +97,13 @@ fn keeps_storm_going(click: Click, top_clogs: Timeline) -> Bool {
   }
 }
 
-fn starts_storm(click: Click, top_clogs: Timeline) -> Bool {
-  claim result == is_sign_of_rain(click, top_clogs.spans)
+fn starts_storm(click: Click, top_clogs: Timeline, outages: Outages) -> Bool {
+  claim result == is_sign_of_rain(click, top_clogs.spans, outages.log)
 
   clog = top_clogs.span_at(click.time)
   match click.source {
     :top => clog is none or clog?.start == click.time
-    :ground(_) => clog is not none
+    :ground(_) => clog is not none or outages.is_top_out(spans.instant(click.time), 0s)
     :clogged(_) | :top_out | :ground_out(_) => false
   }
 }
@@ -114,22 +115,23 @@ pub spec fn start_with_clicks(top_clogs: [Span], clicks: [Click]) -> Bool {
 // Only rain starts a storm, but a click from above or below keeps it going. So a shower that begins
 // while the last one is still dripping joins that storm. A blocked funnel can tick for days, so it
 // has no say.
-fn find_spans(clicks: [Click], top_clogs: Timeline, gap: Gap) -> List<Span> {
+fn find_spans(clicks: [Click], top_clogs: Timeline, outages: Outages, gap: Gap) -> List<Span> {
   proved require are_in_order(clicks)
   claim are_apart(result, gap)
   claim every span in result {
     span.start <= span.end and is_unbroken(span, clicks, top_clogs.spans, gap)
   }
 
-  claim every span in result { starts_with_rain(span, clicks, top_clogs.spans) }
+  claim every span in result { starts_with_rain(span, clicks, top_clogs.spans, outages.log) }
   claim every click in clicks {
-    if is_sign_of_rain(click, top_clogs.spans) and is_rain_or_drip(click, top_clogs.spans) {
+    if is_sign_of_rain(click, top_clogs.spans, outages.log)
+        and is_rain_or_drip(click, top_clogs.spans) {
       any span in result { holds(span, 0s, click.time) }
     }
   }
 
   claim every click in clicks {
-    if is_sign_of_rain(click, top_clogs.spans) {
+    if is_sign_of_rain(click, top_clogs.spans, outages.log) {
       any span in result { span.start <= click.time and click.time - span.end <= gap }
     }
   }
@@ -142,7 +144,7 @@ fn find_spans(clicks: [Click], top_clogs: Timeline, gap: Gap) -> List<Span> {
   for click in clicks {
     if spans.size > 0 and click.time - spans[spans.size - 1].end <= gap {
       if keeps_storm_going(click, top_clogs) { spans[spans.size - 1].end = click.time }
-    } else if starts_storm(click, top_clogs) {
+    } else if starts_storm(click, top_clogs, outages) {
       spans.push(Span { start: click.time, end: click.time })
     }
   }
@@ -249,6 +251,7 @@ pub spec fn is_division_of(
   division: Division,
   clicks: [Click],
   top_clogs: [Span],
+  log: [Outage],
   gap: Duration,
   lead: Duration,
 ) -> Bool {
@@ -262,7 +265,7 @@ pub spec fn is_division_of(
   // blocked top funnel that come before the next storm. None is from a gauge that was out.
   are_own_clicks = every storm in storms {
     storm.span.start <= storm.span.end
-      and starts_with_rain(storm.span, storm.clicks, top_clogs)
+      and starts_with_rain(storm.span, storm.clicks, top_clogs, log)
       and are_in_order(storm.clicks)
       and every click in storm.clicks {
         clicks.has(click)
@@ -275,10 +278,12 @@ pub spec fn is_division_of(
   // Rain is never stray, and nor is any click during a storm, or a drip within the gap after it,
   // unless its gauge was out of service.
   are_true_strays = every stray in strays {
-    stray.source is not :top and not is_sign_of_rain(stray, top_clogs) and every storm in storms {
-      (is_out(stray) or not holds(storm.span, lead, stray.time))
-        and not is_cut_off(stray, storm.span, top_clogs, gap)
-    }
+    stray.source is not :top
+      and not is_sign_of_rain(stray, top_clogs, log)
+      and every storm in storms {
+        (is_out(stray) or not holds(storm.span, lead, stray.time))
+          and not is_cut_off(stray, storm.span, top_clogs, gap)
+      }
   }
 
   // Nor does such a drip go to the next storm's lead: it would have kept its own storm going.
@@ -303,11 +308,12 @@ pub fn divide(
   clicks: [Click],
   gap: Gap,
   lead: Lead,
+  outages: Outages = Outages([], 0),
   top_clogs: Timeline = Timeline.new(),
 ) -> Division {
   require lead <= gap  // Otherwise two storms could both want a click.
   proved require start_with_clicks(top_clogs.spans, clicks)
-  claim is_division_of(result, clicks, top_clogs.spans, gap, lead)
+  claim is_division_of(result, clicks, top_clogs.spans, outages.log, gap, lead)
   claim result.storms.sum(storm => rain_clicks(storm.clicks)) == rain_clicks(clicks)
 
   // A top clog's ticks go only to storms within the gap of it.
@@ -323,18 +329,18 @@ pub fn divide(
 
   var in_order = copy clicks
   in_order.sort_by_int(click => click.time.micros())
-  spans = find_spans(in_order, top_clogs, gap)
+  spans = find_spans(in_order, top_clogs, outages, gap)
   prove every clog in top_clogs.spans {
     any span in spans { span.start <= clog.start and clog.start - span.end <= gap }
   } by {
-    prove is_sign_of_rain(Click { time: clog.start, source: :top }, top_clogs.spans)
+    prove is_sign_of_rain(Click { time: clog.start, source: :top }, top_clogs.spans, outages.log)
   }
 
   division = share_out(in_order, spans, lead)
 
   // A stray is one of the clicks, so what find_spans claims of those holds for it.
   prove every stray in division.strays { in_order.has(stray) }
-  prove every stray in division.strays { not is_sign_of_rain(stray, top_clogs.spans) }
+  prove every stray in division.strays { not is_sign_of_rain(stray, top_clogs.spans, outages.log) }
   prove every stray in division.strays {
     every span in spans { not is_cut_off(stray, span, top_clogs.spans, gap) }
   }

@@ -221,13 +221,24 @@ spec fn is_left_out_if_clogged(click: Click, storm: Measurement, blocked: Clogs)
   }
 }
 
+// The rain that's shown, or if that's unknown, what the top gauge's remaining clicks in the storm
+// held.
+spec fn recorded_rain(measured: Measurement, storm: Storm, tip: Int) -> Int {
+  if measured.rain_mm is some(mm) { mm.units } else { storms.rain_clicks(storm.clicks) * tip }
+}
+
+spec fn total_rain(measurements: [Measurement], found: [Storm], tip: Int) -> Int {
+  range_list(0, min(measurements.size, found.size))
+    .sum(i => recorded_rain(measurements[i], found[i], tip))
+}
+
 proof fn rain_adds_up(measurements: [Measurement], found: [Storm], tip: Int) {
   require measurements.size == found.size
   require every i, storm in found {
-    measurements[i].rain_mm.units == storms.rain_clicks(storm.clicks) * tip
+    recorded_rain(measurements[i], storm, tip) == storms.rain_clicks(storm.clicks) * tip
   }
 
-  claim measurements.sum(storm => storm.rain_mm.units)
+  claim total_rain(measurements, found, tip)
     == found.sum(storm => storms.rain_clicks(storm.clicks)) * tip
 }
 
@@ -259,6 +270,7 @@ pub fn analyze(
     result.division,
     logged.map(click => with_mark(click, result.clogs.ground)),
     result.clogs.top.spans,
+    log,
     gap,
     lead,
   )
@@ -270,7 +282,7 @@ pub fn analyze(
   }
 
   // Whatever was clogged, the storms' rain adds up to all that the top gauge recorded in service.
-  claim result.measurements.sum(storm => storm.rain_mm.units)
+  claim total_rain(result.measurements, result.division.storms, plot.top.mm_per_tip.units)
     == storms.rain_clicks(logged) * plot.top.mm_per_tip.units
 
   // No tick of a reported clog, above or below, is ever part of a share.
@@ -286,11 +298,11 @@ pub fn analyze(
   repeats = count_repeats(records.top) + records.ground.sum(times => count_repeats(times))
   ground_clogs = find_ground_clogs(plot, records, gap, signature)
   for edit click in marked { click = mark_if_clogged(click, ground_clogs) }
-  var division = storms.divide(marked, gap, lead)
+  var division = storms.divide(marked, gap, lead, outages)
   top_clogs = find_top_clogs(plot, division, ground_clogs, outages, gap, signature)
   if not top_clogs.spans.is_empty() {
     division.storms.clear()  // Two divisions at once would take a third more memory.
-    division = storms.divide(marked, gap, lead, top_clogs)
+    division = storms.divide(marked, gap, lead, outages, top_clogs)
   }
 
   all_clogs = Clogs { top: top_clogs, ground: ground_clogs }

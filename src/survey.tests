@@ -164,3 +164,24 @@ test "the remaining clicks of a gauge that's out keep a storm going, but are in 
   expect survey.measurements[0].throughfall
     == measure.Throughfall { gauges: 1, mm: 0.2, share: 50, delay: 4m, dripping: 0s }
 }
+
+test "a ground click starts a storm at either end of a top outage, and not outside it" {
+  log = [outage(:top, 100, 400)]
+  expect surveyed([], [100, 400], [], log).outline() == [(100, 100, 0), (400, 400, 0)]
+  expect surveyed([], [99, 401], [], log).outline() == []
+}
+
+test "a storm's rain is unknown within the gap of a top outage, and no further" {
+  survey = surveyed([0, 130], [0, 130], [], [outage(:top, 60, 70)])
+  expect survey.measurements.map(
+    storm => (storm.top, storm.showers, storm.rain_mm, storm.throughfall)
+  ) == List.filled(2, (Status.out_of_service, none, none, none))
+  expect surveyed([0, 130], [0, 130], [], [outage(:top, 61, 69)]).measurements
+    == surveyed([0, 130], [0, 130], []).measurements
+}
+
+test "an outage outranks a clog at the top too" {
+  survey = surveyed(ticking(0, 200, 10), [2, 4], [], [outage(:top, -90, -60)])
+  expect survey.measurements.map(storm => storm.top) == [:out_of_service]
+  expect survey.clogs.top.spans.size == 1
+}

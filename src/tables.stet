@@ -19,8 +19,8 @@ fn write_storms(edit out: csv.Writer, survey: Survey, style: TimeStyle) {
       "{index + 1}",
       cells.moment(storm.span.start, style),
       cells.moment(storm.span.end, style),
-      "{storm.showers}",
-      cells.millimeters(storm.rain_mm),
+      storm.showers.map(count => "{count}") else "",
+      storm.rain_mm.map(cells.millimeters) else "",
       storm.top.label,
       ground.map(found => cells.millimeters(found.mm)) else "",
       ground.map(found => "{found.share}") else "",
