@@ -469,6 +469,23 @@ test "ground gauges keep their depths, but have no delay, while the top gauge is
   })
 }
 
+test "steady rain isn't a clog on the ground just because the top gauge was out" with scenarios {
+  clicks = rows("a", "06:00 06:15 06:30 06:45 07:00 07:15 07:30 08:40 10:20 10:50")
+    + rows("b", "06:20 07:10")
+    + rows("top", "10:30 10:35")
+    + rows("top", "06:00 06:03", day: 2)
+    + rows("a", "06:05", day: 2)
+  expected = """
+    1,2026-06-01 06:00:00,2026-06-01 10:50:00,,,out of service,,,,,0
+    2,2026-06-02 06:00:00,2026-06-02 06:05:00,1,0.400,working,0.200,50.0,5.0,2.0,1
+
+    """
+  with_tool(() => {
+    expect run_with_log(clicks, "top,,2026-06-01 08:00\n", "--csv storms")
+      == CommandResult { stdout: storms_header + expected }
+  })
+}
+
 test "a second log adds to the first" with scenarios {
   with_tool(() => {
     write_file("more", "gauge,from,to\nb,,\n")

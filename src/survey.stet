@@ -1,7 +1,7 @@
 // Runs the whole analysis of a plot's clicks.
 import ./clogs { Clogs, Series, Signature, Stride }
 import ./measure { Measurement }
-import ./outages { Outage, Outages, with_outage_mark }
+import ./outages { Outage, Outages, was_out, with_outage_mark }
 import ./plot { Plot, TipSize }
 import ./spans { Span, Timeline, covers }
 import ./storms { Click, Division, Gap, Lead, Source, Storm }
@@ -72,18 +72,51 @@ fn stride_for(own_tip: TipSize, witness_tip: TipSize) -> Stride {
   max((witness_tip.units + own_tip.units / 2) / own_tip.units, 1)
 }
 
+spec fn may_have_clicked(time: Moment, top: [Moment], log: [Outage]) -> Bool {
+  top.has(time) or was_out(log, :top, spans.instant(time), 0s)
+}
+
+spec fn is_in_a_shower(span: Span, top: [Moment], log: [Outage], gap: Duration) -> Bool {
+  any earlier: Moment {
+    any later: Moment {
+      may_have_clicked(earlier, top, log)
+        and may_have_clicked(later, top, log)
+        and earlier <= span.end
+        and span.start <= later
+        and later - earlier <= gap
+    }
+  }
+}
+
+spec fn are_showers_of(showers: [Span], top: [Moment], log: [Outage], gap: Duration) -> Bool {
+  every span: Span {
+    if span.start <= span.end {
+      spans.overlaps(showers, span.start, span.end) == is_in_a_shower(span, top, log, gap)
+    }
+  }
+}
+
+// It may have been raining while the top gauge was out, so it's taken to have clicked throughout.
+fn possible_showers(top: [Moment], outages: Outages, gap: Gap) -> Timeline {
+  proved require top.is_sorted()
+  claim are_showers_of(result.spans, top, outages.log, gap)
+
+  spans.join(spans.runs_of(top, gap).spans + outages.top.spans, gap)
+}
+
 // Each ground gauge is judged by all of its own clicks, against the top gauge's showers.
 spec fn are_ground_clogs_of(
   found: [Timeline],
   plot: Plot,
   records: Records,
+  log: [Outage],
   gap: Duration,
   signature: Signature,
 ) -> Bool {
   found.size == plot.ground.size
     and records.ground.size == plot.ground.size
     and any showers: Timeline {
-      spans.are_runs_of(showers.spans, records.top, gap) and every number, blocked in found {
+      are_showers_of(showers.spans, records.top, log, gap) and every number, blocked in found {
         any stride: Stride {
           is_nearest_stride(stride, plot.ground[number].mm_per_tip, plot.top.mm_per_tip)
             and clogs.are_clogs_of(
@@ -100,14 +133,15 @@ spec fn are_ground_clogs_of(
 fn find_ground_clogs(
   plot: Plot,
   records: Records,
+  outages: Outages,
   gap: Gap,
   signature: Signature,
 ) -> List<Timeline> {
   proved require records.ground.size == plot.ground.size
   proved require records.top.is_sorted() and every times in records.ground { times.is_sorted() }
-  claim are_ground_clogs_of(result, plot, records, gap, signature)
+  claim are_ground_clogs_of(result, plot, records, outages.log, gap, signature)
 
-  showers = spans.runs_of(records.top, gap)
+  showers = possible_showers(records.top, outages, gap)
   List.filled_by(plot.ground.size, number => {
     stride = stride_for(plot.ground[number].mm_per_tip, plot.top.mm_per_tip)
     clogs.find(Series { times: records.ground[number], stride }, showers, signature)
@@ -262,7 +296,7 @@ pub fn analyze(
   // The ground's clogs are those that its remaining clicks show.
   claim any records: Records {
     are_records_of(records, plot, logged)
-      and are_ground_clogs_of(result.clogs.ground, plot, records, gap, signature)
+      and are_ground_clogs_of(result.clogs.ground, plot, records, log, gap, signature)
   }
 
   // The storms keep their rules, with the very clogs that are reported.
@@ -296,7 +330,7 @@ pub fn analyze(
   var marked = clicks.map(click => outages.mark(click))
   records = records_of(plot, marked)
   repeats = count_repeats(records.top) + records.ground.sum(times => count_repeats(times))
-  ground_clogs = find_ground_clogs(plot, records, gap, signature)
+  ground_clogs = find_ground_clogs(plot, records, outages, gap, signature)
   for edit click in marked { click = mark_if_clogged(click, ground_clogs) }
   var division = storms.divide(marked, gap, lead, outages)
   top_clogs = find_top_clogs(plot, division, ground_clogs, outages, gap, signature)

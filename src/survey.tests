@@ -185,3 +185,23 @@ test "an outage outranks a clog at the top too" {
   expect survey.measurements.map(storm => storm.top) == [:out_of_service]
   expect survey.clogs.top.spans.size == 1
 }
+
+// Whether an hour's ticking from minute 0 is taken for a clog, with a gap of two hours.
+fn is_clog_found(rain: [Int], log: [Outage]) -> Bool {
+  clicks = clicks_at(:top, rain) + clicks_at(:ground(0), ticking(0, 60, 10))
+  survey = analyze(plot_with([0.2]), clicks, 2h, 10m, Signature {}, log)
+  not survey.clogs.ground[0].spans.is_empty()
+}
+
+test "a top outage explains the ticking that it touches, and none that it only comes near" {
+  expect not is_clog_found([], [each(outage(:top, -50, 0), outage(:top, 60, 90))])
+  expect is_clog_found([], [each(outage(:top, -50, -1), outage(:top, 61, 90))])
+}
+
+test "a top outage joins the showers and outages within the gap of it, as clicks would" {
+  (before, after) = (-20, each(100, 101))
+  is_dry = after - before > 120
+  expect is_clog_found([after], [outage(:top, -50, before)]) == is_dry
+  expect is_clog_found([before], [outage(none, after, 200)]) == is_dry
+  expect is_clog_found([], [outage(:top, after, 200), outage(:top, before, before)]) == is_dry
+}
