@@ -2,10 +2,11 @@
 // code with it. The model counts in minutes, and tries every click as the start of a clog.
 import random
 import ./clogs { Signature }
-import ./helpers { clicks_of, draw_ticking, minute, plot_with }
+import ./helpers { clicks_of, draw_ticking, minute, outage, plot_with }
 import ./measure { Measurement, Status }
 import ./plot { Millimeters, TipSize }
 import ./spans { Timeline }
+import ./storms { Source }
 import ./survey
 
 const gap = 60
@@ -25,14 +26,19 @@ fn between(minutes: [Int], from: Int, to: Int) -> List<Int> {
 }
 
 // Goes through the day a minute at a time.
-fn model_storms(rain: [Int], drips: [Int], top_clogs: [Period] = []) -> List<Period> {
+fn model_storms(
+  rain: [Int],
+  drips: [Int],
+  top_clogs: [Period] = [],
+  top_outages: [Period] = [],
+) -> List<Period> {
   var found = List<Period>(), start: Int? = none, quiet = 0
   for now in 0..=last_minute {
     is_top_blocked = overlaps(top_clogs, now, now)
     is_raining = if is_top_blocked {
       drips.has(now) or top_clogs.any(clog => clog.from == now)
     } else {
-      rain.has(now)
+      rain.has(now) or (drips.has(now) and overlaps(top_outages, now, now))
     }
 
     quiet = if drips.has(now) or (rain.has(now) and not is_top_blocked) { 0 } else { quiet + 1 }
@@ -87,17 +93,29 @@ fn model_clogs(ticks: [Int], stride: Int, witness: [Int]) -> List<Period> {
   joined
 }
 
-// A ground gauge, with its clicks in order.
-data ModelGauge { micrometers: Int, clicks: List<Int>, clogs: List<Period> }
+// A ground gauge, with its remaining clicks in order.
+data ModelGauge { micrometers: Int, clicks: List<Int>, clogs: List<Period>, outages: List<Period> }
 
-fn model_top_clogs(top: [Int], ground: [ModelGauge], drips: [Int]) -> List<Period> {
+fn model_status(clogs: [Period], outages: [Period], storm: Period) -> Status {
+  if overlaps(outages, storm.from - gap, storm.to + gap) { return :out_of_service }
+  if overlaps(clogs, storm.from - gap, storm.to + gap) { :clogged } else { :working }
+}
+
+fn ModelGauge.status(self, storm: Period) -> Status {
+  status = model_status(@clogs, @outages, storm)
+  has_clicked = not between(@clicks, storm.from - lead, storm.to).is_empty()
+  if status is :working and not has_clicked { :silent } else { status }
+}
+
+fn model_top_clogs(
+  top: [Int],
+  top_outages: [Period],
+  ground: [ModelGauge],
+  drips: [Int],
+) -> List<Period> {
   var found = List<Period>()
-  for storm in model_storms(top, drips) {
-    counted = ground.filter(gauge => {
-      not overlaps(gauge.clogs, storm.from - gap, storm.to + gap)
-        and not between(gauge.clicks, storm.from - lead, storm.to).is_empty()
-    })
-
+  for storm in model_storms(top, drips, top_outages: top_outages) {
+    counted = ground.filter(gauge => gauge.status(storm) is :working)
     below = counted.flat_map(gauge => between(gauge.clicks, storm.from - lead, storm.to))
     first_drip = below.min() else continue
     stride = model_stride(top_micrometers, counted.map(gauge => gauge.micrometers).max() else 1)
@@ -120,13 +138,12 @@ fn expect_ground_figures(
   storm: Period,
   rain: [Int],
   ground: [ModelGauge],
-  is_top_clogged: Bool,
+  top: Status,
 ) {
   var micrometers = 0, delays = List<Int>(), last_drip = storm.from
   for number, gauge in ground {
     own = between(gauge.clicks, storm.from - lead, storm.to)
-    is_clogged = overlaps(gauge.clogs, storm.from - gap, storm.to + gap)
-    status: Status = if is_clogged { :clogged } else if own.is_empty() { :silent } else { :working }
+    status = gauge.status(storm)
     expect (found.readings[number].status, found.readings[number].clicks) == (status, own.size)
     if status is not :working { continue }
     micrometers += own.size * gauge.micrometers
@@ -134,8 +151,8 @@ fn expect_ground_figures(
     last_drip = max(last_drip, own[own.size - 1])
   }
 
-  expect found.top == if is_top_clogged { :clogged } else { :working }
-  if delays.is_empty() or is_top_clogged {
+  expect found.top == top
+  if delays.is_empty() or top is not :working {
     expect found.throughfall is none
     return
   }
@@ -149,38 +166,67 @@ fn expect_ground_figures(
   expect figures.dripping == max(last_drip - rain[rain.size - 1], 0) * 1m
 }
 
-// The last list of minutes is the top gauge's. They may be in any order.
-fn expect_same_as_model(minutes: [List<Int>], tips: [Int]) {
-  plot = plot_with(tips.map(tip => TipSize(Millimeters.units(tip * 1000))))
-  found = survey.analyze(plot, clicks_of(minutes), gap * 1m, lead * 1m, Signature {})
+// A row of the log. Gauge 3 is the top one, and 4 stands for every gauge.
+data ModelOutage { gauge: Size, period: Period }
 
-  top = minutes[3].sorted()
+fn outages_of(gauge: Int, log: [ModelOutage]) -> List<Period> {
+  log.filter(row => row.gauge == gauge or row.gauge == 4).map(row => row.period)
+}
+
+fn remaining(clicks: [Int], outages: [Period]) -> List<Int> {
+  clicks.filter(at => not overlaps(outages, at, at)).sorted()
+}
+
+const logged_gauges: List<Source?> = [:ground(0), :ground(1), :ground(2), :top, none]
+
+// The last list of minutes is the top gauge's. They may be in any order.
+fn expect_same_as_model(minutes: [List<Int>], tips: [Int], log: [ModelOutage] = []) {
+  plot = plot_with(tips.map(tip => TipSize(Millimeters.units(tip * 1000))))
+  rows = log.map(row => outage(logged_gauges[row.gauge], row.period.from, row.period.to))
+  found = survey.analyze(plot, clicks_of(minutes), gap * 1m, lead * 1m, Signature {}, rows)
+
+  top_outages = outages_of(3, log)
+  top = remaining(minutes[3], top_outages)
+  as_if_top =
+    top + helpers.ticking(0, last_minute - gap, 1).filter(at => overlaps(top_outages, at, at))
   ground = List.filled_by(3, number => {
-    own = minutes[number].sorted()
+    outages = outages_of(number, log)
+    own = remaining(minutes[number], outages)
     stride = model_stride(tips[number], top_micrometers)
-    ModelGauge { micrometers: tips[number], clicks: own, clogs: model_clogs(own, stride, top) }
+    ModelGauge {
+      micrometers: tips[number],
+      clicks: own,
+      clogs: model_clogs(own, stride, as_if_top),
+      outages,
+    }
   })
 
   drips = ground.flat_map(gauge => gauge.clicks.filter(at => not overlaps(gauge.clogs, at, at)))
-  top_clogs = model_top_clogs(top, ground, drips)
+  top_clogs = model_top_clogs(top, top_outages, ground, drips)
   expect found.clogs.ground.map(periods_of) == ground.map(gauge => gauge.clogs)
   expect periods_of(found.clogs.top) == top_clogs
 
-  storms = model_storms(top, drips, top_clogs)
+  storms = model_storms(top, drips, top_clogs, top_outages)
   expect found.measurements.size == storms.size
+  during_outages = minutes.sum(all => all.size) - top.size - ground.sum(gauge => gauge.clicks.size)
   expect found.division.strays.size
-    == ground.sum(gauge => gauge.clicks.count(at => not overlaps(storms, at, at + lead)))
+    == during_outages
+      + ground.sum(gauge => gauge.clicks.count(at => not overlaps(storms, at, at + lead)))
 
   for index, storm in storms {
     measured = found.measurements[index]
     next_start = storms.get(index + 1)?.from else last_minute
     rain = between(top, storm.from - lead, next_start - lead - 1)
     expect (measured.span.start, measured.span.end) == (minute(storm.from), minute(storm.to))
-    expect measured.rain_mm?.units == rain.size * top_micrometers * 1000
-    expect measured.showers == model_storms(rain, []).size
+    top_status = model_status(top_clogs, top_outages, storm)
+    if top_status is :out_of_service {
+      expect measured.rain_mm is none and measured.showers is none
+    } else {
+      expect measured.rain_mm?.units == rain.size * top_micrometers * 1000
+      expect measured.showers == model_storms(rain, []).size
+    }
 
-    is_top_clogged = overlaps(top_clogs, storm.from - gap, storm.to + gap)
-    expect_ground_figures(measured, storm, rain, ground, is_top_clogged)
+    expect_ground_figures(measured, storm, rain, ground, top_status)
   }
 }
 
@@ -207,4 +253,27 @@ test "the survey matches the model on long, uneven ticking" (seed: Int) {
   var rng = random.new(seed)
   minutes = draw_ticking(edit rng)
   expect_same_as_model(minutes, [[200, 100, 500], [200, 254, 70], [50, 100, 200]][rng.below(3)])
+}
+
+// Some outages last an instant, and some to the end of the day. Many end on a click, or just the
+// gap from one.
+fn draw_log(edit rng: random.Rng, clicks: [Int]) -> List<ModelOutage> {
+  var log = List<ModelOutage>()
+  for _ in 0..1 + rng.below(5) {
+    near_a_click =
+      clicks[rng.below(clicks.size)] + [0, 0, gap, -gap][rng.below(4)] + rng.below(3) - 1
+    edge = max(if rng.below(2) == 0 { near_a_click } else { rng.below(900) }, 0)
+    length = [0, rng.below(20), rng.below(200), rng.below(last_minute)][rng.below(4)]
+    from = if rng.below(2) == 0 { edge } else { edge - length }
+    log.push(ModelOutage { gauge: rng.below(5), period: Period { from, to: from + length } })
+  }
+
+  log
+}
+
+test "the survey matches the model with a log of outages" (seed: Int) {
+  var rng = random.new(seed)
+  minutes = draw_ticking(edit rng)
+  log = draw_log(edit rng, minutes.flat_map(own => copy own))
+  expect_same_as_model(minutes, [[200, 100, 500], [200, 254, 70]][rng.below(2)], log)
 }
