@@ -1,7 +1,7 @@
 // Checks for main.tests that the four kinds of output tell one story. Everything is worked out from
 // the printed text, beginning with the table of clicks.
 import time
-import ./drawn { DrawnGauge }
+import ./drawn { DrawnGauge, DrawnOutage }
 
 // The tables' rows, without their headers.
 pub data Printed {
@@ -9,6 +9,7 @@ pub data Printed {
   storms: List<List<Text>>,
   gauges: List<List<Text>>,
   clicks: List<List<Text>>,
+  log: List<DrawnOutage> = [],  // what the runs were given
 }
 
 const gap = 7200.0
@@ -31,14 +32,28 @@ fn Printed.seconds_of(self, storm: Str, gauge: Str) -> List<F64> {
   @clicks.filter(row => row[2] == storm and row[0] == gauge).map(row => seconds_at(row[1]))
 }
 
+fn Printed.was_out(self, gauge: Str, from: Str, to: Str, margin: F64) -> Bool {
+  @log.any(outage => {
+    (outage.gauge == gauge or outage.gauge == "*")
+      and (outage.from.is_empty() or seconds_at(outage.from) - seconds_at(to) <= margin)
+      and (outage.to.is_empty() or seconds_at(from) - seconds_at(outage.to) <= margin)
+  })
+}
+
 // Checks a row of the storms table, and that storm's rows in the table of gauges.
 fn Printed.expect_storm(self, row: [Text], plot: [DrawnGauge]) {
   [storm, start, end, showers, rain_mm, top, ground_mm, share, delay, dripping, used] =
     row else panic("a storm has 11 cells")
   rain = @seconds_of(storm, plot[0].name)
-  expect_rounded(rain_mm, F64(rain.size * plot[0].micrometers) / 1000.0, 3)
-  starts_shower = List.filled_by(rain.size, i => i == 0 or rain[i] - rain[i - 1] > gap)
-  expect showers == "{starts_shower.count(does => does)}"
+  expect (top == "out of service") == @was_out(plot[0].name, start, end, gap)
+  if top == "out of service" {
+    expect (showers, rain_mm) == ("", "")
+  } else {
+    expect_rounded(rain_mm, F64(rain.size * plot[0].micrometers) / 1000.0, 3)
+    starts_shower = List.filled_by(rain.size, i => i == 0 or rain[i] - rain[i - 1] > gap)
+    expect showers == "{starts_shower.count(does => does)}"
+  }
+
   for stamp in [start, end] {
     expect @clicks.any(click => click[2] == storm and click[1] == stamp)
   }
@@ -49,8 +64,10 @@ fn Printed.expect_storm(self, row: [Text], plot: [DrawnGauge]) {
   for number, reading in readings {
     drips = @seconds_of(storm, reading[1])
     expect reading[3] == "{drips.size}"
+    expect (reading[2] == "out of service") == @was_out(reading[1], start, end, gap)
     if reading[2] != "working" {
-      expect reading[2] == "clogged" or (reading[2] == "silent" and drips.is_empty())
+      expect reading[2] is "clogged" | "out of service"
+        or (reading[2] == "silent" and drips.is_empty())
       expect (reading[4], reading[5]) == ("", "")
       continue
     }
@@ -65,7 +82,7 @@ fn Printed.expect_storm(self, row: [Text], plot: [DrawnGauge]) {
   // The gauges that show a delay are just those that the storm's own delay comes from.
   expect "{readings.count(reading => not reading[5].is_empty())}" == used
 
-  if top == "clogged" or depths.is_empty() {
+  if top is "clogged" | "out of service" or depths.is_empty() {
     expect [ground_mm, share, delay, dripping, used] == ["", "", "", "", "0"]
     return
   }
@@ -94,17 +111,18 @@ fn Printed.expect_storm_sections(self, plot: [DrawnGauge]) {
   var left_out = List<List<Text>>()
   for index, row in @storms {
     share = if row[7].is_empty() { "" } else { "{row[7]}%" }
-    figures =
-      [row[6], share, row[8], row[9]].map(cell => Text(if cell.is_empty() { "-" } else { cell }))
+    figures = [row[3], row[4], row[6], share, row[8], row[9]].map(
+      cell => Text(if cell.is_empty() { "-" } else { cell })
+    )
     expect_minutes(shown[index][2], seconds_at(row[2]) - seconds_at(row[1]))
-    expect shown[index][..2] == row[..2] and shown[index][3..5] == row[3..5]
-    expect shown[index][5..] == figures + ["{row[10]}/{plot.size - 1}"]
+    expect shown[index][..2] == row[..2]
+    expect shown[index][3..] == figures + ["{row[10]}/{plot.size - 1}"]
 
     faults = @gauges
       .filter(reading => reading[0] == row[0] and reading[2] != "working")
       .map(reading => "{reading[1]} ({reading[2]})")
-    if row[5] == "clogged" {
-      left_out.push([row[0], "all, since {plot[0].name} was clogged"])
+    if row[5] != "working" {
+      left_out.push([row[0], "all, since {plot[0].name} was {row[5]}"])
     } else if not faults.is_empty() {
       left_out.push([row[0], faults.join(", ")])
     }
@@ -113,7 +131,8 @@ fn Printed.expect_storm_sections(self, plot: [DrawnGauge]) {
   expect @section("Left out") == left_out
 }
 
-// A gauge is called clogged in just the storms that are within the gap of a clog in the report.
+// A gauge is called clogged in just the storms that are within the gap of a clog in the report,
+// unless it's out of service.
 fn Printed.expect_clog_section(self, plot: [DrawnGauge]) {
   clogs = @section("Clogged funnels")
   for row in @storms {
@@ -123,13 +142,13 @@ fn Printed.expect_clog_section(self, plot: [DrawnGauge]) {
           and seconds_at(row[1]) - seconds_at(clog[2]) <= gap
       })
       .map(clog => clog[0])
-    expect (row[5] == "clogged") == near.has(plot[0].name)
+    expect (row[5] == "clogged") == (near.has(plot[0].name) and row[5] != "out of service")
     for reading in @gauges.filter(reading => reading[0] == row[0]) {
-      expect (reading[2] == "clogged") == near.has(reading[1])
+      expect (reading[2] == "clogged") == (near.has(reading[1]) and reading[2] != "out of service")
     }
   }
 
-  for stray in @clicks.filter(click => click[2].is_empty()) {
+  for stray in @clicks.filter(click => click[2].is_empty() and click[3] != "out of service") {
     is_tick = clogs.any(clog => is_in_row(stray, clog))
     expect stray[3] == if is_tick { "clog" } else { "no rain" }
   }
@@ -142,6 +161,7 @@ fn is_in_row(click: [Text], row: [Text]) -> Bool {
 
 fn Printed.expect_stray_section(self) {
   strays = @clicks.filter(click => click[2].is_empty())
+  expect strays.map(stray => seconds_at(stray[1])).is_sorted()
   runs = @section("Stray clicks")
   for stray in strays {
     expect runs.count(run => is_in_row(stray, run) and run[4] == stray[3]) == 1
@@ -161,6 +181,10 @@ pub fn Printed.expect_agreement(self, plot: [DrawnGauge]) {
   numbers = List.filled_by(@storms.size, index => "{index + 1}")
   expect @storms.map(row => row[0]) == numbers
   expect @clicks.all(click => numbers.has(click[2]) == click[3].is_empty())
+  for click in @clicks {
+    expect (click[3] == "out of service") == @was_out(click[0], click[1], click[1], 0.0)
+  }
+
   expect @gauges.size == @storms.size * (plot.size - 1)
   for row in @storms { @expect_storm(row, plot) }
   @expect_storm_sections(plot)

@@ -11,6 +11,7 @@ pub data Drawn {
   gauges: List<DrawnGauge>,  // the top one, and then the others in the order of their file
   files: List<List<Text>>,
   logged: List<List<Logged>>,  // the rows of each file of clicks
+  is_zoned: Bool,
 }
 
 // A row's gauge and time, as the output should have them.
@@ -150,5 +151,39 @@ pub fn draw(edit rng: random.Rng) -> Drawn {
     if rng.below(20) == 0 { files[1 + rng.below(2)].push("") }
   }
 
-  Drawn { gauges, files, logged }
+  Drawn { gauges, files, logged, is_zoned }
+}
+
+// Its ends are written as the output would have them, and an open one is empty.
+pub data DrawnOutage { gauge: Text, from: Text, to: Text }
+
+pub data DrawnLog {
+  lines: List<Text>,
+  outages: List<DrawnOutage>,
+  pours: List<Text>,  // the lines of a file whose clicks all came during these outages
+}
+
+pub fn Drawn.draw_log(self, edit rng: random.Rng) -> DrawnLog {
+  var log = DrawnLog { lines: ["To,gauge,from"], outages: [], pours: ["gauge,time"] }
+  for _ in 0..1 + rng.below(4) {
+    name = pick(edit rng, @gauges).name
+    gauge: Text = if rng.below(5) == 0 { "*" } else { name }
+    (start, minutes) = (rng.below(1200) * 60_000, rng.below(pick(edit rng, [1, 30, 300])))
+    var ends = List<(Text, Text)>()
+    for ms in [start, start + minutes * 60_000] {
+      ends.push(if rng.below(8) == 0 { ("", "") } else { stamp(edit rng, ms, @is_zoned) })
+    }
+
+    log.lines.push([ends[1].0, gauge, ends[0].0].map(text => cell(edit rng, text)).join(","))
+    log.outages.push(DrawnOutage { gauge, from: ends[0].1, to: ends[1].1 })
+
+    // The pours repeat, or tick evenly as a clog does.
+    pause = rng.below(20)
+    for i in 0..rng.below(20) {
+      (written, _) = stamp(edit rng, start + min(i * pause, minutes) * 60_000, @is_zoned)
+      log.pours.push("{cell(edit rng, name)},{written}")
+    }
+  }
+
+  log
 }

@@ -629,8 +629,8 @@ fn write_drawn(edit rng: random.Rng, files: [List<Text>]) {
 }
 
 // Returns a table's rows, without its header.
-fn table_of(which: Str) -> List<List<Text>> {
-  outcome = run_command("0 1 2 --csv {which}")
+fn table_of(which: Str, arguments: Str = "0 1 2") -> List<List<Text>> {
+  outcome = run_command("{arguments} --csv {which}")
   expect outcome.exit_code == 0
   copy csv.rows(outcome.stdout, ',')[1..]
 }
@@ -698,19 +698,67 @@ test "files that are reordered, repeated or partly repeated change nothing" (see
   })
 }
 
+fn printed_by(arguments: Str) -> Printed {
+  Printed {
+    report: run_command(arguments).stdout,
+    storms: table_of("storms", arguments),
+    gauges: table_of("gauges", arguments),
+    clicks: table_of("clicks", arguments),
+  }
+}
+
 test "the report and the three tables agree" (seed: Int) with scenarios {
   var rng = random.new(seed)
   input = drawn.draw(edit rng)
   with_tool(() => {
     write_drawn(edit rng, input.files)
-    printed = Printed {
-      report: run_command("0 1 2").stdout,
-      storms: table_of("storms"),
-      gauges: table_of("gauges"),
-      clicks: table_of("clicks"),
-    }
+    printed_by("0 1 2").expect_agreement(input.gauges)
+  })
+}
 
+test "they agree with a log of outages too, and each click still comes out once" (seed: Int)
+    with scenarios {
+  var rng = random.new(seed)
+  input = drawn.draw(edit rng)
+  var log = input.draw_log(edit rng)
+  drawn.add_clutter(edit rng, edit log.lines)
+  with_tool(() => {
+    write_drawn(edit rng, input.files + [log.lines])
+    printed = Printed { ..printed_by("0 1 2 --outages 3"), log: log.outages }
     printed.expect_agreement(input.gauges)
+    expect printed.clicks.map(row => (row[0], row[1])).sorted() == input.clicks().sorted()
+  })
+}
+
+// Leaves out the count of clicks, the clicks during outages, and the warning of copies.
+fn apart_from_outages(outcome: CommandResult) -> List<Text> {
+  expect outcome.exit_code == 0
+  before_strays = outcome.stdout.cut_text("\nStray clicks\n").0
+  lines = before_strays.lines()[1..].filter(line => not line.ends_with(",,out of service"))
+  (lines + outcome.stderr.lines().filter(line => not line.contains("overlap"))).map(
+    line => Text(line)
+  )
+}
+
+test "more clicks during an outage change no storm, clog or figure" (seed: Int) with scenarios {
+  var rng = random.new(seed)
+  input = drawn.draw(edit rng)
+  log = input.draw_log(edit rng)
+  option = ["", "--csv storms", "--csv gauges", "--csv clicks"][rng.below(4)]
+  with_tool(() => {
+    write_drawn(edit rng, input.files + [log.lines, log.pours])
+    expect apart_from_outages(run_command("0 4 1 2 --outages 3 {option}"))
+      == apart_from_outages(run_command("0 1 2 --outages 3 {option}"))
+  })
+}
+
+test "a log with no rows changes nothing" (seed: Int) with scenarios {
+  var rng = random.new(seed)
+  files = drawn.draw(edit rng).files
+  option = ["", "--csv storms", "--csv gauges", "--csv clicks"][rng.below(4)]
+  with_tool(() => {
+    write_drawn(edit rng, files + [["gauge,from,to"]])
+    expect run_command("0 1 2 --outages 3 {option}") == run_command("0 1 2 {option}")
   })
 }
 
