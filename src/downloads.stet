@@ -82,6 +82,11 @@ fn without_copies(rows: [Row]) -> List<Click> {
           or (done.click.time == tally.latest.click.time and done.file <= tally.latest.file))
     }
 
+    // A row or a click that isn't its gauge's latest hasn't been seen before.
+    spec latest = tallies.get(row.click.source)?.latest
+    prove if latest != row { times_in(row.file, row.click, rows[..at]) == 0 }
+    prove if latest?.click != row.click { copies(row.click, clicks) == 0 }
+
     edit tally = tallies.get_or_insert(row.click.source, Tally { latest: row })
     if row.click != tally.latest.click { tally.most = 0 }
     if row != tally.latest { tally.in_file = 0 }

@@ -87,28 +87,59 @@ pub spec fn are_runs_of(runs: [Span], times: [Moment], gap: Duration) -> Bool {
   }
 }
 
-// Whether a part overlaps the span, or the span lies in a pause between two that's at most the gap.
-pub spec fn is_bridged(start: Moment, end: Moment, parts: [Span], gap: Duration) -> Bool {
+// Whether the time is in a part, or in a pause between two that's at most the gap.
+pub spec fn is_bridged(time: Moment, parts: [Span], gap: Duration) -> Bool {
   any earlier in parts {
     any later in parts {
-      earlier.start <= end and start <= later.end and later.start - earlier.end <= gap
+      earlier.start <= time <= later.end and later.start - earlier.end <= gap
     }
   }
+}
+
+spec fn are_all_within(parts: [Span], wholes: [Span]) -> Bool {
+  every part in parts {
+    any whole in wholes { whole.start <= part.start and part.end <= whole.end }
+  }
+}
+
+pub spec fn is_join_of(joined: [Span], parts: [Span], gap: Duration) -> Bool {
+  are_all_within(parts, joined)
+    and (every j in 0..joined.size {
+      every i in 0..j { joined[j].start - joined[i].end > gap }
+    })
+    and every time: Moment {
+      if covers(joined, time) { is_bridged(time, parts, gap) }
+    }
 }
 
 // Joins the spans that overlap or come within the gap of each other. They may be in any order.
 pub fn join(parts: [Span], gap: Duration) -> Timeline {
   require gap >= 0s
   proved require every part in parts { part.start <= part.end }
-  claim every span: Span {
-    if span.start <= span.end {
-      overlaps(result.spans, span.start, span.end) == is_bridged(span.start, span.end, parts, gap)
-    }
+  claim is_join_of(result.spans, parts, gap)
+  claim if gap == 0s {
+    every time: Moment { covers(result.spans, time) == covers(parts, time) }
   }
 
   var in_order = copy parts, joined = List<Span>()
   in_order.sort_by_int(part => part.start.micros())
-  for part in in_order {
+  for at, part in in_order {
+    invariant are_all_within(in_order[..at], joined)
+    invariant every j in 0..joined.size {
+      every i in 0..j { joined[j].start - joined[i].end > gap }
+    }
+
+    invariant every time: Moment {
+      if covers(joined, time) { is_bridged(time, parts, gap) }
+    }
+
+    invariant every whole in joined {
+      whole.start <= whole.end
+        and at > 0
+        and whole.start <= in_order[at - 1].start
+        and any each in parts { each.end == whole.end }
+    }
+
     if joined.size > 0 and part.start - joined[joined.size - 1].end <= gap {
       joined[joined.size - 1].end = max(joined[joined.size - 1].end, part.end)
     } else {

@@ -1,10 +1,12 @@
 // Runs the whole analysis of a plot's clicks.
 import ./clogs { Clogs, Series, Signature, Stride }
 import ./measure { Measurement }
-import ./outages { Outage, Outages, was_out, with_outage_mark }
+import ./outages { Outage, Outages, are_outages_of, was_out, with_outage_mark }
 import ./plot { Plot, TipSize }
 import ./spans { Span, Timeline, covers }
 import ./storms { Click, Division, Gap, Lead, Source, Storm }
+
+part proofs/survey
 
 pub data Survey {
   plot: Plot,
@@ -76,24 +78,26 @@ spec fn may_have_clicked(time: Moment, top: [Moment], log: [Outage]) -> Bool {
   top.has(time) or was_out(log, :top, spans.instant(time), 0s)
 }
 
-spec fn is_in_a_shower(span: Span, top: [Moment], log: [Outage], gap: Duration) -> Bool {
-  any earlier: Moment {
-    any later: Moment {
-      may_have_clicked(earlier, top, log)
-        and may_have_clicked(later, top, log)
-        and earlier <= span.end
-        and span.start <= later
-        and later - earlier <= gap
-    }
-  }
+// Whether the pause holds the time, is at most the gap, and may have had a click at each end.
+spec fn is_shower_pause(
+  pause: Span,
+  time: Moment,
+  top: [Moment],
+  log: [Outage],
+  gap: Duration,
+) -> Bool {
+  pause.start <= time <= pause.end
+    and pause.end - pause.start <= gap
+    and may_have_clicked(pause.start, top, log)
+    and may_have_clicked(pause.end, top, log)
+}
+
+spec fn is_in_a_shower(time: Moment, top: [Moment], log: [Outage], gap: Duration) -> Bool {
+  any pause: Span { is_shower_pause(pause, time, top, log, gap) }
 }
 
 spec fn are_showers_of(showers: [Span], top: [Moment], log: [Outage], gap: Duration) -> Bool {
-  every span: Span {
-    if span.start <= span.end {
-      spans.overlaps(showers, span.start, span.end) == is_in_a_shower(span, top, log, gap)
-    }
-  }
+  every time: Moment { covers(showers, time) == is_in_a_shower(time, top, log, gap) }
 }
 
 // It may have been raining while the top gauge was out, so it's taken to have clicked throughout.
@@ -101,7 +105,12 @@ fn possible_showers(top: [Moment], outages: Outages, gap: Gap) -> Timeline {
   proved require top.is_sorted()
   claim are_showers_of(result.spans, top, outages.log, gap)
 
-  spans.join(spans.runs_of(top, gap).spans + outages.top.spans, gap)
+  runs = spans.runs_of(top, gap)
+  proof parts_of_showers(runs.spans, outages.top.spans, top, outages.log, gap)
+  parts = runs.spans + outages.top.spans
+  showers = spans.join(parts, gap)
+  proof join_into_showers(showers.spans, parts, top, outages.log, gap)
+  showers
 }
 
 // Each ground gauge is judged by all of its own clicks, against the top gauge's showers.
@@ -255,25 +264,28 @@ spec fn is_left_out_if_clogged(click: Click, storm: Measurement, blocked: Clogs)
   }
 }
 
-// The rain that's shown, or if that's unknown, what the top gauge's remaining clicks in the storm
-// held.
-spec fn recorded_rain(measured: Measurement, storm: Storm, tip: Int) -> Int {
-  if measured.rain_mm is some(mm) { mm.units } else { storms.rain_clicks(storm.clicks) * tip }
+// Whether each gauge that the storm has a depth for was in service at this time.
+spec fn are_sources_in_service(storm: Measurement, time: Moment, log: [Outage]) -> Bool {
+  is_top_used = storm.rain_mm is not none or storm.throughfall is not none
+  not (is_top_used and was_out(log, :top, spans.instant(time), 0s))
+    and every number, reading in storm.readings {
+      not (reading.status is :working and was_out(log, :ground(number), spans.instant(time), 0s))
+    }
 }
 
-spec fn total_rain(measurements: [Measurement], found: [Storm], tip: Int) -> Int {
-  range_list(0, min(measurements.size, found.size))
-    .sum(i => recorded_rain(measurements[i], found[i], tip))
-}
+spec fn shown_rain(storm: Measurement) -> Int { storm.rain_mm?.units else 0 }
 
 proof fn rain_adds_up(measurements: [Measurement], found: [Storm], tip: Int) {
   require measurements.size == found.size
-  require every i, storm in found {
-    recorded_rain(measurements[i], storm, tip) == storms.rain_clicks(storm.clicks) * tip
+
+  spec are_all_shown = every i, storm in found {
+    shown_rain(measurements[i]) == storms.rain_clicks(storm.clicks) * tip
   }
 
-  claim total_rain(measurements, found, tip)
-    == found.sum(storm => storms.rain_clicks(storm.clicks)) * tip
+  claim if are_all_shown {
+    measurements.sum(storm => shown_rain(storm))
+      == found.sum(storm => storms.rain_clicks(storm.clicks)) * tip
+  }
 }
 
 // Clicks during an outage are marked before anything else, so that nothing rests on them. Then
@@ -315,9 +327,30 @@ pub fn analyze(
     measure.is_measurement_of(result.measurements[i], storm, plot, result.clogs, log, gap)
   }
 
-  // Whatever was clogged, the storms' rain adds up to all that the top gauge recorded in service.
-  claim total_rain(result.measurements, result.division.storms, plot.top.mm_per_tip.units)
-    == storms.rain_clicks(logged) * plot.top.mm_per_tip.units
+  // Whatever was clogged, the storms have all that the top gauge recorded in service. So their rain
+  // adds up to that, unless an outage left some of it unknown.
+  claim result.division.storms.sum(storm => storms.rain_clicks(storm.clicks))
+    == storms.rain_clicks(logged)
+  claim if result.measurements.all(storm => storm.top is not :out_of_service) {
+    result.measurements.sum(storm => shown_rain(storm))
+      == storms.rain_clicks(logged) * plot.top.mm_per_tip.units
+  }
+
+  // A test pour is never part of a storm.
+  claim every storm in result.division.storms {
+    every click in storm.clicks {
+      not was_out(log, gauge_of(click), spans.instant(click.time), 0s)
+    }
+  }
+
+  // No depth or share comes from a gauge that missed any of the storm or its lead.
+  claim every storm in result.measurements {
+    every time: Moment {
+      if storm.span.start - time <= lead and time <= storm.span.end {
+        are_sources_in_service(storm, time, log)
+      }
+    }
+  }
 
   // No tick of a reported clog, above or below, is ever part of a share.
   claim every i, storm in result.division.storms {
