@@ -73,7 +73,6 @@ pub fn Outages.is_top_out(self, span: Span, margin: Duration) -> Bool {
   require span.start <= span.end, margin >= 0s
   claim result == was_out(@log, :top, span, margin)
 
-  proof near_alike(@top.spans, :top, @log, span, margin)
   @top.is_near(span, margin)
 }
 

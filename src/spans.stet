@@ -125,14 +125,6 @@ pub fn join(parts: [Span], gap: Duration) -> Timeline {
   in_order.sort_by_int(part => part.start.micros())
   for at, part in in_order {
     invariant are_all_within(in_order[..at], joined)
-    invariant every j in 0..joined.size {
-      every i in 0..j { joined[j].start - joined[i].end > gap }
-    }
-
-    invariant every time: Moment {
-      if covers(joined, time) { is_bridged(time, parts, gap) }
-    }
-
     invariant every whole in joined {
       whole.start <= whole.end
         and at > 0

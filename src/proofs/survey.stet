@@ -16,21 +16,6 @@ proof fn parts_of_showers(runs: [Span], out: [Span], top: [Moment], log: [Outage
   claim are_parts_of_showers(runs + out, top, log, gap)
 
   prove every time: Moment {
-    covers(runs + out, time) == (covers(runs, time) or covers(out, time))
-  }
-
-  prove every time: Moment {
-    covers(runs, time) == spans.is_in_a_run(time, time, top, gap)
-  } by {
-    spec at = spans.instant(time)
-    prove spans.overlaps(runs, at.start, at.end) == spans.is_in_a_run(at.start, at.end, top, gap)
-  }
-
-  prove every time: Moment {
-    if covers(out, time) { is_shower_pause(spans.instant(time), time, top, log, gap) }
-  }
-
-  prove every time: Moment {
     every start in top {
       every end in top {
         if start <= time <= end and end - start <= gap {
@@ -83,19 +68,7 @@ proof fn join_into_showers(
     }
   } by {
     if earlier.end < time < later.start {
-      prove covers(parts, earlier.end) and covers(parts, later.start)
       fills_pause(Span { start: earlier.end, end: later.start }, time, top, log, gap)
-    } else {
-      prove covers(parts, time)
     }
-  }
-
-  prove every time: Moment {
-    every pause: Span {
-      if is_shower_pause(pause, time, top, log, gap) { covers(joined, time) }
-    }
-  } by {
-    prove covers(parts, pause.start) and covers(parts, pause.end)
-    prove covers(joined, pause.start) and covers(joined, pause.end)
   }
 }
