@@ -143,8 +143,8 @@ def simulate_spell(out, kind, start):
     return truths
 
 
-def run(table, files=("clicks.csv",)):
-    command = [os.environ["PROGRAM"], "gauges.csv", *files, "--csv", table]
+def run(table, arguments=("clicks.csv",)):
+    command = [os.environ["PROGRAM"], "gauges.csv", *arguments, "--csv", table]
     output = subprocess.run(command, check=True, capture_output=True, text=True).stdout
     return csv.DictReader(output.splitlines())
 
@@ -197,3 +197,42 @@ for number, name in enumerate(downloads, 1):
         out.writelines([header] + lines[:len(lines) * number // 3])
 for table in ("storms", "gauges"):
     assert list(run(table, downloads)) == list(run(table)), f"overlap changed the {table}"
+
+# Outages are tried on the first sixty spells.
+end = str(FIRST_DAY + datetime.timedelta(days=179.5))
+lines = [line for line in lines if line.split(",")[1] < end]
+with open("start.csv", "w") as out:
+    out.writelines([header] + lines)
+sound = {table: list(run(table, ["start.csv"])) for table in ("storms", "gauges")}
+
+# Every twelve days, in dry weather, someone pours a test through each gauge and logs the visit.
+with open("pours.csv", "w") as pours, open("visits.csv", "w") as log:
+    pours.write(header)
+    log.write("gauge,from,to\n")
+    for day in range(0, 180, 12):
+        visit = FIRST_DAY + datetime.timedelta(days=day, hours=67)
+        log.write(f"*,{visit},{visit + datetime.timedelta(minutes=10)}\n")
+        for name in ["top"] + [f"g{number}" for number in range(GAUGES)]:
+            pours.writelines(f"{name},{visit + datetime.timedelta(minutes=n)}\n" for n in range(11))
+poured = ["start.csv", "pours.csv"]
+assert len(list(run("storms", poured))) == len(sound["storms"]) + 15, "pours look like storms"
+for table, rows in sound.items():
+    assert list(run(table, poured + ["--outages", "visits.csv"])) == rows, f"pours changed the {table}"
+
+# The top logger dies between two spells, and is mended three weeks later.
+died, mended = (str(FIRST_DAY + datetime.timedelta(days=days, hours=-5)) for days in (30, 51))
+with open("dead.csv", "w") as out:
+    out.write(header)
+    out.writelines(line for line in lines if not f"top,{died}" <= line <= f"top,{mended}")
+with open("repair.csv", "w") as log:
+    log.write(f"gauge,from,to\ntop,{died},{mended}\n")
+dead = ["dead.csv", "--outages", "repair.csv"]
+drips = [row for row in run("clicks", dead) if died <= row["time"] <= mended]
+assert drips and all(row["storm"] for row in drips), "drips were taken for strays"
+
+storms = list(run("storms", dead))
+assert {(row["top_gauge"], row["rain_mm"], row["share_percent"])
+        for row in storms if died <= row["start"] <= mended} == {("out of service", "", "")}
+with_outage, without = ([{**row, "storm": ""} for row in rows if not died <= row["start"] <= mended]
+                        for rows in (storms, sound["storms"]))
+assert with_outage == without, "the outage changed other storms"
