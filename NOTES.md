@@ -19,8 +19,8 @@ None.
    gauge that was out is never shown or averaged as zero.
 9. A gauge's clicks during its outage are stray. Adding or removing them changes no storm, clog or
    figure, only the strays, the count of clicks and the warning of copies.
-10. A log of outages with no rows changes nothing. One of thousands of rows stays quick on millions of
-    clicks.
+10. A log of outages with no rows changes nothing. One of thousands of rows stays quick on millions
+    of clicks.
 
 ## Other rules
 - A shower is a run of top clicks with no pause longer than the gap. Even one click makes a storm.
@@ -34,10 +34,10 @@ None.
 - The top gauge is judged by the ground gauges that count in a storm. Its even stretch has to come
   after their first click, but is followed back past it. If it was clogged, its rain is still shown,
   and may be far off, or even zero, unless it was out of service too.
-- The top funnel is judged in storms that its ticks still hold together. So a ground gauge with a clog
-  or an outage within the gap of any part of such a storm isn't used to judge it.
-- When ground clogs are sought, a top outage joins the showers and other top outages within the gap of
-  it, as clicks would. It doesn't itself start a storm or keep one going.
+- The top funnel is judged in storms that its ticks still hold together. So a ground gauge with a
+  clog or an outage within the gap of any part of such a storm isn't used to judge it.
+- When ground clogs are sought, a top outage joins the showers and other top outages within the gap
+  of it, as clicks would. It doesn't itself start a storm or keep one going.
 - A clog may run across an outage of its gauge, if the remaining clicks keep pace.
 - An outage's distance from a storm is measured from the storm's start and end. Its lead and a top
   clog's later ticks don't count.
@@ -45,11 +45,11 @@ None.
   stray. A top clog's count as rain of the storm before them, but don't add to its length.
 - The report joins a gauge's strays in one row while they have the same cause and no pause longer
   than the gap.
-- `--csv gauges` gives no depth or delay for a gauge that's clogged, silent or out of service. If the
-  top gauge was clogged or out of service, the others keep their depths, but have no delay.
+- `--csv gauges` gives no depth or delay for a gauge that's clogged, silent or out of service. If
+  the top gauge was clogged or out of service, the others keep their depths, but have no delay.
 - Times are kept to the microsecond, so two that differ only beyond that are the same instant.
-- Plain and zoned times can't be mixed in a run. The log of outages is read last, so it gets the blame
-  if it differs from the clicks. A plain time may leave out its seconds.
+- Plain and zoned times can't be mixed in a run. The log of outages is read last, so it gets the
+  blame if it differs from the clicks. A plain time may leave out its seconds.
 - If `--outages` is given more than once, the rows of all the logs count.
 - In the log of outages, `*` is every gauge even if a gauge has that name.
 - Files are UTF-8. Extra columns, blank lines and spaces around a cell are ignored. Case matters in a

@@ -51,6 +51,43 @@ or `--csv clicks` (each click with its storm, and then the strays).
 The exit code is 1 for a mistake in a file, 2 for a wrong option or a file that can't be read, and 3
 if output was lost. A pipe that closes early ends the command quietly, with 141.
 
+## A log of outages
+`--outages FILE` says when gauges were dead, blocked or being tested. This is example/outages.csv:
+
+    gauge,from,to,note
+    beech,2026-06-02 04:30,2026-06-02 04:50,test pour
+    spruce,2026-06-02 12:00,,battery flat
+    tower,2026-06-03 20:00,2026-06-03 21:00,mast lowered
+
+Each row is an outage, including both ends. The gauge `*` is every gauge, the top one too. An empty
+`from` means since the beginning, and an empty `to` ever after. Rows may repeat, overlap and come in
+any order. The log is read like the other files, and its times have to be plain or zoned as the
+clicks' are.
+
+    out/canopy example/gauges.csv example/clicks.csv --outages example/outages.csv
+
+    58 clicks: 53 in 3 storms, 5 stray
+
+    Storms (depths in mm, times in minutes)
+    Storm  Start                Length  Showers   Rain  Ground  Share  Delay  Dripping  Gauges
+        1  2026-06-01 06:00:00   245.0        2  2.400   1.890  78.8%    7.0      45.0     3/3
+        2  2026-06-02 15:00:00    42.0        1  1.200   0.800  66.7%    8.0      27.0     1/3
+        3  2026-06-03 21:30:00     0.0        -      -       -      -      -         -     0/3
+
+    Left out of the averages
+    Storm  Gauges
+        2  oak (clogged), spruce (out of service)
+        3  all, since tower was out of service
+
+    Clogged funnels
+    Gauge  From                 To
+    oak    2026-06-02 15:10:00  2026-06-02 16:43:00
+
+    Stray clicks
+    Gauge  From                 To                   Clicks  Cause
+    beech  2026-06-02 04:40:00  2026-06-02 04:40:00       1  out of service
+    oak    2026-06-02 15:56:00  2026-06-02 16:43:00       4  clog
+
 ## How it decides
 - **A storm** starts with a click at the top, and ends at the last click before a quiet of more than
   `--gap` (2h) on all the gauges. So a shower that begins while the last one drips, or within the gap
@@ -64,17 +101,29 @@ if output was lost. A pipe that closes early ends the command quietly, with 141.
   gap of the clog. If the top gauge ticks like that once the ground has gone quiet, those storms have
   no mean, share, delay or dripping. Its ticks still count as rain, of the latest storm, and while
   they last, a click on the ground can start a storm.
-- **Ground** is the mean catch of the gauges that clicked and weren't clogged, and **Share** is that
-  over the rain. It may be more than 100%. With no such gauge, both are unknown.
+- **A click during its gauge's outage** is stray, even at the top or in mid-storm. Storms, clogs and
+  the warning of repeats come from the remaining clicks alone.
+- **A ground gauge is `out of service`** in every storm within the gap of its outage, even if it was
+  also clogged or silent. It's in none of the storm's figures, and isn't used to judge the top
+  funnel. Its remaining clicks still belong to the storm, and keep it going.
+- **While the top gauge is out,** a click on the ground can start a storm, and ground clogs are
+  sought as if the top had clicked throughout. A storm within the gap of that outage has no showers,
+  rain, mean, share, delay or dripping. Working ground gauges keep their depths in `--csv gauges`.
+- **Ground** is the mean catch of the gauges that clicked and weren't clogged or out of service, and
+  **Share** is that over the rain. It may be more than 100%. With no such gauge, both are unknown.
 - **Delay** is the median of those gauges' waits from the top gauge's first click to their own.
   **Dripping** is the time from the top gauge's last click to their last.
 
 ## Limits
 - **A gauge with no click in a storm is left out,** though it may only have been dry. So a very light
   storm's share reads high.
-- **A logger that dies in mid-storm counts with what it caught, and a dead top gauge gives no
-  storm.** The clicks alone can't show either. The share is then too low, or too high if the top one
-  died. Steady rain that only the top or only the ground recorded can be taken for a clog.
+- **Unless the log has it, a logger that dies in mid-storm counts with what it caught, a dead top
+  gauge gives no storm, and a test pour is rain.** The clicks alone can't show these. A dead logger
+  makes the share too low, or too high if it's the top one. Steady rain that only the top or only
+  the ground recorded can be taken for a clog.
+- **The log is taken at its word.** Real rain during an outage is stray, and even a short outage
+  costs that gauge's figures in every storm within the gap. While the top gauge is out, a lone click
+  of dew on the ground makes a storm.
 - **The default gap and the description of a clog are a judgment.** A gauge that leaks unevenly looks
   like dripping, and can join storms. So can a clog that's missed, which also counts in the average.
   These clogs are missed:
@@ -85,53 +134,71 @@ if output was lost. A pipe that closes early ends the command quietly, with 141.
   - One at the top with no drip before it in its storm. A longer `--lead` helps.
   - One at the top whose ticks are, or slow to, more than the gap apart. Each looks like a shower.
   - The top funnel and a ground one ticking together, which looks like drizzle.
+  - One on the ground that ticks only while the top gauge is out, since it may have been raining.
+    Its ticks can then start storms too, and the gauge is shown as working.
+  - One at the top in a storm whose only drips are from gauges that are out of service.
 - **A sound gauge that ticks like a clog is left out,** as with dew at the same time on six dry days,
   or a drip point in very light drizzle. The report shows it as clogged, and that's safer than
   averaging a blocked one.
 - **A blocked top funnel's ticks go to the latest storm.** Only their total is sure.
 
 ## What's proved
-These hold for the whole analysis, with the options that were given and the clogs that it reports.
-They're about runs that finish: it isn't proved that the program never stops with a panic.
+These hold for the whole analysis, with the options and outages that it's given and the clogs that it
+reports. They're about runs that finish: it isn't proved that the program never stops with a panic.
 
 - **Copies.** For each gauge and instant, the analysis is given as many clicks as the most that were
   read from any one file. The other rows are counted as copies.
-- **Clicks.** Each of those clicks is in exactly one storm or among the strays. No top click is
-  stray, so the storms' rain adds up to all that the top gauge recorded.
+- **Clicks.** Each of those clicks is in exactly one storm or among the strays. A click is stray as
+  out of service just when it's in an outage of its gauge, however the log's rows overlap. The
+  points below are about the remaining clicks. None of those at the top is stray, so the storms'
+  rain adds up to all of them, unless an outage leaves a storm's rain unknown.
 - **Storms.** A storm takes every drip up to the gap after its last one, and the next storm starts
   later than that. A storm never spans a longer quiet, even if a recognized clog ticks through it,
-  above or below.
-- **Clogs on the ground.** Ticking outside any shower that's slow, even and long enough, as described
-  above, is always recognized, and is followed while it keeps pace. Nothing else is taken for a
-  clog. So a gauge isn't blamed if each of its clicks is in a shower or within `--clog-length` before
-  one, or if its pauses lengthen by more than the spread in every five. When a small bucket's clicks
-  are taken several at a time, only the first five pauses and `--clog-length` of such ticking are
-  sure to be in the clog.
-- **Gauges.** A ground gauge counts in a storm just when it clicked and had no recognized clog within
-  the gap, however much it caught. Its depth, and the top gauge's, is its clicks times its bucket.
-- **Averages.** The mean and the share come from the gauges that count and no others, and the mean is
-  never zero. They're unknown just when no gauge counts, or a top clog was within the gap. No tick of
-  a recognized clog is ever part of a share.
-- **Rows.** A file that's accepted was read to its end, and each row that the CSV library finds after
-  the header is read as one gauge or one click, unless it's a blank line. No row or header has a line
-  break in a cell, so none hides another line. If a row is refused, no report or table is printed.
+  above or below. It starts at the top, or on the ground while the top is clogged or out, and no
+  ground click is stray then unless it's a clog's tick.
+- **Clogs on the ground.** Ticking outside any shower that's slow, even and long enough, as
+  described above, is always recognized, and is followed while it keeps pace. Nothing else is taken
+  for a clog. So a gauge isn't blamed if each of its clicks is in a shower or within `--clog-length`
+  before one, or if its pauses lengthen by more than the spread in every five. When a small bucket's
+  clicks are taken several at a time, only the first five pauses and `--clog-length` of such ticking
+  are sure to be in the clog. Showers here are as if the top gauge had clicked throughout its
+  outages.
+- **Gauges.** A ground gauge counts in a storm just when it clicked and had no outage or recognized
+  clog within the gap, however much it caught. Any gauge is out of service just when it had an
+  outage within the gap. A storm's rain and showers are unknown just when the top gauge is out of
+  service. Each depth is the gauge's clicks times its bucket.
+- **Averages.** The mean and the share come from the gauges that count and no others, and the mean
+  is never zero. They're unknown just when no gauge counts, or a top clog or outage was within the
+  gap. No tick of a recognized clog is ever part of a share, and nor is a gauge that was out for any
+  of the storm or its lead.
+- **Rows.** A file that's accepted was read to its end, and each row that the CSV library finds
+  after the header is read as one gauge, click or outage, unless it's a blank line. No row or header
+  has a line break in a cell, so none hides another line. If a row is refused, no report or table is
+  printed.
 
 ## What's only tested
 - **Clogs at the top.** The search is the proved one, but which clicks it's given is only tested. A
   slow model, which finds its own clogs, is compared with the whole analysis on generated clicks. On
   such clicks, a ground gauge that's silent or clogged throughout has to change no storm, and even
-  ticking at the top has to be one whole clog or none.
+  ticking at the top has to be one whole clog or none. The model is also run with generated logs,
+  which tests that a gauge that's out isn't used to judge the top funnel.
 - **The delay, the dripping and the count of showers,** by that model too, and the numbers in the
   warnings, on generated files.
+- **That clicks during an outage change no storm, clog or figure,** and that a log with no rows
+  changes nothing, by comparing runs on generated files.
 - **Reading and writing.** That each named file is read, that a good row is accepted with its own
-  gauge and time, that a bad row or an open quote is refused with its line's number, that what was
-  read reaches the search for copies unchanged, and all of the output. On generated files, each click
-  has to come out once in `--csv clicks`, and the report and the three tables have to agree. Naming
-  files again, in part or in another order, may only reorder rows that tie in time.
-- **That the description of a clog fits real funnels.** The built program is run on 500 simulated wet
-  spells with known faults. They include light storms, and clogs above and below that tick from one
-  storm into the next. They leave out the missed clogs that are listed under Limits. It hasn't been
-  tried on field records.
+  gauge and times, that a bad row or an open quote is refused with its line's number, that the
+  clicks reach the search for copies unchanged and the outages the analysis, and all of the output.
+  That includes printing no depth for a ground gauge that's left out. On generated files, each click
+  has to come out once in `--csv clicks`, and the report and the three tables have to agree with
+  each other and with the log. Naming files again, in part or in another order, may only reorder
+  rows that tie in time.
+- **That the description of a clog fits real funnels.** The built program is run on 500 simulated
+  wet spells with known faults. They include light storms, and clogs above and below that tick from
+  one storm into the next. They leave out the missed clogs that are listed under Limits. Sixty of
+  them are run again with logged test pours, and with a dead top logger. It hasn't been tried on
+  field records.
 
 Ten million clicks take about two seconds and 700 MB, and a second or two more if the files have
-quotes. The search for clogs slows down if `--clog-length` is thousands of times `--clog-pause`.
+quotes. A log of 10,000 outages adds about half a second. The search for clogs slows down if
+`--clog-length` is thousands of times `--clog-pause`.

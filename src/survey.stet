@@ -289,8 +289,8 @@ proof fn rain_adds_up(measurements: [Measurement], found: [Storm], tip: Int) {
 }
 
 // Clicks during an outage are marked before anything else, so that nothing rests on them. Then
-// clogs on the ground are found, since a storm's end can't be seen while a funnel ticks. The
-// top gauge is judged in the storms that this gives, which are divided again if it was blocked.
+// clogs on the ground are found, since a storm's end can't be seen while a funnel ticks. The top
+// gauge is judged in the storms that this gives, which are divided again if it was blocked.
 pub fn analyze(
   plot: Plot,
   clicks: [Click],
