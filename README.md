@@ -200,5 +200,5 @@ reports. They're about runs that finish: it isn't proved that the program never 
   field records.
 
 Ten million clicks take about two seconds and 700 MB, and a second or two more if the files have
-quotes. A log of 10,000 outages adds about half a second. The search for clogs slows down if
+quotes. A log of 10,000 outages adds about a second more. The search for clogs slows down if
 `--clog-length` is thousands of times `--clog-pause`.

@@ -3,7 +3,11 @@
 // It includes both of its ends.
 pub data Span { start: Moment, end: Moment }
 
-pub fn instant(time: Moment) -> Span { Span { start: time, end: time } }
+pub fn instant(time: Moment) -> Span {
+  claim result.start == time and result.end == time
+
+  Span { start: time, end: time }
+}
 
 // Spans that are in order and don't touch, so that they can be searched quickly.
 pub type Timeline { pub readonly spans: List<Span> }

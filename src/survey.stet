@@ -365,6 +365,10 @@ pub fn analyze(
   repeats = count_repeats(records.top) + records.ground.sum(times => count_repeats(times))
   ground_clogs = find_ground_clogs(plot, records, outages, gap, signature)
   for edit click in marked { click = mark_if_clogged(click, ground_clogs) }
+
+  // These are the marks that the claims speak of.
+  prove marked == logged.map(click => with_mark(click, ground_clogs))
+
   var division = storms.divide(marked, gap, lead, outages)
   top_clogs = find_top_clogs(plot, division, ground_clogs, outages, gap, signature)
   if not top_clogs.spans.is_empty() {
