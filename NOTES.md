@@ -1,7 +1,11 @@
 # Notes
 
 ## Open questions
-None.
+- **Should `--csv totals` count the rain of a storm that has no share?** Its ticket doesn't say what
+  to do when no ground gauge counts in a storm, or the top gauge was clogged or out of service. Such
+  a storm is left out of all four cells, since adding just its rain would enter its gauges as zero
+  (rules 3 and 8). So `rain_mm` can be less than the season's rainfall. And the share reads a little
+  high if the ground was really dry in some light storms, which clicks can't tell from dead loggers.
 
 ## Rules that must always hold
 1. Every click belongs to one storm or is listed as stray. None is lost or counted twice. Each
@@ -21,6 +25,9 @@ None.
    figure, only the strays, the count of clicks and the warning of copies.
 10. A log of outages with no rows changes nothing. One of thousands of rows stays quick on millions
     of clicks.
+11. The share in `--csv totals` is one that a researcher can quote for the record: each storm weighs
+    in it by its rain. Its rain and its ground come from the same storms, those that have a share.
+12. The totals cost the report and the other three tables no time.
 
 ## Other rules
 - A shower is a run of top clicks with no pause longer than the gap. Even one click makes a storm.
@@ -56,4 +63,6 @@ None.
   gauge's name, but not in a heading or a position.
 - A line ends with LF or CR LF. A CR by itself is text inside quotes, and stops the run elsewhere.
 - A bucket holds from 0.001 to 100 mm, with at most six decimals.
-- Depths are printed to three decimals, and shares and minutes to one.
+- Depths are printed to three decimals, and shares and minutes to one. Halves are rounded up.
+- The totals add each storm's ground depth rounded down to a millionth of a millimeter. So a total
+  or a share that's just on a half may be printed one digit lower.
