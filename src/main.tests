@@ -548,6 +548,124 @@ test "a log that's bad or can't be read stops the run" with scenarios {
   })
 }
 
+// Runs the tool for the totals of these rows of clicks.
+fn run_totals(clicks: Str, options: Str = "", plot: Str = even_gauges) -> CommandResult {
+  write_file("g.csv", plot)
+  write_file("c.csv", "gauge,time\n{clicks}")
+  run_command("g.csv c.csv {options} --csv totals")
+}
+
+fn totals_table(row: Str) -> CommandResult {
+  CommandResult { stdout: "storms,rain_mm,ground_mm,share_percent\n{row}\n" }
+}
+
+// Of the first storm's 1 mm, 0.7 reached the ground, and of the second's 0.4 mm, half.
+const first_storm = rows("top", "06:00 06:02 06:05 06:09 06:15")
+  + rows("a", "06:04 06:08 06:14 06:30")
+  + rows("b", "06:06 06:12 06:40")
+
+const second_storm =
+  rows("top", "10:00 10:03", day: 2) + rows("a", "10:10", day: 2) + rows("b", "10:12", day: 2)
+
+test "each storm weighs in the totals by its rain" with scenarios {
+  with_tool(() => {
+    expect run_totals(first_storm + second_storm) == totals_table("2,1.400,0.900,64.3")
+  })
+}
+
+test "the depths are added before they're rounded" with scenarios {
+  clicks = [1, 2, 3].map(day => {
+    rows("top", "06:00 06:05", day)
+      + rows("a", "06:04 06:20", day)
+      + rows("b", "06:07", day)
+      + rows("c", "06:09", day)
+  })
+
+  with_tool(() => {
+    expect run_totals(clicks.join(""), plot: three_below) == totals_table("3,1.200,0.800,66.7")
+  })
+}
+
+test "the totals round halves up, and their share may be over 100" with scenarios {
+  plot = "gauge,position,mm_per_tip\ntop,above,0.2\na,below,0.25\nb,below,0.275\n"
+  clicks = rows("top", "06:00")
+    + rows("a", "06:03")
+    + rows("b", "06:05")
+    + rows("top", "09:00", day: 2)
+    + rows("a", "09:02 09:30", day: 2)
+    + rows("b", "09:04 09:20", day: 2)
+  with_tool(() => {
+    expect run_totals(clicks, plot: plot) == totals_table("2,0.400,0.788,196.9")
+  })
+}
+
+test "the totals are empty with no storms, or none that has a share" with scenarios {
+  with_tool(() => {
+    clicks = each(rows("a", "04:00") + rows("b", "12:00"), "", rows("top", "06:00 06:05"))
+    expect run_totals(clicks) == totals_table("0,,,")
+  })
+}
+
+test "copies, strays and logged pours add nothing to the totals" with scenarios {
+  expected = totals_table("2,1.400,0.900,64.3")
+  with_tool(() => {
+    again = rows("top", "10:03", day: 2) + rows("a", "10:10", day: 2)
+    later = rows("b", "10:12", day: 2) + rows("b", "05:00", day: 3)
+    write_file("d.csv", "gauge,time\n" + again + later)
+    expect run_totals(first_storm + rows("top", "10:00", day: 2) + again, "d.csv")
+      == CommandResult { ..expected, stderr: overlap_warning("2 copies") }
+
+    pours = rows("top", "11:00 11:01 11:02", day: 4)
+      + rows("a", "11:10 11:11", day: 4)
+      + rows("b", "11:20", day: 4)
+    write_file("o.csv", "gauge,from,to\n*,2026-06-04 10:50,2026-06-04 11:30\n")
+    expect run_totals(first_storm + second_storm + pours, "--outages o.csv") == expected
+  })
+}
+
+test "the totals leave out a storm whose ground or rain wasn't measured" with scenarios {
+  ticks = "06:00 06:20 06:40 07:00 07:20 07:40 08:00"
+  (rain, drips) = (rows("top", "06:00 06:01", day: 3), rows("a", "06:02 06:05", day: 3))
+  (clicks, log) = each(
+    (rain, ""),                                // The ground is silent,
+    (rain + rows("a", ticks, day: 3), ""),     // or clogged,
+    (rain + drips, "a,2026-06-03 07:00,"),     // or out of service.
+    (rows("top", ticks, day: 3) + drips, ""),  // The top is clogged,
+    (rain + drips, "top,2026-06-03 07:00,"),   // or out of service.
+  )
+
+  with_tool(() => {
+    write_file("o.csv", "gauge,from,to\n{log}")
+    expect run_totals(first_storm + second_storm + clicks, "--outages o.csv")
+      == totals_table("2,1.400,0.900,64.3")
+    expect table_of("storms", "g.csv c.csv --outages o.csv").size == 3
+  })
+}
+
+test "the totals follow the gap" with scenarios {
+  clicks = rows("top", "06:00 06:04 08:00 08:02")
+    + rows("a", "06:05 06:20 07:00 08:06")
+    + rows("b", "06:10 08:10")
+  with_tool(() => {
+    expect run_totals(clicks, "--gap 30m") == totals_table("2,0.800,0.500,62.5")
+  })
+}
+
+test "bad input gives no totals" with scenarios {
+  with_tool(() => {
+    expect run_totals(first_storm + rows("elm", "10:00", day: 2)) == CommandResult {
+      exit_code: 1,
+      stderr: "canopy: c.csv: line 14: gauge \"elm\" isn't in the list of gauges\n",
+    }
+  })
+}
+
+test "the help names each table" with scenarios {
+  with_tool(() => {
+    expect run_command("--help").stdout.contains("one of storms, gauges, clicks, totals")
+  })
+}
+
 test "strays share a row up to a pause of just the gap" with scenarios {
   with_tool(() => {
     write_file("dry", "gauge,time\n" + rows("oak", "01:00 03:00 05:00:01"))

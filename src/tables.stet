@@ -4,8 +4,9 @@ import ./cells
 import ./input { TimeStyle }
 import ./storms { Click }
 import ./survey { Survey }
+import ./totals
 
-pub type Table = storms | gauges | clicks
+pub type Table = storms | gauges | clicks | totals
 
 fn write_storms(edit out: csv.Writer, survey: Survey, style: TimeStyle) {
   out.write_row([
@@ -67,12 +68,24 @@ fn write_clicks(edit out: csv.Writer, survey: Survey, style: TimeStyle) {
   }
 }
 
+fn write_totals(edit out: csv.Writer, survey: Survey) {
+  out.write_row(["storms", "rain_mm", "ground_mm", "share_percent"])
+  found = totals.add_up(survey.measurements)
+  out.write_row([
+    "{found?.storms else 0}",
+    found.map(sums => cells.millimeters(sums.rain_mm)) else "",
+    found.map(sums => cells.millimeters(sums.ground_mm)) else "",
+    found.map(sums => "{sums.share}") else "",
+  ])
+}
+
 pub fn render(survey: Survey, which: Table, style: TimeStyle) -> Text {
   var out = csv.Writer.for_programs(',', line_ending: :lf)
   match which {
     :storms => write_storms(edit out, survey, style)
     :gauges => write_gauges(edit out, survey)
     :clicks => write_clicks(edit out, survey, style)
+    :totals => write_totals(edit out, survey)
   }
 
   out.take_text()
