@@ -1,4 +1,4 @@
-// Checks for main.tests that the four kinds of output tell one story. Everything is worked out from
+// Checks for main.tests that the five kinds of output tell one story. Everything is worked out from
 // the printed text, beginning with the table of clicks.
 import time
 import ./drawn { DrawnGauge, DrawnOutage }
@@ -9,6 +9,7 @@ pub data Printed {
   storms: List<List<Text>>,
   gauges: List<List<Text>>,
   clicks: List<List<Text>>,
+  totals: List<List<Text>>,
   log: List<DrawnOutage> = [],  // what the runs were given
 }
 
@@ -95,6 +96,32 @@ fn Printed.expect_storm(self, row: [Text], plot: [DrawnGauge]) {
   expect_minutes(delay, (delays[delays.size / 2] + delays[(delays.size - 1) / 2]) / 2.0)
   ends.sort_by(at => at)
   expect_minutes(dripping, max(ends[ends.size - 1] - rain[rain.size - 1], 0.0))
+}
+
+// The totals are of the storms that show a share. Depths here are in millionths of a millimeter.
+fn Printed.expect_totals(self, plot: [DrawnGauge]) {
+  added = @storms.filter(row => not row[7].is_empty()).map(row => row[0])
+  if added.is_empty() {
+    expect @totals == [["0", "", "", ""]]
+    return
+  }
+
+  var rain = 0, ground = 0
+  for storm in added {
+    working = plot[1..].filter(gauge => {
+      @gauges.any(reading => reading[..3] == [storm, gauge.name, "working"])
+    })
+
+    caught = working.sum(gauge => @seconds_of(storm, gauge.name).size * gauge.micrometers * 1000)
+    rain += @seconds_of(storm, plot[0].name).size * plot[0].micrometers * 1000
+    ground += caught / working.size
+  }
+
+  [[storms, rain_mm, ground_mm, share]] = @totals else panic("the totals are one row of 4 cells")
+  expect storms == "{added.size}"
+  expect_rounded(rain_mm, F64(rain) / 1_000_000.0, 3)
+  expect_rounded(ground_mm, F64(ground) / 1_000_000.0, 3)
+  expect_rounded(share, 100.0 * F64(ground) / F64(rain), 1)
 }
 
 // Returns the rows of a section of the report, whose cells are two or more spaces apart.
@@ -187,6 +214,7 @@ pub fn Printed.expect_agreement(self, plot: [DrawnGauge]) {
 
   expect @gauges.size == @storms.size * (plot.size - 1)
   for row in @storms { @expect_storm(row, plot) }
+  @expect_totals(plot)
   @expect_storm_sections(plot)
   @expect_clog_section(plot)
   @expect_stray_section()

@@ -819,6 +819,8 @@ test "the warnings count the copies, and the repeats that remain" (seed: Int) wi
   })
 }
 
+const outputs: List<Text> = ["", "--csv storms", "--csv gauges", "--csv clicks", "--csv totals"]
+
 // Sorts each run of lines whose first time is the same, since rows that tie may come in any order.
 fn with_ties_sorted(output: Str) -> List<Text> {
   lines = output.lines().map(line => Text(line))
@@ -841,7 +843,7 @@ test "files that are reordered, repeated or partly repeated change nothing" (see
 
   for _ in 0..rng.below(3) { names.push(names[rng.below(names.size)]) }
   rng.shuffle(edit names)
-  option = ["", "--csv storms", "--csv gauges", "--csv clicks"][rng.below(4)]
+  option = outputs[rng.below(outputs.size)]
   with_tool(() => {
     write_drawn(edit rng, files)
     outcome = run_command("0 {names.join(" ")} {option}")
@@ -857,10 +859,11 @@ fn printed_by(arguments: Str) -> Printed {
     storms: table_of("storms", arguments),
     gauges: table_of("gauges", arguments),
     clicks: table_of("clicks", arguments),
+    totals: table_of("totals", arguments),
   }
 }
 
-test "the report and the three tables agree" (seed: Int) with scenarios {
+test "the report and the four tables agree" (seed: Int) with scenarios {
   var rng = random.new(seed)
   input = drawn.draw(edit rng)
   with_tool(() => {
@@ -897,7 +900,7 @@ test "more clicks during an outage change no storm, clog or figure" (seed: Int) 
   var rng = random.new(seed)
   input = drawn.draw(edit rng)
   log = input.draw_log(edit rng)
-  option = ["", "--csv storms", "--csv gauges", "--csv clicks"][rng.below(4)]
+  option = outputs[rng.below(outputs.size)]
   with_tool(() => {
     write_drawn(edit rng, input.files + [log.lines, log.pours])
     expect apart_from_outages(run_command("0 4 1 2 --outages 3 {option}"))
@@ -908,7 +911,7 @@ test "more clicks during an outage change no storm, clog or figure" (seed: Int) 
 test "a log with no rows changes nothing" (seed: Int) with scenarios {
   var rng = random.new(seed)
   files = drawn.draw(edit rng).files
-  option = ["", "--csv storms", "--csv gauges", "--csv clicks"][rng.below(4)]
+  option = outputs[rng.below(outputs.size)]
   with_tool(() => {
     write_drawn(edit rng, files + [["gauge,from,to"]])
     expect run_command("0 1 2 --outages 3 {option}") == run_command("0 1 2 {option}")
@@ -941,7 +944,7 @@ test "a bad row anywhere stops the run, and is named" (seed: Int) with scenarios
   files[file].insert(at, bad_rows[file][rng.below(bad_rows[file].size)])
   with_tool(() => {
     write_drawn(edit rng, files)
-    outcome = run_command("0 1 2" + ["", " --csv storms", " --csv clicks"][rng.below(3)])
+    outcome = run_command("0 1 2 {outputs[rng.below(outputs.size)]}")
     expect (outcome.exit_code, outcome.stdout) == (1, "")
     expect outcome.stderr.starts_with("canopy: {file}: line {at + 1}: ")
   })

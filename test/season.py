@@ -185,6 +185,14 @@ for row, truth in zip(found_storms, true_storms):
         share = 100 * statistics.mean(truth["catches"]) / truth["rain_mm"]
         assert abs(float(row["share_percent"]) - share) < 0.0501, (row, truth)
 
+measured = [truth for truth in true_storms if truth["top_gauge"] == "working" and truth["catches"]]
+rain_mm = sum(truth["rain_mm"] for truth in measured)
+ground_mm = sum(statistics.mean(truth["catches"]) for truth in measured)
+[totals] = run("totals")
+assert (totals["storms"], totals["rain_mm"]) == (str(len(measured)), f"{rain_mm:.3f}"), totals
+assert abs(float(totals["ground_mm"]) - ground_mm) <= 0.0005 + len(measured) / 1e6, (totals, ground_mm)
+assert abs(float(totals["share_percent"]) - 100 * ground_mm / rain_mm) < 0.0501, totals
+
 assert sum(1 for _ in run("clicks")) == seen["clicks"]
 
 # The loggers are never wiped, so each of three downloads has all the clicks so far.
@@ -195,7 +203,7 @@ downloads = [f"download{number}.csv" for number in (1, 2, 3)]
 for number, name in enumerate(downloads, 1):
     with open(name, "w") as out:
         out.writelines([header] + lines[:len(lines) * number // 3])
-for table in ("storms", "gauges"):
+for table in ("storms", "gauges", "totals"):
     assert list(run(table, downloads)) == list(run(table)), f"overlap changed the {table}"
 
 # Outages are tried on the first sixty spells.
@@ -203,7 +211,7 @@ end = str(FIRST_DAY + datetime.timedelta(days=179.5))
 lines = [line for line in lines if line.split(",")[1] < end]
 with open("start.csv", "w") as out:
     out.writelines([header] + lines)
-sound = {table: list(run(table, ["start.csv"])) for table in ("storms", "gauges")}
+sound = {table: list(run(table, ["start.csv"])) for table in ("storms", "gauges", "totals")}
 
 # Every twelve days, in dry weather, someone pours a test through each gauge and logs the visit.
 with open("pours.csv", "w") as pours, open("visits.csv", "w") as log:
