@@ -21,7 +21,7 @@ pub data Reading { status: Status, clicks: Size, mm: Catch, span: Span? }
 // The figures that come from the storm's working ground gauges.
 pub data Throughfall {
   gauges: Size,
-  mm: Millimeters,     // their mean catch, rounded down to a millionth
+  mm: Catch,           // their mean catch, rounded down to a millionth
   share: Percent,      // that mean as a share of the rain, which may be over 100
   delay: Duration,     // their median wait from the top gauge's first click to their own
   dripping: Duration,  // how long the last of them went on after the rain
@@ -30,7 +30,7 @@ pub data Throughfall {
 pub data Measurement {
   span: Span,
   showers: Size?,             // none if the top gauge was out of service
-  rain_mm: Millimeters?,      // likewise
+  rain_mm: Catch?,            // likewise
   top: Status,                // never silent
   readings: List<Reading>,    // one for each of the plot's ground gauges
   throughfall: Throughfall?,  // none unless the top gauge and a ground gauge were working

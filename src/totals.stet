@@ -9,12 +9,37 @@ pub data Totals {
   share: Percent,  // the ground over the rain, so each storm weighs by its rain
 }
 
+spec fn with_shares(measurements: [Measurement]) -> [Measurement] {
+  measurements.filter(storm => storm.throughfall is not none)
+}
+
+spec fn rain_of(storm: Measurement) -> Int { storm.rain_mm?.units else 0 }
+
+spec fn ground_of(storm: Measurement) -> Int { storm.throughfall?.mm.units else 0 }
+
+// Both sums are over the same storms, and the share is rounded once, with halves going up.
+spec fn are_totals_of(found: Totals, added: [Measurement]) -> Bool {
+  rain = added.sum(storm => rain_of(storm))
+  ground = added.sum(storm => ground_of(storm))
+  found.storms == added.size
+    and found.rain_mm.units == rain
+    and found.ground_mm.units == ground
+    and -rain < 2 * (found.share.units * rain - 1000 * ground) <= rain
+}
+
 // Only the storms that have a share are added up. The rain of any other is unknown or unsure, or
 // has no ground depth to go with it, and would count as if the forest floor had stayed dry.
 // Returns none if no storm has a share.
 pub fn add_up(measurements: [Measurement]) -> Totals? {
+  spec added = with_shares(measurements)
+  claim (result is none) == added.is_empty()
+  claim if result is some(found) { are_totals_of(found, added) }
+
   var storms = 0, rain_mm: Millimeters = 0, ground_mm: Millimeters = 0
-  for storm in measurements {
+  for at, storm in measurements {
+    invariant rain_mm.units == with_shares(measurements[..at]).sum(done => rain_of(done))
+    invariant ground_mm.units == with_shares(measurements[..at]).sum(done => ground_of(done))
+
     ground = storm.throughfall else continue
     storms += 1
     rain_mm += storm.rain_mm else panic("a storm with a share has rain")
@@ -26,4 +51,34 @@ pub fn add_up(measurements: [Measurement]) -> Totals? {
   tenths_of_percent = ground_mm.units.mul_div(1000, rain_mm.units, :half_up)
     else panic("each storm has at least 0.001 mm of rain")
   Totals { storms, rain_mm, ground_mm, share: Percent.units(tenths_of_percent) }
+}
+
+// The limit is in tenths of a percent.
+spec fn are_shares_at_least(added: [Measurement], limit: Int) -> Bool {
+  every storm in added { 1000 * ground_of(storm) >= limit * rain_of(storm) }
+}
+
+spec fn are_shares_at_most(added: [Measurement], limit: Int) -> Bool {
+  every storm in added { 1000 * ground_of(storm) <= limit * rain_of(storm) }
+}
+
+// However many storms went unmeasured, the share lies within the range of the measured ones.
+pub proof fn share_is_in_range(measurements: [Measurement], limit: Int) {
+  spec added = with_shares(measurements)
+  claim if add_up(measurements) is some(found) and are_shares_at_least(added, limit) {
+    found.share.units >= limit
+  }
+
+  claim if add_up(measurements) is some(found) and are_shares_at_most(added, limit) {
+    found.share.units <= limit
+  }
+
+  sums_keep_limit(added, limit)
+}
+
+proof fn sums_keep_limit(added: [Measurement], limit: Int) {
+  spec rain = added.sum(storm => rain_of(storm))
+  spec ground = added.sum(storm => ground_of(storm))
+  claim if are_shares_at_least(added, limit) { 1000 * ground >= limit * rain }
+  claim if are_shares_at_most(added, limit) { 1000 * ground <= limit * rain }
 }

@@ -1,8 +1,8 @@
 import ./helpers { between }
-import ./measure { Status, Throughfall }
+import ./measure { Catch, Status, Throughfall }
 
 // A storm's own share is left at zero, since the totals mustn't be made from it.
-fn storm(rain_mm: Millimeters?, ground_mm: Millimeters?, top: Status = :working) -> Measurement {
+fn storm(rain_mm: Catch?, ground_mm: Catch?, top: Status = :working) -> Measurement {
   Measurement {
     span: between(0, 0),
     showers: 1,
