@@ -29,8 +29,26 @@ at ground level and the share that reached the ground.
     beech  2026-06-02 04:40:00  2026-06-02 04:40:00       1  no rain
     oak    2026-06-02 15:56:00  2026-06-02 16:43:00       4  clog
 
-For CSV in place of the report, add `--csv storms`, `--csv gauges` (each ground gauge in each storm)
-or `--csv clicks` (each click with its storm, and then the strays).
+For CSV in place of the report, add `--csv storms`, `--csv gauges` (each ground gauge in each storm),
+`--csv clicks` (each click with its storm, and then the strays) or `--csv totals`.
+
+## Totals for the whole record
+`--csv totals` gives the share to quote for a season. Each storm weighs in it by its rain, which it
+wouldn't in a plain mean of the storms' shares.
+
+    out/canopy example/gauges.csv example/clicks.csv --csv totals
+
+    storms,rain_mm,ground_mm,share_percent
+    2,3.600,2.690,74.7
+
+- `storms` is how many storms were added up, and `rain_mm` and `ground_mm` are the sums of their
+  depths. These are added to a millionth of a millimeter, before they're rounded for printing.
+- `share_percent` is the ground over the rain. It may be more than 100.
+- **Only storms that have a share are added up,** so the example's third storm isn't. A storm has
+  none if no ground gauge counts in it, or if the top gauge was clogged or out of service. Both its
+  rain and its ground are then left out, so **`rain_mm` can be less than the record's rainfall.**
+  `--csv storms` shows which storms those are.
+- Stray clicks add nothing. With no storm to add up, the row is `0,,,`.
 
 ## Input
 - **The first file lists the gauges,** in the columns `gauge`, `position` and `mm_per_tip`. One
@@ -116,7 +134,8 @@ clicks' are.
 
 ## Limits
 - **A gauge with no click in a storm is left out,** though it may only have been dry. So a very light
-  storm's share reads high.
+  storm's share reads high. The share in the totals does too, by less, since such storms weigh
+  little. If every ground gauge stayed dry, the storm isn't in the totals at all.
 - **Unless the log has it, a logger that dies in mid-storm counts with what it caught, a dead top
   gauge gives no storm, and a test pour is rain.** The clicks alone can't show these. A dead logger
   makes the share too low, or too high if it's the top one. Steady rain that only the top or only
@@ -171,6 +190,10 @@ reports. They're about runs that finish: it isn't proved that the program never 
   is never zero. They're unknown just when no gauge counts, or a top clog or outage was within the
   gap. No tick of a recognized clog is ever part of a share, and nor is a gauge that was out for any
   of the storm or its lead.
+- **Totals.** They count and add up just the storms that have a share, with the rain and the ground
+  from the same storms, and are empty just when there's none. Their share is the ground over the
+  rain, with halves rounded up. Apart from that rounding, it lies between the least and the greatest
+  of those storms' ground over rain. That they're given all the storms is only tested.
 - **Rows.** A file that's accepted was read to its end, and each row that the CSV library finds
   after the header is read as one gauge, click or outage, unless it's a blank line. No row or header
   has a line break in a cell, so none hides another line. If a row is refused, no report or table is
@@ -190,7 +213,7 @@ reports. They're about runs that finish: it isn't proved that the program never 
   gauge and times, that a bad row or an open quote is refused with its line's number, that the
   clicks reach the search for copies unchanged and the outages the analysis, and all of the output.
   That includes printing no depth for a ground gauge that's left out. On generated files, each click
-  has to come out once in `--csv clicks`, and the report and the three tables have to agree with
+  has to come out once in `--csv clicks`, and the report and the four tables have to agree with
   each other and with the log. Naming files again, in part or in another order, may only reorder
   rows that tie in time.
 - **That the description of a clog fits real funnels.** The built program is run on 500 simulated

@@ -660,6 +660,14 @@ test "bad input gives no totals" with scenarios {
   })
 }
 
+test "the example's totals are what README.md shows" with scenarios {
+  with_tool(() => {
+    write_file("plot", example_gauges)
+    write_file("clicks", example_clicks)
+    expect run_command("plot clicks --csv totals") == totals_table("2,3.600,2.690,74.7")
+  })
+}
+
 test "the help names each table" with scenarios {
   with_tool(() => {
     expect run_command("--help").stdout.contains("one of storms, gauges, clicks, totals")
