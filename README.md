@@ -162,42 +162,41 @@ clicks' are.
 - **A blocked top funnel's ticks go to the latest storm.** Only their total is sure.
 
 ## What's proved
-These hold for the whole analysis, with the options and outages that it's given and the clogs that it
-reports. They're about runs that finish: it isn't proved that the program never stops with a panic.
+The proofs run from the clicks as they were read to the figures before they're printed. Where they
+speak of a clog, they mean one that the program found, so **a clog that's missed can still spoil a
+figure.** It isn't proved that the program never stops with a panic.
 
-- **Copies.** For each gauge and instant, the analysis is given as many clicks as the most that were
-  read from any one file. The other rows are counted as copies.
-- **Clicks.** Each of those clicks is in exactly one storm or among the strays. A click is stray as
-  out of service just when it's in an outage of its gauge, however the log's rows overlap. The
-  points below are about the remaining clicks. None of those at the top is stray, so the storms'
-  rain adds up to all of them, unless an outage leaves a storm's rain unknown.
-- **Storms.** A storm takes every drip up to the gap after its last one, and the next storm starts
-  later than that. A storm never spans a longer quiet, even if a recognized clog ticks through it,
-  above or below. It starts at the top, or on the ground while the top is clogged or out, and no
-  ground click is stray then unless it's a clog's tick.
-- **Clogs on the ground.** Ticking outside any shower that's slow, even and long enough, as
-  described above, is always recognized, and is followed while it keeps pace. Nothing else is taken
-  for a clog. So a gauge isn't blamed if each of its clicks is in a shower or within `--clog-length`
-  before one, or if its pauses lengthen by more than the spread in every five. When a small bucket's
-  clicks are taken several at a time, only the first five pauses and `--clog-length` of such ticking
-  are sure to be in the clog. Showers here are as if the top gauge had clicked throughout its
-  outages.
-- **Gauges.** A ground gauge counts in a storm just when it clicked and had no outage or recognized
-  clog within the gap, however much it caught. Any gauge is out of service just when it had an
-  outage within the gap. A storm's rain and showers are unknown just when the top gauge is out of
-  service. Each depth is the gauge's clicks times its bucket.
+- **Copies.** For each gauge and instant, there are as many clicks as the most that were read from
+  any one file. The other rows are counted as copies.
+- **Clicks.** Each click is in exactly one storm or is stray. It's stray as out of service just when
+  it's in an outage of its gauge, and the points below leave such clicks aside. No other top click is
+  stray. So the storms' rain adds up to all of them, unless an outage leaves a storm's rain unknown.
+- **Storms.** A storm starts with a click at the top, or on the ground while the top is clogged or
+  out. It takes each drip that comes within the gap of its last rain or drip, and the next storm
+  starts later than that. It never spans a longer quiet, even if a clog ticks through it. While the
+  top is clogged or out, no ground click is stray unless it's a clog's tick.
+- **Clogs on the ground.** Ticking that fits the description of a clog under "How it decides" is
+  always found, and is followed while it keeps pace. Nothing else is taken for a clog, so a gauge
+  isn't blamed for ticking evenly only during showers. An outage of the top gauge counts as a shower.
+  - The pauses are judged by the times as they're written. Times in whole minutes can make even
+    ticks look uneven, and that clog is missed.
+  - If a small bucket's clicks are taken several at a time, only the start of the ticking is sure to
+    be in the clog: its first five pauses, and at least `--clog-length`.
+- **Gauges.** A ground gauge counts in a storm just when it clicked and had no outage or clog within
+  the gap, however much it caught. Any gauge is out of service just when it had an outage within the
+  gap. A storm's rain and showers are unknown just when the top gauge is out of service. Each depth
+  is the gauge's clicks times its bucket.
 - **Averages.** The mean and the share come from the gauges that count and no others, and the mean
   is never zero. They're unknown just when no gauge counts, or a top clog or outage was within the
-  gap. No tick of a recognized clog is ever part of a share, and nor is a gauge that was out for any
-  of the storm or its lead.
+  gap. No share uses a clog's tick, or a gauge that was out for any of the storm or its lead.
 - **Totals.** They count and add up just the storms that have a share, with the rain and the ground
   from the same storms, and are empty just when there's none. Their share is the ground over the
-  rain, with halves rounded up. Apart from that rounding, it lies between the least and the greatest
-  of those storms' ground over rain. That they're given all the storms is only tested.
-- **Rows.** A file that's accepted was read to its end, and each row that the CSV library finds
-  after the header is read as one gauge, click or outage, unless it's a blank line. No row or header
-  has a line break in a cell, so none hides another line. If a row is refused, no report or table is
-  printed.
+  rain, with halves rounded up. Apart from rounding, it lies between those storms' lowest and highest
+  shares. That they're given all the storms is only tested.
+- **Rows.** A file that's accepted was read to its end. Each row after the header is read as one
+  gauge, click or outage, unless it's blank, and no cell runs on to the next line. If a row is
+  refused, no report or table is printed. Splitting a file into rows, finding its header and telling
+  which lines are blank are only tested.
 
 ## What's only tested
 - **Clogs at the top.** The search is the proved one, but which clicks it's given is only tested. A
@@ -210,12 +209,12 @@ reports. They're about runs that finish: it isn't proved that the program never 
 - **That clicks during an outage change no storm, clog or figure,** and that a log with no rows
   changes nothing, by comparing runs on generated files.
 - **Reading and writing.** That each named file is read, that a good row is accepted with its own
-  gauge and times, that a bad row or an open quote is refused with its line's number, that the
-  clicks reach the search for copies unchanged and the outages the analysis, and all of the output.
-  That includes printing no depth for a ground gauge that's left out. On generated files, each click
-  has to come out once in `--csv clicks`, and the report and the four tables have to agree with
-  each other and with the log. Naming files again, in part or in another order, may only reorder
-  rows that tie in time.
+  gauge, bucket or times, and that a bad row or an open quote is refused with its line's number. That
+  the gauges, clicks and outages reach the proved code unchanged. All of the output, which includes
+  printing no depth for a ground gauge that's left out. On generated files, each click has to come
+  out once in `--csv clicks`, and the report and the four tables have to agree with each other and
+  with the log. Naming files again, in part or in another order, may only reorder rows that tie in
+  time.
 - **That the description of a clog fits real funnels.** The built program is run on 500 simulated
   wet spells with known faults. They include light storms, and clogs above and below that tick from
   one storm into the next. They leave out the missed clogs that are listed under Limits. Sixty of
