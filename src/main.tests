@@ -4,12 +4,23 @@ import random
 import server/scenarios { CommandResult, run_command, start_command, write_file }
 import ./agreement { Printed }
 import ./drawn
+import ./helpers { ticking }
 
 const gauges = "gauge,position,mm_per_tip\ntower,above,0.2\noak,below,0.2\nfir,below,0.1\n"
 
 // Returns rows for a gauge's clicks on a day in June, at times such as "10:00 10:05".
 fn rows(gauge: Str, times: Str, day: Int = 1) -> Text {
   times.words().map(at => "{gauge},2026-06-{day.zero_pad(2)} {at}\n").join("")
+}
+
+// The same, at these minutes from the start of June 1. `seconds` may be a text such as ":30".
+fn rows_at(gauge: Str, minutes: [Int], seconds: Str = "") -> Text {
+  minutes
+    .map(at => {
+      clock = "{(at / 60 % 24).zero_pad(2)}:{(at % 60).zero_pad(2)}{seconds}"
+      rows(gauge, clock, day: 1 + at / 1440)
+    })
+    .join("")
 }
 
 // Runs a test's commands on a machine that has the files gauges, above and below.
@@ -665,6 +676,34 @@ test "the example's totals are what README.md shows" with scenarios {
     write_file("plot", example_gauges)
     write_file("clicks", example_clicks)
     expect run_command("plot clicks --csv totals") == totals_table("2,3.600,2.690,74.7")
+  })
+}
+
+test "an even clog is found if its logger records whole minutes" with scenarios {
+  clicks = rows("top", "06:00 06:01 06:03 06:04 06:07 12:00 12:02")
+    + rows("a", "06:04 06:06 06:09 06:20 12:05")
+    + rows_at("b", List.filled_by(100, i => 365 + 7 * i / 2))  // every 3.5 minutes from 06:05
+  with_tool(() => {
+    expect run_totals(clicks) == totals_table("2,1.400,1.000,71.4")
+  })
+}
+
+test "pauses may differ by one minute only if their times are whole minutes" with scenarios {
+  clicks = rows_at("top", ticking(360, 369, 1), ":00")
+    + rows_at("a", List.filled_by(31, i => 370 + 5 * i / 2), ":00")      // 2 and 3 minutes apart
+    + rows_at("b", List.filled_by(21, i => 370 + 4 * i - i % 2), ":00")  // 3 and 5
+    + rows_at("c", List.filled_by(21, i => 370 + 7 * i / 2), ":30")      // 3 and 4
+  expected = """
+    storm,gauge,status,clicks,mm,delay_min
+    1,a,clogged,31,,
+    1,b,working,21,4.200,10.0
+    1,c,working,21,4.200,10.5
+
+    """
+  with_tool(() => {
+    write_file("g.csv", three_below)
+    write_file("c.csv", "gauge,time\n{clicks}")
+    expect run_command("g.csv c.csv --csv gauges") == CommandResult { stdout: expected }
   })
 }
 
