@@ -318,3 +318,41 @@ pub fn find(series: Series, rain: Timeline, signature: Signature) -> Timeline {
 
   blocked
 }
+
+spec fn is_whole_minutes(micros: Int) -> Bool { micros % 1m.micros() == 0 }
+
+// Ticks that really came at a perfectly even pace. Its times are in microseconds.
+pub spec data Beat { start: Int, pace: Int }
+
+// Whether the stretch is what a logger that records whole minutes would write for the beat.
+pub spec fn is_log_of(beat: Beat, series: Series, stretch: Stretch) -> Bool {
+  0 <= stretch.first < stretch.last < series.times.size
+    and stretch.last == stretch.first + stretch.pauses * series.stride
+    and every n in 0..stretch.pauses + 1 {
+      series.times.get(stretch.first + n * series.stride) is some(written)
+        and is_whole_minutes(written.micros())
+        and 0 <= beat.start + n * beat.pace - written.micros() < 1m.micros()
+    }
+}
+
+// A funnel that really ticks evenly, slowly and for long enough with no rain is found, even though
+// its logger drops the seconds.
+pub proof fn beat_is_found(
+  beat: Beat,
+  series: Series,
+  stretch: Stretch,
+  rain: Timeline,
+  signature: Signature,
+) {
+  require series.times.is_sorted(), is_log_of(beat, series, stretch)
+  require is_whole_minutes(signature.min_pause.micros())
+  require is_whole_minutes(signature.min_length.micros())
+  require beat.pace >= signature.min_pause.micros()
+  require stretch.pauses >= 5, stretch.pauses * beat.pace >= signature.min_length.micros()
+  require not overlaps(rain.spans, series.times[stretch.first], series.times[stretch.last])
+  claim if find(series, rain, signature) returns found {
+    any clog in found.spans { takes_in(clog, stretch, series, signature) }
+  }
+
+  prove is_slow_and_even(series, stretch, signature)
+}

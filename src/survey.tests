@@ -1,4 +1,5 @@
 import random
+import ./clogs { Spread }
 import ./helpers { clicks_at, clicks_of, draw_ticking, minute, outage, plot_with, ticking }
 import ./measure { Status }
 
@@ -150,6 +151,37 @@ test "a top funnel's even ticking is a clog as a whole or not at all" (seed: Int
   for (first, last, _) in survey.outline() {
     for at in first..last { expect drips.any(drip => at < drip <= at + 60) }
   }
+}
+
+// The gauge ticks at exactly this pace for eleven hours, and its logger cuts each time short.
+fn logged_ticks(source: Source, first: Moment, pace: Duration, precision: Duration) -> List<Click> {
+  List.filled_by(11h.micros() / pace.micros() + 1, i => Click {
+    time: (first + i * pace).round_down(precision),
+    source,
+  })
+}
+
+test "perfectly even ticking is a clog and joins no storms, however it's logged" (seed: Int) {
+  var rng = random.new(seed)
+  pace = 2m + rng.below([1, 120_000, 1_200_000][rng.below(3)]) * 1ms
+  precision = [1ms, 1s, 1m, 1m][rng.below(4)]
+
+  // With no spread at all, a pause that's written a second longer is uneven.
+  spread = Spread(max([0, 5, 30, 100][rng.below(4)], if precision == 1s { 1 } else { 0 }))
+
+  // Two storms are ten hours apart, and the first may be before 1970.
+  (start, is_top) = (rng.below(2000) - 1000, rng.below(2) == 0)
+  source: Source = if is_top { :top } else { :ground(1) }
+  ticks = logged_ticks(source, minute(start) + rng.below(60_000) * 1ms, pace, precision)
+  rain = if is_top { [] } else { clicks_at(:top, [start, start + 600]) }
+  drips = clicks_at(:ground(0), [start + 4, start + 605])
+  plot = plot_with([0.2, draw_bucket(edit rng)])
+  survey = analyze(plot, rain + drips + ticks, 2h, 10m, Signature { spread })
+
+  found = if is_top { survey.clogs.top } else { survey.clogs.ground[1] }
+  expect found.spans == [Span { start: ticks[0].time, end: ticks[ticks.size - 1].time }]
+  expect survey.measurements.map(storm => storm.throughfall?.share)
+    == if is_top { [none, none] } else { [100, 100] }
 }
 
 test "an outage outranks a clog, which is still reported" {
