@@ -15,7 +15,8 @@
 3. A clogged or silent gauge never enters the average, as zero or as anything else.
 4. Catching more than the top gauge isn't by itself a fault: that gauge counts in full.
 5. A blocked funnel's ticking is recognized, and never joins two storms. Steady rain and dripping
-   that dies away aren't taken for a clog. README.md's limits list where this fails.
+   that dies away aren't taken for a clog. README.md's limits list where this fails. Perfectly even
+   ticking that's slow and long enough to be a clog is found, even in whole minutes.
 6. A row that can't be read stops the run, and is never skipped. A row is one line.
 7. Naming a file again, adding part of one, or reordering the files changes nothing on standard
    output, except the order of rows that tie in time.
@@ -34,6 +35,8 @@
 - A top clog's first tick can start a storm, and its later ones can't.
 - A lead that's longer than the gap is cut to the gap. A delay can be negative, by up to the lead.
   Dripping is zero if the ground stopped before the top did.
+- A time is on a whole minute if its seconds are zero, whether or not they're written. Where clicks
+  are taken several at a time, only those that begin or end a pause have to be.
 - A clog is followed both ways from its even stretch, while each pause is slow and within a factor
   of two of the one beside it.
 - To look for a top clog, its clicks are taken as many at a time as come nearest to the largest

@@ -113,8 +113,9 @@ clicks' are.
   it too, since rain begins before the top bucket fills. The remaining clicks are stray.
 - **A clog** is ticking that goes on outside any shower for `--clog-length` (1h) and at least five
   pauses. Each pause is at least `--clog-pause` (2m), and the longest is at most `--clog-spread` (30)
-  percent more than the shortest. A smaller bucket's clicks are taken as many at a time as come
-  nearest to one top bucket, so a gauge with half the bucket needs eleven clicks, and not six.
+  percent more than the shortest. If the pauses all begin and end on whole minutes, the longest may
+  also be one minute more, whatever the spread. A smaller bucket's clicks are taken as many at a time
+  as come nearest to one top bucket, so a gauge with half the bucket needs eleven clicks, and not six.
 - **A clog's ticks** don't keep a storm going, and the gauge is left out of every storm within the
   gap of the clog. If the top gauge ticks like that once the ground has gone quiet, those storms have
   no mean, share, delay or dripping. Its ticks still count as rain, of the latest storm, and while
@@ -159,6 +160,9 @@ clicks' are.
 - **A sound gauge that ticks like a clog is left out,** as with dew at the same time on six dry days,
   or a drip point in very light drizzle. The report shows it as clogged, and that's safer than
   averaging a blocked one.
+- **Whole minutes can still hide a clog,** if a slight wobble is written as pauses of 2, 3 and 4
+  minutes, or a pause as less than `--clog-pause`. They can also make slow dripping look like one, as
+  when its pauses take an hour to grow from 2 minutes to 3.
 - **A blocked top funnel's ticks go to the latest storm.** Only their total is sure.
 
 ## What's proved
@@ -178,8 +182,9 @@ figure.** It isn't proved that the program never stops with a panic.
 - **Clogs on the ground.** Ticking that fits the description of a clog under "How it decides" is
   always found, and is followed while it keeps pace. Nothing else is taken for a clog, so a gauge
   isn't blamed for ticking evenly only during showers. An outage of the top gauge counts as a shower.
-  - The pauses are judged by the times as they're written. Times in whole minutes can make even
-    ticks look uneven, and that clog is missed.
+  - The pauses are judged by the times as they're written. But ticking that's really perfectly even,
+    and slow and long enough, is found even if its logger drops the seconds. That takes a
+    `--clog-pause` and a `--clog-length` of whole minutes, and no shower in its first or last minute.
   - If a small bucket's clicks are taken several at a time, only the start of the ticking is sure to
     be in the clog: its first five pauses, and at least `--clog-length`.
 - **Gauges.** A ground gauge counts in a storm just when it clicked and had no outage or clog within

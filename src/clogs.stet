@@ -49,6 +49,23 @@ spec fn nth_pause(series: Series, first: Int, n: Int) -> Int {
   pause(series, first + n * series.stride)
 }
 
+spec fn is_whole_minutes(micros: Int) -> Bool { micros % 1m.micros() == 0 }
+
+spec fn is_on_a_minute(series: Series, at: Int) -> Bool {
+  0 <= at < series.times.size and is_whole_minutes(series.times[at].micros())
+}
+
+// Whether these pauses from `first` all begin and end on whole minutes.
+spec fn are_on_minutes(series: Series, first: Int, pauses: Int) -> Bool {
+  every n in 0..pauses + 1 { is_on_a_minute(series, first + n * series.stride) }
+}
+
+// Whether one pause is too much longer than another for both to be in an even stretch.
+spec fn is_too_long(longer: Int, shorter: Int, on_minutes: Bool, signature: Signature) -> Bool {
+  longer * 100 > shorter * (100 + signature.spread)
+    and not (on_minutes and longer - shorter <= 1m.micros())
+}
+
 pub spec fn is_slow_and_even(series: Series, stretch: Stretch, signature: Signature) -> Bool {
   0 <= stretch.first < stretch.last < series.times.size
     and stretch.last == stretch.first + stretch.pauses * series.stride
@@ -57,14 +74,27 @@ pub spec fn is_slow_and_even(series: Series, stretch: Stretch, signature: Signat
     and every i in 0..stretch.pauses {
       nth_pause(series, stretch.first, i) >= signature.min_pause.micros()
         and every j in 0..stretch.pauses {
-          nth_pause(series, stretch.first, i) * 100
-            <= nth_pause(series, stretch.first, j) * (100 + signature.spread)
+          not is_too_long(
+            nth_pause(series, stretch.first, i),
+            nth_pause(series, stretch.first, j),
+            are_on_minutes(series, stretch.first, stretch.pauses),
+            signature,
+          )
         }
     }
 }
 
 fn Series.pause_after(self, at: Int) -> Duration? {
   (try @times.get(at + @stride)) - (try @times.get(at))
+}
+
+fn is_whole_minute(time: Moment) -> Bool { time.micros() % 1m.micros() == 0 }
+
+// A logger that records whole minutes writes a steady 3.5 minutes as 3 and 4 by turns. So pauses
+// that begin and end on whole minutes may differ by one minute, whatever the spread.
+fn are_even(shortest: Duration, longest: Duration, on_minutes: Bool, spread: Spread) -> Bool {
+  i128(longest.micros()) * 100 <= i128(shortest.micros()) * (100 + spread)
+    or (on_minutes and longest - shortest <= 1m)
 }
 
 // Returns the last click of the shortest stretch from `first` that's long enough to judge, if that
@@ -83,6 +113,7 @@ fn Series.even_stretch(self, first: Size, signature: Signature) -> Size? {
 
   var last = first, pauses = 0
   var shortest = try @pause_after(first), longest = shortest
+  var on_minutes = is_whole_minute(@times[first])
   while pauses < min_pauses or @times[last] - @times[first] < signature.min_length {
     invariant pauses >= 0 and last == first + pauses * @stride and last < @times.size
     invariant every i in 0..pauses {
@@ -91,9 +122,10 @@ fn Series.even_stretch(self, first: Size, signature: Signature) -> Size? {
 
     invariant any i in 0..max(pauses, 1) { nth_pause(self, first, i) == shortest.micros() }
     invariant any i in 0..max(pauses, 1) { nth_pause(self, first, i) == longest.micros() }
+    invariant on_minutes == are_on_minutes(self, first, pauses)
     invariant pauses == 0
       or (shortest >= signature.min_pause
-        and longest.micros() * 100 <= shortest.micros() * (100 + signature.spread))
+        and not is_too_long(longest.micros(), shortest.micros(), on_minutes, signature))
 
     prove every stretch: Stretch {
       if stretch.first == first and is_slow_and_even(self, stretch, signature) {
@@ -107,9 +139,8 @@ fn Series.even_stretch(self, first: Size, signature: Signature) -> Size? {
     shortest = min(shortest, next)
     longest = max(longest, next)
     if shortest < signature.min_pause { return none }
-    if i128(longest.micros()) * 100 > i128(shortest.micros()) * (100 + signature.spread) {
-      return none
-    }
+    on_minutes = on_minutes and is_whole_minute(@times[last + @stride])
+    if not are_even(shortest, longest, on_minutes, signature.spread) { return none }
 
     last += @stride
     pauses += 1
@@ -220,10 +251,16 @@ spec fn is_always_raining(series: Series, rain: [Span], signature: Signature) ->
   }
 }
 
-// Whether the pauses keep lengthening, by more than the spread in any five.
+// Whether the pauses keep lengthening: in any five, by more than the spread, and by more than a
+// minute if they're on whole minutes.
 spec fn is_dying_away(series: Series, signature: Signature) -> Bool {
   every at in 0..series.times.size - 5 * series.stride {
-    pause(series, at + 4 * series.stride) * 100 > pause(series, at) * (100 + signature.spread)
+    is_too_long(
+      pause(series, at + 4 * series.stride),
+      pause(series, at),
+      are_on_minutes(series, at, 5),
+      signature,
+    )
   }
 }
 
@@ -318,8 +355,6 @@ pub fn find(series: Series, rain: Timeline, signature: Signature) -> Timeline {
 
   blocked
 }
-
-spec fn is_whole_minutes(micros: Int) -> Bool { micros % 1m.micros() == 0 }
 
 // Ticks that really came at a perfectly even pace. Its times are in microseconds.
 pub spec data Beat { start: Int, pace: Int }

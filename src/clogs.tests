@@ -37,6 +37,40 @@ test "the longest pause may be 30% more than the shortest" {
   expect found([0, 20, 47, 67, 93, 113]) == []
 }
 
+// Lists the minutes from 0 to just past 90, with these pauses by turns.
+fn by_turns(first: Int, second: Int) -> List<Int> {
+  ticking(0, 90, first + second).flat_map(at => [at, at + first])
+}
+
+test "in whole minutes it may be one minute more, but not two, and each still has to be slow" {
+  expect found(by_turns(2, 3)) == [(0, 92)]
+  expect found(by_turns(3, 5)) == []
+  expect found(by_turns(1, 2)) == []
+}
+
+// Whether there's a clog once the clicks at these positions have come a microsecond later.
+fn is_found_if_late(clicks: [Int], late: [Int], stride: Stride = 1) -> Bool {
+  times = List.filled_by(clicks.size, i => minute(clicks[i]) + late.count(at => at == i) * 1us)
+  not find(Series { times, stride }, Timeline.new(), Signature {}).spans.is_empty()
+}
+
+test "one click that's off the minute takes that minute's allowance from its stretch" {
+  hour = by_turns(2, 3).filter(at => at <= 60)
+  expect is_found_if_late(hour, [])
+  expect not is_found_if_late(hour, [each(0..25)])
+
+  // The clicks that no pause begins or ends on don't matter, nor do those outside the stretch.
+  doubled = hour.flat_map(at => [at, at + 1])
+  expect is_found_if_late(doubled, ticking(1, 49, 2), stride: 2)
+  expect is_found_if_late([-9] + hour + [69], [0, 26])
+}
+
+test "pauses of whole minutes aren't enough, if the times have seconds" {
+  seconds = each(1s, 30s)
+  times = by_turns(2, 3).map(at => minute(at) + seconds)
+  expect find(Series { times, stride: 1 }, Timeline.new(), Signature {}).spans == []
+}
+
 test "one click of rain anywhere in the hour explains it" {
   expect found(ticking(0, 60, 12), rain: [each(0, 30, 60)]) == []
   expect found(ticking(0, 60, 12), rain: [-1, 61]) == [(0, 60)]

@@ -72,7 +72,9 @@ fn model_clogs(ticks: [Int], stride: Int, witness: [Int]) -> List<Period> {
     end = ends.first_where(i => i - start >= 5 * stride and ticks[i] - ticks[start] >= 60)
       else continue
     pauses = ends.filter(i => i < end).map(i => ticks[i + stride] - ticks[i]).sorted()
-    if pauses[0] < 2 or 10 * pauses[pauses.size - 1] > 13 * pauses[0] { continue }
+    (shortest, longest) = (pauses[0], pauses[pauses.size - 1])
+    is_even = 10 * longest <= 13 * shortest or longest == shortest + 1  // All times are minutes.
+    if shortest < 2 or not is_even { continue }
     if overlaps(showers, ticks[start], ticks[end]) { continue }
 
     var first = start, last = end

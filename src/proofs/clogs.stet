@@ -23,6 +23,17 @@ proof fn takes_in_all(clog: Span, found: Stretch, to: Int, series: Series, signa
   } by {
     if series.stride == 1 and to < stretch.last {
       prove nth_pause(series, stretch.first, to - stretch.first - 1) == pause(series, to - 1)
+      prove nth_pause(series, stretch.first, to - stretch.first) == pause(series, to)
+      prove if are_on_minutes(series, stretch.first, stretch.pauses) {
+        is_on_a_minute(series, to - 1)
+          and is_on_a_minute(series, to)
+          and is_on_a_minute(series, to + 1)
+      } by {
+        prove is_on_a_minute(series, stretch.first + (to - stretch.first - 1) * series.stride)
+        prove is_on_a_minute(series, stretch.first + (to - stretch.first) * series.stride)
+        prove is_on_a_minute(series, stretch.first + (to - stretch.first + 1) * series.stride)
+      }
+
       prove ticks_after(series, to, signature)
     }
   }
