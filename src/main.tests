@@ -707,6 +707,38 @@ test "pauses may differ by one minute only if their times are whole minutes" wit
   })
 }
 
+const one_large_bucket = even_gauges + "c,below,1\n"
+
+// The top gauge ticks every 20 minutes from 06:00 to 13:40.
+const steady_top = rows_at("top", ticking(360, 820, 20))
+
+test "one large bucket on the ground doesn't hide a clog at the top" with scenarios {
+  drips = ticking(361, 385, 1) + ticking(791, 815, 1)
+  clicks = steady_top
+    + rows_at("a", drips)
+    + rows_at("b", drips)
+    + rows_at("c", ticking(365, 385, 5) + ticking(795, 815, 5))
+  expected = """
+    1,2026-06-01 06:00:00,2026-06-01 06:25:00,1,4.400,clogged,,,,,0
+    2,2026-06-01 13:11:00,2026-06-01 13:35:00,1,0.400,clogged,,,,,0
+
+    """
+  with_tool(() => {
+    write_file("g.csv", one_large_bucket)
+    write_file("c.csv", "gauge,time\n{clicks}")
+    expect run_command("g.csv c.csv --csv storms")
+      == CommandResult { stdout: storms_header + expected }
+  })
+}
+
+test "drizzle isn't a clog at the top if only a large bucket counts" with scenarios {
+  plot = "gauge,position,mm_per_tip\ntop,above,0.2\na,below,0.2\nc,below,1\n"
+  with_tool(() => {
+    expect run_totals(steady_top + rows("c", "08:10 10:50 13:30"), plot: plot)
+      == totals_table("1,4.800,3.000,62.5")
+  })
+}
+
 test "the help names each table" with scenarios {
   with_tool(() => {
     expect run_command("--help").stdout.contains("one of storms, gauges, clicks, totals")
