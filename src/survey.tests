@@ -130,6 +130,29 @@ test "a gauge that's silent or clogged throughout might as well not be there" (s
     == without.measurements
 }
 
+test "a top clog that one gauge shows isn't hidden by others that were quiet too" (seed: Int) {
+  var rng = random.new(seed)
+  quiet = 130 + rng.below(590)
+  resumes = 30 + quiet
+  ticks = ticking(0, resumes + 30, 2 + rng.below(quiet / 6 - 2))  // at least six in the quiet
+  tips = List.filled_by(2 + rng.below(4), _ => draw_bucket(edit rng))
+  drips = tips.map(_ => [rng.below(30), 30, resumes, resumes + rng.below(30)][..].sorted())
+
+  is_shown = tips.any(tip => {
+    alone = analyze(plot_with([tip]), clicks_of([drips[0], ticks]), 2h, 10m, Signature {})
+    not alone.clogs.top.spans.is_empty()
+  })
+
+  expect is_shown or tips.all(tip => tip > 0.2)
+  survey = analyze(plot_with(tips), clicks_of(drips + [ticks]), 2h, 10m, Signature {})
+  expect survey.top_was_clogged() == if is_shown { [true, true] } else { [false] }
+}
+
+test "a drip in a large bucket shows that it may be raining, though a small one is quiet" {
+  clicks = clicks_of([[2, 4], [100, 200, 300, 390], ticking(0, 400, 10)])
+  expect analyze(plot_with([0.2, 1]), clicks, 2h, 10m, Signature {}).top_was_clogged() == [false]
+}
+
 test "a top clog is followed back past the first drip, so its earlier ticks join no storms" {
   // The first shower's drips are over before the blocked funnel has let one bucket through.
   survey = surveyed(ticking(20, 900, 20), [1, 2, 5, 9, 500, 503, 520], [])
