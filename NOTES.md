@@ -16,7 +16,8 @@
 4. Catching more than the top gauge isn't by itself a fault: that gauge counts in full.
 5. A blocked funnel's ticking is recognized, and never joins two storms. Steady rain and dripping
    that dies away aren't taken for a clog. README.md's limits list where this fails. Perfectly even
-   ticking that's slow and long enough to be a clog is found, even in whole minutes.
+   ticking that's slow and long enough to be a clog is found, even in whole minutes, or beside one
+   large bucket.
 6. A row that can't be read stops the run, and is never skipped. A row is one line.
 7. Naming a file again, adding part of one, or reordering the files changes nothing on standard
    output, except the order of rows that tie in time.
@@ -39,8 +40,8 @@
   are taken several at a time, only those that begin or end a pause have to be.
 - A clog is followed both ways from its even stretch, while each pause is slow and within a factor
   of two of the one beside it.
-- To look for a top clog, its clicks are taken as many at a time as come nearest to the largest
-  bucket among the ground gauges that count in that storm.
+- To look for a top clog, its clicks are taken as many at a time as come nearest to the smallest
+  bucket among the ground gauges that count in that storm. A drip in any of those shows possible rain.
 - The top gauge is judged by the ground gauges that count in a storm. Its even stretch has to come
   after their first click, but is followed back past it. If it was clogged, its rain is still shown,
   and may be far off, or even zero, unless it was out of service too.

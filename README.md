@@ -151,6 +151,9 @@ clicks' are.
     showers or after the last, as is usual in a light storm.
   - One that stumbles, with a lost click, a bounce or a repeated row, unless the ticking on one side
     is enough by itself. The other side may still be taken for drips.
+  - One at the top that lets through less than five of the smallest bucket among the ground gauges
+    that count. So it needs more ticks if only large buckets count: under a 0.2 mm top, 16 for 0.5 mm
+    and 26 for 1 mm, and not 6.
   - One at the top with no drip before it in its storm. A longer `--lead` helps.
   - One at the top whose ticks are, or slow to, more than the gap apart. Each looks like a shower.
   - The top funnel and a ground one ticking together, which looks like drizzle.
@@ -207,7 +210,8 @@ figure.** It isn't proved that the program never stops with a panic.
 - **Clogs at the top.** The search is the proved one, but which clicks it's given is only tested. A
   slow model, which finds its own clogs, is compared with the whole analysis on generated clicks. On
   such clicks, a ground gauge that's silent or clogged throughout has to change no storm, and even
-  ticking at the top has to be one whole clog or none. The model is also run with generated logs,
+  ticking at the top has to be one whole clog or none. It has to be found in whole minutes, and
+  whatever buckets stand beside a gauge that shows it. The model is also run with generated logs,
   which tests that a gauge that's out isn't used to judge the top funnel.
 - **The delay, the dripping and the count of showers,** by that model too, and the numbers in the
   warnings, on generated files.

@@ -120,7 +120,7 @@ fn model_top_clogs(
     counted = ground.filter(gauge => gauge.status(storm) is :working)
     below = counted.flat_map(gauge => between(gauge.clicks, storm.from - lead, storm.to))
     first_drip = below.min() else continue
-    stride = model_stride(top_micrometers, counted.map(gauge => gauge.micrometers).max() else 1)
+    stride = model_stride(top_micrometers, counted.map(gauge => gauge.micrometers).min() else 1)
     before_drips = List.filled_by(first_drip, at => at)
     found.append(model_clogs(between(top, storm.from, storm.to), stride, before_drips + below))
   }

@@ -161,8 +161,9 @@ spec fn is_top_click(time: Moment, division: Division) -> Bool {
   any storm in division.storms { storm.clicks.has(Click { time, source: :top }) }
 }
 
-// The drips of the ground gauges that count in a storm, and the largest bucket among those gauges.
-data Witnesses { drips: List<Moment>, largest_tip: TipSize }
+// The drips of the ground gauges that count in a storm, and the smallest bucket among those gauges.
+// That one would be the first to show a drizzle, so a larger one beside it needs no more ticks.
+data Witnesses { drips: List<Moment>, smallest_tip: TipSize }
 
 // A ground gauge that's silent, out of service or blocked itself shows neither rain nor quiet.
 // Returns none if they all are.
@@ -178,8 +179,8 @@ fn witnesses_of(
   })
 
   drips = storm.clicks.filter(click => click.source is :ground(number) and not is_faulty[number])
-  largest_tip = try drips.map(drip => plot.gauge(drip.source).mm_per_tip).max()
-  Witnesses { drips: drips.map(drip => drip.time), largest_tip }
+  smallest_tip = try drips.map(drip => plot.gauge(drip.source).mm_per_tip).min()
+  Witnesses { drips: drips.map(drip => drip.time), smallest_tip }
 }
 
 // It may be raining while the ground drips, and before its first drip too, since dry leaves can
@@ -208,9 +209,9 @@ fn find_top_clogs(
   for storm in division.storms {
     invariant every clog in blocked.spans { is_top_click(clog.start, division) }
 
-    Witnesses { drips, largest_tip } =
+    Witnesses { drips, smallest_tip } =
       witnesses_of(storm, plot, ground_clogs, outages, gap) else continue
-    stride = stride_for(plot.top.mm_per_tip, largest_tip)
+    stride = stride_for(plot.top.mm_per_tip, smallest_tip)
     times = storm.clicks.filter(click => click.source is :top).map(click => click.time)
     found = clogs.find(Series { times, stride }, possible_rain(storm, drips, gap), signature)
     for span in found.spans { blocked.add(span, 0s) }

@@ -145,7 +145,10 @@ test "a top clog that one gauge shows isn't hidden by others that were quiet too
 
   expect is_shown or tips.all(tip => tip > 0.2)
   survey = analyze(plot_with(tips), clicks_of(drips + [ticks]), 2h, 10m, Signature {})
-  expect survey.top_was_clogged() == if is_shown { [true, true] } else { [false] }
+
+  // The later drips are a storm only if the top is still ticking when they come.
+  storm_count = if is_shown and ticks[ticks.size - 1] >= resumes { 2 } else { 1 }
+  expect survey.top_was_clogged() == List.filled(storm_count, is_shown)
 }
 
 test "a drip in a large bucket shows that it may be raining, though a small one is quiet" {
