@@ -739,6 +739,41 @@ test "drizzle isn't a clog at the top if only a large bucket counts" with scenar
   })
 }
 
+fn clock_warning(suspects: Str) -> Text {
+  "canopy: warning: many clicks came with no rain, so check the clocks: {suspects}\n"
+}
+
+test "ground clocks that are an hour behind bring a warning with every output" with scenarios {
+  clicks = rows_at("top", ticking(360, 418, 2), ":00")
+    + rows_at("b", ticking(303, 358, 5), ":00")
+    + rows_at("a", ticking(303, 358, 5), ":00")
+    + rows_at("a", ticking(305, 360, 5), ":30")
+  warning = clock_warning("a (19 of 24), b (10 of 12)")
+  with_tool(() => {
+    expect run_totals(clicks)
+      == CommandResult { ..totals_table("1,6.000,0.700,11.7"), stderr: warning }
+    for option in outputs {
+      outcome = run_command("g.csv c.csv {option}")
+      expect (outcome.exit_code, outcome.stderr) == (0, warning)
+    }
+  })
+}
+
+test "that warning takes ten strays, and more than 5% of the clicks outside outages"
+    with scenarios {
+  clicks = rows_at("top", ticking(360, 559, 1))
+    + rows_at("a", ticking(320, 328, 1) + [365, 366])
+    + rows_at("b", ticking(320, 329, 1) + ticking(361, 550, 1))
+    + rows_at("c", ticking(320, 329, 1) + ticking(361, 549, 1) + ticking(1260, 1264, 1))
+  with_tool(() => {
+    expect run_with_log(clicks, "c,2026-06-01 21:00,2026-06-01 21:04\n", "--csv totals")
+      == CommandResult {
+        ..totals_table("1,40.000,25.400,63.5"),
+        stderr: clock_warning("c (10 of 199)"),
+      }
+  })
+}
+
 test "the help names each table" with scenarios {
   with_tool(() => {
     expect run_command("--help").stdout.contains("one of storms, gauges, clicks, totals")
