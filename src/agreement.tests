@@ -10,6 +10,7 @@ pub data Printed {
   gauges: List<List<Text>>,
   clicks: List<List<Text>>,
   totals: List<List<Text>>,
+  warnings: List<Text>,         // standard error for each of those, in that order
   log: List<DrawnOutage> = [],  // what the runs were given
 }
 
@@ -203,6 +204,31 @@ fn Printed.expect_stray_section(self) {
   expect counts == [@clicks.size, @clicks.size - strays.size, @storms.size, strays.size]
 }
 
+// Returns the warning of clocks that these rows of the table of clicks call for, if any.
+pub fn clock_warning_for(clicks: [List<Text>], plot: [DrawnGauge]) -> Text {
+  var named = List<Text>()
+  for gauge in plot[1..] {
+    own = clicks.filter(click => click[0] == gauge.name and click[3] != "out of service")
+    lost = own.count(click => click[3] == "no rain")
+    if lost >= 10 and 100 * lost > 5 * own.size {
+      named.push("{gauge.name} ({lost} of {own.size})")
+    }
+  }
+
+  if named.is_empty() { return "" }
+  "canopy: warning: many clicks came with no rain, so check the clocks: {named.join(", ")}\n"
+}
+
+// The warnings of copies and repeats are left aside, since the tables don't show those.
+fn Printed.expect_warnings(self, plot: [DrawnGauge]) {
+  others = @warnings.map(text => {
+    lines = text.lines().filter(line => not line.contains("another"))
+    lines.map(line => "{line}\n").join("")
+  })
+
+  expect others == List.filled(5, clock_warning_for(@clicks, plot))
+}
+
 // The output has to come from the default options.
 pub fn Printed.expect_agreement(self, plot: [DrawnGauge]) {
   numbers = List.filled_by(@storms.size, index => "{index + 1}")
@@ -218,4 +244,5 @@ pub fn Printed.expect_agreement(self, plot: [DrawnGauge]) {
   @expect_storm_sections(plot)
   @expect_clog_section(plot)
   @expect_stray_section()
+  @expect_warnings(plot)
 }

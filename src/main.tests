@@ -896,10 +896,13 @@ fn write_drawn(edit rng: random.Rng, files: [List<Text>]) {
 }
 
 // Returns a table's rows, without its header.
-fn table_of(which: Str, arguments: Str = "0 1 2") -> List<List<Text>> {
-  outcome = run_command("{arguments} --csv {which}")
+fn body_of(outcome: CommandResult) -> List<List<Text>> {
   expect outcome.exit_code == 0
   copy csv.rows(outcome.stdout, ',')[1..]
+}
+
+fn table_of(which: Str, arguments: Str = "0 1 2") -> List<List<Text>> {
+  body_of(run_command("{arguments} --csv {which}"))
 }
 
 test "each click comes out once, with its own gauge and time" (seed: Int) with scenarios {
@@ -929,7 +932,8 @@ test "the warnings count the copies, and the repeats that remain" (seed: Int) wi
 
   with_tool(() => {
     write_drawn(edit rng, input.files)
-    expect run_command("0 1 2").stderr == expected
+    expect run_command("0 1 2").stderr
+      == expected + agreement.clock_warning_for(table_of("clicks"), input.gauges)
   })
 }
 
@@ -968,12 +972,15 @@ test "files that are reordered, repeated or partly repeated change nothing" (see
 }
 
 fn printed_by(arguments: Str) -> Printed {
+  outcomes = outputs.map(option => run_command("{arguments} {option}"))
+  expect outcomes[0].exit_code == 0
   Printed {
-    report: run_command(arguments).stdout,
-    storms: table_of("storms", arguments),
-    gauges: table_of("gauges", arguments),
-    clicks: table_of("clicks", arguments),
-    totals: table_of("totals", arguments),
+    report: outcomes[0].stdout,
+    storms: body_of(outcomes[1]),
+    gauges: body_of(outcomes[2]),
+    clicks: body_of(outcomes[3]),
+    totals: body_of(outcomes[4]),
+    warnings: outcomes.map(outcome => outcome.stderr),
   }
 }
 
