@@ -30,6 +30,7 @@
 11. The share in `--csv totals` is one that a researcher can quote for the record: each storm weighs
     in it by its rain. Its rain and its ground come from the same storms, those that have a share.
 12. The totals cost the report and the other three tables no time.
+13. A warning changes no figure and no exit code.
 
 ## Other rules
 - A shower is a run of top clicks with no pause longer than the gap. Even one click makes a storm.
@@ -58,6 +59,8 @@
   than the gap.
 - `--csv gauges` gives no depth or delay for a gauge that's clogged, silent or out of service. If
   the top gauge was clogged or out of service, the others keep their depths, but have no delay.
+- Warnings come before the output, in the order copies, repeats, clocks. Their counts have commas, as
+  in 1,200. In the warning of clocks, a gauge's clicks include a clog's ticks, but no copies.
 - Times are kept to the microsecond, so two that differ only beyond that are the same instant.
 - Plain and zoned times can't be mixed in a run. The log of outages is read last, so it gets the
   blame if it differs from the clicks. A plain time may leave out its seconds.

@@ -65,9 +65,15 @@ wouldn't in a plain mean of the storms' shares.
 - **A row is one line,** in every file, and so is a header. A quoted cell that isn't closed on the
   line where it opens stops the run, even in a column that's ignored. So a ditto mark (`"`) is
   refused, and so is a real note of several lines.
+- **The loggers' clocks have to agree,** since no time is corrected. Drips that miss their rain are
+  stray, which lowers the share. So a warning on standard error names each ground gauge whose strays
+  with the cause `no rain` number at least 10, and are more than 5% of its clicks outside its outages:
+
+      canopy: warning: many clicks came with no rain, so check the clocks: a (19 of 24), b (10 of 12)
 
 The exit code is 1 for a mistake in a file, 2 for a wrong option or a file that can't be read, and 3
-if output was lost. A pipe that closes early ends the command quietly, with 141.
+if output was lost. A pipe that closes early ends the command quietly, with 141. A warning changes no
+figure and no exit code.
 
 ## A log of outages
 `--outages FILE` says when gauges were dead, blocked or being tested. This is example/outages.csv:
@@ -141,6 +147,9 @@ clicks' are.
   gauge gives no storm, and a test pour is rain.** The clicks alone can't show these. A dead logger
   makes the share too low, or too high if it's the top one. Steady rain that only the top or only
   the ground recorded can be taken for a clog.
+- **A wrong clock may bring no warning,** if it makes few clicks stray. A ground clock that's ahead
+  by less than the gap mostly just adds to the delay. And fog or a dead top logger can bring the
+  warning when the clocks are right.
 - **The log is taken at its word.** Real rain during an outage is stray, and even a short outage
   costs that gauge's figures in every storm within the gap. While the top gauge is out, a lone click
   of dew on the ground makes a storm.
@@ -201,6 +210,9 @@ figure.** It isn't proved that the program never stops with a panic.
   from the same storms, and are empty just when there's none. Their share is the ground over the
   rain, with halves rounded up. Apart from rounding, it lies between those storms' lowest and highest
   shares. That they're given all the storms is only tested.
+- **Clocks.** Given the strays and each gauge's clicks in the storms, a gauge is picked for the
+  warning just when it meets the rule under "Input", and with the right counts. Printing the warning,
+  and its order, are only tested.
 - **Rows.** A file that's accepted was read to its end. Each row after the header is read as one
   gauge, click or outage, unless it's blank, and no cell runs on to the next line. If a row is
   refused, no report or table is printed. Splitting a file into rows, finding its header and telling

@@ -4,12 +4,13 @@
 import cli
 import io
 import system
+import ./clocks
 import ./clogs { PositiveDuration, Signature, Spread }
 import ./downloads
 import ./input { InputError, Logbook }
 import ./report
 import ./storms { Gap, Lead }
-import ./survey
+import ./survey { Survey }
 import ./tables { Table }
 
 // Builds storms from rain gauge clicks above and below a forest canopy.
@@ -56,6 +57,22 @@ fn warn_of_repeats(repeats: Size) {
   io.print_error("canopy: warning: counted {counted} with the same gauge and time as another")
 }
 
+// Nothing shows which clock is wrong, or by how much, so no time is corrected.
+fn warn_of_clocks(findings: Survey) {
+  ground = findings.plot.ground
+  suspects = clocks.suspects(ground.size, findings.measurements, findings.division.strays)
+  if suspects.is_empty() { return }
+
+  named = suspects.map(suspect => {
+    counts = "{suspect.no_rain.with_commas()} of {suspect.clicks.with_commas()}"
+    "{ground[suspect.gauge].name} ({counts})"
+  })
+
+  io.print_error(
+    "canopy: warning: many clicks came with no rain, so check the clocks: {named.join(", ")}"
+  )
+}
+
 fn run(options: Options) {
   // Nothing is printed unless every file was read, with no row refused.
   claim before io.with_stdout(_) {
@@ -100,6 +117,7 @@ fn run(options: Options) {
   lead = min(options.lead, options.gap)
   findings = survey.analyze(plot, joined.clicks, options.gap, lead, signature, logbook.outages)
   if findings.repeats > 0 { warn_of_repeats(findings.repeats) }
+  warn_of_clocks(findings)
 
   style = logbook.style else :plain  // With no clicks, there are no times to write.
   output = match options.csv {

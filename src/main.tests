@@ -774,6 +774,24 @@ test "that warning takes ten strays, and more than 5% of the clicks outside outa
   })
 }
 
+test "a clog's ticks count among a gauge's clicks, but don't bring that warning" with scenarios {
+  ticks = rows_at("a", ticking(600, 600 + 2 * 199, 2))
+  with_tool(() => {
+    expect run_totals(ticks).stderr == ""
+    expect run_totals(ticks + rows_at("a", ticking(0, 9, 1))).stderr == ""
+    expect run_totals(ticks + rows_at("a", ticking(0, 10, 1))).stderr
+      == clock_warning("a (11 of 211)")
+  })
+}
+
+test "that warning's counts have commas, and a gauge's name can't break its line" with scenarios {
+  plot = "gauge,position,mm_per_tip\ntop,above,0.2\n\"a\rb\",below,0.2\n"
+  with_tool(() => {
+    expect run_totals(rows_at("\"a\rb\"", ticking(1, 1000, 1)), plot: plot).stderr
+      == clock_warning(`a\x0db (1,000 of 1,000)`)
+  })
+}
+
 test "the help names each table" with scenarios {
   with_tool(() => {
     expect run_command("--help").stdout.contains("one of storms, gauges, clicks, totals")

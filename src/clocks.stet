@@ -1,0 +1,60 @@
+// Finds the ground gauges whose clocks may be wrong. Their drips miss the rain, and so are stray.
+import ./measure { Measurement }
+import ./storms { Click }
+
+// What became of the clicks of one ground gauge, outside its outages.
+pub data Suspect { gauge: Size, no_rain: Size, clicks: Size }
+
+spec fn no_rain_of(gauge: Int, strays: [Click]) -> Int {
+  strays.count(stray => stray.source is :ground(number) and number == gauge)
+}
+
+spec fn clog_ticks_of(gauge: Int, strays: [Click]) -> Int {
+  strays.count(stray => stray.source is :clogged(number) and number == gauge)
+}
+
+spec fn clicks_of(gauge: Int, measurements: [Measurement], strays: [Click]) -> Int {
+  measurements.sum(storm => storm.readings.get(gauge)?.clicks else 0)
+    + no_rain_of(gauge, strays)
+    + clog_ticks_of(gauge, strays)
+}
+
+// Returns the gauges that lost many clicks for want of rain, in the order of the list of gauges.
+pub fn suspects(gauges: Size, measurements: [Measurement], strays: [Click]) -> List<Suspect> {
+  claim every gauge in 0..gauges {
+    result.any(suspect => suspect.gauge == gauge)
+      == (no_rain_of(gauge, strays) >= 10
+        and 100 * no_rain_of(gauge, strays) > 5 * clicks_of(gauge, measurements, strays))
+  }
+
+  claim every suspect in result {
+    suspect.gauge < gauges
+      and suspect.no_rain == no_rain_of(suspect.gauge, strays)
+      and suspect.clicks == clicks_of(suspect.gauge, measurements, strays)
+  }
+
+  var no_rain = List.filled(gauges, 0), clog_ticks = List.filled(gauges, 0)
+  for at, stray in strays {
+    invariant every gauge, count in no_rain { count == no_rain_of(gauge, strays[..at]) }
+    invariant every gauge, count in clog_ticks { count == clog_ticks_of(gauge, strays[..at]) }
+
+    match stray.source {
+      :ground(number) => no_rain[number] += 1
+      :clogged(number) => clog_ticks[number] += 1
+      :top | :top_out | :ground_out(_) => {}
+    }
+  }
+
+  // A little dew or fog is usual, and so are a few strays in a long record.
+  var found = List<Suspect>()
+  for gauge in 0..gauges {
+    if no_rain[gauge] < 10 { continue }
+    in_storms = measurements.sum(storm => storm.readings[gauge].clicks)
+    clicks = in_storms + no_rain[gauge] + clog_ticks[gauge]
+    if no_rain[gauge] * 20 > clicks {
+      found.push(Suspect { gauge, no_rain: no_rain[gauge], clicks })
+    }
+  }
+
+  found
+}
