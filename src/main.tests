@@ -792,6 +792,25 @@ test "that warning's counts have commas, and a gauge's name can't break its line
   })
 }
 
+fn left_out_warning(storms: Str) -> Text { "canopy: warning: the totals leave out {storms}\n" }
+
+test "the totals, and no other output, warn of the storms that they leave out" with scenarios {
+  clicks = rows_at("top", ticking(360, 369, 1) + ticking(1800, 1999, 1) + [3240, 4680, 4681])
+    + rows_at("a", ticking(363, 370, 1) + ticking(1803, 1982, 1))
+  plot = "gauge,position,mm_per_tip\ntop,above,0.2\na,below,0.2\n"
+  with_tool(() => {
+    write_file("o.csv", "gauge,from,to\ntop,2026-06-02 10:39,2026-06-02 10:40\n")
+    expect run_totals(clicks, "--outages o.csv", plot) == CommandResult {
+      ..totals_table("1,2.000,1.600,80.0"),
+      stderr: left_out_warning("3 storms: 2 with 0.600 mm of rain, 1 with unknown rain"),
+    }
+
+    for option in outputs[..4] {
+      expect run_command("g.csv c.csv --outages o.csv {option}").stderr == ""
+    }
+  })
+}
+
 test "the help names each table" with scenarios {
   with_tool(() => {
     expect run_command("--help").stdout.contains("one of storms, gauges, clicks, totals")
