@@ -219,6 +219,21 @@ pub fn clock_warning_for(clicks: [List<Text>], plot: [DrawnGauge]) -> Text {
   "canopy: warning: many clicks came with no rain, so check the clocks: {named.join(", ")}\n"
 }
 
+// Each storm in the table of storms is either in the totals or in this warning, and so is its rain.
+fn Printed.left_out_warning(self, plot: [DrawnGauge]) -> Text {
+  missing = @storms.size - (@totals[0][0].to_int() else panic("the totals count their storms"))
+  if missing == 0 { return "" }
+
+  unknown = @storms.count(row => row[4].is_empty())
+  top_clicks = @storms
+    .filter(row => row[7].is_empty() and not row[4].is_empty())
+    .sum(row => @seconds_of(row[0], plot[0].name).size)
+  depth = (F64(top_clicks * plot[0].micrometers) / 1000.0).to_fixed(3)
+  parts = ["{missing - unknown} with {depth} mm of rain", "{unknown} with unknown rain"]
+  listed = parts.filter(part => not part.starts_with("0 ")).join(", ")
+  "canopy: warning: the totals leave out {missing} storm{if missing > 1 { "s" } else { "" }}: {listed}\n"
+}
+
 // The warnings of copies and repeats are left aside, since the tables don't show those.
 fn Printed.expect_warnings(self, plot: [DrawnGauge]) {
   others = @warnings.map(text => {
@@ -226,7 +241,9 @@ fn Printed.expect_warnings(self, plot: [DrawnGauge]) {
     lines.map(line => "{line}\n").join("")
   })
 
-  expect others == List.filled(5, clock_warning_for(@clicks, plot))
+  of_clocks = clock_warning_for(@clicks, plot)
+  expect others[..4] == List.filled(4, of_clocks)
+  expect others[4] == of_clocks + @left_out_warning(plot)
 }
 
 // The output has to come from the default options.
