@@ -1,11 +1,7 @@
 # Notes
 
 ## Open questions
-- **Should `--csv totals` count the rain of a storm that has no share?** Its ticket doesn't say what
-  to do when no ground gauge counts in a storm, or the top gauge was clogged or out of service. Such
-  a storm is left out of all four cells, since adding just its rain would enter its gauges as zero
-  (rules 3 and 8). So `rain_mm` can be less than the season's rainfall. And the share reads a little
-  high if the ground was really dry in some light storms, which clicks can't tell from dead loggers.
+None.
 
 ## Rules that must always hold
 1. Every click belongs to one storm or is listed as stray. None is lost or counted twice. Each
@@ -29,6 +25,7 @@
     of clicks.
 11. The share in `--csv totals` is one that a researcher can quote for the record: each storm weighs
     in it by its rain. Its rain and its ground come from the same storms, those that have a share.
+    The totals never leave out a storm without saying so.
 12. The totals cost the report and the other three tables no time.
 13. A warning changes no figure and no exit code.
 
@@ -59,8 +56,11 @@
   than the gap.
 - `--csv gauges` gives no depth or delay for a gauge that's clogged, silent or out of service. If
   the top gauge was clogged or out of service, the others keep their depths, but have no delay.
-- Warnings come before the output, in the order copies, repeats, clocks. Their counts have commas, as
-  in 1,200. In the warning of clocks, a gauge's clicks include a clog's ticks, but no copies.
+- Warnings come before the output, in the order copies, repeats, clocks, storms left out. Their
+  counts have commas, as in 1,200.
+- In the warning of clocks, a gauge's clicks include a clog's ticks, but no copies.
+- In the totals' warning, a storm's rain is known just when `--csv storms` shows it, so a clogged top
+  gauge's is known.
 - Times are kept to the microsecond, so two that differ only beyond that are the same instant.
 - Plain and zoned times can't be mixed in a run. The log of outages is read last, so it gets the
   blame if it differs from the clicks. A plain time may leave out its seconds.

@@ -38,6 +38,7 @@ wouldn't in a plain mean of the storms' shares.
 
     out/canopy example/gauges.csv example/clicks.csv --csv totals
 
+    canopy: warning: the totals leave out 1 storm: 1 with 0.200 mm of rain
     storms,rain_mm,ground_mm,share_percent
     2,3.600,2.690,74.7
 
@@ -47,7 +48,9 @@ wouldn't in a plain mean of the storms' shares.
 - **Only storms that have a share are added up,** so the example's third storm isn't. A storm has
   none if no ground gauge counts in it, or if the top gauge was clogged or out of service. Both its
   rain and its ground are then left out, so **`rain_mm` can be less than the record's rainfall.**
-  `--csv storms` shows which storms those are.
+- **A warning on standard error counts the storms that are left out,** as in `3 storms: 2 with 0.600
+  mm of rain, 1 with unknown rain`. The depth is the sum of their known rain. No other output has
+  this warning, and `--csv storms` shows which storms they are.
 - Stray clicks add nothing. With no storm to add up, the row is `0,,,`.
 
 ## Input
@@ -209,7 +212,9 @@ figure.** It isn't proved that the program never stops with a panic.
 - **Totals.** They count and add up just the storms that have a share, with the rain and the ground
   from the same storms, and are empty just when there's none. Their share is the ground over the
   rain, with halves rounded up. Apart from rounding, it lies between those storms' lowest and highest
-  shares. That they're given all the storms is only tested.
+  shares. If any storm has no share, the warning is called for before they're printed. The storms
+  and the known rain that are counted for it are just those that the totals lack. The warning's
+  text, and that the totals are given all the storms, are only tested.
 - **Clocks.** Given the strays and each gauge's clicks in the storms, a gauge is picked for the
   warning just when it meets the rule under "Input", and with the right counts. Printing the warning,
   and its order, are only tested.

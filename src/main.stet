@@ -4,6 +4,7 @@
 import cli
 import io
 import system
+import ./cells
 import ./clocks
 import ./clogs { PositiveDuration, Signature, Spread }
 import ./downloads
@@ -12,6 +13,7 @@ import ./report
 import ./storms { Gap, Lead }
 import ./survey { Survey }
 import ./tables { Table }
+import ./totals { LeftOut }
 
 // Builds storms from rain gauge clicks above and below a forest canopy.
 data Options {
@@ -73,6 +75,18 @@ fn warn_of_clocks(findings: Survey) {
   )
 }
 
+fn warn_of_left_out(left_out: LeftOut) {
+  LeftOut { known, rain_mm, unknown } = left_out
+  var parts = List<Text>()
+  if known > 0 {
+    parts.push("{known.with_commas()} with {cells.millimeters(rain_mm)} mm of rain")
+  }
+
+  if unknown > 0 { parts.push("{unknown.with_commas()} with unknown rain") }
+  count = (known + unknown).with_noun("storm", "storms")
+  io.print_error("canopy: warning: the totals leave out {count}: {parts.join(", ")}")
+}
+
 fn run(options: Options) {
   // Nothing is printed unless every file was read, with no row refused.
   claim before io.with_stdout(_) {
@@ -85,6 +99,16 @@ fn run(options: Options) {
 
   // Nor does anything reach standard output in another way.
   claim never uses Stdout except [io.with_stdout]
+
+  // The totals are never printed without a warning, if a storm has no share.
+  claim before io.with_stdout(_) {
+    every survey.analyze returned findings {
+      if options.csv is some(:totals)
+          and findings.measurements.any(storm => storm.throughfall is none) {
+        warn_of_left_out called
+      }
+    }
+  }
 
   // No copy reaches the analysis: it's given the clicks of all the files, joined.
   claim before downloads.join(files) { files.size == options.clicks.size }
@@ -118,6 +142,9 @@ fn run(options: Options) {
   findings = survey.analyze(plot, joined.clicks, options.gap, lead, signature, logbook.outages)
   if findings.repeats > 0 { warn_of_repeats(findings.repeats) }
   warn_of_clocks(findings)
+  if options.csv is some(:totals) and totals.left_out(findings.measurements) is some(left_out) {
+    warn_of_left_out(left_out)
+  }
 
   style = logbook.style else :plain  // With no clicks, there are no times to write.
   output = match options.csv {

@@ -566,8 +566,8 @@ fn run_totals(clicks: Str, options: Str = "", plot: Str = even_gauges) -> Comman
   run_command("g.csv c.csv {options} --csv totals")
 }
 
-fn totals_table(row: Str) -> CommandResult {
-  CommandResult { stdout: "storms,rain_mm,ground_mm,share_percent\n{row}\n" }
+fn totals_table(row: Str, stderr: Str = "") -> CommandResult {
+  CommandResult { stdout: "storms,rain_mm,ground_mm,share_percent\n{row}\n", stderr }
 }
 
 // Of the first storm's 1 mm, 0.7 reached the ground, and of the second's 0.4 mm, half.
@@ -612,8 +612,9 @@ test "the totals round halves up, and their share may be over 100" with scenario
 
 test "the totals are empty with no storms, or none that has a share" with scenarios {
   with_tool(() => {
-    clicks = each(rows("a", "04:00") + rows("b", "12:00"), "", rows("top", "06:00 06:05"))
-    expect run_totals(clicks) == totals_table("0,,,")
+    expect run_totals(each(rows("a", "04:00") + rows("b", "12:00"), "")) == totals_table("0,,,")
+    expect run_totals(rows("top", "06:00 06:05"))
+      == totals_table("0,,,", left_out_warning("1 storm: 1 with 0.400 mm of rain"))
   })
 }
 
@@ -637,18 +638,18 @@ test "copies, strays and logged pours add nothing to the totals" with scenarios 
 test "the totals leave out a storm whose ground or rain wasn't measured" with scenarios {
   ticks = "06:00 06:20 06:40 07:00 07:20 07:40 08:00"
   (rain, drips) = (rows("top", "06:00 06:01", day: 3), rows("a", "06:02 06:05", day: 3))
-  (clicks, log) = each(
-    (rain, ""),                                // The ground is silent,
-    (rain + rows("a", ticks, day: 3), ""),     // or clogged,
-    (rain + drips, "a,2026-06-03 07:00,"),     // or out of service.
-    (rows("top", ticks, day: 3) + drips, ""),  // The top is clogged,
-    (rain + drips, "top,2026-06-03 07:00,"),   // or out of service.
+  (clicks, log, its_rain) = each(
+    (rain, "", "0.400 mm of"),                                // The ground is silent,
+    (rain + rows("a", ticks, day: 3), "", "0.400 mm of"),     // or clogged,
+    (rain + drips, "a,2026-06-03 07:00,", "0.400 mm of"),     // or out of service.
+    (rows("top", ticks, day: 3) + drips, "", "1.400 mm of"),  // The top is clogged,
+    (rain + drips, "top,2026-06-03 07:00,", "unknown"),       // or out of service.
   )
 
   with_tool(() => {
     write_file("o.csv", "gauge,from,to\n{log}")
     expect run_totals(first_storm + second_storm + clicks, "--outages o.csv")
-      == totals_table("2,1.400,0.900,64.3")
+      == totals_table("2,1.400,0.900,64.3", left_out_warning("1 storm: 1 with {its_rain} rain"))
     expect table_of("storms", "g.csv c.csv --outages o.csv").size == 3
   })
 }
@@ -675,7 +676,8 @@ test "the example's totals are what README.md shows" with scenarios {
   with_tool(() => {
     write_file("plot", example_gauges)
     write_file("clicks", example_clicks)
-    expect run_command("plot clicks --csv totals") == totals_table("2,3.600,2.690,74.7")
+    expect run_command("plot clicks --csv totals")
+      == totals_table("2,3.600,2.690,74.7", left_out_warning("1 storm: 1 with 0.200 mm of rain"))
   })
 }
 
@@ -750,8 +752,7 @@ test "ground clocks that are an hour behind bring a warning with every output" w
     + rows_at("a", ticking(305, 360, 5), ":30")
   warning = clock_warning("a (19 of 24), b (10 of 12)")
   with_tool(() => {
-    expect run_totals(clicks)
-      == CommandResult { ..totals_table("1,6.000,0.700,11.7"), stderr: warning }
+    expect run_totals(clicks) == totals_table("1,6.000,0.700,11.7", warning)
     for option in outputs {
       outcome = run_command("g.csv c.csv {option}")
       expect (outcome.exit_code, outcome.stderr) == (0, warning)
@@ -767,10 +768,7 @@ test "that warning takes ten strays, and more than 5% of the clicks outside outa
     + rows_at("c", ticking(320, 329, 1) + ticking(361, 549, 1) + ticking(1260, 1264, 1))
   with_tool(() => {
     expect run_with_log(clicks, "c,2026-06-01 21:00,2026-06-01 21:04\n", "--csv totals")
-      == CommandResult {
-        ..totals_table("1,40.000,25.400,63.5"),
-        stderr: clock_warning("c (10 of 199)"),
-      }
+      == totals_table("1,40.000,25.400,63.5", clock_warning("c (10 of 199)"))
   })
 }
 
@@ -800,14 +798,22 @@ test "the totals, and no other output, warn of the storms that they leave out" w
   plot = "gauge,position,mm_per_tip\ntop,above,0.2\na,below,0.2\n"
   with_tool(() => {
     write_file("o.csv", "gauge,from,to\ntop,2026-06-02 10:39,2026-06-02 10:40\n")
-    expect run_totals(clicks, "--outages o.csv", plot) == CommandResult {
-      ..totals_table("1,2.000,1.600,80.0"),
-      stderr: left_out_warning("3 storms: 2 with 0.600 mm of rain, 1 with unknown rain"),
-    }
+    expect run_totals(clicks, "--outages o.csv", plot) == totals_table(
+      "1,2.000,1.600,80.0",
+      left_out_warning("3 storms: 2 with 0.600 mm of rain, 1 with unknown rain"),
+    )
 
     for option in outputs[..4] {
       expect run_command("g.csv c.csv --outages o.csv {option}").stderr == ""
     }
+  })
+}
+
+test "the rain that's left out is added before it's rounded" with scenarios {
+  plot = "gauge,position,mm_per_tip\ntop,above,0.0015\na,below,0.2\n"
+  with_tool(() => {
+    expect run_totals(rows_at("top", ticking(0, 1000, 500)), plot: plot).stderr
+      == left_out_warning("3 storms: 3 with 0.005 mm of rain")
   })
 }
 

@@ -53,6 +53,37 @@ pub fn add_up(measurements: [Measurement]) -> Totals? {
   Totals { storms, rain_mm, ground_mm, share: Percent.units(tenths_of_percent) }
 }
 
+// The storms that aren't in the totals, by whether their rain is known.
+pub data LeftOut { known: Size = 0, rain_mm: Millimeters = 0, unknown: Size = 0 }
+
+// Returns none if every storm is in the totals.
+pub fn left_out(measurements: [Measurement]) -> LeftOut? {
+  spec added = with_shares(measurements)
+  claim (result is none) == (added.size == measurements.size)
+
+  // Each storm is added up or counted here, and so is all the rain that's known.
+  claim if result is some(found) {
+    added.size + found.known + found.unknown == measurements.size
+      and added.sum(storm => rain_of(storm)) + found.rain_mm.units
+        == measurements.sum(storm => rain_of(storm))
+      and found.unknown
+        == measurements.count(storm => storm.throughfall is none and storm.rain_mm is none)
+  }
+
+  var found = LeftOut {}
+  for storm in measurements {
+    if storm.throughfall is not none { continue }
+    if storm.rain_mm is some(rain_mm) {
+      found.known += 1
+      found.rain_mm += rain_mm
+    } else {
+      found.unknown += 1
+    }
+  }
+
+  if found.known + found.unknown == 0 { none } else { found }
+}
+
 // The limit is in tenths of a percent.
 spec fn are_shares_at_least(added: [Measurement], limit: Int) -> Bool {
   every storm in added { 1000 * ground_of(storm) >= limit * rain_of(storm) }

@@ -43,3 +43,8 @@ test "a billion clicks of the largest bucket have a share, above or below" {
   expect add_up([storm(100_000_000_000, 0.001)])?.share == 0
   expect add_up([storm(0.001, 100_000_000_000)])?.share == 10_000_000_000_000_000
 }
+
+test "a storm that's left out has known rain even if a clog at the top left it none" {
+  expect left_out([storm(1, 0.7), storm(0, none, :clogged), storm(none, none, :out_of_service)])
+    == LeftOut { known: 1, rain_mm: 0, unknown: 1 }
+}
