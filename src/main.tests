@@ -833,6 +833,28 @@ test "strays share a row up to a pause of just the gap" with scenarios {
   })
 }
 
+test "every count on the report's first line has its commas" with scenarios {
+  expected = """
+    1,200 clicks: 1,200 in 1 storm, 0 stray
+
+    Storms (depths in mm, times in minutes)
+    Storm  Start                Length  Showers     Rain   Ground   Share  Delay  Dripping  Gauges
+        1  2026-06-01 06:00:00   602.0        1  120.000  120.000  100.0%    3.0       3.0     1/1
+
+    """
+  with_tool(() => {
+    write_file("plot", "gauge,position,mm_per_tip\ntop,above,0.2\na,below,0.2\n")
+    drips = rows_at("a", ticking(363, 962, 1))
+    write_file("wet", "gauge,time\n" + rows_at("top", ticking(360, 959, 1)) + drips)
+    expect run_command("plot wet") == CommandResult { stdout: expected }
+
+    write_file("dry", "gauge,time\n" + rows_at("a", ticking(1, 1000, 1)))
+    report = run_command("plot dry").stdout
+    expect report.starts_with("1,000 clicks: 0 in 0 storms, 1,000 stray\n")
+    expect report.ends_with(" 1000  no rain\n")  // A table's counts have none.
+  })
+}
+
 test "a file with no clicks has no storms" with scenarios {
   with_tool(() => {
     write_file("dry", "gauge,time\n")

@@ -46,7 +46,7 @@ _, seconds_without = run()
 report, seconds = run("--outages", "log.csv")
 clicks = DAYS * MINUTES * len(NAMES)
 summary = report.splitlines()[0]
-expected = f"{clicks:,} clicks: {clicks - len(lost)} in {DAYS:,} storms, {len(lost)} stray"
+expected = f"{clicks:,} clicks: {clicks - len(lost):,} in {DAYS:,} storms, {len(lost):,} stray"
 assert summary == expected, (summary, expected)
 
 # This leaves room for a busy machine. Trying each row on each click would take far longer.
