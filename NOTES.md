@@ -56,8 +56,8 @@ None.
   than the gap.
 - `--csv gauges` gives no depth or delay for a gauge that's clogged, silent or out of service. If
   the top gauge was clogged or out of service, the others keep their depths, but have no delay.
-- Warnings come before the output, in the order copies, repeats, clocks, storms left out. Their
-  counts have commas, as in 1,200.
+- Warnings come before the output, in the order copies, repeats, clocks, storms left out.
+- Counts have commas, as in 1,200, in the warnings and the report's first line, but in no table.
 - In the warning of clocks, a gauge's clicks include a clog's ticks, but no copies.
 - In the totals' warning, a storm's rain is known just when `--csv storms` shows it, so a clogged top
   gauge's is known.

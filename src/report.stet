@@ -130,7 +130,7 @@ fn summary(survey: Survey) -> Text {
   strays = survey.division.strays.size
   clicks = (in_storms + strays).with_noun("click", "clicks")
   storm_count = survey.division.storms.size.with_noun("storm", "storms")
-  "{clicks}: {in_storms} in {storm_count}, {strays} stray\n"
+  "{clicks}: {in_storms.with_commas()} in {storm_count}, {strays.with_commas()} stray\n"
 }
 
 pub fn render(survey: Survey, style: TimeStyle) -> Text {
