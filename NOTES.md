@@ -70,6 +70,7 @@ None.
   gauge's name, but not in a heading or a position.
 - A line ends with LF or CR LF. A CR by itself is text inside quotes, and stops the run elsewhere.
 - A bucket holds from 0.001 to 100 mm, with at most six decimals.
-- Depths are printed to three decimals, and shares and minutes to one. Halves are rounded up.
+- Depths are printed to three decimals, and shares and minutes to one. Halves are rounded away from
+  zero, so a delay of -9 seconds is -0.2 minutes.
 - The totals add each storm's ground depth rounded down to a millionth of a millimeter. So a total
   or a share that's just on a half may be printed one digit lower.

@@ -146,10 +146,16 @@ clicks' are.
 - **A gauge with no click in a storm is left out,** though it may only have been dry. So a very light
   storm's share reads high. The share in the totals does too, by less, since such storms weigh
   little. If every ground gauge stayed dry, the storm isn't in the totals at all.
+- **Large ground buckets make that much worse.** In simulated storms that averaged 1.5 mm, buckets of
+  1 mm under a 0.2 mm top gave 79% where the truth was 59%, and 0.5 mm under 0.1 mm gave 70% for 58%.
+  With equal buckets, or storms that averaged 8 mm, the totals were within three points.
 - **Unless the log has it, a logger that dies in mid-storm counts with what it caught, a dead top
   gauge gives no storm, and a test pour is rain.** The clicks alone can't show these. A dead logger
   makes the share too low, or too high if it's the top one. Steady rain that only the top or only
   the ground recorded can be taken for a clog.
+- **A fault that's missed reaches the totals too, with no warning.** A ground logger that died after
+  one click took them from 80% to 45%, and a top funnel that ticked every 130 minutes gave 350%.
+- **A copy of a download that has lost its seconds counts twice,** if it's named with the original.
 - **A wrong clock may bring no warning,** if it makes few clicks stray. A ground clock that's ahead
   by less than the gap mostly just adds to the delay. And fog or a dead top logger can bring the
   warning when the clocks are right.
@@ -166,6 +172,9 @@ clicks' are.
   - One at the top that lets through less than five of the smallest bucket among the ground gauges
     that count. So it needs more ticks if only large buckets count: under a 0.2 mm top, 16 for 0.5 mm
     and 26 for 1 mm, and not 6.
+  - One on the ground that ticks only between top clicks that are within the gap of each other. So a
+    longer `--gap` hides more clogs.
+  - One at the top while any gauge that counts drips on, however unevenly, with pauses within the gap.
   - One at the top with no drip before it in its storm. A longer `--lead` helps.
   - One at the top whose ticks are, or slow to, more than the gap apart. Each looks like a shower.
   - The top funnel and a ground one ticking together, which looks like drizzle.
@@ -174,11 +183,15 @@ clicks' are.
   - One at the top in a storm whose only drips are from gauges that are out of service.
 - **A sound gauge that ticks like a clog is left out,** as with dew at the same time on six dry days,
   or a drip point in very light drizzle. The report shows it as clogged, and that's safer than
-  averaging a blocked one.
+  averaging a blocked one. These can be taken for a clog too:
+  - A drip point whose dripping takes over two hours to halve, while gauges that catch less count.
+  - Random fog drip in a very small bucket, since taking many clicks at a time evens them out.
+  - The top gauge in thin, steady drizzle, if so little gets through that the ground seems quiet.
 - **Whole minutes can still hide a clog,** if a slight wobble is written as pauses of 2, 3 and 4
   minutes, or a pause as less than `--clog-pause`. They can also make slow dripping look like one, as
   when its pauses take an hour to grow from 2 minutes to 3.
 - **A blocked top funnel's ticks go to the latest storm.** Only their total is sure.
+- **One early click at the top sets a storm's delay,** even if the rain came up to the gap later.
 
 ## What's proved
 The proofs run from the clicks as they were read to the figures before they're printed. Where they

@@ -40,3 +40,4 @@ expect moment(Moment.epoch() + 1.5s, :zoned) == "1970-01-01T00:00:01.5Z"
 expect moment(Moment.epoch() + 90m, :plain) == "1970-01-01 01:30:00"
 expect [millimeters(0.0005), millimeters(12.254499)] == ["0.001", "12.254"]
 expect [minutes(2s), minutes(3s), minutes(25h)] == ["0.0", "0.1", "1500.0"]
+expect [minutes(-2s), minutes(-9s)] == ["0.0", "-0.2"]
