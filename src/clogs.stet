@@ -88,7 +88,7 @@ fn Series.pause_after(self, at: Int) -> Duration? {
   (try @times.get(at + @stride)) - (try @times.get(at))
 }
 
-fn is_whole_minute(time: Moment) -> Bool { time.micros() % 1m.micros() == 0 }
+fn has_no_seconds(time: Moment) -> Bool { time.micros() % 1m.micros() == 0 }
 
 // A logger that records whole minutes writes a steady 3.5 minutes as 3 and 4 by turns. So pauses
 // that begin and end on whole minutes may differ by one minute, whatever the spread.
@@ -113,7 +113,7 @@ fn Series.even_stretch(self, first: Size, signature: Signature) -> Size? {
 
   var last = first, pauses = 0
   var shortest = try @pause_after(first), longest = shortest
-  var on_minutes = is_whole_minute(@times[first])
+  var on_minutes = has_no_seconds(@times[first])
   while pauses < min_pauses or @times[last] - @times[first] < signature.min_length {
     invariant pauses >= 0 and last == first + pauses * @stride and last < @times.size
     invariant every i in 0..pauses {
@@ -139,7 +139,7 @@ fn Series.even_stretch(self, first: Size, signature: Signature) -> Size? {
     shortest = min(shortest, next)
     longest = max(longest, next)
     if shortest < signature.min_pause { return none }
-    on_minutes = on_minutes and is_whole_minute(@times[last + @stride])
+    on_minutes = on_minutes and has_no_seconds(@times[last + @stride])
     if not are_even(shortest, longest, on_minutes, signature.spread) { return none }
 
     last += @stride
