@@ -1,7 +1,10 @@
 # Notes
 
 ## Open questions
-None.
+- **Should `--clog-pause` allow for whole minutes too?** Rule 5 says that perfectly even ticking is
+  found in whole minutes, but the rest of a clog's description stands. With `--clog-pause 150s`, ticks
+  that are 170 seconds apart are sometimes written 2 minutes apart, and that clog is missed. It can't
+  happen if `--clog-pause` and `--clog-length` are whole minutes, as they are by default.
 
 ## Rules that must always hold
 1. Every click belongs to one storm or is listed as stray. None is lost or counted twice. Each
