@@ -1,78 +1,79 @@
 # Notes
 
-## Open questions
-- **Should `--clog-pause` allow for whole minutes too?** Rule 5 says that perfectly even ticking is
-  found in whole minutes, but the rest of a clog's description stands. With `--clog-pause 150s`, ticks
-  that are 170 seconds apart are sometimes written 2 minutes apart, and that clog is missed. It can't
-  happen if `--clog-pause` and `--clog-length` are whole minutes, as they are by default.
-
 ## Rules that must always hold
 1. Every click belongs to one storm or is listed as stray. None is lost or counted twice. Each
    click line of an accepted file is such a click, or a copy of one that another file has.
 2. Trailing drips stay with their shower, and showers whose dripping overlaps are measured together.
-   A click during its gauge's outage is neither rain nor a drip.
-3. A clogged or silent gauge never enters the average, as zero or as anything else.
+3. A gauge that's clogged, silent or out of service never enters the average, as zero or as anything
+   else. No depth, mean or share rests on a gauge that was out of service within the gap of that
+   storm, and its depth is never shown as zero.
 4. Catching more than the top gauge isn't by itself a fault: that gauge counts in full.
 5. A blocked funnel's ticking is recognized, and never joins two storms. Steady rain and dripping
    that dies away aren't taken for a clog. README.md's limits list where this fails. Perfectly even
-   ticking that's slow and long enough to be a clog is found, even in whole minutes, or beside one
-   large bucket.
+   ticking is found if it's slow and long enough by its times as they're written, even in whole
+   minutes, or beside one large bucket. A pause that's written as less than `--clog-pause` isn't slow.
 6. A row that can't be read stops the run, and is never skipped. A row is one line.
 7. Naming a file again, adding part of one, or reordering the files changes nothing on standard
    output, except the order of rows that tie in time.
-8. No depth, mean or share rests on a gauge that was out of service within the gap of that storm. A
-   gauge that was out is never shown or averaged as zero.
-9. A gauge's clicks during its outage are stray. Adding or removing them changes no storm, clog or
-   figure, only the strays, the count of clicks and the warning of copies.
-10. A log of outages with no rows changes nothing. One of thousands of rows stays quick on millions
-    of clicks.
-11. The share in `--csv totals` is one that a researcher can quote for the record: each storm weighs
+8. A click during its gauge's outage is stray, and is neither rain nor a drip. Adding or removing
+   such clicks changes no storm, clog or figure, only the strays, the count of clicks and the warning
+   of copies.
+9. A log of outages with no rows changes nothing. One of thousands of rows stays quick on millions
+   of clicks.
+10. The share in `--csv totals` is one that a researcher can quote for the record: each storm weighs
     in it by its rain. Its rain and its ground come from the same storms, those that have a share.
     The totals never leave out a storm without saying so.
-12. The totals cost the report and the other three tables no time.
-13. A warning changes no figure and no exit code.
+11. A warning changes no figure and no exit code. Warnings come before the output, in the order
+    copies, repeats, clocks, storms left out.
 
 ## Other rules
+
+### Storms
 - A shower is a run of top clicks with no pause longer than the gap. Even one click makes a storm.
-- A top clog's first tick can start a storm, and its later ones can't.
 - A lead that's longer than the gap is cut to the gap. A delay can be negative, by up to the lead.
   Dripping is zero if the ground stopped before the top did.
+
+### Clogs
 - A time is on a whole minute if its seconds are zero, whether or not they're written. Where clicks
   are taken several at a time, only those that begin or end a pause have to be.
 - A clog is followed both ways from its even stretch, while each pause is slow and within a factor
-  of two of the one beside it.
-- To look for a top clog, its clicks are taken as many at a time as come nearest to the smallest
-  bucket among the ground gauges that count in that storm. A drip in any of those shows possible rain.
-- The top gauge is judged by the ground gauges that count in a storm. Its even stretch has to come
-  after their first click, but is followed back past it. If it was clogged, its rain is still shown,
-  and may be far off, or even zero, unless it was out of service too.
-- The top funnel is judged in storms that its ticks still hold together. So a ground gauge with a
-  clog or an outage within the gap of any part of such a storm isn't used to judge it.
+  of two of the one beside it. It may run across an outage of its gauge, if the remaining clicks
+  keep pace.
+- The top funnel is judged in each storm as its ticks still hold it together, by the ground gauges
+  that count in the whole of that storm. A drip in any of those shows possible rain. The top's clicks
+  are taken as many at a time as come nearest to the smallest of their buckets. Its even stretch has
+  to come after their first click, but is followed back past it.
+- A clog's ticks during a storm or its lead belong to that storm, and a ground clog's other ticks
+  are stray. A top clog's others count as rain of the storm before them, but don't add to its length,
+  and only its first tick can start a storm. That rain is still shown, and may be far off, or even
+  zero, unless the top gauge was out of service too.
+
+### Outages
 - When ground clogs are sought, a top outage joins the showers and other top outages within the gap
   of it, as clicks would. It doesn't itself start a storm or keep one going.
-- A clog may run across an outage of its gauge, if the remaining clicks keep pace.
 - An outage's distance from a storm is measured from the storm's start and end. Its lead and a top
   clog's later ticks don't count.
-- A clog's ticks during a storm or its lead belong to that storm. A ground clog's other ticks are
-  stray. A top clog's count as rain of the storm before them, but don't add to its length.
-- The report joins a gauge's strays in one row while they have the same cause and no pause longer
-  than the gap.
-- `--csv gauges` gives no depth or delay for a gauge that's clogged, silent or out of service. If
-  the top gauge was clogged or out of service, the others keep their depths, but have no delay.
-- Warnings come before the output, in the order copies, repeats, clocks, storms left out.
-- Counts have commas, as in 1,200, in the warnings and the report's first line, but in no table.
-- In the warning of clocks, a gauge's clicks include a clog's ticks, but no copies.
-- In the totals' warning, a storm's rain is known just when `--csv storms` shows it, so a clogged top
-  gauge's is known.
-- Times are kept to the microsecond, so two that differ only beyond that are the same instant.
-- Plain and zoned times can't be mixed in a run. The log of outages is read last, so it gets the
-  blame if it differs from the clicks. A plain time may leave out its seconds.
 - If `--outages` is given more than once, the rows of all the logs count.
 - In the log of outages, `*` is every gauge even if a gauge has that name.
+
+### Input
 - Files are UTF-8. Extra columns, blank lines and spaces around a cell are ignored. Case matters in a
   gauge's name, but not in a heading or a position.
 - A line ends with LF or CR LF. A CR by itself is text inside quotes, and stops the run elsewhere.
 - A bucket holds from 0.001 to 100 mm, with at most six decimals.
+- Times are kept to the microsecond, so two that differ only beyond that are the same instant.
+- Plain and zoned times can't be mixed in a run. The log of outages is read last, so it gets the
+  blame if it differs from the clicks. A plain time may leave out its seconds.
+
+### Output
+- The report joins a gauge's strays in one row while they have the same cause and no pause longer
+  than the gap.
+- `--csv gauges` gives no depth or delay for a gauge that's clogged, silent or out of service. If
+  the top gauge was clogged or out of service, the others keep their depths, but have no delay.
+- Counts have commas, as in 1,200, in the warnings and the report's first line, but in no table.
+- In the warning of clocks, a gauge's clicks include a clog's ticks, but no copies.
+- In the totals' warning, a storm's rain is known just when `--csv storms` shows it, so a clogged top
+  gauge's is known.
 - Depths are printed to three decimals, and shares and minutes to one. Halves are rounded away from
   zero, so a delay of -9 seconds is -0.2 minutes.
 - The totals add each storm's ground depth rounded down to a millionth of a millimeter. So a total
