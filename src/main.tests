@@ -1,4 +1,4 @@
-// These tests run the real main on a simulated machine.
+// Runs the real main on a simulated machine. The tests that do so are in end_to_end/, by subject.
 import csv
 import random
 import server/scenarios { CommandResult, run_command, start_command, write_file }
@@ -6,15 +6,15 @@ import ./agreement { Printed }
 import ./drawn
 import ./helpers { ticking }
 
-const gauges = "gauge,position,mm_per_tip\ntower,above,0.2\noak,below,0.2\nfir,below,0.1\n"
+const forest_gauges = "gauge,position,mm_per_tip\ntower,above,0.2\noak,below,0.2\nfir,below,0.1\n"
 
 // Returns rows for a gauge's clicks on a day in June, at times such as "10:00 10:05".
-fn rows(gauge: Str, times: Str, day: Int = 1) -> Text {
+pub fn rows(gauge: Str, times: Str, day: Int = 1) -> Text {
   times.words().map(at => "{gauge},2026-06-{day.zero_pad(2)} {at}\n").join("")
 }
 
 // The same, at these minutes from the start of June 1. `seconds` may be a text such as ":30".
-fn rows_at(gauge: Str, minutes: [Int], seconds: Str = "") -> Text {
+pub fn rows_at(gauge: Str, minutes: [Int], seconds: Str = "") -> Text {
   minutes
     .map(at => {
       clock = "{(at / 60 % 24).zero_pad(2)}:{(at % 60).zero_pad(2)}{seconds}"
@@ -23,49 +23,63 @@ fn rows_at(gauge: Str, minutes: [Int], seconds: Str = "") -> Text {
     .join("")
 }
 
+pub data File { name: Text, contents: List<u8> }
+
+pub fn File.new(name: Str, contents: [u8]) -> File { File { name, contents } }
+
+// Lists the gauge top, and then a, b and c below it, or as many of those as are given a bucket.
+pub fn gauge_file(ground: [Str], top: Str = "0.2") -> File {
+  var text = "gauge,position,mm_per_tip\ntop,above,{top}\n"
+  for number, bucket in ground { text.add("{["a", "b", "c"][number]},below,{bucket}\n") }
+  File("gauges.csv", text)
+}
+
+pub const one_below = gauge_file(["0.2"])
+pub const two_below = gauge_file(["0.2", "0.2"])
+pub const three_below = gauge_file(["0.2", "0.2", "0.2"])
+pub const unequal_buckets = gauge_file(["0.2", "0.1"])
+
+pub fn click_file(clicks: Str, name: Str = "clicks.csv") -> File {
+  File(name, "gauge,time\n{clicks}")
+}
+
+pub fn log_file(outages: Str, name: Str = "outages.csv") -> File {
+  File(name, "gauge,from,to\n{outages}")
+}
+
+// The files that a command line names, in its order. A file that's listed twice is named twice.
+pub data Inputs { gauges: File = two_below, clicks: List<File>, logs: List<File> = [] }
+
+// Most tests have one file of clicks and at most one log, and give just the rows of those.
+pub fn Inputs.new(clicks: Str, gauges: File = two_below, log: Str? = none) -> Inputs {
+  logs: List<File> = if log is some(outages) { [log_file(outages)] } else { [] }
+  Inputs { gauges, clicks: [click_file(clicks)], logs }
+}
+
+// Gives the scene a new machine that has the files, and the arguments that name them.
+pub fn Inputs.on_machine(self, scene: fn(Str)) {
+  operands = [@gauges] + @clicks
+  arguments = operands.map(file => file.name) + @logs.map(log => "--outages {log.name}")
+  files = operands + @logs
+  disk = files.map(file => (file.name[..], file.contents[..]))
+  scenarios.run(main, autostart: false, files: disk, () => scene(arguments.join(" ")))
+}
+
+// Runs the command on the files, with any other arguments after them.
+pub fn Inputs.run(self, options: Str = "") -> CommandResult {
+  var outcome = CommandResult {}
+  @on_machine(arguments => { outcome = run_command("{arguments} {options}") })
+  outcome
+}
+
 // Runs a test's commands on a machine that has the files gauges, above and below.
 fn with_tool(scene: fn()) {
   above = "gauge,time\n" + rows("tower", "06:00 06:04 06:05 06:11 09:00 15:00 15:03 23:00")
   below = "gauge,time\n"
     + rows("oak", "01:00 02:30 06:08 06:20 07:30 09:12 15:10 20:00")
     + rows("fir", "01:10 06:12 06:19 06:45 09:40")
-  files = [("gauges", gauges), ("above", above[..]), ("below", below[..])]
+  files = [("gauges", forest_gauges), ("above", above[..]), ("below", below[..])]
   scenarios.run(main, autostart: false, files: files.map(x => (x.0, x.1.bytes)), scene)
-}
-
-test "the report has the storms, the gauges that were left out, and the strays" with scenarios {
-  expected = """
-    21 clicks: 17 in 3 storms, 4 stray
-
-    Storms (depths in mm, times in minutes)
-    Storm  Start                Length  Showers   Rain  Ground  Share  Delay  Dripping  Gauges
-        1  2026-06-01 06:00:00   220.0        2  1.000   0.600  60.0%   10.0      40.0     2/2
-        2  2026-06-01 15:00:00    10.0        1  0.400   0.200  50.0%   10.0       7.0     1/2
-        3  2026-06-01 23:00:00     0.0        1  0.200       -      -      -         -     0/2
-
-    Left out of the averages
-    Storm  Gauges
-        2  fir (silent)
-        3  oak (silent), fir (silent)
-
-    Stray clicks
-    Gauge  From                 To                   Clicks  Cause
-    oak    2026-06-01 01:00:00  2026-06-01 02:30:00       2  no rain
-    fir    2026-06-01 01:10:00  2026-06-01 01:10:00       1  no rain
-    oak    2026-06-01 20:00:00  2026-06-01 20:00:00       1  no rain
-
-    """
-  with_tool(() => {
-    expect run_command(each("gauges above below", "gauges below above"))
-      == CommandResult { stdout: expected }
-  })
-}
-
-test "a shorter gap splits a storm" with scenarios {
-  with_tool(() => {
-    expect run_command("gauges above below --gap 1h").stdout
-      .starts_with("21 clicks: 17 in 4 storms, 4 stray\n")
-  })
 }
 
 // The fir's funnel ticks every 20 minutes, from one shower until after the next.
@@ -137,19 +151,6 @@ test "a narrower spread misses a clog whose ticks wobble" with scenarios {
   })
 }
 
-test "the storms table leaves unknown figures empty" with scenarios {
-  expected = """
-    storm,start,end,showers,rain_mm,top_gauge,ground_mm,share_percent,delay_min,dripping_min,gauges_used
-    1,2026-06-01 06:00:00,2026-06-01 09:40:00,2,1.000,working,0.600,60.0,10.0,40.0,2
-    2,2026-06-01 15:00:00,2026-06-01 15:10:00,1,0.400,working,0.200,50.0,10.0,7.0,1
-    3,2026-06-01 23:00:00,2026-06-01 23:00:00,1,0.200,working,,,,,0
-
-    """
-  with_tool(() => {
-    expect run_command("gauges above below --csv storms") == CommandResult { stdout: expected }
-  })
-}
-
 test "the gauges table gives no depth for a clogged or silent gauge" with scenarios {
   expected = """
     storm,gauge,status,clicks,mm,delay_min
@@ -182,39 +183,12 @@ test "the gauges table gives no delay if the top funnel was blocked" with scenar
   })
 }
 
-test "the clicks table has every click, with zoned times in UTC" with scenarios {
-  expected = """
-    gauge,time,storm,stray
-    tower,2026-10-25T00:59:00Z,1,
-    oak,2026-10-25T01:01:00Z,1,
-    fir,2026-10-24T12:00:00Z,,no rain
-
-    """
-  with_tool(() => {
-    // The clocks go back between the rain and its drip.
-    write_file(
-      "zoned",
-      "gauge,time\noak,2026-10-25T02:01:00+01:00\ntower,2026-10-25T02:59:00+02:00\nfir,2026-10-24T12:00:00Z\n",
-    )
-    expect run_command("gauges zoned --csv clicks") == CommandResult { stdout: expected }
-  })
-}
-
 test "options make a clog harder to find" with scenarios {
   with_tool(() => {
     write_clogged_day()
     option = each("--clog-pause 41m", "--clog-length 4h")
     expect run_command("gauges tower ground {option}").stdout
       .starts_with("21 clicks: 21 in 1 storm, 0 stray\n")
-  })
-}
-
-test "the lead takes in early clicks, and is never more than the gap" with scenarios {
-  with_tool(() => {
-    write_file("early", "gauge,time\n" + rows("tower", "06:00") + rows("oak", "05:30 05:50"))
-    expect run_command("gauges early").stdout.starts_with("3 clicks: 2 in 1 storm")
-    expect run_command("gauges early --lead 30m").stdout.starts_with("3 clicks: 3 in 1 storm")
-    expect run_command("gauges early --gap 9m").stdout.starts_with("3 clicks: 1 in 1 storm")
   })
 }
 
@@ -313,11 +287,11 @@ test "another gauge's click at the same instant isn't a copy" with scenarios {
   })
 }
 
-const three_below = even_gauges + "c,below,0.2\n"
+const three_even_gauges = even_gauges + "c,below,0.2\n"
 
 // Runs the tool on the gauges top, a, b and c, with these rows of clicks and of outages.
 fn run_with_log(clicks: Str, log: Str, options: Str = "") -> CommandResult {
-  write_file("g.csv", three_below)
+  write_file("g.csv", three_even_gauges)
   write_file("c.csv", "gauge,time\n{clicks}")
   write_file("o.csv", "gauge,from,to\n{log}")
   run_command("g.csv c.csv --outages o.csv {options}")
@@ -448,7 +422,7 @@ test "the report shows a flat battery, test pours and a fallen mast" with scenar
 
     """
   with_tool(() => {
-    write_file("g.csv", three_below)
+    write_file("g.csv", three_even_gauges)
     write_file("c.csv", "gauge,time\n{clicks}")
     write_file("o.csv", log)
     expect run_command("g.csv c.csv --outages o.csv") == CommandResult { stdout: expected }
@@ -593,7 +567,8 @@ test "the depths are added before they're rounded" with scenarios {
   })
 
   with_tool(() => {
-    expect run_totals(clicks.join(""), plot: three_below) == totals_table("3,1.200,0.800,66.7")
+    expect run_totals(clicks.join(""), plot: three_even_gauges)
+      == totals_table("3,1.200,0.800,66.7")
   })
 }
 
@@ -703,7 +678,7 @@ test "pauses may differ by one minute only if their times are whole minutes" wit
 
     """
   with_tool(() => {
-    write_file("g.csv", three_below)
+    write_file("g.csv", three_even_gauges)
     write_file("c.csv", "gauge,time\n{clicks}")
     expect run_command("g.csv c.csv --csv gauges") == CommandResult { stdout: expected }
   })
@@ -820,46 +795,6 @@ test "the rain that's left out is added before it's rounded" with scenarios {
 test "the help names each table" with scenarios {
   with_tool(() => {
     expect run_command("--help").stdout.contains("one of storms, gauges, clicks, totals")
-  })
-}
-
-test "strays share a row up to a pause of just the gap" with scenarios {
-  with_tool(() => {
-    write_file("dry", "gauge,time\n" + rows("oak", "01:00 03:00 05:00:01"))
-    expect run_command("gauges dry").stdout.lines()[4..] == [
-      "oak    2026-06-01 01:00:00  2026-06-01 03:00:00       2  no rain",
-      "oak    2026-06-01 05:00:01  2026-06-01 05:00:01       1  no rain",
-    ]
-  })
-}
-
-test "every count on the report's first line has its commas" with scenarios {
-  expected = """
-    1,200 clicks: 1,200 in 1 storm, 0 stray
-
-    Storms (depths in mm, times in minutes)
-    Storm  Start                Length  Showers     Rain   Ground   Share  Delay  Dripping  Gauges
-        1  2026-06-01 06:00:00   602.0        1  120.000  120.000  100.0%    3.0       3.0     1/1
-
-    """
-  with_tool(() => {
-    write_file("plot", "gauge,position,mm_per_tip\ntop,above,0.2\na,below,0.2\n")
-    drips = rows_at("a", ticking(363, 962, 1))
-    write_file("wet", "gauge,time\n" + rows_at("top", ticking(360, 959, 1)) + drips)
-    expect run_command("plot wet") == CommandResult { stdout: expected }
-
-    write_file("dry", "gauge,time\n" + rows_at("a", ticking(1, 1000, 1)))
-    report = run_command("plot dry").stdout
-    expect report.starts_with("1,000 clicks: 0 in 0 storms, 1,000 stray\n")
-    expect report.ends_with(" 1000  no rain\n")  // A table's counts have none.
-  })
-}
-
-test "a file with no clicks has no storms" with scenarios {
-  with_tool(() => {
-    write_file("dry", "gauge,time\n")
-    expect run_command("gauges dry")
-      == CommandResult { stdout: "0 clicks: 0 in 0 storms, 0 stray\n" }
   })
 }
 
