@@ -72,6 +72,16 @@ pub fn Inputs.run(self, options: Str = "") -> CommandResult {
   outcome
 }
 
+// What a run with `--csv storms` gives, if the table has these rows.
+pub fn storms_table(storms: [Str], stderr: Str = "") -> CommandResult {
+  header = "storm,start,end,showers,rain_mm,top_gauge,ground_mm,share_percent,delay_min,dripping_min,gauges_used"
+  CommandResult { stdout: "{header}\n{storms.join("\n")}\n", stderr }
+}
+
+pub fn totals_table(row: Str, stderr: Str = "") -> CommandResult {
+  CommandResult { stdout: "storms,rain_mm,ground_mm,share_percent\n{row}\n", stderr }
+}
+
 // Runs a test's commands on a machine that has the files gauges, above and below.
 fn with_tool(scene: fn()) {
   above = "gauge,time\n" + rows("tower", "06:00 06:04 06:05 06:11 09:00 15:00 15:03 23:00")
@@ -80,116 +90,6 @@ fn with_tool(scene: fn()) {
     + rows("fir", "01:10 06:12 06:19 06:45 09:40")
   files = [("gauges", forest_gauges), ("above", above[..]), ("below", below[..])]
   scenarios.run(main, autostart: false, files: files.map(x => (x.0, x.1.bytes)), scene)
-}
-
-// The fir's funnel ticks every 20 minutes, from one shower until after the next.
-fn write_clogged_day() {
-  ticks = "06:10 06:30 06:50 07:10 07:30 07:50 08:10 08:30 08:50 09:10 09:30 09:50 10:11 10:30"
-  write_file("tower", "gauge,time\n" + rows("tower", "06:00 06:10 10:00 10:05"))
-  write_file("ground", "gauge,time\n" + rows("oak", "06:15 10:10 10:20") + rows("fir", ticks))
-}
-
-test "a clog is reported and left out, and doesn't join two storms" with scenarios {
-  expected = """
-    21 clicks: 10 in 2 storms, 11 stray
-
-    Storms (depths in mm, times in minutes)
-    Storm  Start                Length  Showers   Rain  Ground   Share  Delay  Dripping  Gauges
-        1  2026-06-01 06:00:00    15.0        1  0.400   0.200   50.0%   15.0       5.0     1/2
-        2  2026-06-01 10:00:00    20.0        1  0.400   0.400  100.0%   10.0      15.0     1/2
-
-    Left out of the averages
-    Storm  Gauges
-        1  fir (clogged)
-        2  fir (clogged)
-
-    Clogged funnels
-    Gauge  From                 To
-    fir    2026-06-01 06:10:00  2026-06-01 10:30:00
-
-    Stray clicks
-    Gauge  From                 To                   Clicks  Cause
-    fir    2026-06-01 06:30:00  2026-06-01 10:30:00      11  clog
-
-    """
-  with_tool(() => {
-    write_clogged_day()
-    expect run_command("gauges tower ground") == CommandResult { stdout: expected }
-  })
-}
-
-test "a storm has no share if the top funnel was blocked" with scenarios {
-  expected = """
-    9 clicks: 9 in 1 storm, 0 stray
-
-    Storms (depths in mm, times in minutes)
-    Storm  Start                Length  Showers   Rain  Ground  Share  Delay  Dripping  Gauges
-        1  2026-06-01 06:00:00     5.0        1  1.400       -      -      -         -     0/2
-
-    Left out of the averages
-    Storm  Gauges
-        1  all, since tower was clogged
-
-    Clogged funnels
-    Gauge  From                 To
-    tower  2026-06-01 06:00:00  2026-06-01 08:00:00
-
-    """
-  with_tool(() => {
-    ticks = rows("tower", "06:00 06:20 06:40 07:00 07:20 07:40 08:00")
-    write_file("day", "gauge,time\n" + ticks + rows("oak", "06:02 06:05"))
-    expect run_command("gauges day") == CommandResult { stdout: expected }
-  })
-}
-
-test "a narrower spread misses a clog whose ticks wobble" with scenarios {
-  with_tool(() => {
-    ticks = rows("oak", "06:10 06:30 06:52 07:12 07:34 07:54")
-    write_file("day", "gauge,time\n" + rows("tower", "06:00") + ticks)
-    expect run_command("gauges day --clog-spread 10").stdout.contains("oak (clogged)")
-    expect not run_command("gauges day --clog-spread 9").stdout.contains("clog")
-  })
-}
-
-test "the gauges table gives no depth for a clogged or silent gauge" with scenarios {
-  expected = """
-    storm,gauge,status,clicks,mm,delay_min
-    1,oak,working,1,0.200,15.0
-    1,fir,clogged,1,,
-    2,oak,working,2,0.400,10.0
-    2,fir,clogged,2,,
-
-    """
-  with_tool(() => {
-    write_clogged_day()
-    expect run_command("gauges tower ground --csv gauges") == CommandResult { stdout: expected }
-    expect run_command("gauges tower --csv gauges").stdout.ends_with("\n2,fir,silent,0,,\n")
-  })
-}
-
-test "the gauges table gives no delay if the top funnel was blocked" with scenarios {
-  expected = """
-    storm,gauge,status,clicks,mm,delay_min
-    1,oak,working,2,0.400,
-    1,fir,silent,0,,
-    2,oak,working,1,0.200,
-    2,fir,silent,0,,
-
-    """
-  with_tool(() => {
-    ticks = rows("tower", "06:00 06:30 07:00 07:30 08:00 08:30 09:00 09:30")
-    write_file("day", "gauge,time\n" + ticks + rows("oak", "05:55 06:05 09:10"))
-    expect run_command("gauges day --csv gauges") == CommandResult { stdout: expected }
-  })
-}
-
-test "options make a clog harder to find" with scenarios {
-  with_tool(() => {
-    write_clogged_day()
-    option = each("--clog-pause 41m", "--clog-length 4h")
-    expect run_command("gauges tower ground {option}").stdout
-      .starts_with("21 clicks: 21 in 1 storm, 0 stray\n")
-  })
 }
 
 fn repeat_warning(clicks: Str) -> Text {
@@ -540,10 +440,6 @@ fn run_totals(clicks: Str, options: Str = "", plot: Str = even_gauges) -> Comman
   run_command("g.csv c.csv {options} --csv totals")
 }
 
-fn totals_table(row: Str, stderr: Str = "") -> CommandResult {
-  CommandResult { stdout: "storms,rain_mm,ground_mm,share_percent\n{row}\n", stderr }
-}
-
 // Of the first storm's 1 mm, 0.7 reached the ground, and of the second's 0.4 mm, half.
 const first_storm = rows("top", "06:00 06:02 06:05 06:09 06:15")
   + rows("a", "06:04 06:08 06:14 06:30")
@@ -653,66 +549,6 @@ test "the example's totals are what README.md shows" with scenarios {
     write_file("clicks", example_clicks)
     expect run_command("plot clicks --csv totals")
       == totals_table("2,3.600,2.690,74.7", left_out_warning("1 storm: 1 with 0.200 mm of rain"))
-  })
-}
-
-test "an even clog is found if its logger records whole minutes" with scenarios {
-  clicks = rows("top", "06:00 06:01 06:03 06:04 06:07 12:00 12:02")
-    + rows("a", "06:04 06:06 06:09 06:20 12:05")
-    + rows_at("b", List.filled_by(100, i => 365 + 7 * i / 2))  // every 3.5 minutes from 06:05
-  with_tool(() => {
-    expect run_totals(clicks) == totals_table("2,1.400,1.000,71.4")
-  })
-}
-
-test "pauses may differ by one minute only if their times are whole minutes" with scenarios {
-  clicks = rows_at("top", ticking(360, 369, 1), ":00")
-    + rows_at("a", List.filled_by(31, i => 370 + 5 * i / 2), ":00")      // 2 and 3 minutes apart
-    + rows_at("b", List.filled_by(21, i => 370 + 4 * i - i % 2), ":00")  // 3 and 5
-    + rows_at("c", List.filled_by(21, i => 370 + 7 * i / 2), ":30")      // 3 and 4
-  expected = """
-    storm,gauge,status,clicks,mm,delay_min
-    1,a,clogged,31,,
-    1,b,working,21,4.200,10.0
-    1,c,working,21,4.200,10.5
-
-    """
-  with_tool(() => {
-    write_file("g.csv", three_even_gauges)
-    write_file("c.csv", "gauge,time\n{clicks}")
-    expect run_command("g.csv c.csv --csv gauges") == CommandResult { stdout: expected }
-  })
-}
-
-const one_large_bucket = even_gauges + "c,below,1\n"
-
-// The top gauge ticks every 20 minutes from 06:00 to 13:40.
-const steady_top = rows_at("top", ticking(360, 820, 20))
-
-test "one large bucket on the ground doesn't hide a clog at the top" with scenarios {
-  drips = ticking(361, 385, 1) + ticking(791, 815, 1)
-  clicks = steady_top
-    + rows_at("a", drips)
-    + rows_at("b", drips)
-    + rows_at("c", ticking(365, 385, 5) + ticking(795, 815, 5))
-  expected = """
-    1,2026-06-01 06:00:00,2026-06-01 06:25:00,1,4.400,clogged,,,,,0
-    2,2026-06-01 13:11:00,2026-06-01 13:35:00,1,0.400,clogged,,,,,0
-
-    """
-  with_tool(() => {
-    write_file("g.csv", one_large_bucket)
-    write_file("c.csv", "gauge,time\n{clicks}")
-    expect run_command("g.csv c.csv --csv storms")
-      == CommandResult { stdout: storms_header + expected }
-  })
-}
-
-test "drizzle isn't a clog at the top if only a large bucket counts" with scenarios {
-  plot = "gauge,position,mm_per_tip\ntop,above,0.2\na,below,0.2\nc,below,1\n"
-  with_tool(() => {
-    expect run_totals(steady_top + rows("c", "08:10 10:50 13:30"), plot: plot)
-      == totals_table("1,4.800,3.000,62.5")
   })
 }
 
