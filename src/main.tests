@@ -82,6 +82,22 @@ pub fn totals_table(row: Str, stderr: Str = "") -> CommandResult {
   CommandResult { stdout: "storms,rain_mm,ground_mm,share_percent\n{row}\n", stderr }
 }
 
+pub fn copies_warning(copies: Str) -> Text {
+  "canopy: warning: the files overlap: left out {copies} of what another file has\n"
+}
+
+pub fn repeats_warning(clicks: Str) -> Text {
+  "canopy: warning: counted {clicks} with the same gauge and time as another\n"
+}
+
+pub fn clocks_warning(suspects: Str) -> Text {
+  "canopy: warning: many clicks came with no rain, so check the clocks: {suspects}\n"
+}
+
+pub fn omitted_storms_warning(storms: Str) -> Text {
+  "canopy: warning: the totals leave out {storms}\n"
+}
+
 // Runs a test's commands on a machine that has the files gauges, above and below.
 fn with_tool(scene: fn()) {
   above = "gauge,time\n" + rows("tower", "06:00 06:04 06:05 06:11 09:00 15:00 15:03 23:00")
@@ -92,21 +108,13 @@ fn with_tool(scene: fn()) {
   scenarios.run(main, autostart: false, files: files.map(x => (x.0, x.1.bytes)), scene)
 }
 
-fn repeat_warning(clicks: Str) -> Text {
-  "canopy: warning: counted {clicks} with the same gauge and time as another\n"
-}
-
-fn overlap_warning(copies: Str) -> Text {
-  "canopy: warning: the files overlap: left out {copies} of what another file has\n"
-}
-
 test "clicks that repeat within a file are counted, with a warning" with scenarios {
   with_tool(() => {
     again = rows("tower", "06:00 06:00") + rows("oak", "06:08 06:08 06:11")
     write_file("again", "gauge,time\n" + again)
     outcome = run_command("gauges above below again")
     expect outcome.exit_code == 0 and outcome.stdout.starts_with("24 clicks: 20 in 3 storms")
-    expect outcome.stderr == overlap_warning("2 copies") + repeat_warning("2 clicks")
+    expect outcome.stderr == copies_warning("2 copies") + repeats_warning("2 clicks")
   })
 }
 
@@ -125,7 +133,7 @@ test "a file that's named twice doesn't double the rain or hide a clog" with sce
     write_file("plot", example_gauges)
     write_file("clicks", example_clicks)
     expect run_command("plot clicks clicks --csv storms")
-      == CommandResult { stdout: expected, stderr: overlap_warning("58 copies") }
+      == CommandResult { stdout: expected, stderr: copies_warning("58 copies") }
   })
 }
 
@@ -147,7 +155,7 @@ test "a gauge has as many clicks at an instant as the file with the most" with s
     expect outcome.exit_code == 0
     expect outcome.stdout.lines()[1..]
       == ["1,2026-06-01 06:00:00,2026-06-01 06:10:00,1,1.000,working,0.400,40.0,3.0,6.0,2"]
-    expect outcome.stderr == overlap_warning("4 copies") + repeat_warning("3 clicks")
+    expect outcome.stderr == copies_warning("4 copies") + repeats_warning("3 clicks")
   })
 }
 
@@ -171,7 +179,7 @@ test "a copy is found by its instant, however that's written" with scenarios {
       "gauge,time\ntop,2026-06-01T06:00:00Z\na,2026-06-01T06:05:01Z\nb,2026-06-01T18:00:00Z\n",
     )
     expect run_command("plot 1 2 --csv clicks")
-      == CommandResult { stdout: expected, stderr: overlap_warning("2 copies") }
+      == CommandResult { stdout: expected, stderr: copies_warning("2 copies") }
   })
 }
 
@@ -182,7 +190,7 @@ test "another gauge's click at the same instant isn't a copy" with scenarios {
     write_file("2", "gauge,time\n" + rows("b", "06:02"))
     expect run_command("plot 1 2 --csv gauges") == CommandResult {
       stdout: "storm,gauge,status,clicks,mm,delay_min\n1,a,working,2,0.400,2.0\n1,b,working,1,0.200,2.0\n",
-      stderr: repeat_warning("2 clicks"),
+      stderr: repeats_warning("2 clicks"),
     }
   })
 }
@@ -195,224 +203,6 @@ fn run_with_log(clicks: Str, log: Str, options: Str = "") -> CommandResult {
   write_file("c.csv", "gauge,time\n{clicks}")
   write_file("o.csv", "gauge,from,to\n{log}")
   run_command("g.csv c.csv --outages o.csv {options}")
-}
-
-test "clicks during an outage are stray, even in mid-storm, and keep no storm going"
-    with scenarios {
-  clicks = """
-    top,2026-06-01T06:00:00Z
-    a,2026-06-01T06:04:59Z
-    a,2026-06-01T06:05:00Z
-    b,2026-06-01T06:10:00Z
-    a,2026-06-01T07:30:00Z
-    b,2026-06-01T08:30:00Z
-    top,2026-06-01T09:00:00Z
-    a,2026-06-01T09:05:00Z
-    a,2026-06-01T09:05:01Z
-    """
-  log = """
-    a,2026-06-01T07:00:00Z,2026-06-01T09:05:00Z
-    a,2026-06-01T08:05:00+02:00,2026-06-01T09:40:00+02:00
-    a,2026-06-01T07:00:00Z,2026-06-01T09:05:00Z
-    """
-  expected = """
-    gauge,time,storm,stray
-    top,2026-06-01T06:00:00Z,1,
-    a,2026-06-01T06:04:59Z,1,
-    b,2026-06-01T06:10:00Z,1,
-    top,2026-06-01T09:00:00Z,2,
-    a,2026-06-01T09:05:01Z,2,
-    a,2026-06-01T06:05:00Z,,out of service
-    a,2026-06-01T07:30:00Z,,out of service
-    b,2026-06-01T08:30:00Z,,no rain
-    a,2026-06-01T09:05:00Z,,out of service
-
-    """
-  with_tool(() => {
-    write_file("d.csv", "gauge,time\na,2026-06-01T07:30:00Z\n")
-    expect run_with_log(clicks, log, "d.csv --csv clicks")
-      == CommandResult { stdout: expected, stderr: overlap_warning("1 copy") }
-  })
-}
-
-test "a test pour is no storm, and its repeats bring no warning" with scenarios {
-  expected = """
-    5 clicks: 0 in 0 storms, 5 stray
-
-    Stray clicks
-    Gauge  From                 To                   Clicks  Cause
-    top    2026-06-01 10:00:00  2026-06-01 10:01:00       3  out of service
-    a      2026-06-01 10:10:00  2026-06-01 10:10:00       2  out of service
-
-    """
-  with_tool(() => {
-    clicks = rows("top", "10:00 10:00 10:01") + rows("a", "10:10 10:10")
-    expect run_with_log(clicks, each("*,2026-06-01 10:00,2026-06-01 10:10", "*,,"))
-      == CommandResult { stdout: expected }
-  })
-}
-
-test "a ground gauge is out of service in the storms within the gap of its outage" with scenarios {
-  log = """
-    a,2026-06-01 08:30,2026-06-01 09:00
-    b,2026-06-01 08:30:01,2026-06-01 09:00
-    b,,2026-06-01 03:59:59
-    c,,2026-06-01 04:00
-    """
-  expected = """
-    storm,gauge,status,clicks,mm,delay_min
-    1,a,out of service,2,,
-    1,b,working,2,0.400,4.0
-    1,c,out of service,0,,
-
-    """
-  with_tool(() => {
-    clicks = rows("top", "06:00 06:05")
-      + rows("a", "06:03 06:30 08:30")
-      + rows("b", "06:04 06:10 08:30:01")
-    expect run_with_log(clicks, log, "--csv gauges") == CommandResult { stdout: expected }
-    expect run_with_log(clicks, log).stdout.contains("1  a (out of service), c (out of service)\n")
-  })
-}
-
-const storms_header = "storm,start,end,showers,rain_mm,top_gauge,ground_mm,share_percent,delay_min,dripping_min,gauges_used\n"
-
-test "steady rain isn't a clog at the top just because the ground's logger died" with scenarios {
-  expected = "1,2026-06-01 06:00:00,2026-06-01 07:45:00,1,1.600,working,,,,,0\n"
-  with_tool(() => {
-    clicks = rows("top", "06:00 06:15 06:30 06:45 07:00 07:15 07:30 07:45") + rows("a", "06:05")
-    expect run_with_log(clicks, "a,2026-06-01 06:10,\n", "--csv storms")
-      == CommandResult { stdout: storms_header + expected }
-  })
-}
-
-test "the report shows a flat battery, test pours and a fallen mast" with scenarios {
-  clicks = rows("top", "06:00 06:02 06:05 06:09 06:15")
-    + rows("a", "06:04 06:08 06:14 06:30")
-    + rows("b", "06:06 06:12 06:40")
-    + rows("c", "06:05")
-    + rows("top", "10:00 10:01 10:02", day: 2)
-    + rows("a", "10:10 10:11", day: 2)
-    + rows("a", "14:00 14:20", day: 3)
-    + rows("b", "14:05", day: 3)
-  log = """
-    gauge,from,to,note
-    c,2026-06-01 06:07,,battery flat
-    *,2026-06-02 09:45,2026-06-02 10:30,test pours
-    top,2026-06-03 00:00,2026-06-04 00:00,mast down
-
-    """
-  expected = """
-    21 clicks: 16 in 2 storms, 5 stray
-
-    Storms (depths in mm, times in minutes)
-    Storm  Start                Length  Showers   Rain  Ground  Share  Delay  Dripping  Gauges
-        1  2026-06-01 06:00:00    40.0        1  1.000   0.700  70.0%    5.0      25.0     2/3
-        2  2026-06-03 14:00:00    20.0        -      -       -      -      -         -     0/3
-
-    Left out of the averages
-    Storm  Gauges
-        1  c (out of service)
-        2  all, since top was out of service
-
-    Stray clicks
-    Gauge  From                 To                   Clicks  Cause
-    top    2026-06-02 10:00:00  2026-06-02 10:02:00       3  out of service
-    a      2026-06-02 10:10:00  2026-06-02 10:11:00       2  out of service
-
-    """
-  with_tool(() => {
-    write_file("g.csv", three_even_gauges)
-    write_file("c.csv", "gauge,time\n{clicks}")
-    write_file("o.csv", log)
-    expect run_command("g.csv c.csv --outages o.csv") == CommandResult { stdout: expected }
-  })
-}
-
-test "ground gauges keep their depths, but have no delay, while the top gauge is out"
-    with scenarios {
-  ticks = "06:10 06:25 06:40 06:55 07:10 07:25 07:40"
-  clicks = rows("top", "06:00 06:03")
-    + rows("a", "06:04 06:09")
-    + rows("b", ticks)
-    + rows("c", ticks)
-    + rows("a", "12:00 12:10 12:15", day: 2)
-    + rows("b", "12:02", day: 2)
-  log = "b,2026-06-01 08:00,2026-06-01 08:10\ntop,2026-06-02 11:00,\n"
-  expected = """
-    storm,gauge,status,clicks,mm,delay_min
-    1,a,working,2,0.400,4.0
-    1,b,out of service,0,,
-    1,c,clogged,0,,
-    2,a,working,3,0.600,
-    2,b,working,1,0.200,
-    2,c,silent,0,,
-
-    """
-  with_tool(() => {
-    expect run_with_log(clicks, log, "--csv gauges") == CommandResult { stdout: expected }
-  })
-}
-
-test "steady rain isn't a clog on the ground just because the top gauge was out" with scenarios {
-  clicks = rows("a", "06:00 06:15 06:30 06:45 07:00 07:15 07:30 08:40 10:20 10:50")
-    + rows("b", "06:20 07:10")
-    + rows("top", "10:30 10:35")
-    + rows("top", "06:00 06:03", day: 2)
-    + rows("a", "06:05", day: 2)
-  expected = """
-    1,2026-06-01 06:00:00,2026-06-01 10:50:00,,,out of service,,,,,0
-    2,2026-06-02 06:00:00,2026-06-02 06:05:00,1,0.400,working,0.200,50.0,5.0,2.0,1
-
-    """
-  with_tool(() => {
-    expect run_with_log(clicks, "top,,2026-06-01 08:00\n", "--csv storms")
-      == CommandResult { stdout: storms_header + expected }
-  })
-}
-
-const example_outages: [u8] = embed "../example/outages.csv"
-
-test "the example's log gives what README.md shows" with scenarios {
-  expected = """
-    58 clicks: 53 in 3 storms, 5 stray
-
-    Storms (depths in mm, times in minutes)
-    Storm  Start                Length  Showers   Rain  Ground  Share  Delay  Dripping  Gauges
-        1  2026-06-01 06:00:00   245.0        2  2.400   1.890  78.8%    7.0      45.0     3/3
-        2  2026-06-02 15:00:00    42.0        1  1.200   0.800  66.7%    8.0      27.0     1/3
-        3  2026-06-03 21:30:00     0.0        -      -       -      -      -         -     0/3
-
-    Left out of the averages
-    Storm  Gauges
-        2  oak (clogged), spruce (out of service)
-        3  all, since tower was out of service
-
-    Clogged funnels
-    Gauge  From                 To
-    oak    2026-06-02 15:10:00  2026-06-02 16:43:00
-
-    Stray clicks
-    Gauge  From                 To                   Clicks  Cause
-    beech  2026-06-02 04:40:00  2026-06-02 04:40:00       1  out of service
-    oak    2026-06-02 15:56:00  2026-06-02 16:43:00       4  clog
-
-    """
-  with_tool(() => {
-    write_file("plot", example_gauges)
-    write_file("clicks", example_clicks)
-    write_file("log", example_outages)
-    expect run_command("plot clicks --outages log") == CommandResult { stdout: expected }
-  })
-}
-
-test "a second log adds to the first" with scenarios {
-  with_tool(() => {
-    write_file("more", "gauge,from,to\nb,,\n")
-    clicks = rows("top", "06:00") + rows("a", "06:05") + rows("b", "06:05")
-    expect run_with_log(clicks, "a,,\n", "--outages more").stdout
-      .starts_with("3 clicks: 1 in 1 storm, 2 stray\n")
-  })
 }
 
 test "a log that's bad or can't be read stops the run" with scenarios {
@@ -485,7 +275,7 @@ test "the totals are empty with no storms, or none that has a share" with scenar
   with_tool(() => {
     expect run_totals(each(rows("a", "04:00") + rows("b", "12:00"), "")) == totals_table("0,,,")
     expect run_totals(rows("top", "06:00 06:05"))
-      == totals_table("0,,,", left_out_warning("1 storm: 1 with 0.400 mm of rain"))
+      == totals_table("0,,,", omitted_storms_warning("1 storm: 1 with 0.400 mm of rain"))
   })
 }
 
@@ -496,7 +286,7 @@ test "copies, strays and logged pours add nothing to the totals" with scenarios 
     later = rows("b", "10:12", day: 2) + rows("b", "05:00", day: 3)
     write_file("d.csv", "gauge,time\n" + again + later)
     expect run_totals(first_storm + rows("top", "10:00", day: 2) + again, "d.csv")
-      == CommandResult { ..expected, stderr: overlap_warning("2 copies") }
+      == CommandResult { ..expected, stderr: copies_warning("2 copies") }
 
     pours = rows("top", "11:00 11:01 11:02", day: 4)
       + rows("a", "11:10 11:11", day: 4)
@@ -519,8 +309,10 @@ test "the totals leave out a storm whose ground or rain wasn't measured" with sc
 
   with_tool(() => {
     write_file("o.csv", "gauge,from,to\n{log}")
-    expect run_totals(first_storm + second_storm + clicks, "--outages o.csv")
-      == totals_table("2,1.400,0.900,64.3", left_out_warning("1 storm: 1 with {its_rain} rain"))
+    expect run_totals(first_storm + second_storm + clicks, "--outages o.csv") == totals_table(
+      "2,1.400,0.900,64.3",
+      omitted_storms_warning("1 storm: 1 with {its_rain} rain"),
+    )
     expect table_of("storms", "g.csv c.csv --outages o.csv").size == 3
   })
 }
@@ -543,25 +335,12 @@ test "bad input gives no totals" with scenarios {
   })
 }
 
-test "the example's totals are what README.md shows" with scenarios {
-  with_tool(() => {
-    write_file("plot", example_gauges)
-    write_file("clicks", example_clicks)
-    expect run_command("plot clicks --csv totals")
-      == totals_table("2,3.600,2.690,74.7", left_out_warning("1 storm: 1 with 0.200 mm of rain"))
-  })
-}
-
-fn clock_warning(suspects: Str) -> Text {
-  "canopy: warning: many clicks came with no rain, so check the clocks: {suspects}\n"
-}
-
 test "ground clocks that are an hour behind bring a warning with every output" with scenarios {
   clicks = rows_at("top", ticking(360, 418, 2), ":00")
     + rows_at("b", ticking(303, 358, 5), ":00")
     + rows_at("a", ticking(303, 358, 5), ":00")
     + rows_at("a", ticking(305, 360, 5), ":30")
-  warning = clock_warning("a (19 of 24), b (10 of 12)")
+  warning = clocks_warning("a (19 of 24), b (10 of 12)")
   with_tool(() => {
     expect run_totals(clicks) == totals_table("1,6.000,0.700,11.7", warning)
     for option in outputs {
@@ -579,7 +358,7 @@ test "that warning takes ten strays, and more than 5% of the clicks outside outa
     + rows_at("c", ticking(320, 329, 1) + ticking(361, 549, 1) + ticking(1260, 1264, 1))
   with_tool(() => {
     expect run_with_log(clicks, "c,2026-06-01 21:00,2026-06-01 21:04\n", "--csv totals")
-      == totals_table("1,40.000,25.400,63.5", clock_warning("c (10 of 199)"))
+      == totals_table("1,40.000,25.400,63.5", clocks_warning("c (10 of 199)"))
   })
 }
 
@@ -589,7 +368,7 @@ test "a clog's ticks count among a gauge's clicks, but don't bring that warning"
     expect run_totals(ticks).stderr == ""
     expect run_totals(ticks + rows_at("a", ticking(0, 9, 1))).stderr == ""
     expect run_totals(ticks + rows_at("a", ticking(0, 10, 1))).stderr
-      == clock_warning("a (11 of 211)")
+      == clocks_warning("a (11 of 211)")
   })
 }
 
@@ -597,11 +376,9 @@ test "that warning's counts have commas, and a gauge's name can't break its line
   plot = "gauge,position,mm_per_tip\ntop,above,0.2\n\"a\rb\",below,0.2\n"
   with_tool(() => {
     expect run_totals(rows_at("\"a\rb\"", ticking(1, 1000, 1)), plot: plot).stderr
-      == clock_warning(`a\x0db (1,000 of 1,000)`)
+      == clocks_warning(`a\x0db (1,000 of 1,000)`)
   })
 }
-
-fn left_out_warning(storms: Str) -> Text { "canopy: warning: the totals leave out {storms}\n" }
 
 test "the totals, and no other output, warn of the storms that they leave out" with scenarios {
   clicks = rows_at("top", ticking(360, 369, 1) + ticking(1800, 1999, 1) + [3240, 4680, 4681])
@@ -611,7 +388,7 @@ test "the totals, and no other output, warn of the storms that they leave out" w
     write_file("o.csv", "gauge,from,to\ntop,2026-06-02 10:39,2026-06-02 10:40\n")
     expect run_totals(clicks, "--outages o.csv", plot) == totals_table(
       "1,2.000,1.600,80.0",
-      left_out_warning("3 storms: 2 with 0.600 mm of rain, 1 with unknown rain"),
+      omitted_storms_warning("3 storms: 2 with 0.600 mm of rain, 1 with unknown rain"),
     )
 
     for option in outputs[..4] {
@@ -624,7 +401,7 @@ test "the rain that's left out is added before it's rounded" with scenarios {
   plot = "gauge,position,mm_per_tip\ntop,above,0.0015\na,below,0.2\n"
   with_tool(() => {
     expect run_totals(rows_at("top", ticking(0, 1000, 500)), plot: plot).stderr
-      == left_out_warning("3 storms: 3 with 0.005 mm of rain")
+      == omitted_storms_warning("3 storms: 3 with 0.005 mm of rain")
   })
 }
 
@@ -759,11 +536,11 @@ test "the warnings count the copies, and the repeats that remain" (seed: Int) wi
   repeats = clicks.size - Set.of(clicks).size
   var expected = ""
   if copies > 0 {
-    expected += overlap_warning(copies.with_noun("copy", "copies"))
+    expected += copies_warning(copies.with_noun("copy", "copies"))
   }
 
   if repeats > 0 {
-    expected += repeat_warning(repeats.with_noun("click", "clicks"))
+    expected += repeats_warning(repeats.with_noun("click", "clicks"))
   }
 
   with_tool(() => {
