@@ -4,7 +4,6 @@ import random
 import server/scenarios { CommandResult, run_command, start_command, write_file }
 import ./agreement { Printed }
 import ./drawn
-import ./helpers { ticking }
 
 const forest_gauges = "gauge,position,mm_per_tip\ntower,above,0.2\noak,below,0.2\nfir,below,0.1\n"
 
@@ -70,6 +69,20 @@ pub fn Inputs.run(self, options: Str = "") -> CommandResult {
   var outcome = CommandResult {}
   @on_machine(arguments => { outcome = run_command("{arguments} {options}") })
   outcome
+}
+
+pub table Output | option: Str {
+  report         | ""
+  storms         | "--csv storms"
+  gauges         | "--csv gauges"
+  clicks         | "--csv clicks"
+  totals         | "--csv totals"
+}
+
+// Returns the rows of the table that a run printed, without its header.
+pub fn table_rows(outcome: CommandResult) -> List<List<Text>> {
+  expect outcome.exit_code == 0
+  copy csv.rows(outcome.stdout, ',')[1..]
 }
 
 // What a run with `--csv storms` gives, if the table has these rows.
@@ -235,173 +248,12 @@ const first_storm = rows("top", "06:00 06:02 06:05 06:09 06:15")
   + rows("a", "06:04 06:08 06:14 06:30")
   + rows("b", "06:06 06:12 06:40")
 
-const second_storm =
-  rows("top", "10:00 10:03", day: 2) + rows("a", "10:10", day: 2) + rows("b", "10:12", day: 2)
-
-test "each storm weighs in the totals by its rain" with scenarios {
-  with_tool(() => {
-    expect run_totals(first_storm + second_storm) == totals_table("2,1.400,0.900,64.3")
-  })
-}
-
-test "the depths are added before they're rounded" with scenarios {
-  clicks = [1, 2, 3].map(day => {
-    rows("top", "06:00 06:05", day)
-      + rows("a", "06:04 06:20", day)
-      + rows("b", "06:07", day)
-      + rows("c", "06:09", day)
-  })
-
-  with_tool(() => {
-    expect run_totals(clicks.join(""), plot: three_even_gauges)
-      == totals_table("3,1.200,0.800,66.7")
-  })
-}
-
-test "the totals round halves up, and their share may be over 100" with scenarios {
-  plot = "gauge,position,mm_per_tip\ntop,above,0.2\na,below,0.25\nb,below,0.275\n"
-  clicks = rows("top", "06:00")
-    + rows("a", "06:03")
-    + rows("b", "06:05")
-    + rows("top", "09:00", day: 2)
-    + rows("a", "09:02 09:30", day: 2)
-    + rows("b", "09:04 09:20", day: 2)
-  with_tool(() => {
-    expect run_totals(clicks, plot: plot) == totals_table("2,0.400,0.788,196.9")
-  })
-}
-
-test "the totals are empty with no storms, or none that has a share" with scenarios {
-  with_tool(() => {
-    expect run_totals(each(rows("a", "04:00") + rows("b", "12:00"), "")) == totals_table("0,,,")
-    expect run_totals(rows("top", "06:00 06:05"))
-      == totals_table("0,,,", omitted_storms_warning("1 storm: 1 with 0.400 mm of rain"))
-  })
-}
-
-test "copies, strays and logged pours add nothing to the totals" with scenarios {
-  expected = totals_table("2,1.400,0.900,64.3")
-  with_tool(() => {
-    again = rows("top", "10:03", day: 2) + rows("a", "10:10", day: 2)
-    later = rows("b", "10:12", day: 2) + rows("b", "05:00", day: 3)
-    write_file("d.csv", "gauge,time\n" + again + later)
-    expect run_totals(first_storm + rows("top", "10:00", day: 2) + again, "d.csv")
-      == CommandResult { ..expected, stderr: copies_warning("2 copies") }
-
-    pours = rows("top", "11:00 11:01 11:02", day: 4)
-      + rows("a", "11:10 11:11", day: 4)
-      + rows("b", "11:20", day: 4)
-    write_file("o.csv", "gauge,from,to\n*,2026-06-04 10:50,2026-06-04 11:30\n")
-    expect run_totals(first_storm + second_storm + pours, "--outages o.csv") == expected
-  })
-}
-
-test "the totals leave out a storm whose ground or rain wasn't measured" with scenarios {
-  ticks = "06:00 06:20 06:40 07:00 07:20 07:40 08:00"
-  (rain, drips) = (rows("top", "06:00 06:01", day: 3), rows("a", "06:02 06:05", day: 3))
-  (clicks, log, its_rain) = each(
-    (rain, "", "0.400 mm of"),                                // The ground is silent,
-    (rain + rows("a", ticks, day: 3), "", "0.400 mm of"),     // or clogged,
-    (rain + drips, "a,2026-06-03 07:00,", "0.400 mm of"),     // or out of service.
-    (rows("top", ticks, day: 3) + drips, "", "1.400 mm of"),  // The top is clogged,
-    (rain + drips, "top,2026-06-03 07:00,", "unknown"),       // or out of service.
-  )
-
-  with_tool(() => {
-    write_file("o.csv", "gauge,from,to\n{log}")
-    expect run_totals(first_storm + second_storm + clicks, "--outages o.csv") == totals_table(
-      "2,1.400,0.900,64.3",
-      omitted_storms_warning("1 storm: 1 with {its_rain} rain"),
-    )
-    expect table_of("storms", "g.csv c.csv --outages o.csv").size == 3
-  })
-}
-
-test "the totals follow the gap" with scenarios {
-  clicks = rows("top", "06:00 06:04 08:00 08:02")
-    + rows("a", "06:05 06:20 07:00 08:06")
-    + rows("b", "06:10 08:10")
-  with_tool(() => {
-    expect run_totals(clicks, "--gap 30m") == totals_table("2,0.800,0.500,62.5")
-  })
-}
-
 test "bad input gives no totals" with scenarios {
   with_tool(() => {
     expect run_totals(first_storm + rows("elm", "10:00", day: 2)) == CommandResult {
       exit_code: 1,
       stderr: "canopy: c.csv: line 14: gauge \"elm\" isn't in the list of gauges\n",
     }
-  })
-}
-
-test "ground clocks that are an hour behind bring a warning with every output" with scenarios {
-  clicks = rows_at("top", ticking(360, 418, 2), ":00")
-    + rows_at("b", ticking(303, 358, 5), ":00")
-    + rows_at("a", ticking(303, 358, 5), ":00")
-    + rows_at("a", ticking(305, 360, 5), ":30")
-  warning = clocks_warning("a (19 of 24), b (10 of 12)")
-  with_tool(() => {
-    expect run_totals(clicks) == totals_table("1,6.000,0.700,11.7", warning)
-    for option in outputs {
-      outcome = run_command("g.csv c.csv {option}")
-      expect (outcome.exit_code, outcome.stderr) == (0, warning)
-    }
-  })
-}
-
-test "that warning takes ten strays, and more than 5% of the clicks outside outages"
-    with scenarios {
-  clicks = rows_at("top", ticking(360, 559, 1))
-    + rows_at("a", ticking(320, 328, 1) + [365, 366])
-    + rows_at("b", ticking(320, 329, 1) + ticking(361, 550, 1))
-    + rows_at("c", ticking(320, 329, 1) + ticking(361, 549, 1) + ticking(1260, 1264, 1))
-  with_tool(() => {
-    expect run_with_log(clicks, "c,2026-06-01 21:00,2026-06-01 21:04\n", "--csv totals")
-      == totals_table("1,40.000,25.400,63.5", clocks_warning("c (10 of 199)"))
-  })
-}
-
-test "a clog's ticks count among a gauge's clicks, but don't bring that warning" with scenarios {
-  ticks = rows_at("a", ticking(600, 600 + 2 * 199, 2))
-  with_tool(() => {
-    expect run_totals(ticks).stderr == ""
-    expect run_totals(ticks + rows_at("a", ticking(0, 9, 1))).stderr == ""
-    expect run_totals(ticks + rows_at("a", ticking(0, 10, 1))).stderr
-      == clocks_warning("a (11 of 211)")
-  })
-}
-
-test "that warning's counts have commas, and a gauge's name can't break its line" with scenarios {
-  plot = "gauge,position,mm_per_tip\ntop,above,0.2\n\"a\rb\",below,0.2\n"
-  with_tool(() => {
-    expect run_totals(rows_at("\"a\rb\"", ticking(1, 1000, 1)), plot: plot).stderr
-      == clocks_warning(`a\x0db (1,000 of 1,000)`)
-  })
-}
-
-test "the totals, and no other output, warn of the storms that they leave out" with scenarios {
-  clicks = rows_at("top", ticking(360, 369, 1) + ticking(1800, 1999, 1) + [3240, 4680, 4681])
-    + rows_at("a", ticking(363, 370, 1) + ticking(1803, 1982, 1))
-  plot = "gauge,position,mm_per_tip\ntop,above,0.2\na,below,0.2\n"
-  with_tool(() => {
-    write_file("o.csv", "gauge,from,to\ntop,2026-06-02 10:39,2026-06-02 10:40\n")
-    expect run_totals(clicks, "--outages o.csv", plot) == totals_table(
-      "1,2.000,1.600,80.0",
-      omitted_storms_warning("3 storms: 2 with 0.600 mm of rain, 1 with unknown rain"),
-    )
-
-    for option in outputs[..4] {
-      expect run_command("g.csv c.csv --outages o.csv {option}").stderr == ""
-    }
-  })
-}
-
-test "the rain that's left out is added before it's rounded" with scenarios {
-  plot = "gauge,position,mm_per_tip\ntop,above,0.0015\na,below,0.2\n"
-  with_tool(() => {
-    expect run_totals(rows_at("top", ticking(0, 1000, 500)), plot: plot).stderr
-      == omitted_storms_warning("3 storms: 3 with 0.005 mm of rain")
   })
 }
 
@@ -508,14 +360,8 @@ fn write_drawn(edit rng: random.Rng, files: [List<Text>]) {
   }
 }
 
-// Returns a table's rows, without its header.
-fn body_of(outcome: CommandResult) -> List<List<Text>> {
-  expect outcome.exit_code == 0
-  copy csv.rows(outcome.stdout, ',')[1..]
-}
-
 fn table_of(which: Str, arguments: Str = "0 1 2") -> List<List<Text>> {
-  body_of(run_command("{arguments} --csv {which}"))
+  table_rows(run_command("{arguments} --csv {which}"))
 }
 
 test "each click comes out once, with its own gauge and time" (seed: Int) with scenarios {
@@ -589,10 +435,10 @@ fn printed_by(arguments: Str) -> Printed {
   expect outcomes[0].exit_code == 0
   Printed {
     report: outcomes[0].stdout,
-    storms: body_of(outcomes[1]),
-    gauges: body_of(outcomes[2]),
-    clicks: body_of(outcomes[3]),
-    totals: body_of(outcomes[4]),
+    storms: table_rows(outcomes[1]),
+    gauges: table_rows(outcomes[2]),
+    clicks: table_rows(outcomes[3]),
+    totals: table_rows(outcomes[4]),
     warnings: outcomes.map(outcome => outcome.stderr),
   }
 }
