@@ -111,6 +111,15 @@ pub fn omitted_storms_warning(storms: Str) -> Text {
   "canopy: warning: the totals leave out {storms}\n"
 }
 
+// What a run gives if it stops with this message.
+pub fn refusal(exit_code: u8, message: Str) -> CommandResult {
+  CommandResult { exit_code, stderr: "canopy: {message}\n" }
+}
+
+pub fn open_quote_refusal(file: Str, line: Int) -> CommandResult {
+  refusal(1, "{file}: line {line}: a quote isn't closed on its line")
+}
+
 // Runs a test's commands on a machine that has the files gauges, above and below.
 fn with_tool(scene: fn()) {
   above = "gauge,time\n" + rows("tower", "06:00 06:04 06:05 06:11 09:00 15:00 15:03 23:00")
@@ -119,237 +128,6 @@ fn with_tool(scene: fn()) {
     + rows("fir", "01:10 06:12 06:19 06:45 09:40")
   files = [("gauges", forest_gauges), ("above", above[..]), ("below", below[..])]
   scenarios.run(main, autostart: false, files: files.map(x => (x.0, x.1.bytes)), scene)
-}
-
-test "clicks that repeat within a file are counted, with a warning" with scenarios {
-  with_tool(() => {
-    again = rows("tower", "06:00 06:00") + rows("oak", "06:08 06:08 06:11")
-    write_file("again", "gauge,time\n" + again)
-    outcome = run_command("gauges above below again")
-    expect outcome.exit_code == 0 and outcome.stdout.starts_with("24 clicks: 20 in 3 storms")
-    expect outcome.stderr == copies_warning("2 copies") + repeats_warning("2 clicks")
-  })
-}
-
-const example_gauges: [u8] = embed "../example/gauges.csv"
-const example_clicks: [u8] = embed "../example/clicks.csv"
-
-test "a file that's named twice doesn't double the rain or hide a clog" with scenarios {
-  expected = """
-    storm,start,end,showers,rain_mm,top_gauge,ground_mm,share_percent,delay_min,dripping_min,gauges_used
-    1,2026-06-01 06:00:00,2026-06-01 10:05:00,2,2.400,working,1.890,78.8,7.0,45.0,3
-    2,2026-06-02 15:00:00,2026-06-02 15:42:00,1,1.200,working,0.800,66.7,8.0,27.0,1
-    3,2026-06-03 21:30:00,2026-06-03 21:30:00,1,0.200,working,,,,,0
-
-    """
-  with_tool(() => {
-    write_file("plot", example_gauges)
-    write_file("clicks", example_clicks)
-    expect run_command("plot clicks clicks --csv storms")
-      == CommandResult { stdout: expected, stderr: copies_warning("58 copies") }
-  })
-}
-
-const even_gauges = "gauge,position,mm_per_tip\ntop,above,0.2\na,below,0.2\nb,below,0.2\n"
-
-test "a gauge has as many clicks at an instant as the file with the most" with scenarios {
-  with_tool(() => {
-    write_file("plot", even_gauges)
-    write_file("1", "gauge,time\n" + rows("top", "06:00 06:01 06:01") + rows("a", "06:03 06:03"))
-    write_file(
-      "2",
-      "gauge,time\n"
-        + rows("top", "06:01:00 06:01:00 06:01:00")
-        + rows("a", "06:03:00")
-        + rows("top", "06:04:00"),
-    )
-    write_file("3", "gauge,time\n" + rows("b", "06:03") + rows("top", "06:01") + rows("a", "06:10"))
-    outcome = run_command("plot {each("1 2 3", "3 2 1", "2 3 1")} --csv storms")
-    expect outcome.exit_code == 0
-    expect outcome.stdout.lines()[1..]
-      == ["1,2026-06-01 06:00:00,2026-06-01 06:10:00,1,1.000,working,0.400,40.0,3.0,6.0,2"]
-    expect outcome.stderr == copies_warning("4 copies") + repeats_warning("3 clicks")
-  })
-}
-
-test "a copy is found by its instant, however that's written" with scenarios {
-  expected = """
-    gauge,time,storm,stray
-    top,2026-06-01T06:00:00Z,1,
-    a,2026-06-01T06:05:00Z,1,
-    a,2026-06-01T06:05:01Z,1,
-    b,2026-06-01T18:00:00Z,,no rain
-
-    """
-  with_tool(() => {
-    write_file("plot", even_gauges)
-    write_file(
-      "1",
-      "gauge,time\ntop,2026-06-01T08:00:00+02:00\na,2026-06-01T08:05:00+02:00\nb,2026-06-01T20:00:00+02:00\n",
-    )
-    write_file(
-      "2",
-      "gauge,time\ntop,2026-06-01T06:00:00Z\na,2026-06-01T06:05:01Z\nb,2026-06-01T18:00:00Z\n",
-    )
-    expect run_command("plot 1 2 --csv clicks")
-      == CommandResult { stdout: expected, stderr: copies_warning("2 copies") }
-  })
-}
-
-test "another gauge's click at the same instant isn't a copy" with scenarios {
-  with_tool(() => {
-    write_file("plot", even_gauges)
-    write_file("1", "gauge,time\n" + rows("top", "06:00 06:00") + rows("a", "06:02 06:02"))
-    write_file("2", "gauge,time\n" + rows("b", "06:02"))
-    expect run_command("plot 1 2 --csv gauges") == CommandResult {
-      stdout: "storm,gauge,status,clicks,mm,delay_min\n1,a,working,2,0.400,2.0\n1,b,working,1,0.200,2.0\n",
-      stderr: repeats_warning("2 clicks"),
-    }
-  })
-}
-
-const three_even_gauges = even_gauges + "c,below,0.2\n"
-
-// Runs the tool on the gauges top, a, b and c, with these rows of clicks and of outages.
-fn run_with_log(clicks: Str, log: Str, options: Str = "") -> CommandResult {
-  write_file("g.csv", three_even_gauges)
-  write_file("c.csv", "gauge,time\n{clicks}")
-  write_file("o.csv", "gauge,from,to\n{log}")
-  run_command("g.csv c.csv --outages o.csv {options}")
-}
-
-test "a log that's bad or can't be read stops the run" with scenarios {
-  with_tool(() => {
-    clicks = rows("top", "06:00") + rows("a", "06:05")
-    expect run_with_log(clicks, "b,,\n\na,2026-06-02 10:00,2026-06-02 09:59\n") == CommandResult {
-      exit_code: 1,
-      stderr: "canopy: o.csv: line 4: \"to\" is before \"from\"\n",
-    }
-
-    expect run_with_log(clicks, "a,2026-06-02T10:00:00Z,\n") == CommandResult {
-      exit_code: 1,
-      stderr: "canopy: o.csv: line 2: times with and without an offset from UTC can't be mixed\n",
-    }
-
-    expect run_command("g.csv c.csv --outages x")
-      == CommandResult { exit_code: 2, stderr: "canopy: x: no such file or folder\n" }
-  })
-}
-
-// Runs the tool for the totals of these rows of clicks.
-fn run_totals(clicks: Str, options: Str = "", plot: Str = even_gauges) -> CommandResult {
-  write_file("g.csv", plot)
-  write_file("c.csv", "gauge,time\n{clicks}")
-  run_command("g.csv c.csv {options} --csv totals")
-}
-
-// Of the first storm's 1 mm, 0.7 reached the ground, and of the second's 0.4 mm, half.
-const first_storm = rows("top", "06:00 06:02 06:05 06:09 06:15")
-  + rows("a", "06:04 06:08 06:14 06:30")
-  + rows("b", "06:06 06:12 06:40")
-
-test "bad input gives no totals" with scenarios {
-  with_tool(() => {
-    expect run_totals(first_storm + rows("elm", "10:00", day: 2)) == CommandResult {
-      exit_code: 1,
-      stderr: "canopy: c.csv: line 14: gauge \"elm\" isn't in the list of gauges\n",
-    }
-  })
-}
-
-test "the help names each table" with scenarios {
-  with_tool(() => {
-    expect run_command("--help").stdout.contains("one of storms, gauges, clicks, totals")
-  })
-}
-
-test "bad input names its file, and prints no report" with scenarios {
-  with_tool(() => {
-    write_file("bad", "gauge,time\n" + rows("elm", "10:00"))
-    expect run_command("gauges above bad") == CommandResult {
-      exit_code: 1,
-      stderr: "canopy: bad: line 2: gauge \"elm\" isn't in the list of gauges\n",
-    }
-
-    write_file("bad", [u8(0xff)])
-    expect run_command("bad above")
-      == CommandResult { exit_code: 1, stderr: "canopy: bad: the file isn't UTF-8\n" }
-    expect run_command("gauges x")
-      == CommandResult { exit_code: 2, stderr: "canopy: x: no such file or folder\n" }
-  })
-}
-
-fn open_quote_refusal(file: Str, line: Int) -> CommandResult {
-  CommandResult {
-    exit_code: 1,
-    stderr: "canopy: {file}: line {line}: a quote isn't closed on its line\n",
-  }
-}
-
-test "ditto marks stop the run, and don't swallow the clicks between them" with scenarios {
-  ditto = each(" \"", "\"")
-  clicks = """
-    gauge,time,note
-    top,2026-06-01 06:00,{ditto}
-    top,2026-06-01 06:01,x
-    a,2026-06-01 06:02,x
-    top,2026-06-01 06:03,{ditto}
-    b,2026-06-01 06:05,
-
-    """
-  with_tool(() => {
-    write_file("plot", even_gauges)
-    write_file("c.csv", clicks)
-    expect run_command("plot c.csv") == open_quote_refusal("c.csv", 2)
-  })
-}
-
-test "ditto marks don't swallow a gauge" with scenarios {
-  with_tool(() => {
-    write_file(
-      "g.csv",
-      "gauge,position,mm_per_tip,note\ntop,above,0.2,new\n\na,below,0.2,\"\nb,below,0.2,\"\n",
-    )
-    write_file("day", "gauge,time\n" + rows("top", "06:00") + rows("a", "06:02"))
-    expect run_command("g.csv day") == open_quote_refusal("g.csv", 4)
-  })
-}
-
-test "a quoted cell on one line may have commas, doubled quotes and spaces around it"
-    with scenarios {
-  lines = [
-    "gauge,time,note",
-    `top,2026-06-01 06:00, "8"" funnel, new" `,
-    `"a",2026-06-01 06:02,""""`,
-    `b,2026-06-01 06:05,""`,
-  ]
-  expected = """
-    gauge,time,storm,stray
-    top,2026-06-01 06:00:00,1,
-    a,2026-06-01 06:02:00,1,
-    b,2026-06-01 06:05:00,1,
-
-    """
-  with_tool(() => {
-    write_file("plot", even_gauges)
-    write_file("day", lines.join("\r\n") + "\r\n")
-    expect run_command("plot day --csv clicks") == CommandResult { stdout: expected }
-  })
-}
-
-test "a wrong command line is refused" with scenarios {
-  with_tool(() => {
-    refusal = run_command(each("gauges", "gauges above --gap 0s", "gauges above --gap soon"))
-    expect (refusal.exit_code, refusal.stdout) == (2, "")
-  })
-}
-
-test "a reader that goes away ends the tool with 141" with scenarios {
-  with_tool(() => {
-    process = start_command("gauges above below")
-    process.close_output()
-    expect process.wait_for_exit(1m) == 141
-  })
 }
 
 // Saves the files as 0, 1, 2 and so on, with either line ending, which the last line may lack.
