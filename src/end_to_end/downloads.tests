@@ -1,6 +1,11 @@
 // Files of clicks that overlap, and rows that repeat within one.
+import random
 import server/scenarios { CommandResult }
-import ../main { Inputs, click_file, copies_warning, repeats_warning, rows, storms_table }
+import ../main {
+  Inputs, click_file, copies_warning, repeats_warning, rows, storms_table, table_rows,
+}
+import ./agreement
+import ./drawn
 import ./example { example }
 import ./storms { showery_day }
 
@@ -65,4 +70,51 @@ test "another gauge's click at the same instant isn't a copy" with scenarios {
     stdout: "storm,gauge,status,clicks,mm,delay_min\n1,a,working,2,0.400,2.0\n1,b,working,1,0.200,2.0\n",
     stderr: repeats_warning("2 clicks"),
   }
+}
+
+test "the warnings count the copies, and the repeats that remain" (seed: Int) with scenarios {
+  var rng = random.new(seed)
+  record = drawn.draw(edit rng)
+  clicks = record.clicks()
+  copies = record.logged.sum(file => file.size) - clicks.size
+  repeats = clicks.size - Set.of(clicks).size
+  var expected = ""
+  if copies > 0 {
+    expected += copies_warning(copies.with_noun("copy", "copies"))
+  }
+
+  if repeats > 0 {
+    expected += repeats_warning(repeats.with_noun("click", "clicks"))
+  }
+
+  inputs = record.inputs(edit rng)
+  expected += agreement.clocks_warning_for(table_rows(inputs.run("--csv clicks")), record.gauges)
+  expect inputs.run().stderr == expected
+}
+
+// Sorts each run of lines whose first time is the same, since rows that tie may come in any order.
+fn with_ties_sorted(output: Str) -> List<Text> {
+  lines = output.lines().map(line => Text(line))
+  lines
+    .chunks_by(line => line.cut_text("2026-").1.map(rest => Text(rest.first_bytes(14))))
+    .flat_map(run => if run[0].contains("2026-") { run.sorted() } else { copy run })
+}
+
+test "files that are reordered, repeated or partly repeated change nothing" (seed: Int)
+    with scenarios {
+  var rng = random.new(seed)
+  record = drawn.draw(edit rng)
+  inputs = record.inputs(edit rng)
+  var files = copy inputs.clicks
+  for number in 0..rng.below(4) {
+    part = record.draw_part(edit rng)
+    files.push(drawn.file_of(edit rng, "part{number}.csv", part))
+  }
+
+  for _ in 0..rng.below(3) { files.push(files[rng.below(files.size)]) }
+  rng.shuffle(edit files)
+  option = drawn.pick_output(edit rng).option
+  outcome = Inputs { ..inputs, clicks: files }.run(option)
+  expect outcome.exit_code == 0
+  expect with_ties_sorted(outcome.stdout) == with_ties_sorted(inputs.run(option).stdout)
 }

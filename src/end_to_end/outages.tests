@@ -1,8 +1,10 @@
 // The log of when gauges were out of service.
+import random
 import server/scenarios { CommandResult }
 import ../main {
   File, Inputs, click_file, copies_warning, log_file, rows, storms_table, three_below,
 }
+import ./drawn
 
 test "clicks during an outage are stray, even in mid-storm, and keep no storm going"
     with scenarios {
@@ -163,4 +165,34 @@ test "a second log adds to the first" with scenarios {
   var inputs = Inputs(clicks, three_below, log: "a,,\n")
   inputs.logs.push(log_file("b,,\n", "more.csv"))
   expect inputs.run().stdout.starts_with("3 clicks: 1 in 1 storm, 2 stray\n")
+}
+
+test "a log with no rows changes nothing" (seed: Int) with scenarios {
+  var rng = random.new(seed)
+  inputs = drawn.draw(edit rng).inputs(edit rng)
+  option = drawn.pick_output(edit rng).option
+  empty_log = drawn.file_of(edit rng, "outages.csv", ["gauge,from,to"])
+  expect Inputs { ..inputs, logs: [empty_log] }.run(option) == inputs.run(option)
+}
+
+// Leaves out the count of clicks, the clicks during outages, and the warning of copies.
+fn apart_from_outages(outcome: CommandResult) -> List<Text> {
+  expect outcome.exit_code == 0
+  before_strays = outcome.stdout.cut_text("\nStray clicks\n").0
+  lines = before_strays.lines()[1..].filter(line => not line.ends_with(",,out of service"))
+  (lines + outcome.stderr.lines().filter(line => not line.contains("overlap"))).map(
+    line => Text(line)
+  )
+}
+
+test "more clicks during an outage change no storm, clog or figure" (seed: Int) with scenarios {
+  var rng = random.new(seed)
+  record = drawn.draw(edit rng)
+  log = record.draw_log(edit rng)
+  option = drawn.pick_output(edit rng).option
+  var inputs = record.inputs(edit rng)
+  inputs.logs.push(drawn.file_of(edit rng, "outages.csv", log.lines))
+  pours = drawn.file_of(edit rng, "pours.csv", log.pours)
+  with_pours = Inputs { ..inputs, clicks: [pours] + inputs.clicks }
+  expect apart_from_outages(with_pours.run(option)) == apart_from_outages(inputs.run(option))
 }

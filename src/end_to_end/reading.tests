@@ -1,8 +1,18 @@
 // Which files are read, and how a run stops at one that's bad.
+import random
 import server/scenarios { CommandResult }
-import ../main { File, Inputs, click_file, open_quote_refusal, refusal, rows }
+import ../main { File, Inputs, click_file, open_quote_refusal, refusal, rows, table_rows }
+import ./drawn
 
 const one_shower = rows("top", "06:00") + rows("a", "06:05")
+
+test "each click comes out once, with its own gauge and time" (seed: Int) with scenarios {
+  var rng = random.new(seed)
+  var record = drawn.draw(edit rng)
+  for edit file in record.files { drawn.add_clutter(edit rng, edit file.lines) }
+  printed = table_rows(record.inputs(edit rng).run("--csv clicks"))
+  expect printed.map(row => (row[0], row[1])).sorted() == record.clicks().sorted()
+}
 
 test "a quoted cell on one line may have commas, doubled quotes and spaces around it"
     with scenarios {
@@ -41,6 +51,16 @@ test "a bad log stops the run" with scenarios {
     == refusal(1, "outages.csv: line 2: times with and without an offset from UTC can't be mixed")
 }
 
+test "a bad row anywhere stops the run, and is named" (seed: Int) with scenarios {
+  var rng = random.new(seed)
+  var record = drawn.draw(edit rng)
+  spoiled = rng.below(record.files.size)
+  line = drawn.add_bad_row(edit rng, edit record.files[spoiled])
+  outcome = record.inputs(edit rng).run(drawn.pick_output(edit rng).option)
+  expect (outcome.exit_code, outcome.stdout) == (1, "")
+  expect outcome.stderr.starts_with("canopy: {record.files[spoiled].name}: line {line}: ")
+}
+
 test "a file that isn't UTF-8 stops the run" with scenarios {
   expect Inputs(one_shower, File("gauges.csv", [u8(0xff)])).run()
     == refusal(1, "gauges.csv: the file isn't UTF-8")
@@ -70,4 +90,12 @@ test "ditto marks stop the run, and don't swallow the clicks between them" with 
 test "ditto marks don't swallow a gauge" with scenarios {
   gauges = "gauge,position,mm_per_tip,note\ntop,above,0.2,new\n\na,below,0.2,\"\nb,below,0.2,\"\n"
   expect Inputs(one_shower, File("gauges.csv", gauges)).run() == open_quote_refusal("gauges.csv", 4)
+}
+
+test "a quote that's left open anywhere stops the run at its line" (seed: Int) with scenarios {
+  var rng = random.new(seed)
+  var record = drawn.draw(edit rng)
+  spoiled = rng.below(record.files.size)
+  line = drawn.add_open_quote(edit rng, edit record.files[spoiled].lines)
+  expect record.inputs(edit rng).run() == open_quote_refusal(record.files[spoiled].name, line)
 }

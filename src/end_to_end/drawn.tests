@@ -1,15 +1,21 @@
-// Draws sets of input files for main.tests, with what each row should come out as.
+// Draws sets of input files for the other tests here, with what each row should come out as.
 import random
+import ../main { File, Inputs, Output }
 
 // The top gauge is first. Some names need quotes, and some differ only in case.
-const names: List<Text> = ["tower", "oak", "Oak", "fir, \"old\"", "=\u{e5}sp 2"]
+const names: List<Text> = ["top", "a", "A", "b, \"old\"", "=\u{e5}sp 2"]
 
 pub data DrawnGauge { name: Text, micrometers: Int }
 
-// Each file is a list of lines, which begins with its header. The first file lists the gauges.
+pub data DrawnFile {
+  name: Text,
+  lines: List<Text>,     // beginning with the header
+  bad_rows: List<Text>,  // rows that couldn't be read, if they were added
+}
+
 pub data Drawn {
-  gauges: List<DrawnGauge>,  // the top one, and then the others in the order of their file
-  files: List<List<Text>>,
+  gauges: List<DrawnGauge>,    // the top one, and then the others in the order of their file
+  files: List<DrawnFile>,      // the list of gauges, and then two files of clicks
   logged: List<List<Logged>>,  // the rows of each file of clicks
   is_zoned: Bool,
 }
@@ -26,6 +32,26 @@ pub fn Drawn.clicks(self) -> List<Logged> {
 }
 
 fn pick<T: Copy>(edit rng: random.Rng, choices: [T]) -> T { choices[rng.below(choices.size)] }
+
+pub fn pick_output(edit rng: random.Rng) -> Output { pick(edit rng, Output.all) }
+
+// The file has either line ending, which its last line may lack.
+pub fn file_of(edit rng: random.Rng, name: Str, lines: [Text]) -> File {
+  ending = if rng.below(2) == 0 { "\n" } else { "\r\n" }
+  File(name, lines.join(ending) + if rng.below(2) == 0 { ending } else { "" })
+}
+
+pub fn Drawn.inputs(self, edit rng: random.Rng) -> Inputs {
+  files = @files.map(file => file_of(edit rng, file.name, file.lines))
+  Inputs { gauges: files[0], clicks: files[1..] }
+}
+
+// Returns the header and some of the rows of one file of clicks.
+pub fn Drawn.draw_part(self, edit rng: random.Rng) -> List<Text> {
+  var part = copy pick(edit rng, @files[1..]).lines
+  for _ in 0..rng.below(part.size) { _ = part.swap_remove(1 + rng.below(part.size - 1)) }
+  part
+}
 
 fn spaces(edit rng: random.Rng) -> Text { pick<Text>(edit rng, ["", "", "", " ", " \t "]) }
 
@@ -54,6 +80,13 @@ pub fn add_clutter(edit rng: random.Rng, edit lines: List<Text>) {
   }
 
   for _ in 0..rng.below(4) { lines.insert(rng.below(lines.size + 1), spaces(edit rng)) }
+}
+
+// Adds a row that can't be read, and returns its line's number.
+pub fn add_bad_row(edit rng: random.Rng, edit file: DrawnFile) -> Int {
+  at = 1 + rng.below(file.lines.size)
+  file.lines.insert(at, pick(edit rng, file.bad_rows))
+  at + 1
 }
 
 // Leaves a quote open in a line of the file, and returns that line's number. It may be in a new
@@ -106,15 +139,51 @@ fn stamp(edit rng: random.Rng, ms: Int, is_zoned: Bool) -> (Text, Text) {
   (if has_no_seconds { written.trim_suffix(":00") } else { written }, clock(ms, " "))
 }
 
-fn gauge_file(edit rng: random.Rng, gauges: [DrawnGauge]) -> List<Text> {
+fn gauge_file(edit rng: random.Rng, gauges: [DrawnGauge]) -> DrawnFile {
   var lines = List<Text>()
   for gauge in gauges[1..] {
     lines.push("{cell(edit rng, gauge.name)},below,0.{gauge.micrometers.zero_pad(3)}")
   }
 
-  lines.insert(rng.below(lines.size + 1), "tower,above,0.{gauges[0].micrometers.zero_pad(3)}")
+  lines.insert(rng.below(lines.size + 1), "top,above,0.{gauges[0].micrometers.zero_pad(3)}")
   lines.insert(0, "gauge,position,mm_per_tip")
-  lines
+  DrawnFile {
+    name: "gauges.csv",
+    lines,
+    bad_rows: [
+      "elm,below", "elm,below,0.2,", "elm,below,", "elm,,0.2", ",below,0.2", "e\"lm,below,0.2",
+      " ,",
+    ],
+  }
+}
+
+const gauge_first = DrawnFile {
+  name: "first.csv",
+  lines: ["gauge,time"],
+  bad_rows: [
+    "top",
+    "top,",
+    ",",
+    "elm,2026-06-01 10:00",
+    "top,2026-06-31 10:00",
+    "top,2026-06-01 10",
+    "top,2026-06-01 10:00,",
+    "#top,2026-06-01 10:00",
+    "gauge,time",
+    "\"top\"x,2026-06-01 10:00",
+  ],
+}
+
+const time_first = DrawnFile {
+  name: "second.csv",
+  lines: ["Time,note,Gauge"],
+  bad_rows: [
+    "2026-06-01 10:00,top",
+    "2026-06-01 10:00,,Top",
+    "2026-06-01 24:00,,top",
+    ",,",
+    "\u{0}",
+  ],
 }
 
 // The clicks come in even runs, so that there are clogs and repeats as well as storms and strays.
@@ -135,7 +204,7 @@ pub fn draw(edit rng: random.Rng) -> Drawn {
   }
 
   rng.shuffle(edit clicks)
-  var files: List<List<Text>> = [gauge_file(edit rng, gauges), ["gauge,time"], ["Time,note,Gauge"]]
+  var files: List<DrawnFile> = [gauge_file(edit rng, gauges), gauge_first, time_first]
   var logged = List.filled(2, List<Logged>())
   percent_in_both = pick(edit rng, [0, 20, 90])
   for (name, ms) in clicks {
@@ -144,11 +213,11 @@ pub fn draw(edit rng: random.Rng) -> Drawn {
       if file != own_file and not is_in_both { continue }
       (written, printed) = stamp(edit rng, ms, is_zoned)
       (gauge, time) = (cell(edit rng, name), cell(edit rng, written))
-      files[1 + file].push(if file == 0 { "{gauge},{time}" } else { "{time},,{gauge}" })
+      files[1 + file].lines.push(if file == 0 { "{gauge},{time}" } else { "{time},,{gauge}" })
       logged[file].push((name, printed))
     }
 
-    if rng.below(20) == 0 { files[1 + rng.below(2)].push("") }
+    if rng.below(20) == 0 { files[1 + rng.below(2)].lines.push("") }
   }
 
   Drawn { gauges, files, logged, is_zoned }

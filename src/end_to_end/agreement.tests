@@ -1,17 +1,34 @@
-// Checks for main.tests that the five kinds of output tell one story. Everything is worked out from
+// Checks on drawn files that the five kinds of output tell one story. Everything is worked out from
 // the printed text, beginning with the table of clicks.
+import random
 import time
+import server/scenarios
+import ../main { Inputs, Output, table_rows }
 import ./drawn { DrawnGauge, DrawnOutage }
 
 // The tables' rows, without their headers.
-pub data Printed {
+data Printed {
   report: Text,
   storms: List<List<Text>>,
   gauges: List<List<Text>>,
   clicks: List<List<Text>>,
   totals: List<List<Text>>,
-  warnings: List<Text>,         // standard error for each of those, in that order
-  log: List<DrawnOutage> = [],  // what the runs were given
+  warnings: Map<Output, Text>,  // standard error for each of those
+  log: List<DrawnOutage>,       // what the runs were given
+}
+
+fn printed_by(inputs: Inputs, log: [DrawnOutage]) -> Printed {
+  runs = Map.of(Output.all, output => (output, inputs.run(output.option)))
+  expect runs[:report].exit_code == 0
+  Printed {
+    report: runs[:report].stdout,
+    storms: table_rows(runs[:storms]),
+    gauges: table_rows(runs[:gauges]),
+    clicks: table_rows(runs[:clicks]),
+    totals: table_rows(runs[:totals]),
+    warnings: Map.of(Output.all, output => (output, runs[output].stderr)),
+    log,
+  }
 }
 
 const gap = 7200.0
@@ -205,7 +222,7 @@ fn Printed.expect_stray_section(self) {
 }
 
 // Returns the warning of clocks that these rows of the table of clicks call for, if any.
-pub fn clock_warning_for(clicks: [List<Text>], plot: [DrawnGauge]) -> Text {
+pub fn clocks_warning_for(clicks: [List<Text>], plot: [DrawnGauge]) -> Text {
   var named = List<Text>()
   for gauge in plot[1..] {
     own = clicks.filter(click => click[0] == gauge.name and click[3] != "out of service")
@@ -220,7 +237,7 @@ pub fn clock_warning_for(clicks: [List<Text>], plot: [DrawnGauge]) -> Text {
 }
 
 // Each storm in the table of storms is either in the totals or in this warning, and so is its rain.
-fn Printed.left_out_warning(self, plot: [DrawnGauge]) -> Text {
+fn Printed.omitted_storms_warning(self, plot: [DrawnGauge]) -> Text {
   missing = @storms.size - (@totals[0][0].to_int() else panic("the totals count their storms"))
   if missing == 0 { return "" }
 
@@ -236,18 +253,16 @@ fn Printed.left_out_warning(self, plot: [DrawnGauge]) -> Text {
 
 // The warnings of copies and repeats are left aside, since the tables don't show those.
 fn Printed.expect_warnings(self, plot: [DrawnGauge]) {
-  others = @warnings.map(text => {
-    lines = text.lines().filter(line => not line.contains("another"))
-    lines.map(line => "{line}\n").join("")
-  })
-
-  of_clocks = clock_warning_for(@clicks, plot)
-  expect others[..4] == List.filled(4, of_clocks)
-  expect others[4] == of_clocks + @left_out_warning(plot)
+  of_clocks = clocks_warning_for(@clicks, plot)
+  for output, stderr in @warnings {
+    others = stderr.lines().filter(line => not line.contains("another")).map(line => "{line}\n")
+    expected = if output is :totals { of_clocks + @omitted_storms_warning(plot) } else { of_clocks }
+    expect others.join("") == expected
+  }
 }
 
 // The output has to come from the default options.
-pub fn Printed.expect_agreement(self, plot: [DrawnGauge]) {
+fn Printed.expect_agreement(self, plot: [DrawnGauge]) {
   numbers = List.filled_by(@storms.size, index => "{index + 1}")
   expect @storms.map(row => row[0]) == numbers
   expect @clicks.all(click => numbers.has(click[2]) == click[3].is_empty())
@@ -262,4 +277,23 @@ pub fn Printed.expect_agreement(self, plot: [DrawnGauge]) {
   @expect_clog_section(plot)
   @expect_stray_section()
   @expect_warnings(plot)
+}
+
+test "the report and the four tables agree" (seed: Int) with scenarios {
+  var rng = random.new(seed)
+  record = drawn.draw(edit rng)
+  printed_by(record.inputs(edit rng), log: []).expect_agreement(record.gauges)
+}
+
+test "the outputs agree with a log of outages, and each click still comes out once" (seed: Int)
+    with scenarios {
+  var rng = random.new(seed)
+  record = drawn.draw(edit rng)
+  var log = record.draw_log(edit rng)
+  drawn.add_clutter(edit rng, edit log.lines)
+  var inputs = record.inputs(edit rng)
+  inputs.logs.push(drawn.file_of(edit rng, "outages.csv", log.lines))
+  printed = printed_by(inputs, log.outages)
+  printed.expect_agreement(record.gauges)
+  expect printed.clicks.map(row => (row[0], row[1])).sorted() == record.clicks().sorted()
 }
