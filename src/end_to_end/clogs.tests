@@ -2,7 +2,8 @@
 import server/scenarios { CommandResult }
 import ../helpers { ticking }
 import ../main {
-  Inputs, gauge_file, rows, rows_at, storms_table, three_below, totals_table, unequal_buckets,
+  Inputs, gauge_file, one_below, rows, rows_at, storms_table, three_below, totals_table,
+  unequal_buckets,
 }
 
 const two_showers = rows("top", "06:00 06:10 10:00 10:05")
@@ -91,6 +92,48 @@ test "a clog's pauses may differ by one minute only if their times are whole min
   expect Inputs(clicks, three_below).run("--csv gauges") == CommandResult { stdout: expected }
 }
 
+test "a pause is held against --clog-pause as it's written, even in whole minutes" with scenarios {
+  // Both funnels tick every 170 seconds from 06:10, but the logger of a drops the seconds.
+  ticks = List.filled_by(25, i => 370 * 60 + 170 * i)
+  clicks = rows("top", "06:00 06:03")
+    + rows_at("a", ticks.map(second => second / 60))
+    + ticks.map(second => rows_at("b", [second / 60], ":{(second % 60).zero_pad(2)}")).join("")
+  expected = """
+    storm,gauge,status,clicks,mm,delay_min
+    1,a,working,25,5.000,10.0
+    1,b,clogged,25,,
+
+    """
+  expect Inputs(clicks).run("--clog-pause 150s --csv gauges") == CommandResult { stdout: expected }
+}
+
+test "a gauge with half the top's bucket needs eleven ticks to be clogged" with scenarios {
+  clicks = rows_at("top", ticking(360, 364, 1))
+    + rows_at("a", ticking(370, 440, 7), ":00")
+    + rows_at("b", ticking(370, 433, 7), ":00")
+  expected = """
+    26 clicks: 25 in 1 storm, 1 stray
+
+    Storms (depths in mm, times in minutes)
+    Storm  Start                Length  Showers   Rain  Ground   Share  Delay  Dripping  Gauges
+        1  2026-06-01 06:00:00    73.0        1  1.000   1.000  100.0%   10.0      69.0     1/2
+
+    Left out of the averages
+    Storm  Gauges
+        1  a (clogged)
+
+    Clogged funnels
+    Gauge  From                 To
+    a      2026-06-01 06:10:00  2026-06-01 07:20:00
+
+    Stray clicks
+    Gauge  From                 To                   Clicks  Cause
+    a      2026-06-01 07:20:00  2026-06-01 07:20:00       1  clog
+
+    """
+  expect Inputs(clicks, gauge_file(["0.1", "0.1"])).run() == CommandResult { stdout: expected }
+}
+
 test "a storm has no share if the top funnel was blocked" with scenarios {
   clicks = rows("top", "06:00 06:20 06:40 07:00 07:20 07:40 08:00") + rows("a", "06:02 06:05")
   expected = """
@@ -110,6 +153,32 @@ test "a storm has no share if the top funnel was blocked" with scenarios {
 
     """
   expect Inputs(clicks, unequal_buckets).run() == CommandResult { stdout: expected }
+}
+
+test "once a top clog is over, a click on the ground starts no storm" with scenarios {
+  clicks = rows_at("top", ticking(360, 480, 20)) + rows("a", "06:02 06:05 13:00 15:00 17:00:01")
+  expected = """
+    12 clicks: 9 in 1 storm, 3 stray
+
+    Storms (depths in mm, times in minutes)
+    Storm  Start                Length  Showers   Rain  Ground  Share  Delay  Dripping  Gauges
+        1  2026-06-01 06:00:00     5.0        1  1.400       -      -      -         -     0/1
+
+    Left out of the averages
+    Storm  Gauges
+        1  all, since top was clogged
+
+    Clogged funnels
+    Gauge  From                 To
+    top    2026-06-01 06:00:00  2026-06-01 08:00:00
+
+    Stray clicks
+    Gauge  From                 To                   Clicks  Cause
+    a      2026-06-01 13:00:00  2026-06-01 15:00:00       2  no rain
+    a      2026-06-01 17:00:01  2026-06-01 17:00:01       1  no rain
+
+    """
+  expect Inputs(clicks, one_below).run() == CommandResult { stdout: expected }
 }
 
 test "the gauges table gives no delay if the top funnel was blocked" with scenarios {

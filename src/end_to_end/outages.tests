@@ -167,6 +167,31 @@ test "a second log adds to the first" with scenarios {
   expect inputs.run().stdout.starts_with("3 clicks: 1 in 1 storm, 2 stray\n")
 }
 
+test "a star in any log is every gauge, even if a gauge has that name" with scenarios {
+  inputs = Inputs {
+    gauges: File(
+      "gauges.csv",
+      "gauge,position,mm_per_tip\ntop,above,0.2\na,below,0.2\n*,below,0.2\n",
+    ),
+    clicks: [
+      click_file(rows("top", "06:00 12:00") + rows("a", "06:04 12:02") + rows("*", "06:06 12:04")),
+    ],
+    logs: [log_file("a,,2026-06-01 06:04\n"), log_file("*,2026-06-01 12:00,\n", "more.csv")],
+  }
+
+  expected = """
+    gauge,time,storm,stray
+    top,2026-06-01 06:00:00,1,
+    *,2026-06-01 06:06:00,1,
+    a,2026-06-01 06:04:00,,out of service
+    top,2026-06-01 12:00:00,,out of service
+    a,2026-06-01 12:02:00,,out of service
+    *,2026-06-01 12:04:00,,out of service
+
+    """
+  expect inputs.run("--csv clicks") == CommandResult { stdout: expected }
+}
+
 test "a log with no rows changes nothing" (seed: Int) with scenarios {
   var rng = random.new(seed)
   inputs = drawn.draw(edit rng).inputs(edit rng)

@@ -1,10 +1,14 @@
 // Which files are read, and how a run stops at one that's bad.
 import random
 import server/scenarios { CommandResult }
-import ../main { File, Inputs, click_file, open_quote_refusal, refusal, rows, table_rows }
+import ../main {
+  File, Inputs, click_file, one_below, open_quote_refusal, refusal, rows, table_rows,
+}
 import ./drawn
 
 const one_shower = rows("top", "06:00") + rows("a", "06:05")
+
+fn crlf_file(name: Str, lines: [Str]) -> File { File(name, lines.join("\r\n") + "\r\n") }
 
 test "each click comes out once, with its own gauge and time" (seed: Int) with scenarios {
   var rng = random.new(seed)
@@ -12,6 +16,34 @@ test "each click comes out once, with its own gauge and time" (seed: Int) with s
   for edit file in record.files { drawn.add_clutter(edit rng, edit file.lines) }
   printed = table_rows(record.inputs(edit rng).run("--csv clicks"))
   expect printed.map(row => (row[0], row[1])).sorted() == record.clicks().sorted()
+}
+
+test "case matters in a gauge's name, but not in a heading or a position" with scenarios {
+  gauges = [
+    "MM_per_tip,note,Position,Gauge",
+    `0.254,,Below,"Oak, north"`,
+    "",
+    "0.2,mast,ABOVE,top",
+    `0.1,,below,"oak, north"`,
+  ]
+  clicks = [
+    "Time,Gauge",
+    `2026-06-01 06:01:30.5,"Oak, north"`,
+    "2026-06-01 06:00:00.5, top ",
+    `2026-06-01 06:09,"Oak, north"`,
+  ]
+  expected = """
+    storm,gauge,status,clicks,mm,delay_min
+    1,"Oak, north",working,2,0.508,1.5
+    1,"oak, north",silent,0,,
+
+    """
+  inputs = Inputs {
+    gauges: crlf_file("gauges.csv", gauges),
+    clicks: [crlf_file("clicks.csv", clicks)],
+  }
+
+  expect inputs.run("--csv gauges") == CommandResult { stdout: expected }
 }
 
 test "a quoted cell on one line may have commas, doubled quotes and spaces around it"
@@ -29,7 +61,7 @@ test "a quoted cell on one line may have commas, doubled quotes and spaces aroun
     b,2026-06-01 06:05:00,1,
 
     """
-  inputs = Inputs { clicks: [File("clicks.csv", lines.join("\r\n") + "\r\n")] }
+  inputs = Inputs { clicks: [crlf_file("clicks.csv", lines)] }
   expect inputs.run("--csv clicks") == CommandResult { stdout: expected }
 }
 
@@ -69,6 +101,7 @@ test "a file that isn't UTF-8 stops the run" with scenarios {
 test "a file that's missing stops the run" with scenarios {
   expected = refusal(2, "missing.csv: no such file or folder")
   expect Inputs { clicks: [] }.run("missing.csv") == expected
+  expect Inputs(one_shower, one_below).run("missing.csv") == expected
   expect Inputs(one_shower).run("--outages missing.csv") == expected
 }
 

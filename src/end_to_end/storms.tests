@@ -79,6 +79,19 @@ test "the lead takes in early clicks, and is never more than the gap" with scena
   expect inputs.run("--gap 9m").stdout.starts_with("3 clicks: 1 in 1 storm")
 }
 
+test "a delay may be negative by up to the lead, and its halves round away from zero"
+    with scenarios {
+  clicks = rows("top", "06:00:00 06:05:00") + rows("a", "05:59:51") + rows("b", "05:39:59 05:40:00")
+  expected = """
+    storm,gauge,status,clicks,mm,delay_min
+    1,a,working,1,0.200,-0.2
+    1,b,working,1,0.200,-20.0
+
+    """
+  expect Inputs(clicks).run("--gap 20m --lead 1h --csv gauges")
+    == CommandResult { stdout: expected }
+}
+
 test "strays share a row up to a pause of just the gap" with scenarios {
   expect Inputs(rows("a", "01:00 03:00 05:00:01")).run().stdout.lines()[4..] == [
     "a      2026-06-01 01:00:00  2026-06-01 03:00:00       2  no rain",

@@ -1,7 +1,25 @@
-// The warning that a ground gauge's clock may be wrong.
+// The order of the warnings, and the warning that a ground gauge's clock may be wrong. The other
+// three are tested with the downloads and the totals.
 import server/scenarios
 import ../helpers { ticking }
-import ../main { File, Inputs, Output, clocks_warning, rows_at, three_below, totals_table }
+import ../main {
+  File, Inputs, Output, click_file, clocks_warning, copies_warning, omitted_storms_warning,
+  one_below, repeats_warning, rows, rows_at, three_below, totals_table,
+}
+
+test "warnings come in the order copies, repeats, clocks, storms left out" with scenarios {
+  clicks =
+    rows_at("a", ticking(240, 249, 1)) + rows("top", "06:00 06:00 12:00") + rows("a", "06:05")
+  again = click_file(rows("a", "06:05"), "again.csv")
+  inputs = Inputs { gauges: one_below, clicks: [click_file(clicks), again] }
+  expect inputs.run("--csv totals") == totals_table(
+    "1,0.400,0.200,50.0",
+    copies_warning("1 copy")
+      + repeats_warning("1 click")
+      + clocks_warning("a (10 of 11)")
+      + omitted_storms_warning("1 storm: 1 with 0.200 mm of rain"),
+  )
+}
 
 test "ground clocks that are an hour behind bring a warning with every output" with scenarios {
   inputs = Inputs(
