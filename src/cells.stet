@@ -1,8 +1,8 @@
 // How times, amounts and causes are written in the output.
 import time
+import ./clicks { State }
 import ./input { TimeStyle }
 import ./plot { Millimeters }
-import ./storms { Source }
 
 type Thousandths = Decimal(3)
 type Tenths = Decimal(1)
@@ -27,13 +27,11 @@ pub fn minutes(duration: Duration) -> Text {
   "{rounded}"
 }
 
-pub fn stray_cause(source: Source) -> Str {
-  match source {
-    :top => panic("rain is never stray")
-    :ground(_) => "no rain"
-    :clogged(_) => "clog"
-    :top_out | :ground_out(_) => "out of service"
-  }
+// A sound gauge's click is stray only if it's on the ground, and missed the rain.
+pub table stray_cause(state: State) -> Str {
+  :sound          => "no rain"
+  :clogged        => "clog"
+  :out_of_service => "out of service"
 }
 
 expect moment(Moment.epoch() + 1.5s, :zoned) == "1970-01-01T00:00:01.5Z"

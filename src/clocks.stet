@@ -1,26 +1,30 @@
 // Finds the ground gauges whose clocks may be wrong. Their drips miss the rain, and so are stray.
+import ./clicks { MarkedClick }
 import ./measure { Measurement }
-import ./storms { Click }
 
 // What became of the clicks of one ground gauge, outside its outages.
 pub data Suspect { gauge: Size, no_rain: Size, clicks: Size }
 
-spec fn no_rain_of(gauge: Int, strays: [Click]) -> Int {
-  strays.count(stray => stray.source is :ground(number) and number == gauge)
+spec fn no_rain_of(gauge: Int, strays: [MarkedClick]) -> Int {
+  strays.count(
+    stray => stray.gauge is :ground(number) and number == gauge and stray.state is :sound
+  )
 }
 
-spec fn clog_ticks_of(gauge: Int, strays: [Click]) -> Int {
-  strays.count(stray => stray.source is :clogged(number) and number == gauge)
+spec fn clog_ticks_of(gauge: Int, strays: [MarkedClick]) -> Int {
+  strays.count(
+    stray => stray.gauge is :ground(number) and number == gauge and stray.state is :clogged
+  )
 }
 
-spec fn clicks_of(gauge: Int, measurements: [Measurement], strays: [Click]) -> Int {
+spec fn clicks_of(gauge: Int, measurements: [Measurement], strays: [MarkedClick]) -> Int {
   measurements.sum(storm => storm.readings.get(gauge)?.clicks else 0)
     + no_rain_of(gauge, strays)
     + clog_ticks_of(gauge, strays)
 }
 
 // Returns the gauges that lost many clicks for want of rain, in the order of the list of gauges.
-pub fn suspects(gauges: Size, measurements: [Measurement], strays: [Click]) -> List<Suspect> {
+pub fn suspects(gauges: Size, measurements: [Measurement], strays: [MarkedClick]) -> List<Suspect> {
   claim every gauge in 0..gauges {
     result.any(suspect => suspect.gauge == gauge)
       == (no_rain_of(gauge, strays) >= 10
@@ -38,10 +42,11 @@ pub fn suspects(gauges: Size, measurements: [Measurement], strays: [Click]) -> L
     invariant every gauge, count in no_rain { count == no_rain_of(gauge, strays[..at]) }
     invariant every gauge, count in clog_ticks { count == clog_ticks_of(gauge, strays[..at]) }
 
-    match stray.source {
-      :ground(number) => no_rain[number] += 1
-      :clogged(number) => clog_ticks[number] += 1
-      :top | :top_out | :ground_out(_) => {}
+    :ground(number) = stray.gauge else continue
+    match stray.state {
+      :sound => no_rain[number] += 1
+      :clogged => clog_ticks[number] += 1
+      :out_of_service => {}
     }
   }
 

@@ -1,5 +1,6 @@
 // Joins the files of clicks. A logger that isn't wiped gives its old clicks again in each download.
-import ./storms { Click, Source, copies }
+import ./clicks { Click, copies }
+import ./plot { GaugeId }
 
 // `copies` is how many rows were left out.
 pub data Joined { clicks: List<Click>, copies: Size }
@@ -66,28 +67,28 @@ fn without_copies(rows: [Row]) -> List<Click> {
   proved require are_in_order(rows)
   claim are_most_of(result, rows)
 
-  var clicks = List<Click>(), tallies = Map<Source, Tally>()
+  var clicks = List<Click>(), tallies = Map<GaugeId, Tally>()
   for at, row in rows {
     invariant are_most_of(clicks, rows[..at])
-    invariant every source, tally in tallies {
-      tally.latest.click.source == source
+    invariant every gauge, tally in tallies {
+      tally.latest.click.gauge == gauge
         and rows[..at].has(tally.latest)
         and tally.in_file == times_in(tally.latest.file, tally.latest.click, rows[..at])
         and tally.most == copies(tally.latest.click, clicks)
     }
 
     invariant every done in rows[..at] {
-      tallies.get(done.click.source) is some(tally)
+      tallies.get(done.click.gauge) is some(tally)
         and (done.click.time < tally.latest.click.time
           or (done.click.time == tally.latest.click.time and done.file <= tally.latest.file))
     }
 
     // A row or a click that isn't its gauge's latest hasn't been seen before.
-    spec latest = tallies.get(row.click.source)?.latest
+    spec latest = tallies.get(row.click.gauge)?.latest
     prove if latest != row { times_in(row.file, row.click, rows[..at]) == 0 }
     prove if latest?.click != row.click { copies(row.click, clicks) == 0 }
 
-    edit tally = tallies.get_or_insert(row.click.source, Tally { latest: row })
+    edit tally = tallies.get_or_insert(row.click.gauge, Tally { latest: row })
     if row.click != tally.latest.click { tally.most = 0 }
     if row != tally.latest { tally.in_file = 0 }
     tally.latest = row

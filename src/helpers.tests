@@ -1,15 +1,15 @@
 // Tests give their times as minutes since the start of 1970.
 import random
+import ./clicks { Click }
 import ./outages { Outage }
-import ./plot { Gauge, Plot, TipSize }
+import ./plot { Gauge, GaugeId, Plot, TipSize }
 import ./spans { Span }
-import ./storms { Click, Source }
 
 pub fn minute(n: Int) -> Moment { Moment.epoch() + n * 1m }
 
 pub fn between(first: Int, last: Int) -> Span { Span { start: minute(first), end: minute(last) } }
 
-pub fn outage(gauge: Source?, first: Int, last: Int) -> Outage {
+pub fn outage(gauge: GaugeId?, first: Int, last: Int) -> Outage {
   Outage { gauge, span: between(first, last) }
 }
 
@@ -21,8 +21,8 @@ pub fn plot_with(ground: [TipSize]) -> Plot {
   }
 }
 
-pub fn clicks_at(source: Source, minutes: [Int]) -> List<Click> {
-  minutes.map(at => Click { time: minute(at), source })
+pub fn clicks_at(gauge: GaugeId, minutes: [Int]) -> List<Click> {
+  minutes.map(at => Click { time: minute(at), gauge })
 }
 
 // Lists the minutes from `first` to `last`, `step` apart.
@@ -52,5 +52,6 @@ pub fn draw_ticking(edit rng: random.Rng) -> List<List<Int>> {
 pub fn clicks_of(minutes: [List<Int>]) -> List<Click> {
   var clicks = clicks_at(:top, minutes[minutes.size - 1])
   for number in 0..minutes.size - 1 { clicks.append(clicks_at(:ground(number), minutes[number])) }
+
   clicks
 }

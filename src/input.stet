@@ -1,10 +1,10 @@
 // Reads the CSV files: the list of gauges, their clicks, and the log of their outages.
 import csv
 import time
+import ./clicks { Click }
 import ./outages { Outage }
-import ./plot { Gauge, Millimeters, Plot, TipSize }
+import ./plot { Gauge, GaugeId, Millimeters, Plot, TipSize }
 import ./spans { Span }
-import ./storms { Click, Source }
 
 // What's wrong with a file, in words for the user.
 pub data InputError { message: Text }
@@ -145,16 +145,16 @@ fn Rows.time(self, column: Size, edit run_style: TimeStyle?) -> Moment {
   moment
 }
 
-fn sources_by_name(plot: Plot) -> Map<Text, Source> {
-  var sources = Map<Text, Source>()
-  sources[plot.top.name] = :top
-  for number, gauge in plot.ground { sources[gauge.name] = :ground(number) }
-  sources
+fn ids_by_name(plot: Plot) -> Map<Text, GaugeId> {
+  var ids = Map<Text, GaugeId>()
+  ids[plot.top.name] = :top
+  for number, gauge in plot.ground { ids[gauge.name] = :ground(number) }
+  ids
 }
 
-fn Rows.source(self, column: Size, sources: Map<Text, Source>) -> Source {
+fn Rows.gauge(self, column: Size, ids: Map<Text, GaugeId>) -> GaugeId {
   name = @cell(column)
-  sources.get(name) else fail @error("gauge \"{name}\" isn't in the list of gauges")
+  ids.get(name) else fail @error("gauge \"{name}\" isn't in the list of gauges")
 }
 
 // The clicks of each file, and the outages, as they were read. There's no style until there's a
@@ -174,14 +174,14 @@ pub fn Logbook.add_file(edit self, text: Str, plot: Plot) {
 
   claim (old @files).is_prefix_of(@files)
 
-  sources = sources_by_name(plot)
+  ids = ids_by_name(plot)
   strict = to_strict(text)
   var rows = Rows(strict, ["gauge", "time"]), clicks = List<Click>()
   while rows.next() {
     invariant clicks.size == Rows.next.calls.size
 
-    source = rows.source(0, sources)
-    clicks.push(Click { time: rows.time(1, edit @style), source })
+    gauge = rows.gauge(0, ids)
+    clicks.push(Click { time: rows.time(1, edit @style), gauge })
   }
 
   @files.push(clicks)
@@ -196,13 +196,13 @@ pub fn Logbook.add_outages(edit self, text: Str, plot: Plot) {
 
   claim (old @outages).is_prefix_of(@outages)
 
-  sources = sources_by_name(plot)
+  ids = ids_by_name(plot)
   strict = to_strict(text)
   var rows = Rows(strict, ["gauge", "from", "to"]), log = List<Outage>()
   while rows.next() {
     invariant log.size == Rows.next.calls.size
 
-    gauge: Source? = if rows.cell(0) == "*" { none } else { rows.source(0, sources) }
+    gauge: GaugeId? = if rows.cell(0) == "*" { none } else { rows.gauge(0, ids) }
     start = if rows.cell(1).is_empty() { outages.beginning } else { rows.time(1, edit @style) }
     end = if rows.cell(2).is_empty() { outages.ever_after } else { rows.time(2, edit @style) }
     if end < start { fail rows.error("\"to\" is before \"from\"") }

@@ -65,9 +65,9 @@ test "every row is a click, even if it repeats another" {
   expect logbook_of("B,1970-01-01 00:07\nT,1970-01-01T00:02:00\nB,1970-01-01 00:07:00") == Logbook {
     files: [
       [
-        Click { time: minute(7), source: :ground(1) },
-        Click { time: minute(2), source: :top },
-        Click { time: minute(7), source: :ground(1) },
+        Click { time: minute(7), gauge: :ground(1) },
+        Click { time: minute(2), gauge: :top },
+        Click { time: minute(7), gauge: :ground(1) },
       ],
     ],
     style: :plain,
@@ -76,7 +76,7 @@ test "every row is a click, even if it repeats another" {
 
 test "offsets and fractions of a second are understood" {
   expect logbook_of("T,1970-01-01T02:01:00.5+02:00")
-    == Logbook { files: [[Click { time: minute(1) + 500ms, source: :top }]], style: :zoned }
+    == Logbook { files: [[Click { time: minute(1) + 500ms, gauge: :top }]], style: :zoned }
 }
 
 table BadClicks | rows: Str                                    | message: Str {

@@ -139,7 +139,7 @@ fn run(options: Options) {
   }
 
   lead = min(options.lead, options.gap)
-  findings = survey.analyze(plot, joined.clicks, options.gap, lead, signature, logbook.outages)
+  findings = survey.analyze(plot, take joined.clicks, options.gap, lead, signature, logbook.outages)
   if findings.repeats > 0 { warn_of_repeats(findings.repeats) }
   warn_of_clocks(findings)
   if options.csv is some(:totals) and totals.left_out(findings.measurements) is some(left_out) {

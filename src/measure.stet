@@ -1,9 +1,10 @@
 // Works out a storm's rainfall, its delay at ground level, and the share that reached the ground.
+import ./clicks { MarkedClick }
 import ./clogs { Clogs }
 import ./outages { Outage, Outages, was_out }
 import ./plot { Millimeters, Plot }
 import ./spans { Span, Timeline }
-import ./storms { Click, Gap, Storm }
+import ./storms { Gap, Storm }
 
 pub type Percent = Decimal(1)
 pub type Catch = Millimeters where it >= 0
@@ -43,8 +44,8 @@ pub fn Measurement.delay_of(self, reading: Reading) -> Duration? {
   caught.start - @span.start
 }
 
-spec fn clicks_of(gauge: Int, clicks: [Click]) -> Int {
-  clicks.count(click => click.source is :ground(number) | :clogged(number) and number == gauge)
+spec fn clicks_of(gauge: Int, clicks: [MarkedClick]) -> Int {
+  clicks.count(click => click.gauge is :ground(number) and number == gauge)
 }
 
 // A gauge counts if it clicked and no clog or outage was near, whatever it caught.
@@ -84,13 +85,13 @@ spec fn is_average_of(found: Throughfall, readings: [Reading], rain_mm: Millimet
 // A gauge's clicks in a storm, before they're judged.
 data Tally { clicks: Size = 0, span: Span? = none }
 
-fn tally_ground(clicks: [Click], gauges: Size) -> List<Tally> {
+fn tally_ground(clicks: [MarkedClick], gauges: Size) -> List<Tally> {
   claim result.size == gauges
   claim every gauge, tally in result { tally.clicks == clicks_of(gauge, clicks) }
 
   var tallies = List.filled(gauges, Tally {})
   for click in clicks {
-    (:ground(number) | :clogged(number)) = click.source else continue
+    :ground(number) = click.gauge else continue
     edit tally = tallies[number]
     tally.clicks += 1
     tally.span = Span { start: tally.span?.start else click.time, end: click.time }
@@ -175,7 +176,7 @@ pub spec fn is_measurement_of(
   log: [Outage],
   gap: Duration,
 ) -> Bool {
-  top_clicks = storm.clicks.count(click => click.source is :top)
+  top_clicks = storm.clicks.count(click => click.gauge is :top)
   was_top_blocked = any clog in clogs.top.spans {
     storm.span.start - clog.end <= gap and clog.start - storm.span.end <= gap
   }
@@ -216,7 +217,7 @@ pub spec fn is_measurement_of(
 pub fn measure(storm: Storm, plot: Plot, clogs: Clogs, outages: Outages, gap: Gap) -> Measurement {
   require clogs.ground.size == plot.ground.size
   proved require storms.are_in_order(storm.clicks)
-  proved require storm.clicks.any(click => click.source is :top)
+  proved require storm.clicks.any(click => click.gauge is :top)
     or spans.covers(clogs.top.spans, storm.span.start)
     or was_out(outages.log, :top, spans.instant(storm.span.start), 0s)
   claim is_measurement_of(result, storm, plot, clogs, outages.log, gap)
@@ -233,7 +234,7 @@ pub fn measure(storm: Storm, plot: Plot, clogs: Clogs, outages: Outages, gap: Ga
     }
   }
 
-  rain = storm.clicks.filter(click => click.source is :top).map(click => click.time)
+  rain = storm.clicks.filter(click => click.gauge is :top).map(click => click.time)
   rain_mm = plot.top.mm_per_tip * rain.size
   top: Status = if clogs.top.is_near(storm.span, gap) { :clogged } else { :working }
   throughfall = if top is not :working {

@@ -7,9 +7,11 @@ fn measured(rain: [Int], first: [Int], second: [Int] = [], third: [Int] = []) ->
     + clicks_at(:ground(0), first)
     + clicks_at(:ground(1), second)
     + clicks_at(:ground(2), third)
-  [storm] = storms.divide(clicks, 1h, 10m).storms else panic("the clicks make one storm")
+  outages = Outages([], 3)
+  marked = clicks.map(click => outages.mark(click))
+  [storm] = storms.divide(marked, 1h, 10m).storms else panic("the clicks make one storm")
   no_clogs = Clogs { top: Timeline.new(), ground: List.filled(3, Timeline.new()) }
-  measure(storm, plot_with([0.2, 0.2, 0.1]), no_clogs, Outages([], 3), 1h)
+  measure(storm, plot_with([0.2, 0.2, 0.1]), no_clogs, outages, 1h)
 }
 
 test "each gauge is measured by its own bucket, and each has the same weight" {

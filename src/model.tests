@@ -4,9 +4,8 @@ import random
 import ./clogs { Signature }
 import ./helpers { clicks_of, draw_ticking, minute, outage, plot_with }
 import ./measure { Measurement, Status }
-import ./plot { Millimeters, TipSize }
+import ./plot { GaugeId, Millimeters, TipSize }
 import ./spans { Timeline }
-import ./storms { Source }
 import ./survey
 
 const gap = 60
@@ -179,7 +178,7 @@ fn remaining(clicks: [Int], outages: [Period]) -> List<Int> {
   clicks.filter(at => not overlaps(outages, at, at)).sorted()
 }
 
-const logged_gauges: List<Source?> = [:ground(0), :ground(1), :ground(2), :top, none]
+const logged_gauges: List<GaugeId?> = [:ground(0), :ground(1), :ground(2), :top, none]
 
 // The last list of minutes is the top gauge's. They may be in any order.
 fn expect_same_as_model(minutes: [List<Int>], tips: [Int], log: [ModelOutage] = []) {

@@ -1,11 +1,12 @@
 // The field log of when gauges were out of service.
+import ./clicks { Click, MarkedClick }
+import ./plot { GaugeId }
 import ./spans { Span, Timeline, covers }
-import ./storms { Click, Source }
 
 part proofs/outages
 
 // A row of the log. With no gauge, it's an outage of every gauge.
-pub data Outage { gauge: Source?, span: Span } where span.start <= span.end
+pub data Outage { gauge: GaugeId?, span: Span } where span.start <= span.end
 
 // An outage with an open end runs to one of these, which are far beyond any time in a file.
 pub const beginning = Moment.from_seconds(-500_000_000_000)
@@ -13,7 +14,7 @@ pub const ever_after = Moment.from_seconds(500_000_000_000)
 
 // Whether the log has an outage of the gauge in the span, or within the margin on either side of
 // it.
-pub spec fn was_out(log: [Outage], gauge: Source, span: Span, margin: Duration) -> Bool {
+pub spec fn was_out(log: [Outage], gauge: GaugeId, span: Span, margin: Duration) -> Bool {
   any outage in log {
     (outage.gauge is none or outage.gauge == gauge)
       and span.start - outage.span.end <= margin
@@ -22,7 +23,7 @@ pub spec fn was_out(log: [Outage], gauge: Source, span: Span, margin: Duration) 
 }
 
 // Whether the spans cover just the times at which the gauge was out.
-pub spec fn are_outages_of(found: [Span], gauge: Source, log: [Outage]) -> Bool {
+pub spec fn are_outages_of(found: [Span], gauge: GaugeId, log: [Outage]) -> Bool {
   every time: Moment {
     covers(found, time) == was_out(log, gauge, spans.instant(time), 0s)
   }
@@ -41,7 +42,7 @@ pub type Outages {
     are_outages_of(@all.spans + own.spans, :ground(number), @log)
   }
 
-spec fn spans_of(gauge: Source?, log: [Outage]) -> [Span] {
+spec fn spans_of(gauge: GaugeId?, log: [Outage]) -> [Span] {
   log.filter(outage => outage.gauge == gauge).map(outage => outage.span)
 }
 
@@ -57,7 +58,6 @@ pub fn Outages.new(log: [Outage], ground_gauges: Size) -> Outages {
       none => all.push(outage.span)
       some(:top) => top.push(outage.span)
       some(:ground(number)) => ground[number].push(outage.span)
-      some(:clogged(_) | :top_out | :ground_out(_)) => panic("only clicks are marked")
     }
   }
 
@@ -84,27 +84,24 @@ pub fn Outages.is_ground_out(self, number: Size, span: Span, margin: Duration) -
   @all.is_near(span, margin) or @ground[number].is_near(span, margin)
 }
 
-pub spec fn with_outage_mark(click: Click, log: [Outage]) -> Click {
-  (time, at) = (click.time, spans.instant(click.time))
-  match click.source {
-    :top if was_out(log, :top, at, 0s) => Click { time, source: :top_out }
-    :ground(number) | :clogged(number) if was_out(log, :ground(number), at, 0s) => {
-      Click { time, source: :ground_out(number) }
-    }
-    else => click
+pub spec fn with_outage_mark(click: Click, log: [Outage]) -> MarkedClick {
+  Click { time, gauge } = click
+  if was_out(log, gauge, spans.instant(time), 0s) {
+    MarkedClick { time, gauge, state: :out_of_service }
+  } else {
+    MarkedClick { time, gauge, state: :sound }
   }
 }
 
-// Marks a click that came during an outage of its gauge.
-pub fn Outages.mark(self, click: Click) -> Click {
+// Marks a click by whether it came during an outage of its gauge.
+pub fn Outages.mark(self, click: Click) -> MarkedClick {
   claim result == with_outage_mark(click, @log)
 
-  at = spans.instant(click.time)
-  match click.source {
-    :top if @is_top_out(at, 0s) => Click { ..click, source: :top_out }
-    :ground(number) | :clogged(number) if @is_ground_out(number, at, 0s) => {
-      Click { ..click, source: :ground_out(number) }
-    }
-    else => click
+  Click { time, gauge } = click
+  is_out = match gauge {
+    :top => @is_top_out(spans.instant(time), 0s)
+    :ground(number) => @is_ground_out(number, spans.instant(time), 0s)
   }
+
+  MarkedClick { time, gauge, state: if is_out { :out_of_service } else { :sound } }
 }

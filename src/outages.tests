@@ -24,7 +24,7 @@ test "rows may repeat, overlap and come in any order" (
   margin: Length,
 ) {
   log = rows.map(row => {
-    gauge: Source? = match row.whose {
+    gauge: GaugeId? = match row.whose {
       :all => none
       :top => :top
       :first => :ground(0)

@@ -1,5 +1,4 @@
 // The gauges of one forest plot.
-import ./storms { Source }
 
 pub type Millimeters = Decimal(6)
 
@@ -11,9 +10,12 @@ pub data Gauge { name: Text, mm_per_tip: TipSize }
 
 pub data Plot { top: Gauge, ground: List<Gauge> }
 
-pub fn Plot.gauge(self, source: Source) -> read Gauge {
-  match source {
-    :top | :top_out => @top
-    :ground(number) | :clogged(number) | :ground_out(number) => @ground[number]
+// Which of a plot's gauges is meant. Those below the canopy are numbered from 0.
+pub type GaugeId = top | ground(Size)
+
+pub fn Plot.gauge(self, id: GaugeId) -> read Gauge {
+  match id {
+    :top => @top
+    :ground(number) => @ground[number]
   }
 }

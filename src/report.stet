@@ -1,11 +1,11 @@
 // The report for people to read.
 import unicode { Align }
 import ./cells
+import ./clicks { MarkedClick, State }
 import ./input { TimeStyle }
 import ./measure { Measurement }
-import ./plot { Plot }
+import ./plot { GaugeId, Plot }
 import ./spans { Span, Timeline }
-import ./storms { Click, Source }
 import ./survey { Survey }
 
 // A section with no rows is left out.
@@ -89,17 +89,17 @@ fn clog_section(survey: Survey, style: TimeStyle) -> Text {
 }
 
 // Stray clicks of one gauge and cause, with no pause between them that would end a storm.
-data StrayRun { source: Source, span: Span, clicks: Size }
+data StrayRun { gauge: GaugeId, state: State, span: Span, clicks: Size }
 
 fn stray_runs(survey: Survey) -> List<StrayRun> {
-  var runs = List<StrayRun>(), latest_run = Map<Source, Size>()
-  for Click { time, source } in survey.division.strays {
-    if latest_run.get(source) is some(at) and time - runs[at].span.end <= survey.gap {
+  var runs = List<StrayRun>(), latest_run = Map<(GaugeId, State), Size>()
+  for MarkedClick { time, gauge, state } in survey.division.strays {
+    if latest_run.get((gauge, state)) is some(at) and time - runs[at].span.end <= survey.gap {
       runs[at].span.end = time
       runs[at].clicks += 1
     } else {
-      latest_run[source] = runs.size
-      runs.push(StrayRun { source, span: spans.instant(time), clicks: 1 })
+      latest_run[(gauge, state)] = runs.size
+      runs.push(StrayRun { gauge, state, span: spans.instant(time), clicks: 1 })
     }
   }
 
@@ -110,11 +110,11 @@ fn stray_section(survey: Survey, style: TimeStyle) -> Text {
   var rows = List<List<Text>>()
   for run in stray_runs(survey) {
     rows.push([
-      survey.plot.gauge(run.source).name,
+      survey.plot.gauge(run.gauge).name,
       cells.moment(run.span.start, style),
       cells.moment(run.span.end, style),
       "{run.clicks}",
-      cells.stray_cause(run.source),
+      cells.stray_cause(run.state),
     ])
   }
 

@@ -1,25 +1,14 @@
 // Divides clicks into storms and strays.
+import ./clicks { MarkedClick, copies }
 import ./outages { Outage, Outages, was_out }
 import ./spans { Span, Timeline, covers }
-
-// The gauge that a click came from. Those below the canopy are numbered from 0.
-pub type Source =
-  | top
-  | ground(Size)
-  | clogged(Size)     // a ground gauge, while its funnel was blocked
-  | top_out           // the top gauge, while it was out of service
-  | ground_out(Size)  // a ground gauge, while it was out of service
-
-pub data Click { time: Moment, source: Source }
-
-pub spec fn is_out(click: Click) -> Bool { click.source is :top_out | :ground_out(_) }
 
 // The span runs from the first click of the rain to the last click of the rain or its dripping.
 // Clicks on the ground may come before it, by up to the lead. A blocked top funnel lets the storm's
 // rain through long afterwards, so its ticks may come after it.
-pub data Storm { span: Span, clicks: List<Click> }
+pub data Storm { span: Span, clicks: List<MarkedClick> }
 
-pub data Division { storms: List<Storm>, strays: List<Click> }
+pub data Division { storms: List<Storm>, strays: List<MarkedClick> }
 
 // The longest time without a click that doesn't end a storm.
 pub type Gap = Duration where it > 0s, "must be more than 0s"
@@ -28,11 +17,20 @@ pub type Gap = Duration where it > 0s, "must be more than 0s"
 // fill sooner. This is how much sooner.
 pub type Lead = Duration where it >= 0s, "can't be negative"
 
+spec fn is_out(click: MarkedClick) -> Bool { click.state is :out_of_service }
+
+// Whether the top gauge clicked while it was in service.
+spec fn is_rain(click: MarkedClick) -> Bool { click.gauge is :top and not is_out(click) }
+
+pub spec fn rain_at(time: Moment) -> MarkedClick {
+  MarkedClick { time, gauge: :top, state: :sound }
+}
+
 spec fn holds(span: Span, lead: Duration, time: Moment) -> Bool {
   span.start - time <= lead and time <= span.end
 }
 
-pub spec fn are_in_order(clicks: [Click]) -> Bool {
+pub spec fn are_in_order(clicks: [MarkedClick]) -> Bool {
   every j in 0..clicks.size {
     every i in 0..j { clicks[i].time <= clicks[j].time }
   }
@@ -45,32 +43,32 @@ spec fn are_apart(spans: [Span], gap: Duration) -> Bool {
 }
 
 // Whether a click shows water falling, and isn't the tick of a blocked funnel, above or below.
-spec fn is_rain_or_drip(click: Click, top_clogs: [Span]) -> Bool {
-  match click.source {
-    :top => not covers(top_clogs, click.time)
-    :ground(_) => true
-    :clogged(_) | :top_out | :ground_out(_) => false
-  }
+spec fn is_rain_or_drip(click: MarkedClick, top_clogs: [Span]) -> Bool {
+  click.state is :sound and not (click.gauge is :top and covers(top_clogs, click.time))
 }
 
 // A clog's first tick shows that it has rained, but its later ones don't. While the top funnel is
 // blocked or out of service, only the ground can show a new shower.
-spec fn is_sign_of_rain(click: Click, top_clogs: [Span], log: [Outage]) -> Bool {
-  match click.source {
+spec fn is_sign_of_rain(click: MarkedClick, top_clogs: [Span], log: [Outage]) -> Bool {
+  click.state is :sound and match click.gauge {
     :top => not any clog in top_clogs { clog.start < click.time <= clog.end }
     :ground(_) => covers(top_clogs, click.time) or was_out(log, :top, spans.instant(click.time), 0s)
-    :clogged(_) | :top_out | :ground_out(_) => false
   }
 }
 
-spec fn starts_with_rain(span: Span, clicks: [Click], top_clogs: [Span], log: [Outage]) -> Bool {
+spec fn starts_with_rain(
+  span: Span,
+  clicks: [MarkedClick],
+  top_clogs: [Span],
+  log: [Outage],
+) -> Bool {
   any click in clicks {
     click.time == span.start and is_sign_of_rain(click, top_clogs, log)
   }
 }
 
 // From any time before the span's end, the wait for its next rain or drip is at most the gap.
-spec fn is_unbroken(span: Span, clicks: [Click], top_clogs: [Span], gap: Duration) -> Bool {
+spec fn is_unbroken(span: Span, clicks: [MarkedClick], top_clogs: [Span], gap: Duration) -> Bool {
   every time: Moment {
     if span.start <= time < span.end {
       any click in clicks {
@@ -83,39 +81,41 @@ spec fn is_unbroken(span: Span, clicks: [Click], top_clogs: [Span], gap: Duratio
 }
 
 // Whether rain or a drip comes after the span, and soon enough that it should be part of it.
-spec fn is_cut_off(click: Click, span: Span, top_clogs: [Span], gap: Duration) -> Bool {
+spec fn is_cut_off(click: MarkedClick, span: Span, top_clogs: [Span], gap: Duration) -> Bool {
   is_rain_or_drip(click, top_clogs) and span.end < click.time and click.time - span.end <= gap
 }
 
-fn keeps_storm_going(click: Click, top_clogs: Timeline) -> Bool {
+fn keeps_storm_going(click: MarkedClick, top_clogs: Timeline) -> Bool {
   claim result == is_rain_or_drip(click, top_clogs.spans)
 
-  match click.source {
-    :top => top_clogs.span_at(click.time) is none
-    :ground(_) => true
-    :clogged(_) | :top_out | :ground_out(_) => false
-  }
+  click.state is :sound and (click.gauge is :ground(_) or top_clogs.span_at(click.time) is none)
 }
 
-fn starts_storm(click: Click, top_clogs: Timeline, outages: Outages) -> Bool {
+fn starts_storm(click: MarkedClick, top_clogs: Timeline, outages: Outages) -> Bool {
   claim result == is_sign_of_rain(click, top_clogs.spans, outages.log)
 
+  if click.state is not :sound { return false }
+
   clog = top_clogs.span_at(click.time)
-  match click.source {
+  match click.gauge {
     :top => clog is none or clog?.start == click.time
     :ground(_) => clog is not none or outages.is_top_out(spans.instant(click.time), 0s)
-    :clogged(_) | :top_out | :ground_out(_) => false
   }
 }
 
-pub spec fn start_with_clicks(top_clogs: [Span], clicks: [Click]) -> Bool {
-  every clog in top_clogs { clicks.has(Click { time: clog.start, source: :top }) }
+pub spec fn start_with_clicks(top_clogs: [Span], clicks: [MarkedClick]) -> Bool {
+  every clog in top_clogs { clicks.has(rain_at(clog.start)) }
 }
 
 // Only rain starts a storm, but a click from above or below keeps it going. So a shower that begins
 // while the last one is still dripping joins that storm. A blocked funnel can tick for days, so it
 // has no say.
-fn find_spans(clicks: [Click], top_clogs: Timeline, outages: Outages, gap: Gap) -> List<Span> {
+fn find_spans(
+  clicks: [MarkedClick],
+  top_clogs: Timeline,
+  outages: Outages,
+  gap: Gap,
+) -> List<Span> {
   proved require are_in_order(clicks)
   claim are_apart(result, gap)
   claim every span in result {
@@ -153,8 +153,8 @@ fn find_spans(clicks: [Click], top_clogs: Timeline, outages: Outages, gap: Gap) 
 }
 
 // Whether a click at the top comes after this span, and before any later one or its lead.
-spec fn trails(click: Click, span: Span, spans: [Span], lead: Duration) -> Bool {
-  click.source is :top and span.end < click.time and every later in spans {
+spec fn trails(click: MarkedClick, span: Span, spans: [Span], lead: Duration) -> Bool {
+  is_rain(click) and span.end < click.time and every later in spans {
     if later.start > span.end { later.start - click.time > lead }
   }
 }
@@ -162,11 +162,11 @@ spec fn trails(click: Click, span: Span, spans: [Span], lead: Duration) -> Bool 
 // Gives each click to the storm whose span or lead holds it, whatever the order of clicks that tie.
 // A top click between storms is rain that a blocked funnel held back from the earlier one. A click
 // during its gauge's outage is stray, wherever it falls.
-fn share_out(clicks: [Click], spans: [Span], lead: Lead) -> Division {
+fn share_out(clicks: [MarkedClick], spans: [Span], lead: Lead) -> Division {
   proved require are_in_order(clicks), are_apart(spans, lead)
   proved require every span in spans { span.start <= span.end }
   proved require every click in clicks {
-    if click.source is :top {
+    if is_rain(click) {
       any span in spans { span.start <= click.time }
     }
   }
@@ -189,20 +189,20 @@ fn share_out(clicks: [Click], spans: [Span], lead: Lead) -> Division {
 
   claim every stray in result.strays {
     clicks.has(stray)
-      and stray.source is not :top
+      and not is_rain(stray)
       and (is_out(stray) or every span in spans { not holds(span, lead, stray.time) })
   }
 
-  claim every click: Click {
+  claim every click: MarkedClick {
     times_listed(click, result.storms, result.strays) == copies(click, clicks)
   }
 
   claim result.storms.sum(storm => rain_clicks(storm.clicks)) == rain_clicks(clicks)
 
   var storms = spans.map(span => Storm { span, clicks: [] })
-  var strays = List<Click>(), current = 0
+  var strays = List<MarkedClick>(), current = 0
   for at, click in clicks {
-    invariant every each: Click {
+    invariant every each: MarkedClick {
       times_listed(each, storms, strays) == copies(each, clicks[..at])
     }
 
@@ -223,11 +223,11 @@ fn share_out(clicks: [Click], spans: [Span], lead: Lead) -> Division {
       current += 1
     }
 
-    if click.source is :top_out | :ground_out(_) {
+    if click.state is :out_of_service {
       strays.push(click)
     } else if current < spans.size and spans[current].start - click.time <= lead {
       storms[current].clicks.push(click)
-    } else if click.source is :top {
+    } else if click.gauge is :top {
       prove current > 0  // So there always is an earlier storm.
       storms[current - 1].clicks.push(click)
     } else {
@@ -238,18 +238,16 @@ fn share_out(clicks: [Click], spans: [Span], lead: Lead) -> Division {
   Division { storms, strays }
 }
 
-pub spec fn rain_clicks(clicks: [Click]) -> Int { clicks.count(click => click.source is :top) }
+pub spec fn rain_clicks(clicks: [MarkedClick]) -> Int { clicks.count(click => is_rain(click)) }
 
-pub spec fn copies(click: Click, clicks: [Click]) -> Int { clicks.count(each => each == click) }
-
-pub spec fn times_listed(click: Click, storms: [Storm], strays: [Click]) -> Int {
+pub spec fn times_listed(click: MarkedClick, storms: [Storm], strays: [MarkedClick]) -> Int {
   storms.sum(storm => copies(click, storm.clicks)) + copies(click, strays)
 }
 
 // All the rules of a division. Any function that passes one on should claim this.
 pub spec fn is_division_of(
   division: Division,
-  clicks: [Click],
+  clicks: [MarkedClick],
   top_clogs: [Span],
   log: [Outage],
   gap: Duration,
@@ -259,7 +257,9 @@ pub spec fn is_division_of(
   all_spans = storms.map(storm => storm.span)
 
   // No click is lost, made up or counted twice.
-  is_complete = every click: Click { times_listed(click, storms, strays) == copies(click, clicks) }
+  is_complete = every click: MarkedClick {
+    times_listed(click, storms, strays) == copies(click, clicks)
+  }
 
   // A storm starts with rain. It holds only clicks from its own span and lead, and the ticks of a
   // blocked top funnel that come before the next storm. None is from a gauge that was out.
@@ -278,12 +278,10 @@ pub spec fn is_division_of(
   // Rain is never stray, and nor is any click during a storm, or a drip within the gap after it,
   // unless its gauge was out of service.
   are_true_strays = every stray in strays {
-    stray.source is not :top
-      and not is_sign_of_rain(stray, top_clogs, log)
-      and every storm in storms {
-        (is_out(stray) or not holds(storm.span, lead, stray.time))
-          and not is_cut_off(stray, storm.span, top_clogs, gap)
-      }
+    not is_rain(stray) and not is_sign_of_rain(stray, top_clogs, log) and every storm in storms {
+      (is_out(stray) or not holds(storm.span, lead, stray.time))
+        and not is_cut_off(stray, storm.span, top_clogs, gap)
+    }
   }
 
   // Nor does such a drip go to the next storm's lead: it would have kept its own storm going.
@@ -305,7 +303,7 @@ pub spec fn is_division_of(
 // The clicks may come in any order. The storms, their clicks and the strays are in order of time.
 // `top_clogs` is when the top funnel was blocked.
 pub fn divide(
-  clicks: [Click],
+  clicks: [MarkedClick],
   gap: Gap,
   lead: Lead,
   outages: Outages = Outages([], 0),
@@ -320,7 +318,7 @@ pub fn divide(
   claim every clog in top_clogs.spans {
     every storm in result.storms {
       every click in storm.clicks {
-        if click.source is :top and clog.start <= click.time <= clog.end {
+        if is_rain(click) and clog.start <= click.time <= clog.end {
           storm.span.start - clog.end <= gap and clog.start - storm.span.end <= gap
         }
       }
@@ -333,7 +331,7 @@ pub fn divide(
   prove every clog in top_clogs.spans {
     any span in spans { span.start <= clog.start and clog.start - span.end <= gap }
   } by {
-    prove is_sign_of_rain(Click { time: clog.start, source: :top }, top_clogs.spans, outages.log)
+    prove is_sign_of_rain(rain_at(clog.start), top_clogs.spans, outages.log)
   }
 
   division = share_out(in_order, spans, lead)

@@ -1,10 +1,13 @@
 import ./helpers { minute }
 
-fn rain(at: Int) -> Click { Click { time: minute(at), source: :top } }
-fn drip(at: Int) -> Click { Click { time: minute(at), source: :ground(0) } }
+fn rain(at: Int) -> MarkedClick { MarkedClick { time: minute(at), gauge: :top, state: :sound } }
+
+fn drip(at: Int) -> MarkedClick {
+  MarkedClick { time: minute(at), gauge: :ground(0), state: :sound }
+}
 
 // Returns each storm's first minute, last minute and number of clicks.
-fn outline(clicks: [Click]) -> List<(Int, Int, Int)> {
+fn outline(clicks: [MarkedClick]) -> List<(Int, Int, Int)> {
   divide(clicks, 1h, 5m).storms.map(
     storm => (storm.span.start.seconds() / 60, storm.span.end.seconds() / 60, storm.clicks.size)
   )

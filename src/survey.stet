@@ -1,10 +1,11 @@
 // Runs the whole analysis of a plot's clicks.
+import ./clicks { Click, MarkedClick }
 import ./clogs { Clogs, Series, Signature, Stride }
 import ./measure { Measurement }
 import ./outages { Outage, Outages, are_outages_of, was_out, with_outage_mark }
-import ./plot { Plot, TipSize }
+import ./plot { GaugeId, Plot, TipSize }
 import ./spans { Span, Timeline, covers }
-import ./storms { Click, Division, Gap, Lead, Source, Storm }
+import ./storms { Division, Gap, Lead, Storm }
 
 part proofs/survey
 
@@ -20,25 +21,23 @@ pub data Survey {
 // The times of each gauge's clicks while it was in service, in order.
 data Records { top: List<Moment>, ground: List<List<Moment>> }
 
-spec fn gauge_of(click: Click) -> Source {
-  if click.source is :clogged(number) { :ground(number) } else { click.source }
+spec fn times_of(gauge: GaugeId, clicks: [MarkedClick]) -> [Moment] {
+  clicks
+    .filter(click => click.gauge == gauge and click.state is not :out_of_service)
+    .map(click => click.time)
 }
 
-spec fn times_of(gauge: Source, clicks: [Click]) -> [Moment] {
-  clicks.filter(click => gauge_of(click) == gauge).map(click => click.time)
-}
-
-spec fn are_times_of(times: [Moment], gauge: Source, clicks: [Click]) -> Bool {
+spec fn are_times_of(times: [Moment], gauge: GaugeId, clicks: [MarkedClick]) -> Bool {
   times.is_sorted() and is_permutation(times, times_of(gauge, clicks))
 }
 
-spec fn are_records_of(records: Records, plot: Plot, clicks: [Click]) -> Bool {
+spec fn are_records_of(records: Records, plot: Plot, clicks: [MarkedClick]) -> Bool {
   are_times_of(records.top, :top, clicks)
     and records.ground.size == plot.ground.size
     and every number, times in records.ground { are_times_of(times, :ground(number), clicks) }
 }
 
-fn records_of(plot: Plot, clicks: [Click]) -> Records {
+fn records_of(plot: Plot, clicks: [MarkedClick]) -> Records {
   claim are_records_of(result, plot, clicks)
 
   var top = List<Moment>(), ground = List.filled(plot.ground.size, List<Moment>())
@@ -46,10 +45,10 @@ fn records_of(plot: Plot, clicks: [Click]) -> Records {
     invariant top == times_of(:top, clicks[..at])
     invariant every number, times in ground { times == times_of(:ground(number), clicks[..at]) }
 
-    match click.source {
+    if click.state is :out_of_service { continue }
+    match click.gauge {
       :top => top.push(click.time)
-      :ground(number) | :clogged(number) => ground[number].push(click.time)
-      :top_out | :ground_out(_) => {}
+      :ground(number) => ground[number].push(click.time)
     }
   }
 
@@ -158,7 +157,7 @@ fn find_ground_clogs(
 }
 
 spec fn is_top_click(time: Moment, division: Division) -> Bool {
-  any storm in division.storms { storm.clicks.has(Click { time, source: :top }) }
+  any storm in division.storms { storm.clicks.has(storms.rain_at(time)) }
 }
 
 // The drips of the ground gauges that count in a storm, and the smallest bucket among those gauges.
@@ -178,8 +177,11 @@ fn witnesses_of(
     ground_clogs[number].is_near(storm.span, gap) or outages.is_ground_out(number, storm.span, gap)
   })
 
-  drips = storm.clicks.filter(click => click.source is :ground(number) and not is_faulty[number])
-  smallest_tip = try drips.map(drip => plot.gauge(drip.source).mm_per_tip).min()
+  drips = storm.clicks.filter(click => {
+    click.state is :sound and click.gauge is :ground(number) and not is_faulty[number]
+  })
+
+  smallest_tip = try drips.map(drip => plot.gauge(drip.gauge).mm_per_tip).min()
   Witnesses { drips: drips.map(drip => drip.time), smallest_tip }
 }
 
@@ -212,7 +214,8 @@ fn find_top_clogs(
     Witnesses { drips, smallest_tip } =
       witnesses_of(storm, plot, ground_clogs, outages, gap) else continue
     stride = stride_for(plot.top.mm_per_tip, smallest_tip)
-    times = storm.clicks.filter(click => click.source is :top).map(click => click.time)
+    ticks = storm.clicks.filter(click => click.gauge is :top and click.state is :sound)
+    times = ticks.map(click => click.time)
     found = clogs.find(Series { times, stride }, possible_rain(storm, drips, gap), signature)
     for span in found.spans { blocked.add(span, 0s) }
   }
@@ -220,53 +223,54 @@ fn find_top_clogs(
   blocked
 }
 
-spec fn with_mark(click: Click, ground_clogs: [Timeline]) -> Click {
-  if click.source is :ground(number)
+spec fn with_mark(click: MarkedClick, ground_clogs: [Timeline]) -> MarkedClick {
+  if click.state is :sound
+      and click.gauge is :ground(number)
       and ground_clogs.get(number) is some(blocked)
       and covers(blocked.spans, click.time) {
-    Click { time: click.time, source: :clogged(number) }
+    MarkedClick { time: click.time, gauge: click.gauge, state: :clogged }
   } else {
     click
   }
 }
 
-fn mark_if_clogged(click: Click, ground_clogs: [Timeline]) -> Click {
+fn mark_if_clogged(click: MarkedClick, ground_clogs: [Timeline]) -> MarkedClick {
   claim result == with_mark(click, ground_clogs)
 
   // A mark moves no click to another time or gauge.
-  claim result.time == click.time
-  claim result == click or (click.source is :ground(number) and result.source == :clogged(number))
+  claim result.time == click.time and result.gauge == click.gauge
+  claim result == click or (click.state is :sound and result.state is :clogged)
 
   // Every tick of a clog is marked, and no other click is.
-  claim if click.source is :ground(number) {
-    (result.source is :clogged(_))
+  claim if click.state is :sound and click.gauge is :ground(number) {
+    (result.state is :clogged)
       == any clog in ground_clogs[number].spans { clog.start <= click.time <= clog.end }
   }
 
-  if click.source is :ground(number)
+  if click.state is :sound
+      and click.gauge is :ground(number)
       and ground_clogs[number].is_near(spans.instant(click.time), 0s) {
-    Click { ..click, source: :clogged(number) }
+    MarkedClick { ..click, state: :clogged }
   } else {
     click
   }
 }
 
-spec fn is_left_out_if_clogged(click: Click, storm: Measurement, blocked: Clogs) -> Bool {
-  match click.source {
+spec fn is_left_out_if_clogged(click: MarkedClick, storm: Measurement, blocked: Clogs) -> Bool {
+  click.state is not :out_of_service and match click.gauge {
     :top => not covers(blocked.top.spans, click.time) or storm.throughfall is none
-    :ground(number) | :clogged(number) => {
+    :ground(number) => {
       if blocked.ground.get(number) is some(own) and covers(own.spans, click.time) {
         storm.readings.get(number)?.status is some(:clogged | :out_of_service)
       } else {
         true
       }
     }
-    :top_out | :ground_out(_) => false
   }
 }
 
 // Whether each gauge that the storm has a depth for was in service at this time.
-spec fn are_sources_in_service(storm: Measurement, time: Moment, log: [Outage]) -> Bool {
+spec fn are_gauges_in_service(storm: Measurement, time: Moment, log: [Outage]) -> Bool {
   is_top_used = storm.rain_mm is not none or storm.throughfall is not none
   not (is_top_used and was_out(log, :top, spans.instant(time), 0s))
     and every number, reading in storm.readings {
@@ -294,7 +298,7 @@ proof fn rain_adds_up(measurements: [Measurement], found: [Storm], tip: Int) {
 // gauge is judged in the storms that this gives, which are divided again if it was blocked.
 pub fn analyze(
   plot: Plot,
-  clicks: [Click],
+  take clicks: List<Click>,
   gap: Gap,
   lead: Lead,
   signature: Signature,
@@ -304,7 +308,7 @@ pub fn analyze(
 
   claim result.plot == plot and result.gap == gap
 
-  spec logged = clicks.map(click => with_outage_mark(click, log))
+  spec logged = (old clicks).map(click => with_outage_mark(click, log))
 
   // The ground's clogs are those that its remaining clicks show.
   claim any records: Records {
@@ -339,16 +343,14 @@ pub fn analyze(
 
   // A test pour is never part of a storm.
   claim every storm in result.division.storms {
-    every click in storm.clicks {
-      not was_out(log, gauge_of(click), spans.instant(click.time), 0s)
-    }
+    every click in storm.clicks { not was_out(log, click.gauge, spans.instant(click.time), 0s) }
   }
 
   // No depth or share comes from a gauge that missed any of the storm or its lead.
   claim every storm in result.measurements {
     every time: Moment {
       if storm.span.start - time <= lead and time <= storm.span.end {
-        are_sources_in_service(storm, time, log)
+        are_gauges_in_service(storm, time, log)
       }
     }
   }
@@ -362,6 +364,7 @@ pub fn analyze(
 
   outages = Outages(log, plot.ground.size)
   var marked = clicks.map(click => outages.mark(click))
+  clicks = []  // Keeping them beside the marked ones would take a quarter more memory.
   records = records_of(plot, marked)
   repeats = count_repeats(records.top) + records.ground.sum(times => count_repeats(times))
   ground_clogs = find_ground_clogs(plot, records, outages, gap, signature)

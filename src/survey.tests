@@ -61,7 +61,7 @@ fn Survey.outline(self) -> List<(Int, Int, Int)> {
     storm => (
       storm.span.start.seconds() / 60,
       storm.span.end.seconds() / 60,
-      storm.clicks.count(click => click.source is :top),
+      storm.clicks.count(click => click.gauge is :top),
     )
   )
 }
@@ -180,10 +180,10 @@ test "a top funnel's even ticking is a clog as a whole or not at all" (seed: Int
 }
 
 // The gauge ticks at exactly this pace for eleven hours, and its logger cuts each time short.
-fn logged_ticks(source: Source, first: Moment, pace: Duration, precision: Duration) -> List<Click> {
+fn logged_ticks(gauge: GaugeId, first: Moment, pace: Duration, precision: Duration) -> List<Click> {
   List.filled_by(11h.micros() / pace.micros() + 1, i => Click {
     time: (first + i * pace).round_down(precision),
-    source,
+    gauge,
   })
 }
 
@@ -197,8 +197,8 @@ test "perfectly even ticking is a clog and joins no storms, however it's logged"
 
   // Two storms are ten hours apart, and the first may be before 1970.
   (start, is_top) = (rng.below(2000) - 1000, rng.below(2) == 0)
-  source: Source = if is_top { :top } else { :ground(1) }
-  ticks = logged_ticks(source, minute(start) + rng.below(60_000) * 1ms, pace, precision)
+  gauge: GaugeId = if is_top { :top } else { :ground(1) }
+  ticks = logged_ticks(gauge, minute(start) + rng.below(60_000) * 1ms, pace, precision)
   rain = if is_top { [] } else { clicks_at(:top, [start, start + 600]) }
   drips = clicks_at(:ground(0), [start + 4, start + 605])
   plot = plot_with([0.2, draw_bucket(edit rng)])

@@ -1,8 +1,8 @@
 // The results as CSV, for further analysis. A figure that's unknown is an empty cell.
 import csv
 import ./cells
+import ./clicks { MarkedClick }
 import ./input { TimeStyle }
-import ./storms { Click }
 import ./survey { Survey }
 import ./totals
 
@@ -53,17 +53,17 @@ fn write_gauges(edit out: csv.Writer, survey: Survey) {
 fn write_clicks(edit out: csv.Writer, survey: Survey, style: TimeStyle) {
   out.write_row(["gauge", "time", "storm", "stray"])
   for index, storm in survey.division.storms {
-    for Click { time, source } in storm.clicks {
-      out.write_row([survey.plot.gauge(source).name, cells.moment(time, style), "{index + 1}", ""])
+    for MarkedClick { time, gauge, .. } in storm.clicks {
+      out.write_row([survey.plot.gauge(gauge).name, cells.moment(time, style), "{index + 1}", ""])
     }
   }
 
-  for Click { time, source } in survey.division.strays {
+  for MarkedClick { time, gauge, state } in survey.division.strays {
     out.write_row([
-      survey.plot.gauge(source).name,
+      survey.plot.gauge(gauge).name,
       cells.moment(time, style),
       "",
-      cells.stray_cause(source),
+      cells.stray_cause(state),
     ])
   }
 }
