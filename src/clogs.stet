@@ -2,6 +2,7 @@
 //
 // Steady drizzle ticks evenly too, so the ticking has to go on while nothing feeds it. Leaves drip
 // without rain too, but their pauses soon lengthen, and a funnel's hardly do.
+import ./plot { TipSize }
 import ./spans { Span, Timeline, covers, overlaps }
 
 part proofs/clogs
@@ -26,6 +27,19 @@ const min_pauses = 5
 // so that a gauge with a small bucket can be judged as one with a large bucket would be.
 pub data Series { times: [Moment], stride: Stride }
 pub type Stride = Size where it >= 1
+
+pub spec fn is_nearest_stride(stride: Int, own_tip: TipSize, witness_tip: TipSize) -> Bool {
+  excess = stride * own_tip.units - witness_tip.units
+  -own_tip.units < 2 * excess and (stride == 1 or 2 * excess <= own_tip.units)
+}
+
+// The gauge that shows the rain misses up to a bucket of drizzle, which a smaller bucket shows as
+// many even clicks. So those are taken as many at a time as come nearest to filling the larger one.
+pub fn stride_for(own_tip: TipSize, witness_tip: TipSize) -> Stride {
+  claim is_nearest_stride(result, own_tip, witness_tip)
+
+  max((witness_tip.units + own_tip.units / 2) / own_tip.units, 1)
+}
 
 // The time from one click to another in microseconds, or 0 if there's no such click.
 spec fn wait(series: Series, from: Int, to: Int) -> Int {

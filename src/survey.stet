@@ -1,11 +1,12 @@
 // Runs the whole analysis of a plot's clicks.
 import ./clicks { Click, MarkedClick }
-import ./clogs { Clogs, Series, Signature, Stride }
+import ./clogs { Clogs, Series, Signature, Stride, is_nearest_stride, stride_for }
 import ./measure { Measurement }
 import ./outages { Outage, Outages, are_outages_of, was_out, with_outage_mark }
-import ./plot { GaugeId, Plot, TipSize }
+import ./plot { GaugeId, Plot }
 import ./spans { Span, Timeline, covers }
 import ./storms { Division, Gap, Lead, Storm }
+import ./top_funnel
 
 part proofs/survey
 
@@ -59,19 +60,6 @@ fn records_of(plot: Plot, clicks: [MarkedClick]) -> Records {
 }
 
 fn count_repeats(times: [Moment]) -> Size { times.size - times.chunks_by(time => time).size }
-
-spec fn is_nearest_stride(stride: Int, own_tip: TipSize, witness_tip: TipSize) -> Bool {
-  excess = stride * own_tip.units - witness_tip.units
-  -own_tip.units < 2 * excess and (stride == 1 or 2 * excess <= own_tip.units)
-}
-
-// The gauge that shows the rain misses up to a bucket of drizzle, which a smaller bucket shows as
-// many even clicks. So those are taken as many at a time as come nearest to filling the larger one.
-fn stride_for(own_tip: TipSize, witness_tip: TipSize) -> Stride {
-  claim is_nearest_stride(result, own_tip, witness_tip)
-
-  max((witness_tip.units + own_tip.units / 2) / own_tip.units, 1)
-}
 
 spec fn may_have_clicked(time: Moment, top: [Moment], log: [Outage]) -> Bool {
   top.has(time) or was_out(log, :top, spans.instant(time), 0s)
@@ -154,73 +142,6 @@ fn find_ground_clogs(
     stride = stride_for(plot.ground[number].mm_per_tip, plot.top.mm_per_tip)
     clogs.find(Series { times: records.ground[number], stride }, showers, signature)
   })
-}
-
-spec fn is_top_click(time: Moment, division: Division) -> Bool {
-  any storm in division.storms { storm.clicks.has(storms.rain_at(time)) }
-}
-
-// The drips of the ground gauges that count in a storm, and the smallest bucket among those gauges.
-// That one would be the first to show a drizzle, so a larger one beside it needs no more ticks.
-data Witnesses { drips: List<Moment>, smallest_tip: TipSize }
-
-// A ground gauge that's silent, out of service or blocked itself shows neither rain nor quiet.
-// Returns none if they all are.
-fn witnesses_of(
-  storm: Storm,
-  plot: Plot,
-  ground_clogs: [Timeline],
-  outages: Outages,
-  gap: Gap,
-) -> Witnesses? {
-  is_faulty = List.filled_by(plot.ground.size, number => {
-    ground_clogs[number].is_near(storm.span, gap) or outages.is_ground_out(number, storm.span, gap)
-  })
-
-  drips = storm.clicks.filter(click => {
-    click.state is :sound and click.gauge is :ground(number) and not is_faulty[number]
-  })
-
-  smallest_tip = try drips.map(drip => plot.gauge(drip.gauge).mm_per_tip).min()
-  Witnesses { drips: drips.map(drip => drip.time), smallest_tip }
-}
-
-// It may be raining while the ground drips, and before its first drip too, since dry leaves can
-// hold all of a drizzle.
-fn possible_rain(storm: Storm, drips: [Moment], gap: Gap) -> Timeline {
-  var rain = Timeline.new()
-  rain.add(Span { start: min(storm.span.start, drips[0]), end: drips[0] }, gap)
-  for drip in drips { rain.add(spans.instant(drip), gap) }
-  rain
-}
-
-// The top funnel is blocked if it ticks on while the ground shows that it isn't raining.
-fn find_top_clogs(
-  plot: Plot,
-  division: Division,
-  ground_clogs: [Timeline],
-  outages: Outages,
-  gap: Gap,
-  signature: Signature,
-) -> Timeline {
-  proved require every storm in division.storms { storms.are_in_order(storm.clicks) }
-
-  claim every clog in result.spans { is_top_click(clog.start, division) }
-
-  var blocked = Timeline.new()
-  for storm in division.storms {
-    invariant every clog in blocked.spans { is_top_click(clog.start, division) }
-
-    Witnesses { drips, smallest_tip } =
-      witnesses_of(storm, plot, ground_clogs, outages, gap) else continue
-    stride = stride_for(plot.top.mm_per_tip, smallest_tip)
-    ticks = storm.clicks.filter(click => click.gauge is :top and click.state is :sound)
-    times = ticks.map(click => click.time)
-    found = clogs.find(Series { times, stride }, possible_rain(storm, drips, gap), signature)
-    for span in found.spans { blocked.add(span, 0s) }
-  }
-
-  blocked
 }
 
 spec fn with_mark(click: MarkedClick, ground_clogs: [Timeline]) -> MarkedClick {
@@ -374,7 +295,7 @@ pub fn analyze(
   prove marked == logged.map(click => with_mark(click, ground_clogs))
 
   var division = storms.divide(marked, gap, lead, outages)
-  top_clogs = find_top_clogs(plot, division, ground_clogs, outages, gap, signature)
+  top_clogs = top_funnel.find_clogs(plot, division, ground_clogs, outages, gap, signature)
   if not top_clogs.spans.is_empty() {
     division.storms.clear()  // Two divisions at once would take a third more memory.
     division = storms.divide(marked, gap, lead, outages, top_clogs)

@@ -112,14 +112,14 @@ test "a large bucket that's silent or clogged doesn't hide a clog at the top" {
   expect survey.top_was_clogged() == [true, true]
 }
 
-const bucket_sizes: List<TipSize> = [0.1, 0.2, 0.254, 1, 100]
+const bucket_sizes: List<plot.TipSize> = [0.1, 0.2, 0.254, 1, 100]
 
-fn draw_bucket(edit rng: random.Rng) -> TipSize { bucket_sizes[rng.below(bucket_sizes.size)] }
+fn draw_bucket(edit rng: random.Rng) -> plot.TipSize { bucket_sizes[rng.below(bucket_sizes.size)] }
 
 test "a gauge that's silent or clogged throughout might as well not be there" (seed: Int) {
   var rng = random.new(seed)
   clicks = clicks_of(draw_ticking(edit rng))
-  tips: List<TipSize> = [0.2, 0.1, 0.254]
+  tips: List<plot.TipSize> = [0.2, 0.1, 0.254]
   without = analyze(plot_with(tips), clicks, 1h, 10m, Signature {})
 
   ticks = if rng.below(2) == 0 { ticking(-100, 2000, 5 + rng.below(50)) } else { [] }
