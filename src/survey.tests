@@ -171,7 +171,7 @@ test "a top funnel's even ticking is a clog as a whole or not at all" (seed: Int
   if survey.clogs.top.spans.is_empty() { return }
 
   expect survey.clogs.top.spans
-    == [Span { start: minute(ticks[0]), end: minute(ticks[ticks.size - 1]) }]
+    == [spans.Span { start: minute(ticks[0]), end: minute(ticks[ticks.size - 1]) }]
 
   // So only dripping keeps a storm going.
   for (first, last, _) in survey.outline() {
@@ -180,7 +180,12 @@ test "a top funnel's even ticking is a clog as a whole or not at all" (seed: Int
 }
 
 // The gauge ticks at exactly this pace for eleven hours, and its logger cuts each time short.
-fn logged_ticks(gauge: GaugeId, first: Moment, pace: Duration, precision: Duration) -> List<Click> {
+fn logged_ticks(
+  gauge: plot.GaugeId,
+  first: Moment,
+  pace: Duration,
+  precision: Duration,
+) -> List<Click> {
   List.filled_by(11h.micros() / pace.micros() + 1, i => Click {
     time: (first + i * pace).round_down(precision),
     gauge,
@@ -197,7 +202,7 @@ test "perfectly even ticking is a clog and joins no storms, however it's logged"
 
   // Two storms are ten hours apart, and the first may be before 1970.
   (start, is_top) = (rng.below(2000) - 1000, rng.below(2) == 0)
-  gauge: GaugeId = if is_top { :top } else { :ground(1) }
+  gauge: plot.GaugeId = if is_top { :top } else { :ground(1) }
   ticks = logged_ticks(gauge, minute(start) + rng.below(60_000) * 1ms, pace, precision)
   rain = if is_top { [] } else { clicks_at(:top, [start, start + 600]) }
   drips = clicks_at(:ground(0), [start + 4, start + 605])
@@ -205,7 +210,7 @@ test "perfectly even ticking is a clog and joins no storms, however it's logged"
   survey = analyze(plot, rain + drips + ticks, 2h, 10m, Signature { spread })
 
   found = if is_top { survey.clogs.top } else { survey.clogs.ground[1] }
-  expect found.spans == [Span { start: ticks[0].time, end: ticks[ticks.size - 1].time }]
+  expect found.spans == [spans.Span { start: ticks[0].time, end: ticks[ticks.size - 1].time }]
   expect survey.measurements.map(storm => storm.throughfall?.share)
     == if is_top { [none, none] } else { [100, 100] }
 }
