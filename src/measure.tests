@@ -9,7 +9,8 @@ fn measured(rain: [Int], first: [Int], second: [Int] = [], third: [Int] = []) ->
     + clicks_at(:ground(2), third)
   outages = Outages([], 3)
   marked = clicks.map(click => outages.mark(click))
-  [storm] = storms.divide(marked, 1h, 10m).storms else panic("the clicks make one storm")
+  [storm] = storms.divide(marked, 1h, 10m, outages, Timeline.new()).storms
+    else panic("the clicks make one storm")
   no_clogs = Clogs { top: Timeline.new(), ground: List.filled(3, Timeline.new()) }
   measure(storm, plot_with([0.2, 0.2, 0.1]), no_clogs, outages, 1h)
 }

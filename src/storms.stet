@@ -306,8 +306,8 @@ pub fn divide(
   clicks: [MarkedClick],
   gap: Gap,
   lead: Lead,
-  outages: Outages = Outages([], 0),
-  top_clogs: Timeline = Timeline.new(),
+  outages: Outages,
+  top_clogs: Timeline,
 ) -> Division {
   require lead <= gap  // Otherwise two storms could both want a click.
   proved require start_with_clicks(top_clogs.spans, clicks)

@@ -6,7 +6,7 @@ import ./measure { Measurement }
 import ./outages { Outage, Outages, was_out, with_outage_mark }
 import ./plot { Plot }
 import ./records { Records, are_records_of, records_of }
-import ./spans { covers }
+import ./spans { Timeline, covers }
 import ./storms { Division, Gap, Lead, Storm }
 import ./top_funnel
 
@@ -30,7 +30,7 @@ pub fn analyze(
   gap: Gap,
   lead: Lead,
   signature: Signature,
-  log: [Outage] = [],
+  log: [Outage],
 ) -> Survey {
   require lead <= gap
 
@@ -101,7 +101,7 @@ pub fn analyze(
   // These are the marks that the claims speak of.
   prove marked == logged.map(click => with_clog_mark(click, ground_clogs))
 
-  var division = storms.divide(marked, gap, lead, outages)
+  var division = storms.divide(marked, gap, lead, outages, Timeline.new())
   top_clogs = top_funnel.find_clogs(plot, division, ground_clogs, outages, gap, signature)
   if not top_clogs.spans.is_empty() {
     division.storms.clear()  // Two divisions at once would take a third more memory.

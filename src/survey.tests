@@ -31,13 +31,13 @@ test "with every funnel blocked, the share is unknown" {
 
 test "drizzle in a small bucket isn't a clog, though it's even between the top gauge's clicks" {
   clicks = clicks_at(:top, ticking(0, 1000, 100)) + clicks_at(:ground(0), ticking(5, 1100, 10))
-  survey = analyze(plot_with([0.02]), clicks, 2h, 10m, Signature {})
+  survey = analyze(plot_with([0.02]), clicks, 2h, 10m, Signature {}, log: [])
   expect survey.statuses(0) == [:working]
 }
 
 test "a drip point that catches ten times the drizzle isn't a clog" {
   clicks = clicks_at(:top, ticking(0, 1000, 100)) + clicks_at(:ground(0), ticking(5, 1030, 10))
-  survey = analyze(plot_with([0.2]), clicks, 2h, 10m, Signature {})
+  survey = analyze(plot_with([0.2]), clicks, 2h, 10m, Signature {}, log: [])
   expect survey.statuses(0) == [:working]
 }
 
@@ -69,7 +69,7 @@ fn Survey.outline(self) -> List<(Int, Int, Int)> {
 test "a blocked top funnel doesn't join two storms, and none of its rain is lost" {
   drips = [1, 2, 3, 5, 9, 15, 30, 800, 801, 803, 807, 820]
   clicks = clicks_at(:top, ticking(0, 900, 10)) + clicks_at(:ground(0), drips)
-  survey = analyze(plot_with([0.2]), clicks, 2h, 10m, Signature {})
+  survey = analyze(plot_with([0.2]), clicks, 2h, 10m, Signature {}, log: [])
   expect survey.outline() == [(0, 30, 79), (800, 820, 12)]
   expect survey.top_was_clogged() == [true, true]
   expect survey.division.strays == []
@@ -107,7 +107,7 @@ test "steady rain isn't a clog at the top just because the ground's funnels are 
 test "a large bucket that's silent or clogged doesn't hide a clog at the top" {
   faulty = clicks_at(:ground(1), if each(false, true) { ticking(5, 900, 60) } else { [] })
   clicks = clicks_at(:top, ticking(0, 400, 20)) + clicks_at(:ground(0), [1, 2, 9, 30, 300, 320])
-  survey = analyze(plot_with([0.2, 1]), clicks + faulty, 2h, 10m, Signature {})
+  survey = analyze(plot_with([0.2, 1]), clicks + faulty, 2h, 10m, Signature {}, log: [])
   expect survey.outline() == [(0, 30, 15), (300, 320, 6)]
   expect survey.top_was_clogged() == [true, true]
 }
@@ -120,11 +120,11 @@ test "a gauge that's silent or clogged throughout might as well not be there" (s
   var rng = random.new(seed)
   clicks = clicks_of(draw_ticking(edit rng))
   tips: List<plot.TipSize> = [0.2, 0.1, 0.254]
-  without = analyze(plot_with(tips), clicks, 1h, 10m, Signature {})
+  without = analyze(plot_with(tips), clicks, 1h, 10m, Signature {}, log: [])
 
   ticks = if rng.below(2) == 0 { ticking(-100, 2000, 5 + rng.below(50)) } else { [] }
   plot = plot_with(tips + [draw_bucket(edit rng)])
-  survey = analyze(plot, clicks + clicks_at(:ground(3), ticks), 1h, 10m, Signature {})
+  survey = analyze(plot, clicks + clicks_at(:ground(3), ticks), 1h, 10m, Signature {}, log: [])
   expect survey.clogs.top.spans == without.clogs.top.spans
   expect survey.measurements.map(storm => Measurement { ..storm, readings: storm.readings[..3] })
     == without.measurements
@@ -139,12 +139,12 @@ test "a top clog that one gauge shows isn't hidden by others that were quiet too
   drips = tips.map(_ => [rng.below(30), 30, resumes, resumes + rng.below(30)][..].sorted())
 
   is_shown = tips.any(tip => {
-    alone = analyze(plot_with([tip]), clicks_of([drips[0], ticks]), 2h, 10m, Signature {})
+    alone = analyze(plot_with([tip]), clicks_of([drips[0], ticks]), 2h, 10m, Signature {}, log: [])
     not alone.clogs.top.spans.is_empty()
   })
 
   expect is_shown or tips.all(tip => tip > 0.2)
-  survey = analyze(plot_with(tips), clicks_of(drips + [ticks]), 2h, 10m, Signature {})
+  survey = analyze(plot_with(tips), clicks_of(drips + [ticks]), 2h, 10m, Signature {}, log: [])
 
   // The later drips are a storm only if the top is still ticking when they come.
   storm_count = if is_shown and ticks[ticks.size - 1] >= resumes { 2 } else { 1 }
@@ -153,7 +153,8 @@ test "a top clog that one gauge shows isn't hidden by others that were quiet too
 
 test "a drip in a large bucket shows that it may be raining, though a small one is quiet" {
   clicks = clicks_of([[2, 4], [100, 200, 300, 390], ticking(0, 400, 10)])
-  expect analyze(plot_with([0.2, 1]), clicks, 2h, 10m, Signature {}).top_was_clogged() == [false]
+  expect analyze(plot_with([0.2, 1]), clicks, 2h, 10m, Signature {}, log: []).top_was_clogged()
+    == [false]
 }
 
 test "a top clog is followed back past the first drip, so its earlier ticks join no storms" {
@@ -207,7 +208,7 @@ test "perfectly even ticking is a clog and joins no storms, however it's logged"
   rain = if is_top { [] } else { clicks_at(:top, [start, start + 600]) }
   drips = clicks_at(:ground(0), [start + 4, start + 605])
   plot = plot_with([0.2, draw_bucket(edit rng)])
-  survey = analyze(plot, rain + drips + ticks, 2h, 10m, Signature { spread })
+  survey = analyze(plot, rain + drips + ticks, 2h, 10m, Signature { spread }, log: [])
 
   found = if is_top { survey.clogs.top } else { survey.clogs.ground[1] }
   expect found.spans == [spans.Span { start: ticks[0].time, end: ticks[ticks.size - 1].time }]
