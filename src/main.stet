@@ -4,16 +4,15 @@
 import cli
 import io
 import system
-import ./cells
-import ./clocks
 import ./clogs { PositiveDuration, Signature, Spread }
 import ./downloads
 import ./input { InputError, Logbook }
+import ./plot { Plot }
 import ./report
 import ./storms { Gap, Lead }
-import ./survey { Survey }
+import ./survey
 import ./tables { Table }
-import ./totals { LeftOut }
+import ./warnings { Warning }
 
 // Builds storms from rain gauge clicks above and below a forest canopy.
 data Options {
@@ -47,44 +46,10 @@ fn load<T: Owned>(file: cli.File, parse: fn(Str) -> T fails InputError) -> T {
   parse(text) catch e { fail Failure.bad_input("{file.text()}: {e.message}") }
 }
 
-fn warn_of_overlap(copies: Size) {
-  left_out = copies.with_noun("copy", "copies")
-  io.print_error("canopy: warning: the files overlap: left out {left_out} of what another file has")
-}
+fn print_warnings(found: [Warning], plot: Plot) {
+  claim io.print_error.calls.size == found.size
 
-// A logger that records whole minutes repeats a time in heavy rain, so repeats can't be dropped.
-// But they also come from downloads that were pasted into one file, which would double the rain.
-fn warn_of_repeats(repeats: Size) {
-  counted = repeats.with_noun("click", "clicks")
-  io.print_error("canopy: warning: counted {counted} with the same gauge and time as another")
-}
-
-// Nothing shows which clock is wrong, or by how much, so no time is corrected.
-fn warn_of_clocks(findings: Survey) {
-  ground = findings.plot.ground
-  suspects = clocks.suspects(ground.size, findings.measurements, findings.division.strays)
-  if suspects.is_empty() { return }
-
-  named = suspects.map(suspect => {
-    counts = "{suspect.no_rain.with_commas()} of {suspect.clicks.with_commas()}"
-    "{ground[suspect.gauge].name} ({counts})"
-  })
-
-  io.print_error(
-    "canopy: warning: many clicks came with no rain, so check the clocks: {named.join(", ")}"
-  )
-}
-
-fn warn_of_left_out(left_out: LeftOut) {
-  LeftOut { known, rain_mm, unknown } = left_out
-  var parts = List<Text>()
-  if known > 0 {
-    parts.push("{known.with_commas()} with {cells.millimeters(rain_mm)} mm of rain")
-  }
-
-  if unknown > 0 { parts.push("{unknown.with_commas()} with unknown rain") }
-  count = (known + unknown).with_noun("storm", "storms")
-  io.print_error("canopy: warning: the totals leave out {count}: {parts.join(", ")}")
+  for warning in found { io.print_error("canopy: warning: {warning.message(plot)}") }
 }
 
 fn run(options: Options) {
@@ -105,7 +70,9 @@ fn run(options: Options) {
     every survey.analyze returned findings {
       if options.csv is some(:totals)
           and findings.measurements.any(storm => storm.throughfall is none) {
-        warn_of_left_out called
+        any print_warnings(printed, _) returned _ {
+          printed.any(each => each is :omitted_storms(_))
+        }
       }
     }
   }
@@ -130,7 +97,6 @@ fn run(options: Options) {
   for file in options.clicks { load(file, text => logbook.add_file(text, plot)) }
   for file in options.outages { load(file, text => logbook.add_outages(text, plot)) }
   joined = downloads.join(take logbook.files)
-  if joined.copies > 0 { warn_of_overlap(joined.copies) }
 
   signature = Signature {
     min_pause: options.clog_pause,
@@ -140,11 +106,8 @@ fn run(options: Options) {
 
   lead = min(options.lead, options.gap)
   findings = survey.analyze(plot, take joined.clicks, options.gap, lead, signature, logbook.outages)
-  if findings.repeats > 0 { warn_of_repeats(findings.repeats) }
-  warn_of_clocks(findings)
-  if options.csv is some(:totals) and totals.left_out(findings.measurements) is some(left_out) {
-    warn_of_left_out(left_out)
-  }
+  shows_totals = options.csv is some(:totals)
+  print_warnings(warnings.called_for(joined.copies, findings, shows_totals), plot)
 
   style = logbook.style else :plain  // With no clicks, there are no times to write.
   output = match options.csv {

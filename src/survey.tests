@@ -2,6 +2,8 @@ import random
 import ./clogs { Spread }
 import ./helpers { clicks_at, clicks_of, draw_ticking, minute, outage, plot_with, ticking }
 import ./measure { Status }
+import ./plot { GaugeId, TipSize }
+import ./spans { Span }
 
 // Surveys two ground gauges whose buckets match the top one's, with a gap of an hour.
 fn surveyed(rain: [Int], first: [Int], second: [Int], log: [Outage] = []) -> Survey {
@@ -112,14 +114,14 @@ test "a large bucket that's silent or clogged doesn't hide a clog at the top" {
   expect survey.top_was_clogged() == [true, true]
 }
 
-const bucket_sizes: List<plot.TipSize> = [0.1, 0.2, 0.254, 1, 100]
+const bucket_sizes: List<TipSize> = [0.1, 0.2, 0.254, 1, 100]
 
-fn draw_bucket(edit rng: random.Rng) -> plot.TipSize { bucket_sizes[rng.below(bucket_sizes.size)] }
+fn draw_bucket(edit rng: random.Rng) -> TipSize { bucket_sizes[rng.below(bucket_sizes.size)] }
 
 test "a gauge that's silent or clogged throughout might as well not be there" (seed: Int) {
   var rng = random.new(seed)
   clicks = clicks_of(draw_ticking(edit rng))
-  tips: List<plot.TipSize> = [0.2, 0.1, 0.254]
+  tips: List<TipSize> = [0.2, 0.1, 0.254]
   without = analyze(plot_with(tips), clicks, 1h, 10m, Signature {}, log: [])
 
   ticks = if rng.below(2) == 0 { ticking(-100, 2000, 5 + rng.below(50)) } else { [] }
@@ -172,7 +174,7 @@ test "a top funnel's even ticking is a clog as a whole or not at all" (seed: Int
   if survey.clogs.top.spans.is_empty() { return }
 
   expect survey.clogs.top.spans
-    == [spans.Span { start: minute(ticks[0]), end: minute(ticks[ticks.size - 1]) }]
+    == [Span { start: minute(ticks[0]), end: minute(ticks[ticks.size - 1]) }]
 
   // So only dripping keeps a storm going.
   for (first, last, _) in survey.outline() {
@@ -181,12 +183,7 @@ test "a top funnel's even ticking is a clog as a whole or not at all" (seed: Int
 }
 
 // The gauge ticks at exactly this pace for eleven hours, and its logger cuts each time short.
-fn logged_ticks(
-  gauge: plot.GaugeId,
-  first: Moment,
-  pace: Duration,
-  precision: Duration,
-) -> List<Click> {
+fn logged_ticks(gauge: GaugeId, first: Moment, pace: Duration, precision: Duration) -> List<Click> {
   List.filled_by(11h.micros() / pace.micros() + 1, i => Click {
     time: (first + i * pace).round_down(precision),
     gauge,
@@ -203,7 +200,7 @@ test "perfectly even ticking is a clog and joins no storms, however it's logged"
 
   // Two storms are ten hours apart, and the first may be before 1970.
   (start, is_top) = (rng.below(2000) - 1000, rng.below(2) == 0)
-  gauge: plot.GaugeId = if is_top { :top } else { :ground(1) }
+  gauge: GaugeId = if is_top { :top } else { :ground(1) }
   ticks = logged_ticks(gauge, minute(start) + rng.below(60_000) * 1ms, pace, precision)
   rain = if is_top { [] } else { clicks_at(:top, [start, start + 600]) }
   drips = clicks_at(:ground(0), [start + 4, start + 605])
@@ -211,7 +208,7 @@ test "perfectly even ticking is a clog and joins no storms, however it's logged"
   survey = analyze(plot, rain + drips + ticks, 2h, 10m, Signature { spread }, log: [])
 
   found = if is_top { survey.clogs.top } else { survey.clogs.ground[1] }
-  expect found.spans == [spans.Span { start: ticks[0].time, end: ticks[ticks.size - 1].time }]
+  expect found.spans == [Span { start: ticks[0].time, end: ticks[ticks.size - 1].time }]
   expect survey.measurements.map(storm => storm.throughfall?.share)
     == if is_top { [none, none] } else { [100, 100] }
 }
