@@ -10,6 +10,6 @@ pub type State = sound | clogged | out_of_service
 pub data MarkedClick { time: Moment, gauge: GaugeId, state: State }
   where gauge is not :top or state is not :clogged
 
-pub spec fn copies<T: Exact + Equal>(click: T, clicks: [T]) -> Int {
+pub spec fn occurrences<T: Exact + Equal>(click: T, clicks: [T]) -> Int {
   clicks.count(each => each == click)
 }

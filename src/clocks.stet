@@ -17,7 +17,7 @@ spec fn clog_ticks_of(gauge: Int, strays: [MarkedClick]) -> Int {
   )
 }
 
-spec fn clicks_of(gauge: Int, measurements: [Measurement], strays: [MarkedClick]) -> Int {
+spec fn clicks_in_service(gauge: Int, measurements: [Measurement], strays: [MarkedClick]) -> Int {
   measurements.sum(storm => storm.readings.get(gauge)?.clicks else 0)
     + no_rain_of(gauge, strays)
     + clog_ticks_of(gauge, strays)
@@ -28,13 +28,13 @@ pub fn suspects(gauges: Size, measurements: [Measurement], strays: [MarkedClick]
   claim every gauge in 0..gauges {
     result.any(suspect => suspect.gauge == gauge)
       == (no_rain_of(gauge, strays) >= 10
-        and 100 * no_rain_of(gauge, strays) > 5 * clicks_of(gauge, measurements, strays))
+        and 100 * no_rain_of(gauge, strays) > 5 * clicks_in_service(gauge, measurements, strays))
   }
 
   claim every suspect in result {
     suspect.gauge < gauges
       and suspect.no_rain == no_rain_of(suspect.gauge, strays)
-      and suspect.clicks == clicks_of(suspect.gauge, measurements, strays)
+      and suspect.clicks == clicks_in_service(suspect.gauge, measurements, strays)
   }
 
   var no_rain = List.filled(gauges, 0), clog_ticks = List.filled(gauges, 0)

@@ -1,8 +1,8 @@
 // Joins the files of clicks. A logger that isn't wiped gives its old clicks again in each download.
-import ./clicks { Click, copies }
+import ./clicks { Click, occurrences }
 import ./plot { GaugeId }
 
-// `copies` is how many rows were left out.
+// `copies` is how many rows were dropped, because another file has them.
 pub data Joined { clicks: List<Click>, copies: Size }
 
 // A click, and the number of the file that it came from.
@@ -26,7 +26,7 @@ spec fn are_rows_of(rows: [Row], files: [List<Click>]) -> Bool {
   rows.size == files.sum(clicks => clicks.size)
     and (every row in rows { row.file < files.size })
     and every file, clicks in files {
-      every click: Click { times_in(file, click, rows) == copies(click, clicks) }
+      every click: Click { times_in(file, click, rows) == occurrences(click, clicks) }
     }
 }
 
@@ -57,9 +57,10 @@ data Tally { latest: Row, in_file: Size = 0, most: Size = 0 }
 
 spec fn are_most_of(clicks: [Click], rows: [Row]) -> Bool {
   every click: Click {
-    (every file: Int { times_in(file, click, rows) <= copies(click, clicks) })
-      and (copies(click, clicks) == 0
-        or any row in rows { times_in(row.file, click, rows) == copies(click, clicks) })
+    (every file: Int { times_in(file, click, rows) <= occurrences(click, clicks) })
+      and (occurrences(click, clicks) == 0 or any row in rows {
+        times_in(row.file, click, rows) == occurrences(click, clicks)
+      })
   }
 }
 
@@ -74,7 +75,7 @@ fn without_copies(rows: [Row]) -> List<Click> {
       tally.latest.click.gauge == gauge
         and rows[..at].has(tally.latest)
         and tally.in_file == times_in(tally.latest.file, tally.latest.click, rows[..at])
-        and tally.most == copies(tally.latest.click, clicks)
+        and tally.most == occurrences(tally.latest.click, clicks)
     }
 
     invariant every done in rows[..at] {
@@ -86,7 +87,7 @@ fn without_copies(rows: [Row]) -> List<Click> {
     // A row or a click that isn't its gauge's latest hasn't been seen before.
     spec latest = tallies.get(row.click.gauge)?.latest
     prove if latest != row { times_in(row.file, row.click, rows[..at]) == 0 }
-    prove if latest?.click != row.click { copies(row.click, clicks) == 0 }
+    prove if latest?.click != row.click { occurrences(row.click, clicks) == 0 }
 
     edit tally = tallies.get_or_insert(row.click.gauge, Tally { latest: row })
     if row.click != tally.latest.click { tally.most = 0 }
@@ -105,9 +106,12 @@ fn without_copies(rows: [Row]) -> List<Click> {
 pub fn join(take files: List<List<Click>>) -> Joined {
   // For each gauge and instant, there are as many clicks as the most rows that any one file has.
   claim every click: Click {
-    (every file in old files { copies(click, file) <= copies(click, result.clicks) })
-      and (copies(click, result.clicks) == 0
-        or any file in old files { copies(click, file) == copies(click, result.clicks) })
+    (every file in old files {
+      occurrences(click, file) <= occurrences(click, result.clicks)
+    })
+      and (occurrences(click, result.clicks) == 0 or any file in old files {
+        occurrences(click, file) == occurrences(click, result.clicks)
+      })
   }
 
   // Every other row is counted as a copy.

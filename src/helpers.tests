@@ -49,7 +49,7 @@ pub fn draw_ticking(edit rng: random.Rng) -> List<List<Int>> {
 }
 
 // The last list of minutes is the top gauge's.
-pub fn clicks_of(minutes: [List<Int>]) -> List<Click> {
+pub fn plot_clicks(minutes: [List<Int>]) -> List<Click> {
   var clicks = clicks_at(:top, minutes[minutes.size - 1])
   for number in 0..minutes.size - 1 { clicks.append(clicks_at(:ground(number), minutes[number])) }
 

@@ -37,6 +37,9 @@ pub data Measurement {
   throughfall: Throughfall?,  // none unless the top gauge and a ground gauge were working
 }
 
+// The storm's rain in millionths of a millimeter, or 0 if it's unknown.
+pub spec fn shown_rain(storm: Measurement) -> Int { storm.rain_mm?.units else 0 }
+
 // One gauge's wait from the start of the rain. Only a working top gauge shows when that was.
 pub fn Measurement.delay_of(self, reading: Reading) -> Duration? {
   if @top is not :working or reading.status is not :working { return none }
@@ -44,7 +47,7 @@ pub fn Measurement.delay_of(self, reading: Reading) -> Duration? {
   caught.start - @span.start
 }
 
-spec fn clicks_of(gauge: Int, clicks: [MarkedClick]) -> Int {
+spec fn click_count(gauge: Int, clicks: [MarkedClick]) -> Int {
   clicks.count(click => click.gauge is :ground(number) and number == gauge)
 }
 
@@ -58,7 +61,7 @@ spec fn is_reading_of(
   log: [Outage],
   gap: Duration,
 ) -> Bool {
-  clicks = clicks_of(gauge, storm.clicks)
+  clicks = click_count(gauge, storm.clicks)
   was_blocked = any clog in clogs[gauge].spans {
     storm.span.start - clog.end <= gap and clog.start - storm.span.end <= gap
   }
@@ -87,7 +90,7 @@ data Tally { clicks: Size = 0, span: Span? = none }
 
 fn tally_ground(clicks: [MarkedClick], gauges: Size) -> List<Tally> {
   claim result.size == gauges
-  claim every gauge, tally in result { tally.clicks == clicks_of(gauge, clicks) }
+  claim every gauge, tally in result { tally.clicks == click_count(gauge, clicks) }
 
   var tallies = List.filled(gauges, Tally {})
   for click in clicks {

@@ -2,7 +2,7 @@
 // code with it. The model counts in minutes, and tries every click as the start of a clog.
 import random
 import ./clogs { Signature }
-import ./helpers { clicks_of, draw_ticking, minute, outage, plot_with }
+import ./helpers { plot_clicks, draw_ticking, minute, outage, plot_with }
 import ./measure { Measurement, Status }
 import ./plot { GaugeId, Millimeters, TipSize }
 import ./spans { Timeline }
@@ -184,7 +184,7 @@ const logged_gauges: List<GaugeId?> = [:ground(0), :ground(1), :ground(2), :top,
 fn expect_same_as_model(minutes: [List<Int>], tips: [Int], log: [ModelOutage] = []) {
   plot = plot_with(tips.map(tip => TipSize(Millimeters.units(tip * 1000))))
   rows = log.map(row => outage(logged_gauges[row.gauge], row.period.from, row.period.to))
-  found = survey.analyze(plot, clicks_of(minutes), gap * 1m, lead * 1m, Signature {}, rows)
+  found = survey.analyze(plot, plot_clicks(minutes), gap * 1m, lead * 1m, Signature {}, rows)
 
   top_outages = outages_of(3, log)
   top = remaining(minutes[3], top_outages)

@@ -54,7 +54,7 @@ fn storm_section(survey: Survey, style: TimeStyle) -> Text {
 }
 
 // Returns none if every gauge was counted.
-fn left_out(storm: Measurement, plot: Plot) -> Text? {
+fn uncounted_gauges(storm: Measurement, plot: Plot) -> Text? {
   if storm.top is not :working { return "all, since {plot.top.name} was {storm.top.label}" }
   var gauges = List<Text>()
   for number, reading in storm.readings {
@@ -66,10 +66,10 @@ fn left_out(storm: Measurement, plot: Plot) -> Text? {
   if gauges.is_empty() { none } else { gauges.join(", ") }
 }
 
-fn left_out_section(survey: Survey) -> Text {
+fn uncounted_section(survey: Survey) -> Text {
   var rows = List<List<Text>>()
   for index, storm in survey.measurements {
-    if left_out(storm, survey.plot) is some(gauges) { rows.push(["{index + 1}", gauges]) }
+    if uncounted_gauges(storm, survey.plot) is some(gauges) { rows.push(["{index + 1}", gauges]) }
   }
 
   section("Left out of the averages", [("Storm", :right), ("Gauges", :left)], rows)
@@ -136,7 +136,7 @@ fn summary(survey: Survey) -> Text {
 pub fn render(survey: Survey, style: TimeStyle) -> Text {
   summary(survey)
     + storm_section(survey, style)
-    + left_out_section(survey)
+    + uncounted_section(survey)
     + clog_section(survey, style)
     + stray_section(survey, style)
 }

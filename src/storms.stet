@@ -1,5 +1,5 @@
 // Divides clicks into storms and strays.
-import ./clicks { MarkedClick, copies }
+import ./clicks { MarkedClick, occurrences }
 import ./outages { Outage, Outages, was_out }
 import ./spans { Span, Timeline, covers }
 
@@ -194,7 +194,7 @@ fn share_out(clicks: [MarkedClick], spans: [Span], lead: Lead) -> Division {
   }
 
   claim every click: MarkedClick {
-    times_listed(click, result.storms, result.strays) == copies(click, clicks)
+    times_listed(click, result.storms, result.strays) == occurrences(click, clicks)
   }
 
   claim result.storms.sum(storm => rain_clicks(storm.clicks)) == rain_clicks(clicks)
@@ -203,7 +203,7 @@ fn share_out(clicks: [MarkedClick], spans: [Span], lead: Lead) -> Division {
   var strays = List<MarkedClick>(), current = 0
   for at, click in clicks {
     invariant every each: MarkedClick {
-      times_listed(each, storms, strays) == copies(each, clicks[..at])
+      times_listed(each, storms, strays) == occurrences(each, clicks[..at])
     }
 
     invariant storms.sum(storm => rain_clicks(storm.clicks)) == rain_clicks(clicks[..at])
@@ -241,7 +241,7 @@ fn share_out(clicks: [MarkedClick], spans: [Span], lead: Lead) -> Division {
 pub spec fn rain_clicks(clicks: [MarkedClick]) -> Int { clicks.count(click => is_rain(click)) }
 
 pub spec fn times_listed(click: MarkedClick, storms: [Storm], strays: [MarkedClick]) -> Int {
-  storms.sum(storm => copies(click, storm.clicks)) + copies(click, strays)
+  storms.sum(storm => occurrences(click, storm.clicks)) + occurrences(click, strays)
 }
 
 // All the rules of a division. Any function that passes one on should claim this.
@@ -258,7 +258,7 @@ pub spec fn is_division_of(
 
   // No click is lost, made up or counted twice.
   is_complete = every click: MarkedClick {
-    times_listed(click, storms, strays) == copies(click, clicks)
+    times_listed(click, storms, strays) == occurrences(click, clicks)
   }
 
   // A storm starts with rain. It holds only clicks from its own span and lead, and the ticks of a

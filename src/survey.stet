@@ -2,7 +2,7 @@
 import ./clicks { Click, MarkedClick }
 import ./clogs { Clogs, Signature }
 import ./ground_funnels { are_ground_clogs_of, mark_if_clogged, with_clog_mark }
-import ./measure { Measurement }
+import ./measure { Measurement, shown_rain }
 import ./outages { Outage, Outages, was_out, with_outage_mark }
 import ./plot { Plot }
 import ./records { Records, are_records_of, records_of }
@@ -136,5 +136,3 @@ spec fn are_gauges_in_service(storm: Measurement, time: Moment, log: [Outage]) -
       not (reading.status is :working and was_out(log, :ground(number), spans.instant(time), 0s))
     }
 }
-
-spec fn shown_rain(storm: Measurement) -> Int { storm.rain_mm?.units else 0 }

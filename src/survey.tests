@@ -1,6 +1,6 @@
 import random
 import ./clogs { Spread }
-import ./helpers { clicks_at, clicks_of, draw_ticking, minute, outage, plot_with, ticking }
+import ./helpers { clicks_at, plot_clicks, draw_ticking, minute, outage, plot_with, ticking }
 import ./measure { Status }
 import ./plot { GaugeId, TipSize }
 import ./spans { Span }
@@ -120,7 +120,7 @@ fn draw_bucket(edit rng: random.Rng) -> TipSize { bucket_sizes[rng.below(bucket_
 
 test "a gauge that's silent or clogged throughout might as well not be there" (seed: Int) {
   var rng = random.new(seed)
-  clicks = clicks_of(draw_ticking(edit rng))
+  clicks = plot_clicks(draw_ticking(edit rng))
   tips: List<TipSize> = [0.2, 0.1, 0.254]
   without = analyze(plot_with(tips), clicks, 1h, 10m, Signature {}, log: [])
 
@@ -141,12 +141,13 @@ test "a top clog that one gauge shows isn't hidden by others that were quiet too
   drips = tips.map(_ => [rng.below(30), 30, resumes, resumes + rng.below(30)][..].sorted())
 
   is_shown = tips.any(tip => {
-    alone = analyze(plot_with([tip]), clicks_of([drips[0], ticks]), 2h, 10m, Signature {}, log: [])
+    alone =
+      analyze(plot_with([tip]), plot_clicks([drips[0], ticks]), 2h, 10m, Signature {}, log: [])
     not alone.clogs.top.spans.is_empty()
   })
 
   expect is_shown or tips.all(tip => tip > 0.2)
-  survey = analyze(plot_with(tips), clicks_of(drips + [ticks]), 2h, 10m, Signature {}, log: [])
+  survey = analyze(plot_with(tips), plot_clicks(drips + [ticks]), 2h, 10m, Signature {}, log: [])
 
   // The later drips are a storm only if the top is still ticking when they come.
   storm_count = if is_shown and ticks[ticks.size - 1] >= resumes { 2 } else { 1 }
@@ -154,7 +155,7 @@ test "a top clog that one gauge shows isn't hidden by others that were quiet too
 }
 
 test "a drip in a large bucket shows that it may be raining, though a small one is quiet" {
-  clicks = clicks_of([[2, 4], [100, 200, 300, 390], ticking(0, 400, 10)])
+  clicks = plot_clicks([[2, 4], [100, 200, 300, 390], ticking(0, 400, 10)])
   expect analyze(plot_with([0.2, 1]), clicks, 2h, 10m, Signature {}, log: []).top_was_clogged()
     == [false]
 }

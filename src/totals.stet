@@ -1,5 +1,5 @@
 // Adds up a record's storms, to find how much of its rain reached the ground.
-import ./measure { Measurement, Percent }
+import ./measure { Measurement, Percent, shown_rain }
 import ./plot { Millimeters }
 
 pub data Totals {
@@ -13,13 +13,11 @@ spec fn with_shares(measurements: [Measurement]) -> [Measurement] {
   measurements.filter(storm => storm.throughfall is not none)
 }
 
-spec fn rain_of(storm: Measurement) -> Int { storm.rain_mm?.units else 0 }
-
 spec fn ground_of(storm: Measurement) -> Int { storm.throughfall?.mm.units else 0 }
 
 // Both sums are over the same storms, and the share is rounded once, with halves going up.
 spec fn are_totals_of(found: Totals, added: [Measurement]) -> Bool {
-  rain = added.sum(storm => rain_of(storm))
+  rain = added.sum(storm => shown_rain(storm))
   ground = added.sum(storm => ground_of(storm))
   found.storms == added.size
     and found.rain_mm.units == rain
@@ -37,7 +35,7 @@ pub fn add_up(measurements: [Measurement]) -> Totals? {
 
   var storms = 0, rain_mm: Millimeters = 0, ground_mm: Millimeters = 0
   for at, storm in measurements {
-    invariant rain_mm.units == with_shares(measurements[..at]).sum(done => rain_of(done))
+    invariant rain_mm.units == with_shares(measurements[..at]).sum(done => shown_rain(done))
     invariant ground_mm.units == with_shares(measurements[..at]).sum(done => ground_of(done))
 
     ground = storm.throughfall else continue
@@ -54,23 +52,23 @@ pub fn add_up(measurements: [Measurement]) -> Totals? {
 }
 
 // The storms that aren't in the totals, by whether their rain is known.
-pub data LeftOut { known: Size = 0, rain_mm: Millimeters = 0, unknown: Size = 0 }
+pub data OmittedStorms { known: Size = 0, rain_mm: Millimeters = 0, unknown: Size = 0 }
 
 // Returns none if every storm is in the totals.
-pub fn left_out(measurements: [Measurement]) -> LeftOut? {
+pub fn omitted_storms(measurements: [Measurement]) -> OmittedStorms? {
   spec added = with_shares(measurements)
   claim (result is none) == (added.size == measurements.size)
 
   // Each storm is added up or counted here, and so is all the rain that's known.
   claim if result is some(found) {
     added.size + found.known + found.unknown == measurements.size
-      and added.sum(storm => rain_of(storm)) + found.rain_mm.units
-        == measurements.sum(storm => rain_of(storm))
+      and added.sum(storm => shown_rain(storm)) + found.rain_mm.units
+        == measurements.sum(storm => shown_rain(storm))
       and found.unknown
         == measurements.count(storm => storm.throughfall is none and storm.rain_mm is none)
   }
 
-  var found = LeftOut {}
+  var found = OmittedStorms {}
   for storm in measurements {
     if storm.throughfall is not none { continue }
     if storm.rain_mm is some(rain_mm) {
@@ -86,11 +84,11 @@ pub fn left_out(measurements: [Measurement]) -> LeftOut? {
 
 // The limit is in tenths of a percent.
 spec fn are_shares_at_least(added: [Measurement], limit: Int) -> Bool {
-  every storm in added { 1000 * ground_of(storm) >= limit * rain_of(storm) }
+  every storm in added { 1000 * ground_of(storm) >= limit * shown_rain(storm) }
 }
 
 spec fn are_shares_at_most(added: [Measurement], limit: Int) -> Bool {
-  every storm in added { 1000 * ground_of(storm) <= limit * rain_of(storm) }
+  every storm in added { 1000 * ground_of(storm) <= limit * shown_rain(storm) }
 }
 
 // However many storms went unmeasured, the share lies within the range of the measured ones.
@@ -108,7 +106,7 @@ pub proof fn share_is_in_range(measurements: [Measurement], limit: Int) {
 }
 
 proof fn sums_keep_limit(added: [Measurement], limit: Int) {
-  spec rain = added.sum(storm => rain_of(storm))
+  spec rain = added.sum(storm => shown_rain(storm))
   spec ground = added.sum(storm => ground_of(storm))
   claim if are_shares_at_least(added, limit) { 1000 * ground >= limit * rain }
   claim if are_shares_at_most(added, limit) { 1000 * ground <= limit * rain }

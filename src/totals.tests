@@ -45,6 +45,9 @@ test "a billion clicks of the largest bucket have a share, above or below" {
 }
 
 test "a storm that's left out has known rain even if a clog at the top left it none" {
-  expect left_out([storm(1, 0.7), storm(0, none, :clogged), storm(none, none, :out_of_service)])
-    == LeftOut { known: 1, rain_mm: 0, unknown: 1 }
+  expect omitted_storms([
+    storm(1, 0.7),
+    storm(0, none, :clogged),
+    storm(none, none, :out_of_service),
+  ]) == OmittedStorms { known: 1, rain_mm: 0, unknown: 1 }
 }

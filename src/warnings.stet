@@ -3,7 +3,7 @@ import ./cells
 import ./clocks { Suspect }
 import ./plot { Plot }
 import ./survey { Survey }
-import ./totals { LeftOut }
+import ./totals { OmittedStorms }
 
 pub type Warning =
   | copies(Size)
@@ -12,7 +12,7 @@ pub type Warning =
   | repeats(Size)
   // Nothing shows which clock is wrong, or by how much, so no time is corrected.
   | clocks(List<Suspect>)
-  | omitted_storms(LeftOut)
+  | omitted_storms(OmittedStorms)
 
 spec fn place_of(warning: Warning) -> Int {
   match warning {
@@ -40,7 +40,7 @@ pub fn called_for(copies: Size, survey: Survey, shows_totals: Bool) -> List<Warn
 
   suspects = clocks.suspects(survey.plot.ground.size, survey.measurements, survey.division.strays)
   if not suspects.is_empty() { found.push(:clocks(suspects)) }
-  if shows_totals and totals.left_out(survey.measurements) is some(omitted) {
+  if shows_totals and totals.omitted_storms(survey.measurements) is some(omitted) {
     found.push(:omitted_storms(omitted))
   }
 
@@ -52,8 +52,8 @@ fn describe_suspect(suspect: Suspect, plot: Plot) -> Text {
   "{plot.ground[suspect.gauge].name} ({counts})"
 }
 
-fn describe_omitted(omitted: LeftOut) -> Text {
-  LeftOut { known, rain_mm, unknown } = omitted
+fn describe_omitted(omitted: OmittedStorms) -> Text {
+  OmittedStorms { known, rain_mm, unknown } = omitted
   var parts = List<Text>()
   if known > 0 {
     parts.push("{known.with_commas()} with {cells.millimeters(rain_mm)} mm of rain")

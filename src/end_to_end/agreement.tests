@@ -153,7 +153,7 @@ fn Printed.section(self, title: Str) -> List<List<Text>> {
 fn Printed.expect_storm_sections(self, plot: [DrawnGauge]) {
   shown = @section("Storms")
   expect shown.size == @storms.size
-  var left_out = List<List<Text>>()
+  var uncounted = List<List<Text>>()
   for index, row in @storms {
     share = if row[7].is_empty() { "" } else { "{row[7]}%" }
     figures = [row[3], row[4], row[6], share, row[8], row[9]].map(
@@ -167,13 +167,13 @@ fn Printed.expect_storm_sections(self, plot: [DrawnGauge]) {
       .filter(reading => reading[0] == row[0] and reading[2] != "working")
       .map(reading => "{reading[1]} ({reading[2]})")
     if row[5] != "working" {
-      left_out.push([row[0], "all, since {plot[0].name} was {row[5]}"])
+      uncounted.push([row[0], "all, since {plot[0].name} was {row[5]}"])
     } else if not faults.is_empty() {
-      left_out.push([row[0], faults.join(", ")])
+      uncounted.push([row[0], faults.join(", ")])
     }
   }
 
-  expect @section("Left out") == left_out
+  expect @section("Left out") == uncounted
 }
 
 // A gauge is called clogged in just the storms that are within the gap of a clog in the report,
