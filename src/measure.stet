@@ -3,7 +3,7 @@ import ./clicks { MarkedClick }
 import ./clogs { Clogs }
 import ./outages { Outage, Outages, was_out }
 import ./plot { Millimeters, Plot }
-import ./spans { Span, Timeline }
+import ./spans { Span, Timeline, is_near_any }
 import ./storms { Gap, Storm }
 
 pub type Percent = Decimal(1)
@@ -62,10 +62,7 @@ spec fn is_reading_of(
   gap: Duration,
 ) -> Bool {
   clicks = click_count(gauge, storm.clicks)
-  was_blocked = any clog in clogs[gauge].spans {
-    storm.span.start - clog.end <= gap and clog.start - storm.span.end <= gap
-  }
-
+  was_blocked = is_near_any(storm.span, clogs[gauge].spans, gap)
   is_out = was_out(log, :ground(gauge), storm.span, gap)
   reading.clicks == clicks
     and reading.mm.units == clicks * plot.ground[gauge].mm_per_tip.units
@@ -180,10 +177,7 @@ pub spec fn is_measurement_of(
   gap: Duration,
 ) -> Bool {
   top_clicks = storm.clicks.count(click => click.gauge is :top)
-  was_top_blocked = any clog in clogs.top.spans {
-    storm.span.start - clog.end <= gap and clog.start - storm.span.end <= gap
-  }
-
+  was_top_blocked = is_near_any(storm.span, clogs.top.spans, gap)
   was_top_out = was_out(log, :top, storm.span, gap)
   is_top_right = if was_top_out {
     found.top is :out_of_service and found.showers is none and found.rain_mm is none

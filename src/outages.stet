@@ -1,7 +1,7 @@
 // The field log of when gauges were out of service.
 import ./clicks { Click, MarkedClick }
 import ./plot { GaugeId }
-import ./spans { Span, Timeline, covers }
+import ./spans { Span, Timeline, are_near, covers }
 
 part proofs/outages
 
@@ -16,9 +16,7 @@ pub const ever_after = Moment.from_seconds(500_000_000_000)
 // it.
 pub spec fn was_out(log: [Outage], gauge: GaugeId, span: Span, margin: Duration) -> Bool {
   any outage in log {
-    (outage.gauge is none or outage.gauge == gauge)
-      and span.start - outage.span.end <= margin
-      and outage.span.start - span.end <= margin
+    (outage.gauge is none or outage.gauge == gauge) and are_near(span, outage.span, margin)
   }
 }
 

@@ -50,11 +50,19 @@ pub fn runs_of(times: [Moment], gap: Duration) -> Timeline {
   runs
 }
 
+// Whether the spans overlap, or the pause between them is at most the margin. With the gap as the
+// margin, this is what "within the gap" means.
+pub spec fn are_near(one: Span, other: Span, margin: Duration) -> Bool {
+  one.start - other.end <= margin and other.start - one.end <= margin
+}
+
+pub spec fn is_near_any(span: Span, others: [Span], margin: Duration) -> Bool {
+  any other in others { are_near(span, other, margin) }
+}
+
 // Whether any of the spans overlaps this one, or comes within the margin on either side of it.
 pub fn Timeline.is_near(self, span: Span, margin: Duration) -> Bool {
-  claim result == any each in @spans {
-    span.start - each.end <= margin and each.start - span.end <= margin
-  }
+  claim result == is_near_any(span, @spans, margin)
 
   first_not_over = @spans.partition_point(each => span.start - each.end > margin)
   @spans.get(first_not_over) is some(next) and next.start - span.end <= margin

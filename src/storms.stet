@@ -1,7 +1,7 @@
 // Divides clicks into storms and strays.
 import ./clicks { MarkedClick, occurrences }
 import ./outages { Outage, Outages, was_out }
-import ./spans { Span, Timeline, covers }
+import ./spans { Span, Timeline, are_near, covers }
 
 // The span runs from the first click of the rain to the last click of the rain or its dripping.
 // Clicks on the ground may come before it, by up to the lead. A blocked top funnel lets the storm's
@@ -319,7 +319,7 @@ pub fn divide(
     every storm in result.storms {
       every click in storm.clicks {
         if is_rain(click) and clog.start <= click.time <= clog.end {
-          storm.span.start - clog.end <= gap and clog.start - storm.span.end <= gap
+          are_near(storm.span, clog, gap)
         }
       }
     }

@@ -6,7 +6,5 @@ part of outages
 proof fn near_alike(found: [Span], gauge: GaugeId, log: [Outage], span: Span, margin: Duration) {
   require are_outages_of(found, gauge, log), span.start <= span.end, margin >= 0s
   require every each in found { each.start <= each.end }
-  claim was_out(log, gauge, span, margin) == any each in found {
-    span.start - each.end <= margin and each.start - span.end <= margin
-  }
+  claim was_out(log, gauge, span, margin) == spans.is_near_any(span, found, margin)
 }
