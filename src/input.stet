@@ -56,22 +56,31 @@ fn advance(edit reader: csv.Reader) -> Bool {
   }
 }
 
-// A file's rows, with the positions of the columns that are wanted. Other columns are ignored.
-type Rows { reader: csv.Reader, width: Size, positions: List<Int> }
+// A file's rows, which are read one at a time.
+type Rows { reader: csv.Reader, headings: List<Text> }
 
-fn Rows.new(text: Str, columns: [Str]) -> Rows {
+fn Rows.new(text: Str) -> Rows {
   var reader = csv.reader(text, ',')
-  names = if advance(edit reader) { reader.row.map(name => name.trim().lower_ascii()) } else { [] }
-  positions = columns.map(column => {
-    if names.count(name => name == column) > 1 {
-      fail InputError { message: "the header has more than one column named {column}" }
-    }
+  headings = if advance(edit reader) {
+    reader.row.map(cell => cell.trim().lower_ascii())
+  } else {
+    []
+  }
 
-    names.find_where(name => name == column)
-      else fail InputError { message: "the header has no column named {column}" }
-  })
+  Rows { reader, headings }
+}
 
-  Rows { reader, width: names.size, positions }
+type Column { position: Size }
+
+// Columns that aren't asked for are ignored.
+fn Rows.column(self, name: Str) -> Column {
+  if @headings.count(heading => heading == name) > 1 {
+    fail InputError { message: "the header has more than one column named {name}" }
+  }
+
+  position = @headings.find_where(heading => heading == name)
+    else fail InputError { message: "the header has no column named {name}" }
+  Column { position }
 }
 
 // Moves to the next row, and returns false at the end of the file.
@@ -79,14 +88,14 @@ fn Rows.next(edit self) -> Bool {
   claim if succeeds { advance.calls.size == 1 and advance returned result }
 
   has_row = advance(edit @reader)
-  if has_row and @reader.row.size != @width {
+  if has_row and @reader.row.size != @headings.size {
     fail @error("a row has a different number of cells than the header")
   }
 
   has_row
 }
 
-fn Rows.cell(self, column: Size) -> Str { @reader.row[@positions[column]].trim() }
+fn Rows.cell(self, column: Column) -> Str { @reader.row[column.position].trim() }
 
 fn Rows.error(self, message: Str) -> InputError { error_at(@reader.line, message) }
 
@@ -99,18 +108,21 @@ pub fn read_plot(text: Str) -> Plot {
 
   var top: Gauge? = none, ground = List<Gauge>(), names = Set<Text>()
   strict = to_strict(text)
-  var rows = Rows(strict, ["gauge", "position", "mm_per_tip"])
+  var rows = Rows(strict)
+  name_column = rows.column("gauge")
+  position_column = rows.column("position")
+  tip_column = rows.column("mm_per_tip")
   while rows.next() {
     invariant ground.size + (if top is none { 0 } else { 1 }) == Rows.next.calls.size
 
-    name = rows.cell(0)
+    name = rows.cell(name_column)
     if name.is_empty() { fail rows.error("the gauge has no name") }
     if names.has(name) { fail rows.error("gauge \"{name}\" is listed twice") }
     names.add(name)
 
-    mm_per_tip = parse_tip_size(rows.cell(2))
+    mm_per_tip = parse_tip_size(rows.cell(tip_column))
       else fail rows.error("mm_per_tip must be from 0.001 to 100, with at most 6 decimals")
-    match rows.cell(1).lower_ascii() {
+    match rows.cell(position_column).lower_ascii() {
       "above" if top is none => top = Gauge { name, mm_per_tip }
       "above" => fail rows.error("only one gauge can be above the canopy")
       "below" => ground.push(Gauge { name, mm_per_tip })
@@ -131,7 +143,7 @@ fn parse_time(text: Str) -> (Moment, TimeStyle)? {
 }
 
 // `run_style` is that of the times that have been read so far, in any file.
-fn Rows.time(self, column: Size, edit run_style: TimeStyle?) -> Moment {
+fn Rows.time(self, column: Column, edit run_style: TimeStyle?) -> Moment {
   stamp = @cell(column)
   (moment, style) =
     parse_time(stamp) else fail @error("\"{stamp}\" isn't a time such as 2026-06-01 14:05:30")
@@ -145,6 +157,10 @@ fn Rows.time(self, column: Size, edit run_style: TimeStyle?) -> Moment {
   moment
 }
 
+fn Rows.time_if_any(self, column: Column, edit run_style: TimeStyle?) -> Moment? {
+  if @cell(column).is_empty() { none } else { @time(column, edit run_style) }
+}
+
 fn ids_by_name(plot: Plot) -> Map<Text, GaugeId> {
   var ids = Map<Text, GaugeId>()
   ids[plot.top.name] = :top
@@ -152,7 +168,7 @@ fn ids_by_name(plot: Plot) -> Map<Text, GaugeId> {
   ids
 }
 
-fn Rows.gauge(self, column: Size, ids: Map<Text, GaugeId>) -> GaugeId {
+fn Rows.gauge(self, column: Column, ids: Map<Text, GaugeId>) -> GaugeId {
   name = @cell(column)
   ids.get(name) else fail @error("gauge \"{name}\" isn't in the list of gauges")
 }
@@ -176,12 +192,14 @@ pub fn Logbook.add_file(edit self, text: Str, plot: Plot) {
 
   ids = ids_by_name(plot)
   strict = to_strict(text)
-  var rows = Rows(strict, ["gauge", "time"]), clicks = List<Click>()
+  var rows = Rows(strict), clicks = List<Click>()
+  gauge_column = rows.column("gauge")
+  time_column = rows.column("time")
   while rows.next() {
     invariant clicks.size == Rows.next.calls.size
 
-    gauge = rows.gauge(0, ids)
-    clicks.push(Click { time: rows.time(1, edit @style), gauge })
+    gauge = rows.gauge(gauge_column, ids)
+    clicks.push(Click { time: rows.time(time_column, edit @style), gauge })
   }
 
   @files.push(clicks)
@@ -198,13 +216,21 @@ pub fn Logbook.add_outages(edit self, text: Str, plot: Plot) {
 
   ids = ids_by_name(plot)
   strict = to_strict(text)
-  var rows = Rows(strict, ["gauge", "from", "to"]), log = List<Outage>()
+  var rows = Rows(strict), log = List<Outage>()
+  gauge_column = rows.column("gauge")
+  from_column = rows.column("from")
+  to_column = rows.column("to")
   while rows.next() {
     invariant log.size == Rows.next.calls.size
 
-    gauge: GaugeId? = if rows.cell(0) == "*" { none } else { rows.gauge(0, ids) }
-    start = if rows.cell(1).is_empty() { outages.beginning } else { rows.time(1, edit @style) }
-    end = if rows.cell(2).is_empty() { outages.ever_after } else { rows.time(2, edit @style) }
+    gauge: GaugeId? = if rows.cell(gauge_column) == "*" {
+      none
+    } else {
+      rows.gauge(gauge_column, ids)
+    }
+
+    start = rows.time_if_any(from_column, edit @style) else outages.beginning
+    end = rows.time_if_any(to_column, edit @style) else outages.ever_after
     if end < start { fail rows.error("\"to\" is before \"from\"") }
     log.push(Outage { gauge, span: Span { start, end } })
   }
