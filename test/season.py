@@ -21,11 +21,23 @@ import sys
 
 SPELLS = int(sys.argv[1]) if len(sys.argv) > 1 else 500
 GAUGES = int(sys.argv[2]) if len(sys.argv) > 2 else 30
+SEED = int(sys.argv[3]) if len(sys.argv) > 3 else 1
 TOP_TIP = 0.2
 GAP, LEAD = 2 * 3600, 10 * 60
 CLEARED_AFTER = 18 * 60  # A blocked funnel is cleared this many minutes after the last rain.
 FIRST_DAY = datetime.datetime(2020, 1, 1)
-random.seed(int(sys.argv[3]) if len(sys.argv) > 3 else 1)
+HEADER = "gauge,time\n"
+
+
+class Forest:
+    """The ground's gauges, what each bucket holds, and a count of the cases that have come up."""
+
+    def __init__(self):
+        self.tips = [random.choice([0.2, 0.254, 0.1, 0.05]) for _ in range(GAUGES)]
+        # The first gauge is under a drip point, and catches far more than the top one.
+        self.gains = [2.5] + [random.uniform(0.7, 1.2) for _ in range(GAUGES - 1)]
+        self.in_bucket = collections.defaultdict(float)
+        self.seen = collections.Counter()
 
 
 def heavy_rain():
@@ -76,7 +88,7 @@ def through_clog(flow, minutes):
     return leaked
 
 
-def write_clicks(out, name, tip, start, flow):
+def write_clicks(out, in_bucket, name, tip, start, flow):
     """Returns the time of each click, in seconds from the start."""
     level, clicks = in_bucket[name], []
     for minute, mm in enumerate(flow):
@@ -99,26 +111,28 @@ def true_spans(rain, drips):
     return spans
 
 
-def simulate_spell(out, kind, start):
+def simulate_spell(out, forest, kind, start):
     """Writes the spell's clicks, and returns the truth about each of its storms."""
+    tips, seen = forest.tips, forest.seen
     storms = make_storms(kind)
     rain = [mm for storm in storms for mm in storm]
     minutes = len(rain) + CLEARED_AFTER
     flow = through_clog(rain, minutes) if kind == "top" else rain
-    top = write_clicks(out, "top", TOP_TIP, start, flow)
+    top = write_clicks(out, forest.in_bucket, "top", TOP_TIP, start, flow)
 
-    # README.md has the two clogs that clicks can't show: one with too little water to tick for long,
-    # and one that ticks along with the top funnel.
+    # No ground funnel is blocked in a light spell, where it would let too little water through, or
+    # along with the top one. Those are among the missed clogs in README.md's limits.
     odds = [90, 5, 5] if kind in ("heavy", "pair") else [95, 0, 5]
     faults = random.choices([None, "clogged", "silent"], odds, k=GAUGES)
     ground = []
     for number, fault in enumerate(faults):
         flow = []
         for storm in [] if fault == "silent" else storms:
-            flow += through_leaves(storm, gains[number])[:None if storm is storms[-1] else len(storm)]
+            dripped = through_leaves(storm, forest.gains[number])
+            flow += dripped if storm is storms[-1] else dripped[:len(storm)]
         if fault == "clogged":
             flow = through_clog(flow, minutes)
-        ground.append(write_clicks(out, f"g{number}", tips[number], start, flow))
+        ground.append(write_clicks(out, forest.in_bucket, f"g{number}", tips[number], start, flow))
 
     drips = {at for fault, clicks in zip(faults, ground) if fault is None for at in clicks}
     signs = {top[0]} | {at for at in drips if top[0] < at <= top[-1]} if kind == "top" else set(top)
@@ -143,104 +157,156 @@ def simulate_spell(out, kind, start):
     return truths
 
 
+# The truth about each storm, and the rows of clicks.csv in order of time.
+Season = collections.namedtuple("Season", ["storms", "rows"])
+
+
+def time_of(row):
+    return row.rstrip().split(",")[1]
+
+
+def day(number, hours=0):
+    return FIRST_DAY + datetime.timedelta(days=number, hours=hours)
+
+
+def simulate_season():
+    """Writes gauges.csv and clicks.csv, with a wet spell every three days."""
+    forest, storms = Forest(), []
+    with open("gauges.csv", "w") as out:
+        out.write(f"gauge,position,mm_per_tip\ntop,above,{TOP_TIP}\n")
+        out.writelines(f"g{number},below,{tip}\n" for number, tip in enumerate(forest.tips))
+    with open("clicks.csv", "w") as out:
+        out.write(HEADER)
+        for spell in range(SPELLS):
+            [kind] = random.choices(["heavy", "light", "pair", "top"], [60, 20, 12, 8])
+            storms += simulate_spell(out, forest, kind, day(3 * spell))
+    assert all(forest.seen.values()), f"the season lacks a case: {forest.seen}"
+
+    with open("clicks.csv") as clicks:
+        rows = sorted(clicks.readlines()[1:], key=time_of)
+    assert len(rows) == forest.seen["clicks"]
+    return Season(storms, rows)
+
+
+def save_clicks(name, rows):
+    with open(name, "w") as out:
+        out.writelines([HEADER] + rows)
+    return name
+
+
+def save_log(name, outages):
+    with open(name, "w") as out:
+        out.write("gauge,from,to\n")
+        out.writelines(f"{gauge},{start},{end}\n" for gauge, start, end in outages)
+    return name
+
+
 def run(table, arguments=("clicks.csv",)):
+    """Yields the rows of one of the program's tables."""
     command = [os.environ["PROGRAM"], "gauges.csv", *arguments, "--csv", table]
     output = subprocess.run(command, check=True, capture_output=True, text=True).stdout
     return csv.DictReader(output.splitlines())
 
 
-# The first gauge is under a drip point, and catches far more than the top one.
-tips = [random.choice([0.2, 0.254, 0.1, 0.05]) for _ in range(GAUGES)]
-gains = [2.5] + [random.uniform(0.7, 1.2) for _ in range(GAUGES - 1)]
-with open("gauges.csv", "w") as out:
-    out.write(f"gauge,position,mm_per_tip\ntop,above,{TOP_TIP}\n")
-    out.writelines(f"g{number},below,{tip}\n" for number, tip in enumerate(tips))
+def check_each_storm_is_found_and_measured(season):
+    found = list(run("storms"))
+    starts = {row["start"] for row in found} ^ {truth["start"] for truth in season.storms}
+    assert not starts, f"storms were missed or made up at {sorted(starts)[:10]}"
+    assert len(found) == len(season.storms), len(found)
 
-in_bucket, seen, true_storms = collections.defaultdict(float), collections.Counter(), []
-with open("clicks.csv", "w") as out:
-    out.write("gauge,time\n")
-    for spell in range(SPELLS):
-        [kind] = random.choices(["heavy", "light", "pair", "top"], [60, 20, 12, 8])
-        true_storms += simulate_spell(out, kind, FIRST_DAY + datetime.timedelta(days=3 * spell))
-assert all(seen.values()), f"the season lacks a case: {seen}"
+    for row, truth in zip(found, season.storms):
+        assert row["rain_mm"] == f"{truth['rain_mm']:.3f}", (row, truth)
+        assert row["top_gauge"] == truth["top_gauge"], (row, truth)
+        if truth["top_gauge"] == "clogged" or not truth["catches"]:
+            assert row["share_percent"] == "", (row, truth)
+        else:
+            share = 100 * statistics.mean(truth["catches"]) / truth["rain_mm"]
+            assert abs(float(row["share_percent"]) - share) < 0.0501, (row, truth)
 
-found_storms = list(run("storms"))
-starts = {row["start"] for row in found_storms} ^ {truth["start"] for truth in true_storms}
-assert not starts, f"storms were missed or made up at {sorted(starts)[:10]}"
 
-found_status = {(row["storm"], row["gauge"]): row["status"] for row in run("gauges")}
-true_status = {(str(storm), f"g{number}"): status for storm, truth in enumerate(true_storms, 1)
-               for number, status in enumerate(truth["statuses"])}
-wrong = {key: (status, found_status.get(key)) for key, status in true_status.items()
-         if found_status.get(key) != status}
-assert not wrong, f"{len(wrong)} gauges were misjudged (truth, finding): {list(wrong.items())[:10]}"
+def check_each_gauge_is_judged_rightly(season):
+    found = {(row["storm"], row["gauge"]): row["status"] for row in run("gauges")}
+    true = {(str(storm), f"g{number}"): status for storm, truth in enumerate(season.storms, 1)
+            for number, status in enumerate(truth["statuses"])}
+    wrong = [(key, status, found.get(key)) for key, status in true.items() if found.get(key) != status]
+    assert not wrong, f"{len(wrong)} gauges were misjudged (truth, finding): {wrong[:10]}"
 
-assert len(found_storms) == len(true_storms), len(found_storms)
-for row, truth in zip(found_storms, true_storms):
-    assert row["rain_mm"] == f"{truth['rain_mm']:.3f}", (row, truth)
-    assert row["top_gauge"] == truth["top_gauge"], (row, truth)
-    if truth["top_gauge"] == "clogged" or not truth["catches"]:
-        assert row["share_percent"] == "", (row, truth)
-    else:
-        share = 100 * statistics.mean(truth["catches"]) / truth["rain_mm"]
-        assert abs(float(row["share_percent"]) - share) < 0.0501, (row, truth)
 
-measured = [truth for truth in true_storms if truth["top_gauge"] == "working" and truth["catches"]]
-rain_mm = sum(truth["rain_mm"] for truth in measured)
-ground_mm = sum(statistics.mean(truth["catches"]) for truth in measured)
-[totals] = run("totals")
-assert (totals["storms"], totals["rain_mm"]) == (str(len(measured)), f"{rain_mm:.3f}"), totals
-assert abs(float(totals["ground_mm"]) - ground_mm) <= 0.0005 + len(measured) / 1e6, (totals, ground_mm)
-assert abs(float(totals["share_percent"]) - 100 * ground_mm / rain_mm) < 0.0501, totals
+def check_the_totals_add_up_the_measured_storms(season):
+    measured = [truth for truth in season.storms if truth["top_gauge"] == "working" and truth["catches"]]
+    rain_mm = sum(truth["rain_mm"] for truth in measured)
+    ground_mm = sum(statistics.mean(truth["catches"]) for truth in measured)
+    [totals] = run("totals")
+    assert (totals["storms"], totals["rain_mm"]) == (str(len(measured)), f"{rain_mm:.3f}"), totals
+    assert abs(float(totals["ground_mm"]) - ground_mm) <= 0.0005 + len(measured) / 1e6, (totals, ground_mm)
+    assert abs(float(totals["share_percent"]) - 100 * ground_mm / rain_mm) < 0.0501, totals
 
-assert sum(1 for _ in run("clicks")) == seen["clicks"]
 
-# The loggers are never wiped, so each of three downloads has all the clicks so far.
-with open("clicks.csv") as season:
-    header, *lines = season
-lines.sort(key=lambda line: line.split(",")[1])
-downloads = [f"download{number}.csv" for number in (1, 2, 3)]
-for number, name in enumerate(downloads, 1):
-    with open(name, "w") as out:
-        out.writelines([header] + lines[:len(lines) * number // 3])
-for table in ("storms", "gauges", "totals"):
-    assert list(run(table, downloads)) == list(run(table)), f"overlap changed the {table}"
+def check_no_click_is_lost(season):
+    assert sum(1 for _ in run("clicks")) == len(season.rows)
 
-# Outages are tried on the first sixty spells.
-end = str(FIRST_DAY + datetime.timedelta(days=179.5))
-lines = [line for line in lines if line.split(",")[1] < end]
-with open("start.csv", "w") as out:
-    out.writelines([header] + lines)
-sound = {table: list(run(table, ["start.csv"])) for table in ("storms", "gauges", "totals")}
 
-# Every twelve days, in dry weather, someone pours a test through each gauge and logs the visit.
-with open("pours.csv", "w") as pours, open("visits.csv", "w") as log:
-    pours.write(header)
-    log.write("gauge,from,to\n")
-    for day in range(0, 180, 12):
-        visit = FIRST_DAY + datetime.timedelta(days=day, hours=67)
-        log.write(f"*,{visit},{visit + datetime.timedelta(minutes=10)}\n")
-        for name in ["top"] + [f"g{number}" for number in range(GAUGES)]:
-            pours.writelines(f"{name},{visit + datetime.timedelta(minutes=n)}\n" for n in range(11))
-poured = ["start.csv", "pours.csv"]
-assert len(list(run("storms", poured))) == len(sound["storms"]) + 15, "pours look like storms"
-for table, rows in sound.items():
-    assert list(run(table, poured + ["--outages", "visits.csv"])) == rows, f"pours changed the {table}"
+def check_overlapping_downloads_change_nothing(season):
+    """The loggers are never wiped, so each of three downloads has all the clicks so far."""
+    downloads = [save_clicks(f"download{number}.csv", season.rows[:len(season.rows) * number // 3])
+                 for number in (1, 2, 3)]
+    for table in ("storms", "gauges", "totals"):
+        assert list(run(table, downloads)) == list(run(table)), f"overlap changed the {table}"
 
-# The top logger dies between two spells, and is mended three weeks later.
-died, mended = (str(FIRST_DAY + datetime.timedelta(days=days, hours=-5)) for days in (30, 51))
-with open("dead.csv", "w") as out:
-    out.write(header)
-    out.writelines(line for line in lines if not f"top,{died}" <= line <= f"top,{mended}")
-with open("repair.csv", "w") as log:
-    log.write(f"gauge,from,to\ntop,{died},{mended}\n")
-dead = ["dead.csv", "--outages", "repair.csv"]
-drips = [row for row in run("clicks", dead) if died <= row["time"] <= mended]
-assert drips and all(row["storm"] for row in drips), "drips were taken for strays"
 
-storms = list(run("storms", dead))
-assert {(row["top_gauge"], row["rain_mm"], row["share_percent"])
-        for row in storms if died <= row["start"] <= mended} == {("out of service", "", "")}
-with_outage, without = ([{**row, "storm": ""} for row in rows if not died <= row["start"] <= mended]
-                        for rows in (storms, sound["storms"]))
-assert with_outage == without, "the outage changed other storms"
+def first_sixty_spells(season):
+    """Returns the rows that outages are tried on."""
+    end = str(day(179.5))
+    return [row for row in season.rows if time_of(row) < end]
+
+
+def check_logged_test_pours_change_nothing(season):
+    """Every twelve days, in dry weather, someone pours a test through each gauge and logs the visit."""
+    visits = [day(number, hours=67) for number in range(0, 180, 12)]
+    names = ["top"] + [f"g{number}" for number in range(GAUGES)]
+    minute = datetime.timedelta(minutes=1)
+    pours = save_clicks("pours.csv", [f"{name},{visit + n * minute}\n"
+                                      for visit in visits for name in names for n in range(11)])
+    log = save_log("visits.csv", [("*", visit, visit + 10 * minute) for visit in visits])
+    sound = save_clicks("sound.csv", first_sixty_spells(season))
+
+    unlogged = list(run("storms", [sound, pours]))
+    assert len(unlogged) == len(list(run("storms", [sound]))) + len(visits), "pours look like storms"
+    for table in ("storms", "gauges", "totals"):
+        logged = list(run(table, [sound, pours, "--outages", log]))
+        assert logged == list(run(table, [sound])), f"pours changed the {table}"
+
+
+def check_a_dead_top_logger_spoils_only_its_own_storms(season):
+    """The top logger dies between two spells, and is mended three weeks later."""
+    died, mended = str(day(30, hours=-5)), str(day(51, hours=-5))
+    rows = first_sixty_spells(season)
+    kept = [row for row in rows if not (row.startswith("top,") and died <= time_of(row) <= mended)]
+    dead = [save_clicks("dead.csv", kept), "--outages", save_log("repair.csv", [("top", died, mended)])]
+    drips = [row for row in run("clicks", dead) if died <= row["time"] <= mended]
+    assert drips and all(row["storm"] for row in drips), "drips were taken for strays"
+
+    storms = list(run("storms", dead))
+    assert {(row["top_gauge"], row["rain_mm"], row["share_percent"])
+            for row in storms if died <= row["start"] <= mended} == {("out of service", "", "")}
+
+    def other_storms(table):
+        return [{**row, "storm": ""} for row in table if not died <= row["start"] <= mended]
+
+    sound = run("storms", [save_clicks("sound.csv", rows)])
+    assert other_storms(storms) == other_storms(sound), "the outage changed other storms"
+
+
+def main():
+    random.seed(SEED)
+    season = simulate_season()
+    check_each_storm_is_found_and_measured(season)
+    check_each_gauge_is_judged_rightly(season)
+    check_the_totals_add_up_the_measured_storms(season)
+    check_no_click_is_lost(season)
+    check_overlapping_downloads_change_nothing(season)
+    check_logged_test_pours_change_nothing(season)
+    check_a_dead_top_logger_spoils_only_its_own_storms(season)
+
+
+main()
