@@ -358,6 +358,8 @@ pub fn find(series: Series, rain: Timeline, signature: Signature) -> Timeline {
     spec latest = blocked.spans[blocked.spans.size - 1]
     spec followed = Followed { from: min(first_tick, at), stretch: found, to: last_tick }
     proof explains(followed, series, rain.spans, signature)
+
+    // Only the times that have just been explained were added.
     prove every time: Moment {
       if covers(blocked.spans, time) {
         covers(before, time) or times[first_tick] <= time <= times[last_tick]
